@@ -1,0 +1,69 @@
+// Exact binary numbers, and the plain way to round one to an IEEE 754 double. Doubles are handled
+// as their bits, so that the two zeros stay apart and "the same" means bit for bit.
+
+pub const sign_bit: u64 = 0x8000_0000_0000_0000
+pub const infinity: u64 = 0x7ff0_0000_0000_0000
+
+// A finite double is a whole number of up to 53 bits, times two to a power in this range.
+const precision = 53
+const min_scale = -1074
+const max_scale = 971
+
+pub type Scale = Int where -(1 << 40) <= it <= 1 << 40
+
+// The number ±significand × 2^scale.
+pub data Exact { is_negative: Bool = false, significand: u64, scale: Scale }
+
+// What became of a reading.
+pub type Outcome =
+  | exact
+  | rounded
+  | underflow  // It isn't zero, but was rounded to zero.
+  | overflow   // It was rounded to infinity.
+
+pub data Converted { bits: u64, outcome: Outcome }
+
+// Rounds to the nearest double, with ties to even.
+pub fn Exact.to_double(self) -> Converted {
+  magnitude = round_magnitude(@significand, @scale)
+  Converted { ..magnitude, bits: magnitude.bits | (if @is_negative { sign_bit } else { 0 }) }
+}
+
+pub fn round_magnitude(significand: u64, scale: Scale) -> Converted {
+  if significand == 0 { return Converted { bits: 0, outcome: :exact } }
+
+  // The doubles near this number are 2^spacing apart.
+  spacing = max(scale + significand.bit_width() - precision, min_scale)
+  if spacing > max_scale { return Converted { bits: infinity, outcome: :overflow } }
+  (steps, is_exact) = drop_bits(significand, spacing - scale)
+
+  // The leading bit of `steps` carries into the exponent field, as does rounding up to 2^53.
+  bits = (u64(spacing - min_scale) << 52) + steps
+  if bits == 0 { return Converted { bits, outcome: :underflow } }
+  if bits == infinity { return Converted { bits, outcome: :overflow } }
+  Converted { bits, outcome: if is_exact { :exact } else { :rounded } }
+}
+
+// Returns the whole number nearest to n / 2^count, with ties to even, and whether it's exact.
+pub fn drop_bits(n: u64, count: Int) -> (u64, Bool) {
+  require count > -precision
+
+  if count <= 0 { return (n << -count, true) }
+  if count > 64 { return (0, n == 0) }
+  divisor = i128(1) << count
+  quotient = i128(n) / divisor
+  remainder = i128(n) % divisor
+  rounds_up = 2 * remainder > divisor or (2 * remainder == divisor and quotient % 2 == 1)
+  (u64(if rounds_up { quotient + 1 } else { quotient }), remainder == 0)
+}
+
+// The value of a finite double, as IEEE 754 defines it.
+pub fn Exact.of_double(bits: u64) -> Exact {
+  exponent = Int((bits >> 52) & 0x7ff)
+  fraction = bits & ((1 << 52) - 1)
+  Exact {
+    is_negative: bits >= sign_bit,
+    significand: if exponent == 0 { fraction } else { fraction + (1 << 52) },
+    scale: max(exponent, 1) - 1075,
+  }
+}
