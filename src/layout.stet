@@ -1,0 +1,144 @@
+// How an old computer stored a number, and the plain way to read one.
+//
+// A value's bytes are first put in order, most significant first, to make its *word*. A word's bits
+// are numbered from 0, the least significant.
+import ./double { Exact, Scale }
+
+pub const max_size = 8
+pub const max_exponent_width = 32
+
+pub type Bit = Int where 0 <= it < 8 * max_size
+pub type Bias = Int where -(1 << 32) <= it <= 1 << 32
+pub type DigitWidth = Int where 1 <= it <= 16
+
+// The position in the file of each of a value's bytes, from 0, most significant first.
+pub type ByteOrder = List<Size> where 1 <= it.size <= max_size, every at in it { at < it.size }
+
+pub data Field { high: Bit, low: Bit } where low <= high
+
+// How the digits of a negative number are stored.
+pub type Coding = magnitude | ones_complement | twos_complement
+
+pub data Sign { bit: Bit, coding: Coding }
+
+// With a hidden bit, no significand is zero. So the lowest exponent has one of these meanings.
+pub type LowestExponent =
+  | zero              // The value is zero, whatever its fraction (VAX).
+  | zero_or_ordinary  // It's zero only if the fraction is zero too (HP 3000).
+  | subnormal         // There's no hidden bit, and the exponent counts as one more (IEEE 754).
+
+// Where the radix point is in the significand, which includes any hidden bit.
+pub type Point = left | after_first_bit | right
+
+// A value is ±significand × base^(exponent - bias).
+pub data Layout {
+  order: ByteOrder,
+  sign: Sign?,
+  negates_word: Bool = false,  // The sign's coding covers the exponent as well as the fraction.
+  exponent: Field,
+  exponent_sign: Sign? = none,
+  bias: Bias,
+  digit_width: DigitWidth = 1,  // The base is 2^digit_width.
+  fraction: Field,
+  hidden_bit: LowestExponent? = none,
+  point: Point = :left,
+} where exponent.width() <= max_exponent_width, fraction.width() < 64
+
+pub fn Field.width(self) -> Int { @high - @low + 1 }
+pub fn Field.max_value(self) -> u64 { u64.max_value() >> (64 - @width()) }
+pub fn Field.mask(self) -> u64 { @max_value() << @low }
+fn Field.read(self, word: u64) -> u64 { (word >> @low) & @max_value() }
+
+pub fn Layout.size(self) -> Int { @order.size }
+
+// The number of bits in the significand.
+pub fn Layout.precision(self) -> Int { @fraction.width() + Int(@hidden_bit is not none) }
+
+pub fn Layout.min_exponent(self) -> Int {
+  sign = @exponent_sign else return 0
+  -@max_exponent() - Int(sign.coding is :twos_complement)
+}
+
+pub fn Layout.max_exponent(self) -> Int { Int(@exponent.max_value()) }
+
+// At this exponent, the significand's last bit is worth 2^scale.
+pub fn Layout.scale(self, exponent: Int) -> Scale {
+  bits_after_point = match @point {
+    :left => @precision()
+    :after_first_bit => @precision() - 1
+    :right => 0
+  }
+
+  (exponent - @bias) * @digit_width - bits_after_point
+}
+
+// The bits that are negated if the layout negates its word. Unused bits take no part.
+pub fn Layout.magnitude_mask(self) -> u64 {
+  @exponent.mask() | sign_mask(@exponent_sign) | @fraction.mask()
+}
+
+pub fn sign_mask(sign: Sign?) -> u64 {
+  if sign is some(present) { u64(1) << present.bit } else { 0 }
+}
+
+pub fn Layout.word(self, bytes: [u8]) -> u64 {
+  require bytes.size == @size()
+
+  var word = u64(0)
+  for at in @order { word = (word << 8) | u64(bytes[at]) }
+  word
+}
+
+pub fn Layout.decode(self, word: u64) -> Exact {
+  coding = coding_if_negative(@sign, word) else return @value(word, @fraction.read(word))
+  magnitude = if @negates_word {
+    positive = negate_word(word & @magnitude_mask(), coding)
+    @value(positive, @fraction.read(positive))
+  } else {
+    @value(word, @fraction.read_negative(word, coding))
+  }
+
+  Exact { ..magnitude, is_negative: true }
+}
+
+// The value of a fraction, at the exponent that's in `word`.
+fn Layout.value(self, word: u64, fraction: u64) -> Exact {
+  exponent = @read_exponent(word)
+  scale = @scale(exponent)
+  lowest = @hidden_bit else return Exact { significand: fraction, scale }
+  if exponent == @min_exponent() {
+    match lowest {
+      :zero => return Exact { significand: 0, scale }
+      :zero_or_ordinary => if fraction == 0 { return Exact { significand: 0, scale } }
+      :subnormal => return Exact { significand: fraction, scale: @scale(exponent + 1) }
+    }
+  }
+
+  Exact { significand: (u64(1) << @fraction.width()) | fraction, scale }
+}
+
+fn Layout.read_exponent(self, word: u64) -> Int {
+  coding = coding_if_negative(@exponent_sign, word) else return Int(@exponent.read(word))
+  -Int(@exponent.read_negative(word, coding))
+}
+
+fn coding_if_negative(sign: Sign?, word: u64) -> Coding? {
+  if word & sign_mask(sign) != 0 { sign?.coding } else { none }
+}
+
+// The magnitude of a field whose sign bit is set.
+fn Field.read_negative(self, word: u64, coding: Coding) -> u64 {
+  match coding {
+    :magnitude => @read(word)
+    :ones_complement => @max_value() - @read(word)
+    :twos_complement => @max_value() - @read(word) + 1
+  }
+}
+
+fn negate_word(word: u64, coding: Coding) -> u64 {
+  match coding {
+    :magnitude => word
+    :ones_complement => ~word
+    :twos_complement => ~word +% 1
+  }
+}
