@@ -54,6 +54,15 @@ pub fn Layout.size(self) -> Int { @order.size }
 // The number of bits in the significand.
 pub fn Layout.precision(self) -> Int { @fraction.width() + Int(@hidden_bit is not none) }
 
+// How a negative number's whole word is coded, and then how its fraction is.
+pub fn Layout.word_coding(self) -> Coding {
+  if @sign is some(sign) and @negates_word { sign.coding } else { :magnitude }
+}
+
+pub fn Layout.fraction_coding(self) -> Coding {
+  if @sign is some(sign) and not @negates_word { sign.coding } else { :magnitude }
+}
+
 pub fn Layout.min_exponent(self) -> Int {
   sign = @exponent_sign else return 0
   -@max_exponent() - Int(sign.coding is :twos_complement)
@@ -90,14 +99,9 @@ pub fn Layout.word(self, bytes: [u8]) -> u64 {
 }
 
 pub fn Layout.decode(self, word: u64) -> Exact {
-  coding = coding_if_negative(@sign, word) else return @value(word, @fraction.read(word))
-  magnitude = if @negates_word {
-    positive = negate_word(word & @magnitude_mask(), coding)
-    @value(positive, @fraction.read(positive))
-  } else {
-    @value(word, @fraction.read_negative(word, coding))
-  }
-
+  if word & sign_mask(@sign) == 0 { return @value(word, @fraction.read(word)) }
+  fields = negate_word(word & @magnitude_mask(), @word_coding())
+  magnitude = @value(fields, @fraction.read_negative(fields, @fraction_coding()))
   Exact { ..magnitude, is_negative: true }
 }
 
@@ -118,12 +122,11 @@ fn Layout.value(self, word: u64, fraction: u64) -> Exact {
 }
 
 fn Layout.read_exponent(self, word: u64) -> Int {
-  coding = coding_if_negative(@exponent_sign, word) else return Int(@exponent.read(word))
-  -Int(@exponent.read_negative(word, coding))
-}
+  if @exponent_sign is some(sign) and word & sign_mask(sign) != 0 {
+    return -Int(@exponent.read_negative(word, sign.coding))
+  }
 
-fn coding_if_negative(sign: Sign?, word: u64) -> Coding? {
-  if word & sign_mask(sign) != 0 { sign?.coding } else { none }
+  Int(@exponent.read(word))
 }
 
 // The magnitude of a field whose sign bit is set.

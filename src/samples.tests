@@ -1,0 +1,55 @@
+// Generated layouts, for the other tests. Call these from a test that has parameters.
+import sim
+import ./layout { Coding, Field, Layout, LowestExponent, Point, Sign }
+
+// Any layout of this many bytes, with its bytes and its fields in any order.
+pub fn any_layout(size: Int) -> Layout {
+  has_sign = Sim.below(8) > 0
+  has_exponent_sign = Sim.below(3) == 0
+  room = 8 * size - Int(has_sign) - Int(has_exponent_sign)
+
+  // Exponents of 11 or 12 bits often land near the ends of a double's range.
+  exponent_width = min(sim.one_of([3, 8, 11, 12, 1 + Sim.below(32)]), room - 1)
+  unused = sim.one_of([0, 0, Sim.below(room - exponent_width)])
+  fraction_width = room - exponent_width - unused
+  [sign_at, exponent_sign_at, exponent_at, fraction_at, _] =
+    place([Int(has_sign), Int(has_exponent_sign), exponent_width, fraction_width, unused])
+
+  coding = sim.one_of(Coding.all)
+  negates_word = Sim.below(2) == 0
+  hides_bit = Sim.below(2) == 0 and (coding is :magnitude or negates_word)
+  exponent_coding = sim.one_of(Coding.all)
+  Layout {
+    order: shuffled(size),
+    sign: if has_sign { Sign { bit: sign_at, coding } } else { none },
+    negates_word,
+    exponent: Field { high: exponent_at + exponent_width - 1, low: exponent_at },
+    exponent_sign: if has_exponent_sign {
+      Sign { bit: exponent_sign_at, coding: exponent_coding }
+    } else {
+      none
+    },
+    bias: sim.one_of([0, 1 << (exponent_width - 1), Sim.below(2400) - 1200]),
+    digit_width: if hides_bit { 1 } else { min(sim.one_of([1, 1, 2, 3, 4, 16]), fraction_width) },
+    fraction: Field { high: fraction_at + fraction_width - 1, low: fraction_at },
+    hidden_bit: if hides_bit { sim.one_of(LowestExponent.all) } else { none },
+    point: sim.one_of(Point.all),
+  }
+}
+
+// Packs fields of these widths in any order, and returns the lowest bit of each.
+fn place(widths: [Int; 5]) -> [Int; 5] {
+  var starts = [0; 5], next = 0
+  for field in shuffled(5) {
+    starts[field] = next
+    next += widths[field]
+  }
+
+  starts
+}
+
+fn shuffled(count: Int) -> List<Size> {
+  var order = List<Size>()
+  for item in 0..count { order.insert(Sim.below(item + 1), item) }
+  order
+}
