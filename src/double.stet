@@ -3,6 +3,7 @@
 
 pub const sign_bit: u64 = 0x8000_0000_0000_0000
 pub const infinity: u64 = 0x7ff0_0000_0000_0000
+pub const nan: u64 = 0x7ff8_0000_0000_0000
 
 // A finite double is a whole number of up to 53 bits, times two to a power in this range.
 const precision = 53
@@ -20,6 +21,7 @@ pub type Outcome =
   | rounded
   | underflow  // It isn't zero, but was rounded to zero.
   | overflow   // It was rounded to infinity.
+  | missing    // It's a missing-value code, and became a NaN.
 
 pub data Converted { bits: u64, outcome: Outcome }
 

@@ -1,0 +1,41 @@
+// A format, which is a layout and its missing-value codes, and the plain way to convert from it.
+import ./double { Converted, Outcome }
+import ./figure { Span }
+import ./layout { Layout }
+
+// The words that have these bits under this mask.
+pub data WordCode { bits: u64, mask: u64 = u64.max_value() }
+
+pub data Format {
+  name: Text,
+  layout: Layout,
+  missing_words: List<WordCode> = [],
+  // These are compared after rounding. That catches every unnormalized spelling of a code, and any
+  // reading that would be written as one.
+  missing_values: List<Span> = [],
+}
+
+// A run of converted readings: each one's double, and what became of it.
+pub data Batch { bits: List<u64>, outcomes: List<Outcome> } where bits.size == outcomes.size
+
+pub inline fn WordCode.matches(self, word: u64) -> Bool { word & @mask == @bits }
+
+pub fn Format.convert_word(self, word: u64) -> Converted {
+  converted = @layout.decode(word).to_double()
+  is_missing = @missing_words.any(code => code.matches(word))
+    or @missing_values.any(span => span.has(F64.from_bits(converted.bits)))
+  if is_missing { Converted { bits: double.nan, outcome: :missing } } else { converted }
+}
+
+pub fn plain_convert(format: Format, input: [u8]) -> Batch {
+  require input.size % format.layout.size() == 0
+
+  var bits = List<u64>(), outcomes = List<Outcome>()
+  for bytes in input.chunks(format.layout.size()) {
+    converted = format.convert_word(format.layout.word(bytes))
+    bits.push(converted.bits)
+    outcomes.push(converted.outcome)
+  }
+
+  Batch { bits, outcomes }
+}
