@@ -1,0 +1,73 @@
+// What one vector lane does to make a double. Each `if` here only chooses between values, so a loop
+// over these functions has no branches.
+import ./double { Converted, Outcome, Scale, infinity }
+
+type Shift = Int where 0 <= it < 64
+
+// Once a significand's leading bit is bit 63, its scale plus this is the double's exponent field,
+// less the one that the leading bit carries into that field.
+const field_offset = 1023 + 63 - 1
+
+// Shifts the leading bit up to bit 63 in six fixed steps, and returns how far it moved.
+inline fn normalize(significand: u64) -> (u64, Shift) {
+  var top = significand, moved = 0
+  (top, moved) = shift_if_room(top, moved, 32)
+  (top, moved) = shift_if_room(top, moved, 16)
+  (top, moved) = shift_if_room(top, moved, 8)
+  (top, moved) = shift_if_room(top, moved, 4)
+  (top, moved) = shift_if_room(top, moved, 2)
+  (top, moved) = shift_if_room(top, moved, 1)
+  (top, moved)
+}
+
+inline fn shift_if_room(top: u64, moved: Shift, step: Int) -> (u64, Int) {
+  require 1 <= step <= 32
+
+  shift = if top >> (64 - step) == 0 { step } else { 0 }
+  (top <<% shift, moved + shift)
+}
+
+// Shifts right to the nearest whole number, with ties to even, and returns whether that was exact.
+inline fn shift_rounded(top: u64, count: Int) -> (u64, Bool) {
+  require 1 <= count <= 64
+
+  halves = top >> (count - 1)
+  sticky: u64 = if halves <<% (count - 1) != top { 1 } else { 0 }
+  kept = halves >> 1
+  (kept + (halves & (sticky | kept) & 1), (halves & 1) | sticky == 0)
+}
+
+pub inline fn round(significand: u64, scale: Scale) -> Converted {
+  tested claim result == double.round_magnitude(significand, scale)
+
+  (top, moved) = normalize(significand)
+  field = scale - moved + field_offset
+
+  // A normal double drops 11 of the 64 bits, and a subnormal one drops more.
+  dropped = 11 + max(-field, 0)
+  (kept, is_exact) = shift_rounded(top, min(dropped, 64))
+  packed = (u64(max(field, 0)) <<% 52) +% kept
+  bits = if (significand == 0) | (dropped > 64) {
+    0
+  } else if field > 2045 {
+    infinity
+  } else {
+    packed
+  }
+
+  var outcome: Outcome = if is_exact { :exact } else { :rounded }
+  outcome = if bits == infinity { :overflow } else { outcome }
+  outcome = if bits == 0 { :underflow } else { outcome }
+  Converted { bits, outcome: if significand == 0 { :exact } else { outcome } }
+}
+
+// A shorter `round`, for a number that's zero or is held exactly by a normal double.
+pub inline fn pack(significand: u64, scale: Scale) -> u64 {
+  tested claim if significand <= 1 << 53 and -1022 <= scale <= 970 {
+    double.round_magnitude(significand, scale) == Converted { bits: result, outcome: :exact }
+  }
+
+  (top, moved) = normalize(significand)
+  packed = (u64.wrap(scale - moved + field_offset) <<% 52) +% (top >> 11)
+  if significand == 0 { 0 } else { packed }
+}
