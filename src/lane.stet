@@ -23,7 +23,8 @@ inline fn normalize(significand: u64) -> (u64, Shift) {
 inline fn shift_if_room(top: u64, moved: Shift, step: Int) -> (u64, Int) {
   require 1 <= step <= 32
 
-  shift = if top >> (64 - step) == 0 { step } else { 0 }
+  // This tests with a mask, since testing `top >> (64 - step)` makes slower vector code.
+  shift = if top & (u64.max_value() <<% (64 - step)) == 0 { step } else { 0 }
   (top <<% shift, moved + shift)
 }
 
@@ -55,10 +56,20 @@ pub inline fn round(significand: u64, scale: Scale) -> Converted {
     packed
   }
 
-  var outcome: Outcome = if is_exact { :exact } else { :rounded }
-  outcome = if bits == infinity { :overflow } else { outcome }
-  outcome = if bits == 0 { :underflow } else { outcome }
-  Converted { bits, outcome: if significand == 0 { :exact } else { outcome } }
+  // This has to be one chain of choices, or the caller's loop isn't vectorized.
+  outcome: Outcome = if significand == 0 {
+    :exact
+  } else if bits == 0 {
+    :underflow
+  } else if bits == infinity {
+    :overflow
+  } else if is_exact {
+    :exact
+  } else {
+    :rounded
+  }
+
+  Converted { bits, outcome }
 }
 
 // A shorter `round`, for a number that's zero or is held exactly by a normal double.

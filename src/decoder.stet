@@ -1,0 +1,94 @@
+// A layout as masks and counts, so that a vector lane reads every layout with the same
+// instructions, and no branches. The ranges here keep guards out of the vector loops.
+import ./double { Exact }
+import ./layout { Bit, Coding, DigitWidth, Layout, max_exponent_width, sign_mask }
+
+type ExponentBits = u64 where it < 1 << max_exponent_width
+type Offset = Int where -(1 << 38) <= it <= 1 << 38
+
+pub type Decoder {
+  sign: u64,
+  magnitude: u64,
+  word_negation: Negation,
+
+  fraction_low: Bit,
+  fraction_max: u64,
+  fraction_negation: Negation,
+  hidden_bit: u64,
+
+  exponent_low: Bit,
+  exponent_max: ExponentBits,
+  exponent_sign: u64,
+  digit_width: DigitWidth,
+
+  // A positive exponent's bits count digits up from the first scale, and a negative one's from the
+  // second. If a negative one is stored as a magnitude, it has to be flipped to count that way.
+  scale_at_zero: Offset,
+  lowest_scale: Offset,
+  negative_flip: u64,
+
+  // A word is special if it has the lowest scale, and none of these bits in its fraction.
+  ordinary_bits: u64,
+
+  // A special word has no hidden bit, keeps only these bits of its fraction, and gets this scale.
+  special_bits: u64,
+  special_scale: double.Scale,
+}
+
+// Undoes a coding: a complement flips bits, and two's complement then adds one.
+type Negation { flip: u64, carry: u64 }
+
+pub fn Decoder.new(layout: Layout) -> Decoder {
+  lowest = layout.min_exponent()
+  is_magnitude = layout.exponent_sign?.coding == :magnitude
+  Decoder {
+    sign: sign_mask(layout.sign),
+    magnitude: layout.magnitude_mask(),
+    word_negation: Negation(layout.word_coding(), u64.max_value()),
+    fraction_low: layout.fraction.low,
+    fraction_max: layout.fraction.max_value(),
+    fraction_negation: Negation(layout.fraction_coding(), layout.fraction.max_value()),
+    hidden_bit: if layout.hidden_bit is none { 0 } else { u64(1) << layout.fraction.width() },
+    exponent_low: layout.exponent.low,
+    exponent_max: layout.exponent.max_value(),
+    exponent_sign: sign_mask(layout.exponent_sign),
+    digit_width: layout.digit_width,
+    scale_at_zero: layout.scale(0),
+    lowest_scale: layout.scale(lowest),
+    negative_flip: if is_magnitude { layout.exponent.max_value() } else { 0 },
+    ordinary_bits: if layout.hidden_bit == :zero_or_ordinary { u64.max_value() } else { 0 },
+    special_bits: if layout.hidden_bit == :zero { 0 } else { u64.max_value() },
+    special_scale: layout.scale(lowest + Int(layout.hidden_bit == :subnormal)),
+  }
+}
+
+pub inline fn Decoder.decode(self, word: u64) -> Exact {
+  is_negative = word & @sign != 0
+  fields = @word_negation.apply(word & @magnitude, is_negative)
+  fraction = @fraction_negation.apply((fields >> @fraction_low) & @fraction_max, is_negative)
+
+  has_negative_exponent = fields & @exponent_sign != 0
+  flip = if has_negative_exponent { @negative_flip } else { 0 }
+  exponent = ((fields >> @exponent_low) ^ flip) & @exponent_max
+  offset = if has_negative_exponent { @lowest_scale } else { @scale_at_zero }
+  scale = Int(exponent) * @digit_width + offset
+
+  is_special = (scale == @lowest_scale) & (fraction & @ordinary_bits == 0)
+  Exact {
+    is_negative,
+    significand: if is_special { fraction & @special_bits } else { fraction | @hidden_bit },
+    scale: if is_special { @special_scale } else { scale },
+  }
+}
+
+fn Negation.new(coding: Coding, all_bits: u64) -> Negation {
+  match coding {
+    :magnitude => Negation { flip: 0, carry: 0 }
+    :ones_complement => Negation { flip: all_bits, carry: 0 }
+    :twos_complement => Negation { flip: all_bits, carry: 1 }
+  }
+}
+
+inline fn Negation.apply(self, bits: u64, is_negative: Bool) -> u64 {
+  if is_negative { (bits ^ @flip) +% @carry } else { bits }
+}

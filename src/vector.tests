@@ -1,0 +1,46 @@
+import sim
+import ./catalog
+import ./samples
+
+const classic: [u8] = embed "../examples/classic.formats"
+
+type ValueSize = Int where 1 <= it <= 8
+type Count = Int where 0 <= it <= 40
+
+// Runs of zeros and ones make ties, subnormals and unnormalized fractions likely.
+fn any_bytes(count: Size) -> List<u8> {
+  List.filled_by(count, _ => u8(sim.one_of([0, 0, 0xff, 0x80, Sim.below(256), Sim.below(256)])))
+}
+
+test "any format converts as the plain version does" (size: ValueSize, count: Count, _seed: u64) {
+  format = Format {
+    name: "any",
+    layout: samples.any_layout(size),
+    missing_words: List.filled_by(Sim.below(3), _ => WordCode {
+      bits: u64(Sim.below(16)),
+      mask: 0x8f,
+    }),
+    missing_values: List.filled_by(Sim.below(3), _ => Span {
+      low: -1.0,
+      high: F64(Sim.below(3) - 1),
+    }),
+  }
+
+  input = any_bytes(size * count)
+  expect convert(format, input) == plain_convert(format, input)
+}
+
+test "the classic formats convert as the plain version does" (count: Count, _seed: u64) {
+  for format in catalog.parse(classic.utf8_lossy()) {
+    input = any_bytes(format.layout.size() * count)
+    expect convert(format, input) == plain_convert(format, input)
+  }
+}
+
+test "a code is missing at any place in a run" (size: ValueSize, before: Count, after: Count) {
+  layout = samples.any_layout(size)
+  code = any_bytes(size)
+  format = Format { name: "any", missing_words: [WordCode { bits: layout.word(code) }], layout }
+  batch = convert(format, any_bytes(size * before) + code + any_bytes(size * after))
+  expect F64.from_bits(batch.bits[before]).is_nan() and batch.outcomes[before] is :missing
+}
