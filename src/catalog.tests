@@ -1,6 +1,5 @@
 import ./lines { Mistake }
-
-const classic: [u8] = embed "../examples/classic.formats"
+import ./samples
 
 fn read_as(text: Str, name: Str, hex: Str) -> F64 {
   chosen = parse(text).first_where(each => each.name == name) else panic("no such format")
@@ -23,7 +22,7 @@ test "each classic format reads -2.5" {
     ("ieee-single", "000020c0"),
   )
 
-  expect read_as(classic.utf8_lossy(), name, hex) == -2.5
+  expect read_as(samples.classic.utf8_lossy(), name, hex) == -2.5
 }
 
 const vax = """

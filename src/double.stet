@@ -69,3 +69,18 @@ pub fn Exact.of_double(bits: u64) -> Exact {
     scale: max(exponent, 1) - 1075,
   }
 }
+
+// The shortest decimal that reads back as this double.
+pub fn text(bits: u64) -> Text {
+  if bits == sign_bit { "-0" } else { "{F64.from_bits(bits)}" }
+}
+
+// In lowest terms, as in -5*2^-1. In decimal, an exact number could have billions of digits.
+pub Exact is Shown {
+  fn text(self) -> Text {
+    sign = if @is_negative { "-" } else { "" }
+    if @significand == 0 { return "{sign}0" }
+    zeros = @significand.trailing_zeros()
+    "{sign}{@significand >> zeros}*2^{@scale + zeros}"
+  }
+}

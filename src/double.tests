@@ -45,3 +45,8 @@ test "every finite double comes back unchanged" (bits: u64) {
     expect Exact.of_double(bits).to_double() == Converted { bits, outcome: :exact }
   }
 }
+
+test "a finite double's text reads back as the same bits" (other: u64) {
+  bits = each(other, sign_bit)
+  if F64.from_bits(bits).is_finite() { expect text(bits).to_float()?.bits() == bits }
+}

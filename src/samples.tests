@@ -1,8 +1,18 @@
-// Generated layouts, for the other tests. Call these from a test that has parameters.
+// Formats for the other tests.
 import sim
+import ./catalog
+import ./format { Format }
 import ./layout { Coding, Field, Layout, LowestExponent, Point, Sign }
 
-// Any layout of this many bytes, with its bytes and its fields in any order.
+pub const classic: [u8] = embed "../examples/classic.formats"
+
+pub fn classic_format(name: Str) -> Format {
+  formats = catalog.parse(classic.utf8_lossy())
+  formats.first_where(format => format.name == name) else panic("no such format")
+}
+
+// Any layout of this many bytes, with its bytes and its fields in any order. Call it from a test
+// that has parameters.
 pub fn any_layout(size: Int) -> Layout {
   has_sign = Sim.below(8) > 0
   has_exponent_sign = Sim.below(3) == 0

@@ -2,8 +2,6 @@ import sim
 import ./catalog
 import ./samples
 
-const classic: [u8] = embed "../examples/classic.formats"
-
 type ValueSize = Int where 1 <= it <= 8
 type Count = Int where 0 <= it <= 40
 
@@ -31,7 +29,7 @@ test "any format converts as the plain version does" (size: ValueSize, count: Co
 }
 
 test "the classic formats convert as the plain version does" (count: Count, _seed: u64) {
-  for format in catalog.parse(classic.utf8_lossy()) {
+  for format in catalog.parse(samples.classic.utf8_lossy()) {
     input = any_bytes(format.layout.size() * count)
     expect convert(format, input) == plain_convert(format, input)
   }
