@@ -1,0 +1,28 @@
+import ./lines { Mistake }
+import ./samples
+
+fn agrees(value: Str, name: Str, word: u64) -> Bool {
+  format = samples.classic_format(name)
+  parse("1 {value}")[0].agrees_with(format.convert_word(word), format.layout)
+}
+
+test "a reading agrees to as many places as the paper has" {
+  pi = u64(0x4149_0fdb)
+  expect ["3", "3.14", "3.1416"].all(value => agrees(value, "vax-f", pi))
+  expect not ["3.140", "3.1415", "-3.14", "missing"].any(value => agrees(value, "vax-f", pi))
+}
+
+test "a format isn't blamed for digits that it couldn't store" {
+  expect agrees("12345.6789", "ibm-single", each(0x4430_39ad, 0x4430_39ae))
+  expect not agrees("12345.6789", "ibm-single", each(0x4430_39ac, 0x4430_39af))
+}
+
+test "a missing reading agrees with no figure" {
+  expect agrees("missing", "vax-f", 0x8000_0000)
+  expect not agrees("0", "vax-f", 0x8000_0000)
+}
+
+test "a mistake is refused at its line" {
+  line = each("2", "0 3.2", "x 3.2", "2 3,2", "2 3.2 m", "1 3.2", "99999999999999999999 1")
+  expect parse("# ledger\n1 3.2\n{line}") fails Mistake { line_number: 3, .. }
+}
