@@ -6,12 +6,15 @@ import ./catalog
 import ./format { Format }
 import ./lines { Mistake }
 import ./losses { Report }
+import ./paper { Known }
+import ./ranking
 import ./values { Encoding }
 import ./vector
 
 // Rescues measurements from obsolete floating-point formats.
 type Command =
   | convert(formats: cli.File, archive: cli.FileOrDash, Convert)  // write doubles and a loss report
+  | rank(formats: cli.File, archive: cli.File, paper: cli.File, Rank)  // rank formats against paper
 
 data Convert {
   format: Text?,              // which format the archive is in, if FORMATS has several
@@ -21,7 +24,12 @@ data Convert {
   skip: Size = 0,             // the size of the archive's header
 }
 
+data Rank {
+  skip: Size = 0,  // the size of the archive's header
+}
+
 Command is cli.Cli
+Rank is cli.Cli { skip as "--skip BYTES" }
 
 Convert is cli.Cli {
   format as "-f --format NAME",
@@ -43,7 +51,7 @@ fn main() -> u8 {
     match failure {
       io.Error(e) => complain(2, "{e}")
       Failure(:bad_input(message)) => complain(2, message)
-      Failure(:write_failed(message)) => complain(3, message)
+      Failure(:write_failed(message)) => complain(3, "the output is incomplete: {message}")
     }
   }
 }
@@ -55,6 +63,7 @@ fn complain(exit_code: u8, message: Str) -> u8 {
 fn run(command: Command) -> u8 {
   match command {
     :convert(formats, archive, options) => convert(formats, archive, options)
+    :rank(formats, archive, paper_file, options) => rank(formats, archive, paper_file, options)
   }
 }
 
@@ -71,7 +80,7 @@ fn convert(formats: cli.File, archive: cli.FileOrDash, options: Convert) -> u8 {
       stream(chosen, options.encoding, edit reader, edit report, add_values, add_losses)
     })
   }) catch io.Error(e) {
-    fail Failure.write_failed("the output is incomplete: {e}")
+    fail Failure.write_failed("{e}")
   }
 
   io.print_error(report.summary())
@@ -127,6 +136,31 @@ fn refuse_overwrites(formats: cli.File, archive: cli.FileOrDash, options: Conver
 
     taken.push(output)
   }
+}
+
+fn rank(formats: cli.File, archive: cli.File, paper_file: cli.File, options: Rank) -> u8 {
+  candidates = read_formats(formats)
+  readings = read_paper(paper_file)
+  file = io.open(archive.path())
+  trials = candidates.map(candidate => {
+    size = candidate.layout.size()
+    ranking.try_format(candidate, readings, number => {
+      offset = i128(number - 1) * size + options.skip
+      if offset < file.size() { file.read_exact(Int(offset), size) } else { none }
+    })
+  })
+
+  io.with_stdout(add => add(ranking.standings(trials, readings.size))) catch e {
+    fail Failure.write_failed("{e}")
+  }
+
+  0
+}
+
+fn read_paper(file: cli.File) -> List<Known> {
+  readings = paper.parse(io.read_text(file.path())) catch Mistake(e) { fail mistake_in(file, e) }
+  if readings.is_empty() { fail Failure.bad_input("{file.text()} has no readings") }
+  readings
 }
 
 fn read_formats(file: cli.File) -> List<Format> {

@@ -116,3 +116,44 @@ test "a reader that goes away ends the tool with 141" with scenarios {
     expect process.wait_for_exit(1m) == 141
   })
 }
+
+test "ranks formats against the paper, and says where they miss" with scenarios {
+  with_tool(() => {
+    write_file("weir", concat(["HDR", weir]))
+    write_file("paper", "1 3.25\n3 missing\n")
+    expect run_command("rank formats weir paper --skip 3").stdout == """
+      1. vax-d fits 2 of 2
+      2. vax-f fits 1 of 2
+         reading 3 is 3.309999942779541, but the paper has missing
+      3. ibm-single fits 0 of 2
+         reading 1 is 4683743612465316000, but the paper has 3.25
+         reading 3 is 1.9197111325623887e+22, but the paper has missing
+
+      """
+  })
+}
+
+test "formats that the paper can't tell apart are tied, though one is nearer" with scenarios {
+  with_tool(() => {
+    write_file("paper", "1 3.31\n")
+    expect run_command("rank formats weir paper --skip 8").stdout.starts_with(
+      "1. vax-d fits 1 of 1, tied with vax-f\n1. vax-f fits 1 of 1, tied with vax-d\n3. ibm"
+    )
+  })
+}
+
+test "a reading past the archive's end is a miss" with scenarios {
+  number = each(5, Int.max_value())
+  with_tool(() => {
+    write_file("weir", concat([weir, "AB"]))
+    write_file("paper", "{number} 3.31\n")
+    expect run_command("rank formats weir paper").stdout.contains("{number} is past the end")
+  })
+}
+
+test "an empty paper is refused" with scenarios {
+  with_tool(() => {
+    write_file("paper", "# nothing\n")
+    expect run_command("rank formats weir paper") == refusal("paper has no readings")
+  })
+}
