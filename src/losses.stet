@@ -53,7 +53,8 @@ pub fn Report.summary(self) -> Text {
     "{count} {outcome.name}"
   })
 
-  "{@readings.with_noun("reading", "readings")}: {counts.join(", ")}"
+  noun = if @readings == 1 { "reading" } else { "readings" }
+  "{@readings} {noun}: {counts.join(", ")}"
 }
 
 fn Report.add_place(self, index: Int, bytes: [u8], edit rows: Text) {

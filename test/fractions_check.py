@@ -1,0 +1,166 @@
+#!/usr/bin/env python3
+"""Checks the built program's values and loss reports against Python's exact fractions.
+
+It shares nothing with the program, and it's the test that runs the real vector instructions.
+"""
+import csv
+import math
+import os
+import random
+import struct
+import subprocess
+from collections import Counter
+from fractions import Fraction
+
+CODINGS = ["", "ones-complement", "twos-complement"]
+OUTCOMES = ["exact", "rounded", "underflow", "overflow", "missing"]
+rng = random.Random(1)
+
+
+def signed(sign, digits, coding):
+    """The integer that a sign bit and a string of binary digits stand for."""
+    number = int(digits, 2)
+    if sign != "1":
+        return number
+    if coding == "":
+        return -number
+    return number - 2 ** len(digits) + (coding == "ones-complement")
+
+
+class Format:
+    """A random format, whose word is a sign, perhaps an exponent's sign, an exponent and a fraction."""
+
+    def __init__(self, size):
+        self.size = size
+        self.order = rng.sample(range(size), size)
+        self.coding = rng.choice(CODINGS)
+        self.negates_word = self.coding != "" and rng.random() < 0.5
+        self.exponent_coding = rng.choice([None, None, None] + CODINGS)
+        self.signs = 1 if self.exponent_coding is None else 2
+        self.exponent_width = min(rng.choice([5, 8, 11, 12]), 8 * size - self.signs - 4)
+        self.fraction_width = 8 * size - self.signs - self.exponent_width
+        self.bias = 2 ** (self.exponent_width - 1) if self.signs == 1 else 0
+        self.lowest = None
+        if self.coding == "" or self.negates_word:
+            self.lowest = rng.choice([None, "zero", "zero-or-ordinary", "subnormal"])
+        self.base = 2 if self.lowest else rng.choice([2, 4, 8, 16])
+        self.point = rng.choice(["left", "after-first-bit", "right"])
+        self.code = rng.randbytes(size)
+
+    def description(self):
+        top = 8 * self.size - 1
+        lines = [
+            "[random]",
+            f"bytes = {self.size}",
+            f"order = {' '.join(str(at + 1) for at in self.order)}",
+            f"sign = {top} {self.coding} {'word' if self.negates_word else ''}",
+            f"exponent sign = {top - 1} {self.exponent_coding}" if self.signs == 2 else "",
+            f"exponent = {top - self.signs}-{self.fraction_width}",
+            f"bias = {self.bias}",
+            f"base = {self.base}",
+            f"fraction = {self.fraction_width - 1}-0",
+            f"hidden bit = {'yes' if self.lowest else 'no'}",
+            f"lowest exponent = {self.lowest}" if self.lowest else "",
+            f"point = {self.point}",
+            f"missing bytes = {self.code.hex()}",
+        ]
+        return "\n".join(lines)
+
+    def decode(self, stored):
+        """Returns the sign, as 1 or -1, and the exact value."""
+        bits = "".join(f"{stored[at]:08b}" for at in self.order)
+        sign, rest = bits[0], bits[1:]
+        if self.negates_word:
+            rest = f"{abs(signed(sign, rest, self.coding)):064b}"[-len(rest):]
+        digits = rest[-self.fraction_width:]
+        fraction = abs(signed(sign, digits, "" if self.negates_word else self.coding))
+        exponent_digits = rest[self.signs - 1:-self.fraction_width]
+        exponent = signed(rest[:self.signs - 1], exponent_digits, self.exponent_coding)
+
+        lowest = 0 if self.signs == 1 else min(
+            signed("1", digit * self.exponent_width, self.exponent_coding) for digit in "01")
+        if self.lowest == "subnormal" and exponent == lowest:
+            exponent += 1
+        elif self.lowest and exponent == lowest and (self.lowest == "zero" or fraction == 0):
+            fraction = 0
+        elif self.lowest:
+            fraction += 2 ** self.fraction_width
+
+        precision = self.fraction_width + bool(self.lowest)
+        places = {"left": precision, "after-first-bit": precision - 1, "right": 0}[self.point]
+        value = Fraction(fraction, 2 ** places) * Fraction(self.base) ** (exponent - self.bias)
+        return (-1, -value) if sign == "1" else (1, value)
+
+    def expected(self, stored):
+        """Returns the double, the outcome and the exact value."""
+        if stored == self.code:
+            return math.nan, "missing", None
+        sign, value = self.decode(stored)
+        try:
+            nearest = math.copysign(float(value), sign)
+        except OverflowError:
+            return sign * math.inf, "overflow", value
+        if nearest == value:
+            return nearest, "exact", value
+        return nearest, "rounded" if nearest else "underflow", value
+
+
+def parse_exact(text):
+    if not text:
+        return None
+    significand, scale = text.split("*2^")
+    return int(significand) * Fraction(2) ** int(scale)
+
+
+def convert(encoding):
+    arguments = ["convert", "formats", "archive", "--report", "losses", "--as", encoding]
+    return subprocess.run([os.environ["PROGRAM"], *arguments], capture_output=True, check=True)
+
+
+def check(described, readings):
+    with open("formats", "w") as formats, open("archive", "wb") as archive:
+        formats.write(described.description())
+        archive.write(b"".join(readings))
+    expected = [described.expected(stored) for stored in readings]
+    doubles = b"".join(struct.pack("<d", nearest) for nearest, _, _ in expected)
+    assert convert("binary").stdout == doubles
+
+    run = convert("csv")
+    rows = list(csv.reader(run.stdout.decode().splitlines()))[1:]
+    assert [int(number) for number, _ in rows] == list(range(1, len(readings) + 1))
+    assert b"".join(struct.pack("<d", float(value or "nan")) for _, value in rows) == doubles
+
+    with open("losses") as report:
+        rows = list(csv.DictReader(report))
+    lossy = [at for at, (_, outcome, _) in enumerate(expected) if outcome != "exact"]
+    assert [int(row["reading"]) - 1 for row in rows] == lossy
+    for at, row in zip(lossy, rows):
+        nearest, outcome, value = expected[at]
+        error = Fraction(nearest) - value if math.isfinite(nearest) else None
+        assert (int(row["offset"]), row["bytes"]) == (at * described.size, readings[at].hex()), row
+        assert (row["loss"], repr(float(row["written"] or "nan"))) == (outcome, repr(nearest)), row
+        assert (parse_exact(row["exact"]), parse_exact(row["error"])) == (value, error), row
+
+    counts = Counter(outcome for _, outcome, _ in expected)
+    summary = ", ".join(f"{counts[outcome]} {outcome}" for outcome in OUTCOMES)
+    assert run.stderr.decode() == f"{len(readings)} readings: {summary}\n"
+    return counts
+
+
+def any_reading(size):
+    return bytes(rng.choice([0, 0x80, 0xFF, *rng.randbytes(3)]) for _ in range(size))
+
+
+seen = Counter()
+for trial in range(200):
+    described = Format(min(1 + trial % 10, 8))
+    count = rng.randrange(4096, 5000) if trial < 10 else rng.randrange(1, 600)  # Some span batches.
+    readings = [any_reading(described.size) for _ in range(count)]
+    readings.insert(rng.randrange(count + 1), described.code)
+    try:
+        seen += check(described, readings)
+    except Exception:
+        print(described.description())
+        raise
+
+assert all(seen[outcome] > 100 for outcome in OUTCOMES), seen
