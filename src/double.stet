@@ -32,6 +32,12 @@ pub fn Exact.to_double(self) -> Converted {
 }
 
 pub fn round_magnitude(significand: u64, scale: Scale) -> Converted {
+  claim result.bits <= infinity
+  claim if result.bits < infinity {
+    (result.outcome is :exact)
+      == is_same_magnitude(Exact { significand, scale }, Exact.of_double(result.bits))
+  }
+
   if significand == 0 { return Converted { bits: 0, outcome: :exact } }
 
   // The doubles near this number are 2^spacing apart.
@@ -43,20 +49,45 @@ pub fn round_magnitude(significand: u64, scale: Scale) -> Converted {
   bits = (u64(spacing - min_scale) << 52) + steps
   if bits == 0 { return Converted { bits, outcome: :underflow } }
   if bits == infinity { return Converted { bits, outcome: :overflow } }
+
+  spec written = Exact.of_double(bits)
+  prove steps <= 1 << 53 and (spacing == min_scale or steps >= 1 << 52) by {
+    cases significand.bit_width()
+  }
+
+  prove if steps < 1 << 53 { written.significand == steps and written.scale == spacing }
+  prove if steps == 1 << 53 {
+    written.significand == 1 << 52 and written.scale == spacing + 1
+  }
+
+  proof shift_of_sum(max(spacing - scale, 0), 1)
   Converted { bits, outcome: if is_exact { :exact } else { :rounded } }
 }
 
 // Returns the whole number nearest to n / 2^count, with ties to even, and whether it's exact.
 pub fn drop_bits(n: u64, count: Int) -> (u64, Bool) {
   require count > -precision
+  claim if count <= 0 { result.0 == n * (1 << -count) and result.1 }
+  claim if count > 0 { is_nearest_even(result.0, n, 1 << count) }
+  claim if count > 0 { result.1 == (result.0 * (1 << count) == n) }
 
   if count <= 0 { return (n << -count, true) }
-  if count > 64 { return (0, n == 0) }
+  if count > 64 {
+    proof shift_of_sum(65, count - 65)
+    return (0, n == 0)
+  }
+
   divisor = i128(1) << count
   quotient = i128(n) / divisor
   remainder = i128(n) % divisor
   rounds_up = 2 * remainder > divisor or (2 * remainder == divisor and quotient % 2 == 1)
   (u64(if rounds_up { quotient + 1 } else { quotient }), remainder == 0)
+}
+
+// Whether `steps` steps of this size come within half a step of n, and are even in a tie.
+spec fn is_nearest_even(steps: Int, n: Int, step: Int) -> Bool {
+  twice_error = 2 * max(steps * step - n, n - steps * step)
+  twice_error < step or (twice_error == step and steps % 2 == 0)
 }
 
 // The value of a finite double, as IEEE 754 defines it.
@@ -67,6 +98,40 @@ pub fn Exact.of_double(bits: u64) -> Exact {
     is_negative: bits >= sign_bit,
     significand: if exponent == 0 { fraction } else { fraction + (1 << 52) },
     scale: max(exponent, 1) - 1075,
+  }
+}
+
+// A number that a double holds comes out as that double, however many zeros end its significand.
+pub proof fn doubles_convert_exactly(bits: u64, significand: u64, scale: Scale) {
+  require bits < infinity
+  require is_same_magnitude(Exact { significand, scale }, Exact.of_double(bits))
+  claim round_magnitude(significand, scale) == Converted { bits, outcome: :exact }
+
+  held = Exact.of_double(bits)
+  if significand != 0 {
+    if scale >= held.scale {
+      shift_adds_width(significand, scale - held.scale, held.significand)
+    } else {
+      shift_adds_width(held.significand, held.scale - scale, significand)
+    }
+  }
+}
+
+spec fn is_same_magnitude(a: Exact, b: Exact) -> Bool {
+  if a.scale >= b.scale {
+    a.significand * (1 << (a.scale - b.scale)) == b.significand
+  } else {
+    b.significand * (1 << (b.scale - a.scale)) == a.significand
+  }
+}
+
+pub proof fn shift_adds_width(n: u64, count: Int, shifted: u64) {
+  require count >= 0, shifted == n * (1 << count)
+  claim n == 0 or (count < 64 and shifted.bit_width() == n.bit_width() + count)
+
+  if n != 0 {
+    prove count < 64
+    prove shifted.bit_width() == n.bit_width() + count by { cases count }
   }
 }
 

@@ -21,6 +21,15 @@ pub data Batch { bits: List<u64>, outcomes: List<Outcome> } where bits.size == o
 pub inline fn WordCode.matches(self, word: u64) -> Bool { word & @mask == @bits }
 
 pub fn Format.convert_word(self, word: u64) -> Converted {
+  // A word that's a code gives no number, and no word gives a number that's a code.
+  claim every code in @missing_words {
+    if word & code.mask == code.bits { result.bits == double.nan }
+  }
+
+  claim every span in @missing_values {
+    result.bits == double.nan or not (span.low <= F64.from_bits(result.bits) <= span.high)
+  }
+
   converted = @layout.decode(word).to_double()
   is_missing = @missing_words.any(code => code.matches(word))
     or @missing_values.any(span => span.has(F64.from_bits(converted.bits)))

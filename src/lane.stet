@@ -10,6 +10,9 @@ const field_offset = 1023 + 63 - 1
 
 // Shifts the leading bit up to bit 63 in six fixed steps, and returns how far it moved.
 inline fn normalize(significand: u64) -> (u64, Shift) {
+  claim result.0 == significand * (1 << result.1)
+  claim significand == 0 or result.0 >= 1 << 63
+
   var top = significand, moved = 0
   (top, moved) = shift_if_room(top, moved, 32)
   (top, moved) = shift_if_room(top, moved, 16)
@@ -31,6 +34,8 @@ inline fn shift_if_room(top: u64, moved: Shift, step: Int) -> (u64, Int) {
 // Shifts right to the nearest whole number, with ties to even, and returns whether that was exact.
 inline fn shift_rounded(top: u64, count: Int) -> (u64, Bool) {
   require 1 <= count <= 64
+  claim result.0 == nearest(top, 1 << count)
+  claim result.1 == (top % (1 << count) == 0)
 
   halves = top >> (count - 1)
   sticky: u64 = if halves <<% (count - 1) != top { 1 } else { 0 }
@@ -39,14 +44,16 @@ inline fn shift_rounded(top: u64, count: Int) -> (u64, Bool) {
 }
 
 pub inline fn round(significand: u64, scale: Scale) -> Converted {
-  tested claim result == double.round_magnitude(significand, scale)
+  claim result == double.round_magnitude(significand, scale)
 
   (top, moved) = normalize(significand)
+  prove significand == 0 or moved == 64 - significand.bit_width() by { cases moved }
   field = scale - moved + field_offset
 
   // A normal double drops 11 of the 64 bits, and a subnormal one drops more.
   dropped = 11 + max(-field, 0)
   (kept, is_exact) = shift_rounded(top, min(dropped, 64))
+  proof normalizing_keeps_rounding(significand, top, moved, min(dropped, 64))
   packed = (u64(max(field, 0)) <<% 52) +% kept
   bits = if (significand == 0) | (dropped > 64) {
     0
@@ -74,11 +81,44 @@ pub inline fn round(significand: u64, scale: Scale) -> Converted {
 
 // A shorter `round`, for a number that's zero or is held exactly by a normal double.
 pub inline fn pack(significand: u64, scale: Scale) -> u64 {
-  tested claim if significand <= 1 << 53 and -1022 <= scale <= 970 {
+  claim if significand <= 1 << 53 and -1022 <= scale <= 970 {
     double.round_magnitude(significand, scale) == Converted { bits: result, outcome: :exact }
   }
 
   (top, moved) = normalize(significand)
+  prove significand == 0 or moved == 64 - significand.bit_width() by { cases moved }
+  proof normalizing_keeps_rounding(significand, top, moved, 11)
   packed = (u64.wrap(scale - moved + field_offset) <<% 52) +% (top >> 11)
   if significand == 0 { 0 } else { packed }
+}
+
+// The whole number nearest to n / divisor, with ties to even.
+spec fn nearest(n: Int, divisor: Int) -> Int {
+  require divisor > 0
+
+  twice_rest = 2 * (n % divisor)
+  rounds_up = twice_rest > divisor or (twice_rest == divisor and n / divisor % 2 == 1)
+  if rounds_up { n / divisor + 1 } else { n / divisor }
+}
+
+proof fn normalizing_keeps_rounding(significand: u64, top: u64, moved: Shift, count: Int) {
+  require 11 <= count <= 64, count - moved > -53, top == significand * (1 << moved)
+  claim shift_rounded(top, count) == double.drop_bits(significand, count - moved)
+
+  if count > moved {
+    shift_of_sum(count - moved, moved)
+    common_factor_cancels(significand, 1 << (count - moved), 1 << moved)
+  } else {
+    shift_of_sum(moved - count, count)
+    common_factor_cancels(significand * (1 << (moved - count)), 1, 1 << count)
+  }
+}
+
+proof fn common_factor_cancels(n: Int, divisor: Int, factor: Int) {
+  require n >= 0, divisor > 0, factor > 0
+  claim nearest(n * factor, divisor * factor) == nearest(n, divisor)
+  claim ((n * factor) % (divisor * factor) == 0) == (n % divisor == 0)
+
+  prove (n * factor) / (divisor * factor) == n / divisor
+  prove (n * factor) % (divisor * factor) == (n % divisor) * factor
 }
