@@ -1,7 +1,9 @@
 // A layout as masks and counts, so that a vector lane reads every layout with the same
 // instructions, and no branches. The ranges here keep guards out of the vector loops.
-import ./double { Exact }
-import ./layout { Bit, Coding, DigitWidth, Layout, max_exponent_width, sign_mask }
+import ./double { Exact, Scale }
+import ./layout {
+  Bit, Coding, DigitWidth, Field, Layout, max_exponent_width, negate_word, sign_mask,
+}
 
 type ExponentBits = u64 where it < 1 << max_exponent_width
 type Offset = Int where -(1 << 38) <= it <= 1 << 38
@@ -32,7 +34,7 @@ pub type Decoder {
 
   // A special word has no hidden bit, keeps only these bits of its fraction, and gets this scale.
   special_bits: u64,
-  special_scale: double.Scale,
+  special_scale: Scale,
 }
 
 // Undoes a coding: a complement flips bits, and two's complement then adds one.
@@ -66,19 +68,23 @@ pub inline fn Decoder.decode(self, word: u64) -> Exact {
   is_negative = word & @sign != 0
   fields = @word_negation.apply(word & @magnitude, is_negative)
   fraction = @fraction_negation.apply((fields >> @fraction_low) & @fraction_max, is_negative)
+  Exact { ..@value(fields, fraction), is_negative }
+}
 
-  has_negative_exponent = fields & @exponent_sign != 0
-  flip = if has_negative_exponent { @negative_flip } else { 0 }
-  exponent = ((fields >> @exponent_low) ^ flip) & @exponent_max
-  offset = if has_negative_exponent { @lowest_scale } else { @scale_at_zero }
-  scale = Int(exponent) * @digit_width + offset
-
+inline fn Decoder.value(self, fields: u64, fraction: u64) -> Exact {
+  scale = @scale(fields)
   is_special = (scale == @lowest_scale) & (fraction & @ordinary_bits == 0)
   Exact {
-    is_negative,
     significand: if is_special { fraction & @special_bits } else { fraction | @hidden_bit },
     scale: if is_special { @special_scale } else { scale },
   }
+}
+
+inline fn Decoder.scale(self, fields: u64) -> Scale {
+  is_negative = fields & @exponent_sign != 0
+  flip = if is_negative { @negative_flip } else { 0 }
+  digits = ((fields >> @exponent_low) ^ flip) & @exponent_max
+  Int(digits) * @digit_width + (if is_negative { @lowest_scale } else { @scale_at_zero })
 }
 
 fn Negation.new(coding: Coding, all_bits: u64) -> Negation {
@@ -91,4 +97,60 @@ fn Negation.new(coding: Coding, all_bits: u64) -> Negation {
 
 inline fn Negation.apply(self, bits: u64, is_negative: Bool) -> u64 {
   if is_negative { (bits ^ @flip) +% @carry } else { bits }
+}
+
+pub proof fn decodes_as_the_plain_version(layout: Layout, word: u64) {
+  claim Decoder(layout).decode(word) == layout.decode(word)
+
+  decoder = Decoder(layout)
+  fields = decoder.word_negation.apply(word & decoder.magnitude, word & decoder.sign != 0)
+  masking_keeps_field(layout.fraction, word, layout.exponent.mask() | decoder.exponent_sign)
+  masking_keeps_field(layout.exponent, word, layout.fraction.mask() | decoder.exponent_sign)
+  prove decoder.magnitude == layout.fraction.mask() | decoder.exponent_sign | layout.exponent.mask()
+  prove word & decoder.magnitude & decoder.exponent_sign == word & decoder.exponent_sign
+  if word & decoder.sign == 0 {
+    prove layout.fraction.read(fields) == layout.fraction.read(word)
+    prove layout.read_exponent(fields) == layout.read_exponent(word)
+    values_agree(layout, fields, layout.fraction.read(word))
+  } else {
+    fraction = decoder.fraction_negation.apply(layout.fraction.read(fields), true)
+    flipping_counts_down(layout.fraction, fields >> layout.fraction.low)
+    negations_agree(word & layout.magnitude_mask(), layout.word_coding())
+    prove fields == negate_word(word & layout.magnitude_mask(), layout.word_coding())
+    prove fraction == layout.fraction.read_negative(fields, layout.fraction_coding())
+    values_agree(layout, fields, fraction)
+  }
+}
+
+proof fn values_agree(layout: Layout, fields: u64, fraction: u64) {
+  claim Decoder(layout).value(fields, fraction) == layout.value(fields, fraction)
+
+  prove fraction & u64.max_value() == fraction and fraction & 0 == 0 and fraction | 0 == fraction
+
+  exponent = layout.read_exponent(fields)
+  flipping_counts_down(layout.exponent, fields >> layout.exponent.low)
+  prove Decoder(layout).scale(fields) == layout.scale(exponent)
+  prove (layout.scale(exponent) == layout.scale(layout.min_exponent()))
+    == (exponent == layout.min_exponent())
+  prove Decoder(layout).value(fields, fraction) == layout.value(fields, fraction) by {
+    cases layout.hidden_bit is none
+    cases layout.hidden_bit == :zero
+    cases layout.hidden_bit == :subnormal
+  }
+}
+
+proof fn negations_agree(word: u64, coding: Coding) {
+  claim Negation(coding, u64.max_value()).apply(word, true) == negate_word(word, coding)
+}
+
+proof fn masking_keeps_field(field: Field, word: u64, others: u64) {
+  claim ((word & (others | field.mask())) >> field.low) & field.max_value()
+    == (word >> field.low) & field.max_value()
+}
+
+proof fn flipping_counts_down(field: Field, bits: u64) {
+  claim (bits & field.max_value()) ^ field.max_value()
+    == field.max_value() - (bits & field.max_value())
+  claim (bits ^ field.max_value()) & field.max_value()
+    == field.max_value() - (bits & field.max_value())
 }

@@ -47,7 +47,7 @@ pub data Layout {
 pub fn Field.width(self) -> Int { @high - @low + 1 }
 pub fn Field.max_value(self) -> u64 { u64.max_value() >> (64 - @width()) }
 pub fn Field.mask(self) -> u64 { @max_value() << @low }
-fn Field.read(self, word: u64) -> u64 { (word >> @low) & @max_value() }
+pub fn Field.read(self, word: u64) -> u64 { (word >> @low) & @max_value() }
 
 pub fn Layout.size(self) -> Int { @order.size }
 
@@ -106,7 +106,7 @@ pub fn Layout.decode(self, word: u64) -> Exact {
 }
 
 // The value of a fraction, at the exponent that's in `word`.
-fn Layout.value(self, word: u64, fraction: u64) -> Exact {
+pub fn Layout.value(self, word: u64, fraction: u64) -> Exact {
   exponent = @read_exponent(word)
   scale = @scale(exponent)
   lowest = @hidden_bit else return Exact { significand: fraction, scale }
@@ -121,7 +121,7 @@ fn Layout.value(self, word: u64, fraction: u64) -> Exact {
   Exact { significand: (u64(1) << @fraction.width()) | fraction, scale }
 }
 
-fn Layout.read_exponent(self, word: u64) -> Int {
+pub fn Layout.read_exponent(self, word: u64) -> Int {
   if @exponent_sign is some(sign) and word & sign_mask(sign) != 0 {
     return -Int(@exponent.read_negative(word, sign.coding))
   }
@@ -130,7 +130,7 @@ fn Layout.read_exponent(self, word: u64) -> Int {
 }
 
 // The magnitude of a field whose sign bit is set.
-fn Field.read_negative(self, word: u64, coding: Coding) -> u64 {
+pub fn Field.read_negative(self, word: u64, coding: Coding) -> u64 {
   match coding {
     :magnitude => @read(word)
     :ones_complement => @max_value() - @read(word)
@@ -138,7 +138,7 @@ fn Field.read_negative(self, word: u64, coding: Coding) -> u64 {
   }
 }
 
-fn negate_word(word: u64, coding: Coding) -> u64 {
+pub fn negate_word(word: u64, coding: Coding) -> u64 {
   match coding {
     :magnitude => word
     :ones_complement => ~word

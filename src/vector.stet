@@ -70,6 +70,13 @@ fn is_lossless(layout: Layout) -> Bool {
     and layout.scale(layout.max_exponent()) <= 970
 }
 
+// These are the numbers for which `lane.pack` gives the plain version's answer.
+pub proof fn lossless_values_can_be_packed(layout: Layout, word: u64) {
+  require is_lossless(layout)
+  claim layout.decode(word).significand <= 1 << 53
+  claim -1022 <= layout.decode(word).scale <= 970
+}
+
 simd fn pack_all(decoder: Decoder, words: [u64], edit bits: [u64]) {
   require bits.size == words.size
 
