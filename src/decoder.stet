@@ -107,9 +107,7 @@ pub proof fn decodes_as_the_plain_version(layout: Layout, word: u64) {
   masking_keeps_field(layout.fraction, word, layout.exponent.mask() | decoder.exponent_sign)
   masking_keeps_field(layout.exponent, word, layout.fraction.mask() | decoder.exponent_sign)
   prove decoder.magnitude == layout.fraction.mask() | decoder.exponent_sign | layout.exponent.mask()
-  prove word & decoder.magnitude & decoder.exponent_sign == word & decoder.exponent_sign
   if word & decoder.sign == 0 {
-    prove layout.fraction.read(fields) == layout.fraction.read(word)
     prove layout.read_exponent(fields) == layout.read_exponent(word)
     values_agree(layout, fields, layout.fraction.read(word))
   } else {
@@ -118,7 +116,7 @@ pub proof fn decodes_as_the_plain_version(layout: Layout, word: u64) {
     negations_agree(word & layout.magnitude_mask(), layout.word_coding())
     prove fields == negate_word(word & layout.magnitude_mask(), layout.word_coding())
     prove fraction == layout.fraction.read_negative(fields, layout.fraction_coding())
-    values_agree(layout, fields, fraction)
+    values_agree(layout, fields, fraction)  // Once negated, the fields are read like any others.
   }
 }
 
@@ -130,13 +128,6 @@ proof fn values_agree(layout: Layout, fields: u64, fraction: u64) {
   exponent = layout.read_exponent(fields)
   flipping_counts_down(layout.exponent, fields >> layout.exponent.low)
   prove Decoder(layout).scale(fields) == layout.scale(exponent)
-  prove (layout.scale(exponent) == layout.scale(layout.min_exponent()))
-    == (exponent == layout.min_exponent())
-  prove Decoder(layout).value(fields, fraction) == layout.value(fields, fraction) by {
-    cases layout.hidden_bit is none
-    cases layout.hidden_bit == :zero
-    cases layout.hidden_bit == :subnormal
-  }
 }
 
 proof fn negations_agree(word: u64, coding: Coding) {

@@ -51,16 +51,9 @@ pub fn round_magnitude(significand: u64, scale: Scale) -> Converted {
   if bits == infinity { return Converted { bits, outcome: :overflow } }
 
   spec written = Exact.of_double(bits)
-  prove steps <= 1 << 53 and (spacing == min_scale or steps >= 1 << 52) by {
-    cases significand.bit_width()
-  }
-
+  prove steps <= 1 << 53 and (spacing == min_scale or steps >= 1 << 52)
   prove if steps < 1 << 53 { written.significand == steps and written.scale == spacing }
-  prove if steps == 1 << 53 {
-    written.significand == 1 << 52 and written.scale == spacing + 1
-  }
 
-  proof shift_of_sum(max(spacing - scale, 0), 1)
   Converted { bits, outcome: if is_exact { :exact } else { :rounded } }
 }
 
@@ -129,10 +122,7 @@ pub proof fn shift_adds_width(n: u64, count: Int, shifted: u64) {
   require count >= 0, shifted == n * (1 << count)
   claim n == 0 or (count < 64 and shifted.bit_width() == n.bit_width() + count)
 
-  if n != 0 {
-    prove count < 64
-    prove shifted.bit_width() == n.bit_width() + count by { cases count }
-  }
+  if n != 0 { prove count < 64 }
 }
 
 // The shortest decimal that reads back as this double.

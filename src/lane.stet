@@ -47,7 +47,7 @@ pub inline fn round(significand: u64, scale: Scale) -> Converted {
   claim result == double.round_magnitude(significand, scale)
 
   (top, moved) = normalize(significand)
-  prove significand == 0 or moved == 64 - significand.bit_width() by { cases moved }
+  prove significand == 0 or moved == 64 - significand.bit_width()
   field = scale - moved + field_offset
 
   // A normal double drops 11 of the 64 bits, and a subnormal one drops more.
@@ -86,7 +86,7 @@ pub inline fn pack(significand: u64, scale: Scale) -> u64 {
   }
 
   (top, moved) = normalize(significand)
-  prove significand == 0 or moved == 64 - significand.bit_width() by { cases moved }
+  prove significand == 0 or moved == 64 - significand.bit_width()
   proof normalizing_keeps_rounding(significand, top, moved, 11)
   packed = (u64.wrap(scale - moved + field_offset) <<% 52) +% (top >> 11)
   if significand == 0 { 0 } else { packed }
@@ -106,10 +106,8 @@ proof fn normalizing_keeps_rounding(significand: u64, top: u64, moved: Shift, co
   claim shift_rounded(top, count) == double.drop_bits(significand, count - moved)
 
   if count > moved {
-    shift_of_sum(count - moved, moved)
     common_factor_cancels(significand, 1 << (count - moved), 1 << moved)
   } else {
-    shift_of_sum(moved - count, count)
     common_factor_cancels(significand * (1 << (moved - count)), 1, 1 << count)
   }
 }
@@ -118,7 +116,4 @@ proof fn common_factor_cancels(n: Int, divisor: Int, factor: Int) {
   require n >= 0, divisor > 0, factor > 0
   claim nearest(n * factor, divisor * factor) == nearest(n, divisor)
   claim ((n * factor) % (divisor * factor) == 0) == (n % divisor == 0)
-
-  prove (n * factor) / (divisor * factor) == n / divisor
-  prove (n * factor) % (divisor * factor) == (n % divisor) * factor
 }
