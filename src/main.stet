@@ -120,21 +120,18 @@ fn choose(formats: [Format], wanted: Text?) -> Format {
 }
 
 fn refuse_overwrites(formats: cli.File, archive: cli.FileOrDash, options: Convert) {
-  var taken: List<cli.File> = [formats]
-  if archive.file() is some(file) { taken.push(file) }
+  var taken: List<Path> = [formats.path(), archive.path() else "/dev/stdin"]
   var outputs: List<cli.File> = [options.report]
   if options.out is some(file) { outputs.push(file) }
 
   for output in outputs {
     // `is_within` also matches two names for a file that doesn't exist yet.
-    if taken.any(
-      file => io.is_same_file(output.path(), file.path())
-        or io.is_within(output.path(), file.path())
-    ) {
+    path = output.path()
+    if taken.any(other => io.is_same_file(path, other) or io.is_within(path, other)) {
       fail Failure.bad_input("{output.text()} is named twice, and would be overwritten")
     }
 
-    taken.push(output)
+    taken.push(path)
   }
 }
 

@@ -10,3 +10,10 @@ printf 'reading,value\n1,3.25\n2,3.31\n3,\n4,4.5\n' | diff - values.csv
 
 "$PROGRAM" rank "$examples/gauge.formats" "$examples/weir.dat" "$examples/weir.paper" > ranks
 [ "$(head -n 1 ranks)" = '1. vax-d fits 3 of 3' ]
+
+# An archive isn't overwritten, even if it arrives on standard input.
+cp "$examples/weir.dat" weir
+code=0
+"$PROGRAM" convert "$examples/gauge.formats" - -f vax-d -r losses.csv -o weir < weir || code=$?
+[ "$code" -eq 2 ]
+cmp weir "$examples/weir.dat"
