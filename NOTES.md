@@ -17,3 +17,18 @@
 5. Every reading that wasn't carried over exactly is in the loss report, and no other is.
 6. Formats that fit the paper readings equally well are reported as tied, in whatever order they
    were described.
+
+## Other rules
+- A reading that would round to the same double as a `missing value` is missing too.
+- A `missing value` outside the format's range, or a double's, is refused. Give its word instead.
+- A zero keeps its sign bit, and `missing value = 0` covers both zeros.
+- Bits that belong to no field don't change a value, but a `missing word` or `missing bytes` does
+  compare them.
+- No format has infinities, NaNs or reserved operands unless they're described as missing codes.
+- A description is refused if a setting is unknown, repeated or left out, if fields overlap, if the
+  fraction is shorter than a digit, or if a hidden bit goes with a base above 2 or with a fraction
+  that's complemented by itself.
+- An output may not be an input or the other output. Each is saved whole or not at all, the report
+  first, so a failed run can leave a new report beside old values.
+- `rank` needs its archive to be a file, not a pipe. A paper reading past its end is a miss.
+- A paper that has no readings, or gives one twice, is refused. Tied formats are listed by name.
