@@ -1,8 +1,8 @@
 // The loss report: a CSV row for each reading that wasn't carried over exactly.
 import codec
 import ./double { Converted, Exact, Outcome }
-import ./format { Batch }
 import ./layout { Layout }
+import ./vector { Block }
 
 pub const header = "reading,offset,bytes,loss,exact,written,error\n"
 
@@ -16,25 +16,22 @@ pub type Report {
 
 pub fn Report.new(take layout: Layout, start: Size) -> Report { Report { layout, start } }
 
-// Counts the archive's next readings, which `batch` was converted from, and returns their rows.
-pub fn Report.add(edit self, input: [u8], batch: Batch) -> Text {
-  require input.size == batch.bits.size * @layout.size()
-
-  size = @layout.size()
+// Counts the archive's next readings, and returns their rows.
+pub fn Report.add(edit self, block: Block) -> Text {
   var rows = ""
-  for at, outcome in batch.outcomes {
-    if outcome is :exact { continue }
-    bytes = input[at * size..][..size]
+  block.each_loss(at => {
+    bytes = block.stored[at * block.value_size..][..block.value_size]
+    outcome = block.outcomes[at]
     @losses.increment(outcome)
     @add_place(@readings + at, bytes, edit rows)
     add_loss(
       @layout.decode(@layout.word(bytes)),
-      Converted { bits: batch.bits[at], outcome },
+      Converted { bits: block.bits[at], outcome },
       edit rows,
     )
-  }
+  })
 
-  @readings += batch.bits.size
+  @readings += block.count
   rows
 }
 

@@ -9,7 +9,7 @@ import ./losses { Report }
 import ./paper { Known }
 import ./ranking
 import ./values { Encoding }
-import ./vector
+import ./vector { Block, block_size }
 
 // Rescues measurements from obsolete floating-point formats.
 type Command =
@@ -41,9 +41,6 @@ Convert is cli.Cli {
 
 // The ways that a run can fail. Each one holds the message for the user.
 type Failure = bad_input(Text) | write_failed(Text)
-
-// Few enough readings that a batch stays in the processor's cache between passes.
-const batch_size = 2048
 
 fn main() -> u8 {
   command = cli.read<Command>("rescue") catch e { return cli.report(e) }
@@ -98,14 +95,16 @@ fn stream(
   add_values(encoding.header)
   add_losses(losses.header)
   size = chosen.layout.size()
+  var block = Block(chosen), encoded = List<u8>()
   loop {
-    available = reader.fill(batch_size * size) catch e { fail Failure.bad_input("{e}") }
+    available = reader.fill(block_size * size) catch e { fail Failure.bad_input("{e}") }
     if available < size { break }
-    used = min(available / size, batch_size) * size
-    input = reader.buffered()[..used]
-    batch = vector.convert(chosen, input)
-    add_values(encoding.encode(batch, report.readings + 1))
-    add_losses(report.add(input, batch))
+    used = min(available / size, block_size) * size
+    block.convert(reader.buffered()[..used])
+    encoded.clear()
+    encoding.add(block, report.readings, edit encoded)
+    add_values(encoded)
+    add_losses(report.add(block))
     reader.skip(used)
   }
 

@@ -1,33 +1,24 @@
 // The ways that converted readings are written.
 import ./double
-import ./format { Batch }
+import ./vector { Block }
 
 pub table Encoding | header: Str {
   csv              | "reading,value\n"
   binary           | ""
 }
 
-// `first_number` is the number of the batch's first reading in the archive.
-pub fn Encoding.encode(self, batch: Batch, first_number: Int) -> List<u8> {
+// Adds a block's values. `index` is the number of readings before it in the archive.
+pub fn Encoding.add(self, block: Block, index: Size, edit out: List<u8>) {
   match self {
-    :csv => csv_rows(batch, first_number).into_bytes()
-    :binary => little_endian(batch.bits)
+    :csv => add_rows(block, index, edit out)
+    :binary => out.put_le64s(block.bits[..block.count], bits => bits)
   }
 }
 
-fn csv_rows(batch: Batch, first_number: Int) -> Text {
-  var rows = ""
-  for at, bits in batch.bits {
-    rows.add("{first_number + at},")
-    if batch.outcomes[at] is not :missing { rows.add(double.text(bits)) }
-    rows.push('\n')
+fn add_rows(block: Block, index: Size, edit out: List<u8>) {
+  for at, bits in block.bits[..block.count] {
+    out.extend("{index + at + 1},")
+    if bits != double.nan { out.extend(double.text(bits)) }
+    out.push('\n')
   }
-
-  rows
-}
-
-simd fn little_endian(doubles: [u64]) -> List<u8> {
-  var bytes = List.filled(8 * doubles.size, u8(0))
-  for at, bits in doubles { bytes.store_le64(8 * at, bits) }
-  bytes
 }

@@ -2,15 +2,14 @@ import sim
 import ./catalog
 import ./samples
 
-type ValueSize = Int where 1 <= it <= 8
-type Count = Int where 0 <= it <= 40
+type Run = Int where 0 <= it <= 40
 
 // Runs of zeros and ones make ties, subnormals and unnormalized fractions likely.
 fn any_bytes(count: Size) -> List<u8> {
   List.filled_by(count, _ => u8(sim.one_of([0, 0, 0xff, 0x80, Sim.below(256), Sim.below(256)])))
 }
 
-test "any format converts as the plain version does" (size: ValueSize, count: Count, _seed: u64) {
+test "any format converts as the plain version does" (size: ValueSize, count: Run, _seed: u64) {
   format = Format {
     name: "any",
     layout: samples.any_layout(size),
@@ -24,18 +23,18 @@ test "any format converts as the plain version does" (size: ValueSize, count: Co
     }),
   }
 
-  input = any_bytes(size * count)
+  input = any_bytes(size * sim.one_of([count, block_size + count]))
   expect convert(format, input) == plain_convert(format, input)
 }
 
-test "the classic formats convert as the plain version does" (count: Count, _seed: u64) {
+test "the classic formats convert as the plain version does" (count: Run, _seed: u64) {
   for format in catalog.parse(samples.classic.utf8_lossy()) {
     input = any_bytes(format.layout.size() * count)
     expect convert(format, input) == plain_convert(format, input)
   }
 }
 
-test "a code is missing at any place in a run" (size: ValueSize, before: Count, after: Count) {
+test "a code is missing at any place in a run" (size: ValueSize, before: Run, after: Run) {
   layout = samples.any_layout(size)
   code = any_bytes(size)
   format = Format { name: "any", missing_words: [WordCode { bits: layout.word(code) }], layout }
