@@ -3,11 +3,13 @@ import cli
 import io
 import system
 import ./catalog
+import ./counter { Counter }
 import ./format { Format }
 import ./lines { Mistake }
 import ./losses { Report }
 import ./paper { Known }
 import ./ranking
+import ./shortest { Texts }
 import ./values { Encoding }
 import ./vector { Block, block_size }
 
@@ -95,14 +97,21 @@ fn stream(
   add_values(encoding.header)
   add_losses(losses.header)
   size = chosen.layout.size()
-  var block = Block(chosen), encoded = List<u8>()
+  var block = Block(chosen), texts = Texts(), numbers = Counter(), encoded = List<u8>()
   loop {
     available = reader.fill(block_size * size) catch e { fail Failure.bad_input("{e}") }
     if available < size { break }
     used = min(available / size, block_size) * size
     block.convert(reader.buffered()[..used])
     encoded.clear()
-    encoding.add(block, report.readings, edit encoded)
+    match encoding {
+      :binary => values.add_doubles(block, edit encoded)
+      :csv => {
+        texts.write(block.bits, block.count)
+        values.add_rows(block, texts, report.readings, edit numbers, edit encoded)
+      }
+    }
+
     add_values(encoded)
     add_losses(report.add(block))
     reader.skip(used)

@@ -1,5 +1,6 @@
 // The ways that converted readings are written.
-import ./double
+import ./counter { Counter }
+import ./shortest { Texts }
 import ./vector { Block }
 
 pub table Encoding | header: Str {
@@ -7,18 +8,40 @@ pub table Encoding | header: Str {
   binary           | ""
 }
 
-// Adds a block's values. `index` is the number of readings before it in the archive.
-pub fn Encoding.add(self, block: Block, index: Size, edit out: List<u8>) {
-  match self {
-    :csv => add_rows(block, index, edit out)
-    :binary => out.put_le64s(block.bits[..block.count], bits => bits)
-  }
+const row_room = counter.room + shortest.room + 1
+
+pub fn add_doubles(block: Block, edit out: List<u8>) {
+  out.put_le64s(block.bits[..block.count], bits => bits)
 }
 
-fn add_rows(block: Block, index: Size, edit out: List<u8>) {
-  for at, bits in block.bits[..block.count] {
-    out.extend("{index + at + 1},")
-    if bits != double.nan { out.extend(double.text(bits)) }
-    out.push('\n')
+// Adds a CSV row for each reading. `index` is the number of readings before them in the archive.
+pub fn add_rows(
+  block: Block,
+  texts: Texts,
+  index: Size,
+  edit numbers: Counter,
+  edit out: List<u8>,
+) {
+  start = out.size
+  out.grow_by(block.count * row_room, 0)
+  out.truncate(start + put_rows(block, texts, index, edit numbers, edit out[start..]))
+}
+
+simd fn put_rows(
+  block: Block,
+  texts: Texts,
+  index: Size,
+  edit numbers: Counter,
+  edit out: [u8],
+) -> Size {
+  var end: Size = 0
+  for at in 0..block.count {
+    edit row = out[end..][..row_room]
+    value_start = numbers.put(index + at + 1, edit row, 0)
+    value_end = value_start + texts.put(at, block.bits[at], edit row, value_start)
+    row[value_end] = '\n'
+    end += value_end + 1
   }
+
+  end
 }

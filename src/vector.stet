@@ -71,6 +71,13 @@ pub fn Block.convert(edit self, input: [u8]) {
   @lossy = find_losses(@bits, edit @outcomes, @count)
 }
 
+// Calls `visit` for the first `count` places, and any others that share a vector with those.
+pub inline fn each_lane(count: Count, visit: fn(Place)) {
+  for group in 0..(count + 7) >> 3 {
+    for k in 0..8 { visit(8 * group + k) }
+  }
+}
+
 // Calls `visit` for each reading that wasn't carried over exactly, in order.
 pub inline fn Block.each_loss(self, visit: fn(Place)) {
   for group, marks in @lossy {

@@ -10,6 +10,7 @@ import random
 import struct
 import subprocess
 from collections import Counter
+from decimal import Decimal
 from fractions import Fraction
 
 CODINGS = ["", "ones-complement", "twos-complement"]
@@ -105,6 +106,14 @@ class Format:
         return nearest, "rounded" if nearest else "underflow", value
 
 
+def shortest(value):
+    """The shortest decimal that reads back as the double, as Python finds it and JavaScript lays it out."""
+    if not math.isfinite(value):
+        return {"nan": "", "inf": "Infinity", "-inf": "-Infinity"}[repr(value)]
+    decimal = Decimal(repr(value)).normalize()
+    return format(decimal, "f" if -7 < decimal.adjusted() < 21 else "e")
+
+
 def parse_exact(text):
     if not text:
         return None
@@ -129,6 +138,7 @@ def check(described, readings):
     rows = list(csv.reader(run.stdout.decode().splitlines()))[1:]
     assert [int(number) for number, _ in rows] == list(range(1, len(readings) + 1))
     assert b"".join(struct.pack("<d", float(value or "nan")) for _, value in rows) == doubles
+    assert [value for _, value in rows] == [shortest(nearest) for nearest, _, _ in expected]
 
     with open("losses") as report:
         rows = list(csv.DictReader(report))
@@ -138,7 +148,7 @@ def check(described, readings):
         nearest, outcome, value = expected[at]
         error = Fraction(nearest) - value if math.isfinite(nearest) else None
         assert (int(row["offset"]), row["bytes"]) == (at * described.size, readings[at].hex()), row
-        assert (row["loss"], repr(float(row["written"] or "nan"))) == (outcome, repr(nearest)), row
+        assert (row["loss"], row["written"]) == (outcome, shortest(nearest)), row
         assert (parse_exact(row["exact"]), parse_exact(row["error"])) == (value, error), row
 
     counts = Counter(outcome for _, outcome, _ in expected)

@@ -1,0 +1,186 @@
+// Writes a block's doubles as `double.text` does, with vector instructions.
+//
+// Those cover zero, and magnitudes from 2^-17 up to 2^52. There a double times a power of ten is
+// exact in two words, and is written without an exponent. Any others are written one at a time.
+import cpu/simd
+import cpu/simd512
+import ./digits { Words, product, zeros }
+import ./double { sign_bit }
+import ./vector { Column, Count, Place, block_size, each_lane }
+
+// A double that's covered is a 53-bit significand, with 1 to this many binary places.
+pub const max_binary_places = 69
+
+const low_26: u64 = (1 << 26) - 1
+const low_52: u64 = (1 << 52) - 1
+const powers_of_five: List<u64> = List.filled_by(32, n => if n <= 20 { u64(5).pow(n) } else { 0 })
+
+// The most bytes that `put` touches.
+pub const room = 1 + digits.width
+
+pub type TextSize = Int where 0 <= it <= room
+
+pub type Texts {
+  // The text of each magnitude. A NaN's is empty.
+  words: Words = Words(),
+  sizes: Column = [0; block_size],
+
+  // Each text is spelled from a whole number, which has a spare zero where the point will go.
+  numbers: Column = [0; block_size],
+  places: Column = [0; block_size],
+}
+
+pub fn Texts.new() -> Texts { Texts {} }
+
+pub fn Texts.write(edit self, doubles: Column, count: Count) {
+  @write_covered(doubles, count)
+  if are_covered(doubles[..count]) { return }
+  for at, bits in doubles[..count] {
+    if is_covered(bits) { continue }
+    text = double.text(bits & ~sign_bit)
+    var bytes = [u8(0); digits.width]
+    bytes[..text.size].copy_from(text)
+    @words.set(at, bytes.load_le64(0), bytes.load_le64(8), bytes.load_le64(16))
+    @sizes[at] = u64(text.size)
+  }
+}
+
+// Writes just the texts that vectors can.
+pub fn Texts.write_covered(edit self, doubles: Column, count: Count) {
+  choose_places(doubles, count, powers_of_five, edit @places, edit @numbers)
+  choose_digits(doubles, count, @places, edit @numbers)
+  @words.spell(@numbers, count)
+  punctuate(doubles, count, @places, edit @words, edit @sizes)
+}
+
+// Copies the text that was written for `bits`, and returns its size.
+pub inline fn Texts.put(self, at: Place, bits: u64, edit out: [u8], start: Int) -> TextSize {
+  require 0 <= start, start + room <= out.size
+
+  size = @sizes[at]
+  if size > digits.width { panic("a text wasn't written") }
+  sign_size = Int(bits >> 63)
+  out[start] = '-'
+  @words.copy_to(at, edit out, start + sign_size)
+  sign_size + Int(size)
+}
+
+simd fn are_covered(doubles: [u64]) -> Bool {
+  simd512.enable()
+  var uncovered: u64 = 0
+  for bits in doubles {
+    uncovered |= if is_covered(bits) { 0 } else { bits }
+  }
+
+  uncovered == 0
+}
+
+inline fn is_covered(bits: u64) -> Bool {
+  is_in_range(bits) | (bits & ~sign_bit == 0) | (bits == double.nan)
+}
+
+pub inline fn is_in_range(bits: u64) -> Bool { 1074 -% ((bits >> 52) & 0x7ff) < max_binary_places }
+
+// A lane that's out of range carries on with this too, and is set aside at the end.
+inline fn binary_places(bits: u64) -> u64 { min(1075 -% ((bits >> 52) & 0x7ff), max_binary_places) }
+
+// Finds the count of decimal places at which neighboring doubles are between a tenth of a unit and
+// a unit apart. So at most one decimal with that many reads back as the double, and one more place
+// is always enough. Each of `powers` becomes five to that count.
+simd fn choose_places(
+  doubles: Column,
+  count: Count,
+  fives: [u64],
+  edit places: Column,
+  edit powers: Column,
+) {
+  require fives.size == 32
+
+  simd512.enable()
+  simd.enable_gathers()
+  each_lane(count, at => {
+    bits = doubles[at]
+    decimal_places = (binary_places(bits) * 1233) >> 12  // This multiplies by log10(2).
+    places[at] = decimal_places
+    powers[at] = fives[Int(decimal_places)]
+  })
+}
+
+// Replaces each power of five with the double's digits, which include the extra place.
+simd fn choose_digits(doubles: Column, count: Count, places: Column, edit numbers: Column) {
+  simd512.enable()
+  each_lane(count, at => {
+    bits = doubles[at]
+    power = numbers[at]
+    significand = if bits & ~sign_bit == 0 { 0 } else { (bits & low_52) | (1 << 52) }
+
+    // `gap` is the distance between doubles. It and `rest` count 2^-52ths of a unit.
+    gap = (power <<% Int((64 +% places[at] -% binary_places(bits)) & 63)) >> 12
+    (units, rest) = wide_product(significand, gap)
+    tenths = times_ten(rest)
+    nearest_digit = (tenths + ((1 << 51) - 1) + ((tenths >> 52) & 1)) >> 52
+    last_digit = if rest < gap >> 1 {
+      0
+    } else if rest + (gap >> 1) > low_52 {
+      10
+    } else {
+      nearest_digit
+    }
+
+    // Adding the whole part nine more times moves it up a digit, which leaves the spare zero.
+    whole = significand >> Int(min(binary_places(bits), 63))
+    moved = (whole *% power *% 9) <<% Int(places[at] & 63)
+    numbers[at] = times_ten(units +% moved) +% last_digit
+  })
+}
+
+// Vectors shift and add faster than they multiply.
+inline fn times_ten(n: u64) -> u64 { (n +% (n <<% 2)) <<% 1 }
+
+// The product of two numbers of up to 53 bits, cut at bit 52. Vectors have no wide multiplication.
+inline fn wide_product(a: u64, b: u64) -> (u64, u64) {
+  low = product(a & low_26, b & low_26)
+  middle = product(a >> 26, b & low_26) + product(a & low_26, b >> 26) + (low >> 26)
+  (product(a >> 26, b >> 26) +% (middle >> 26), ((middle & low_26) << 26) | (low & low_26))
+}
+
+// Turns the digits into text, by adding the point and trimming the zeros at both ends.
+simd fn punctuate(
+  doubles: Column,
+  count: Count,
+  places: Column,
+  edit words: Words,
+  edit sizes: Column,
+) {
+  simd512.enable()
+  each_lane(count, at => {
+    bits = doubles[at]
+    (first, second, third) = words.get(at)
+    point = (digits.width - 2) -% places[at]
+
+    // With its spare zero, a number of 1 or more has 17 or 18 digits.
+    start = min(point -% 1, if first & (0xff << 48) != 0 { 6 } else { 7 })
+    end = max(point, end_of_digits(first, second, third))
+    sizes[at] = if bits == double.nan { 0 } else { end -% start }
+
+    to_point = u64('0' - '.') <<% Int((point & 7) << 3)
+    words.set_from(
+      at,
+      start,
+      (first | zeros) -% (if point < 8 { to_point } else { 0 }),
+      (second | zeros) -% (if point >> 3 == 1 { to_point } else { 0 }),
+      (third | zeros) -% (if point >= 16 { to_point } else { 0 }),
+    )
+  })
+}
+
+// The position after the last digit that isn't zero, or 1 if there's none.
+inline fn end_of_digits(first: u64, second: u64, third: u64) -> u64 {
+  eight = if third != 0 { third } else if second != 0 { second } else { first }
+  four = if eight >> 32 != 0 { eight >> 32 } else { eight }
+  two = if four >> 16 != 0 { four >> 16 } else { four }
+  var end: u64 = if third != 0 { 17 } else if second != 0 { 9 } else { 1 }
+  end = if eight >> 32 != 0 { end + 4 } else { end }
+  end = if four >> 16 != 0 { end + 2 } else { end }
+  if two > 0xff { end + 1 } else { end }
+}
