@@ -2,14 +2,14 @@
 // over these functions has no branches.
 import ./double { Converted, Outcome, Scale, infinity }
 
-type Shift = Int where 0 <= it < 64
+pub type Shift = Int where 0 <= it < 64
 
 // Once a significand's leading bit is bit 63, its scale plus this is the double's exponent field,
 // less the one that the leading bit carries into that field.
 const field_offset = 1023 + 63 - 1
 
 // Shifts the leading bit up to bit 63 in six fixed steps, and returns how far it moved.
-inline fn normalize(significand: u64) -> (u64, Shift) {
+pub inline fn normalize(significand: u64) -> (u64, Shift) {
   claim result.0 == significand * (1 << result.1)
   claim significand == 0 or result.0 >= 1 << 63
 

@@ -1,12 +1,10 @@
+import ./converter { Converter, Output }
 import ./samples
 
 fn rows(name: Str, hex: Str) -> Text {
-  chosen = samples.classic_format(name)
-  input = codec.from_hex(hex) else panic("not hex")
-  var report = Report(chosen.layout, 0)
-  var block = Block(chosen)
-  block.convert(input)
-  report.add(block)
+  var converter = Converter(samples.classic_format(name), :binary, 0), output = Output {}
+  converter.convert(codec.from_hex(hex) else panic("not hex"), 0, edit output)
+  output.losses.contents().utf8_lossy()
 }
 
 test "an exact reading has no row" { expect rows("ibm-double", "c128000000000000") == "" }
@@ -29,14 +27,19 @@ test "readings at the ends of a double's range" {
     == "1,0,3bcec00000000000,rounded,3*2^-1076,5e-324,1*2^-1076\n"
 }
 
-test "readings are numbered and counted across blocks" {
-  vax = samples.classic_format("vax-f")
+test "readings are numbered and counted across pieces" {
+  var converter = Converter(samples.classic_format("vax-f"), :binary, 100)
+  var output = Output {}, tally = Tally()
   input: [u8; 8] = [0x80, 0x40, 0, 0, 0, 0x80, 0, 0]
-  var block = Block(vax)
-  block.convert(input)
-  var report = Report(vax.layout, 100)
-  expect report.add(block) == "2,104,00800000,missing,,,\n"
-  expect report.add(block) == "4,112,00800000,missing,,,\n"
-  expect report.add_leftover([0x80]) == "5,116,80,incomplete,,,\n"
-  expect report.summary() == "4 readings: 2 exact, 0 rounded, 0 underflow, 0 overflow, 2 missing"
+  for (piece, row) in [
+    (input[..], "2,104,00800000,missing,,,\n"),
+    (input[..], "4,112,00800000,missing,,,\n"),
+    (input[..1], "5,116,80,incomplete,,,\n"),
+  ] {
+    converter.convert(piece, tally.readings, edit output)
+    expect output.losses.contents().utf8() == row
+    tally.add(output.tally)
+  }
+
+  expect tally.summary() == "4 readings: 2 exact, 0 rounded, 0 underflow, 0 overflow, 2 missing"
 }

@@ -3,15 +3,13 @@ import cli
 import io
 import system
 import ./catalog
-import ./counter { Counter }
+import ./converter { Converter, Output }
 import ./format { Format }
 import ./lines { Mistake }
-import ./losses { Report }
+import ./losses { Tally }
 import ./paper { Known }
 import ./ranking
-import ./shortest { Texts }
 import ./values { Encoding }
-import ./vector { Block, block_size }
 
 // Rescues measurements from obsolete floating-point formats.
 type Command =
@@ -44,6 +42,9 @@ Convert is cli.Cli {
 // The ways that a run can fail. Each one holds the message for the user.
 type Failure = bad_input(Text) | write_failed(Text)
 
+// Few enough readings that their text stays in the processor's cache until it's written.
+const piece_size = 2048
+
 fn main() -> u8 {
   command = cli.read<Command>("rescue") catch e { return cli.report(e) }
   run(command) catch failure {
@@ -73,51 +74,41 @@ fn convert(formats: cli.File, archive: cli.FileOrDash, options: Convert) -> u8 {
   if not reader.seek(options.skip) { fail Failure.bad_input("the archive is shorter than --skip") }
 
   // The report is saved first, so that new values are never left without theirs.
-  var report = Report(chosen.layout, options.skip)
+  var tally = Tally()
   io.save_or_print(options.out?.path(), add_values => {
     io.save_or_print(options.report.path(), add_losses => {
-      stream(chosen, options.encoding, edit reader, edit report, add_values, add_losses)
+      stream(chosen, options, edit reader, edit tally, add_values, add_losses)
     })
   }) catch io.Error(e) {
     fail Failure.write_failed("{e}")
   }
 
-  io.print_error(report.summary())
-  if report.is_cut_short { complain(1, "the archive ends partway through a reading") } else { 0 }
+  io.print_error(tally.summary())
+  if tally.is_cut_short { complain(1, "the archive ends partway through a reading") } else { 0 }
 }
 
 fn stream(
   chosen: Format,
-  encoding: Encoding,
+  options: Convert,
   edit reader: io.Reader,
-  edit report: Report,
+  edit tally: Tally,
   add_values: fn([u8]) fails io.Error,
   add_losses: fn([u8]) fails io.Error,
 ) {
-  add_values(encoding.header)
+  add_values(options.encoding.header)
   add_losses(losses.header)
-  size = chosen.layout.size()
-  var block = Block(chosen), texts = Texts(), numbers = Counter(), encoded = List<u8>()
+  size = piece_size * chosen.layout.size()
+  var converter = Converter(chosen, options.encoding, options.skip), output = Output {}
   loop {
-    available = reader.fill(block_size * size) catch e { fail Failure.bad_input("{e}") }
-    if available < size { break }
-    used = min(available / size, block_size) * size
-    block.convert(reader.buffered()[..used])
-    encoded.clear()
-    match encoding {
-      :binary => values.add_doubles(block, edit encoded)
-      :csv => {
-        texts.write(block.bits, block.count)
-        values.add_rows(block, texts, report.readings, edit numbers, edit encoded)
-      }
-    }
-
-    add_values(encoded)
-    add_losses(report.add(block))
+    available = reader.fill(size) catch e { fail Failure.bad_input("{e}") }
+    if available == 0 { break }
+    used = min(available, size)
+    converter.convert(reader.buffered()[..used], tally.readings, edit output)
+    add_values(output.values.contents())
+    add_losses(output.losses.contents())
+    tally.add(output.tally)
     reader.skip(used)
   }
-
-  if not reader.buffered().is_empty() { add_losses(report.add_leftover(reader.buffered())) }
 }
 
 fn choose(formats: [Format], wanted: Text?) -> Format {

@@ -63,3 +63,8 @@ fn shuffled(count: Int) -> List<Size> {
   for item in 0..count { order.insert(Sim.below(item + 1), item) }
   order
 }
+
+// Runs of zeros and ones make ties, subnormals and unnormalized fractions likely.
+pub fn any_bytes(count: Size) -> List<u8> {
+  List.filled_by(count, _ => u8(sim.one_of([0, 0, 0xff, 0x80, Sim.below(256), Sim.below(256)])))
+}

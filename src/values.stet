@@ -1,4 +1,5 @@
 // The ways that converted readings are written.
+import ./buffer { Buffer }
 import ./counter { Counter }
 import ./shortest { Texts }
 import ./vector { Block }
@@ -10,21 +11,23 @@ pub table Encoding | header: Str {
 
 const row_room = counter.room + shortest.room + 1
 
-pub fn add_doubles(block: Block, edit out: List<u8>) {
-  out.put_le64s(block.bits[..block.count], bits => bits)
+pub fn add_doubles(block: Block, edit out: Buffer) {
+  out.add(8 * block.count, (edit bytes) => put_doubles(block.bits[..block.count], edit bytes))
+}
+
+simd fn put_doubles(doubles: [u64], edit out: [u8]) -> Size {
+  require 8 * doubles.size <= out.size
+
+  for at, bits in doubles { out.store_le64(8 * at, bits) }
+  8 * doubles.size
 }
 
 // Adds a CSV row for each reading. `index` is the number of readings before them in the archive.
-pub fn add_rows(
-  block: Block,
-  texts: Texts,
-  index: Size,
-  edit numbers: Counter,
-  edit out: List<u8>,
-) {
-  start = out.size
-  out.grow_by(block.count * row_room, 0)
-  out.truncate(start + put_rows(block, texts, index, edit numbers, edit out[start..]))
+pub fn add_rows(block: Block, texts: Texts, index: Size, edit numbers: Counter, edit out: Buffer) {
+  out.add(
+    block.count * row_room,
+    (edit bytes) => put_rows(block, texts, index, edit numbers, edit bytes),
+  )
 }
 
 simd fn put_rows(

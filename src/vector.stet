@@ -34,6 +34,8 @@ pub type Block {
   pub readonly count: Count = 0,
   pub readonly stored: [u8; max_size * block_size] = [0; max_size * block_size],
   words: Column = [0; block_size],
+  // Each significand with its leading bit at bit 63. It's only set for a reading that's rounded.
+  pub readonly tops: Column = [0; block_size],
   pub readonly bits: Column = [0; block_size],
   pub readonly outcomes: [Outcome; block_size] = [Outcome.exact; block_size],
   pub readonly lossy: Marks = [0; block_size / 64],
@@ -63,13 +65,18 @@ pub fn Block.convert(edit self, input: [u8]) {
     pack_all(@decoder, @words, edit @bits)
     @outcomes.fill(:exact)
   } else {
-    round_all(@decoder, @words, edit @bits, edit @outcomes)
+    round_all(@decoder, @words, edit @tops, edit @bits, edit @outcomes)
   }
 
   for code in @format.missing_words { blank_words(code, @words, edit @bits) }
   for span in @format.missing_values { blank_values(span, edit @bits) }
   @lossy = find_losses(@bits, edit @outcomes, @count)
 }
+
+pub fn Block.original(self, at: Place) -> Exact { @decoder.decode(@words[at]) }
+pub simd fn Block.loss_count(self) -> Size { @lossy.sum(marks => marks.count_ones()) }
+
+pub fn Block.has_rounded(self) -> Bool { not @is_lossless and @outcomes[..@count].has(:rounded) }
 
 // Calls `visit` for the first `count` places, and any others that share a vector with those.
 pub inline fn each_lane(count: Count, visit: fn(Place)) {
@@ -160,12 +167,19 @@ simd fn pack_all(decoder: Decoder, words: Column, edit bits: Column) {
   }
 }
 
-simd fn round_all(decoder: Decoder, words: [u64], edit bits: [u64], edit outcomes: [Outcome]) {
-  require bits.size == words.size, outcomes.size == words.size
+simd fn round_all(
+  decoder: Decoder,
+  words: [u64],
+  edit tops: [u64],
+  edit bits: [u64],
+  edit outcomes: [Outcome],
+) {
+  require tops.size == words.size, bits.size == words.size, outcomes.size == words.size
 
   simd512.enable()
   for at, word in words {
     number = decoder.decode(word)
+    tops[at] = lane.normalize(number.significand).0
     magnitude = lane.round(number.significand, number.scale)
     bits[at] = with_sign(number, magnitude.bits)
     outcomes[at] = magnitude.outcome

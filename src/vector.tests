@@ -4,11 +4,6 @@ import ./samples
 
 type Run = Int where 0 <= it <= 40
 
-// Runs of zeros and ones make ties, subnormals and unnormalized fractions likely.
-fn any_bytes(count: Size) -> List<u8> {
-  List.filled_by(count, _ => u8(sim.one_of([0, 0, 0xff, 0x80, Sim.below(256), Sim.below(256)])))
-}
-
 test "any format converts as the plain version does" (size: ValueSize, count: Run, _seed: u64) {
   format = Format {
     name: "any",
@@ -23,21 +18,21 @@ test "any format converts as the plain version does" (size: ValueSize, count: Ru
     }),
   }
 
-  input = any_bytes(size * sim.one_of([count, block_size + count]))
+  input = samples.any_bytes(size * sim.one_of([count, block_size + count]))
   expect convert(format, input) == plain_convert(format, input)
 }
 
 test "the classic formats convert as the plain version does" (count: Run, _seed: u64) {
   for format in catalog.parse(samples.classic.utf8_lossy()) {
-    input = any_bytes(format.layout.size() * count)
+    input = samples.any_bytes(format.layout.size() * count)
     expect convert(format, input) == plain_convert(format, input)
   }
 }
 
 test "a code is missing at any place in a run" (size: ValueSize, before: Run, after: Run) {
   layout = samples.any_layout(size)
-  code = any_bytes(size)
+  code = samples.any_bytes(size)
   format = Format { name: "any", missing_words: [WordCode { bits: layout.word(code) }], layout }
-  batch = convert(format, any_bytes(size * before) + code + any_bytes(size * after))
+  batch = convert(format, samples.any_bytes(size * before) + code + samples.any_bytes(size * after))
   expect F64.from_bits(batch.bits[before]).is_nan() and batch.outcomes[before] is :missing
 }
