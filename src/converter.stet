@@ -53,7 +53,7 @@ fn Converter.add_block(edit self, index: Size, edit output: Output) {
       values.add_rows(@block, @texts, index, edit @numbers, edit output.values)
     }
     :binary => {
-      if @block.has_rounded() { @texts.write_covered(@block.bits, @block.count) }
+      if @block.has_inexact() { @texts.write_covered(@block.bits, @block.count) }
       values.add_doubles(@block, edit output.values)
     }
   }

@@ -61,9 +61,9 @@ pub fn Reporter.add(
   edit rows: Buffer,
   edit tally: Tally,
 ) {
-  if block.has_rounded() { @roundings.write(block) }
+  if block.has_inexact() { @roundings.write(block) }
   rows.add(
-    block.loss_count() * row_room,
+    block.losses().sum(marks => marks.count_ones()) * row_room,
     (edit out) => @put_rows(block, texts, index, edit out, edit tally),
   )
   tally.readings += block.count
@@ -94,19 +94,19 @@ simd fn Reporter.put_rows(
   size = block.value_size
   first_offset = @start + index * size
   var end: Size = 0, rounded = 0
-  block.each_loss(at => {
+  vector.each_marked(block.losses(), at => {
     edit row = out[end..][..row_room]
     offset_start = @numbers.put(index + at + 1, edit row, 0)
     bytes_start = offset_start + @offsets.put(first_offset + at * size, edit row, offset_start)
     put_hex(block.stored[at * size..][..8], edit row[bytes_start..][..16])
     place_end = bytes_start + 2 * size
-    if rounding.covers(block, at) {
+    if shortest.is_in_range(block.bits[at]) {
       row[place_end..][..8].copy_from(",rounded")
       end += place_end + 8 + @roundings.put(texts, at, block.bits[at], edit row, place_end + 8)
       rounded += 1
     } else {
       end += place_end + put_other_loss(block, at, edit row[place_end..])
-      tally.losses[Int(block.outcomes[at])] += 1
+      tally.losses[Int(block.loss(at))] += 1
     }
   })
 
@@ -130,7 +130,7 @@ inline fn put_hex(bytes: [u8], edit out: [u8]) {
 
 fn put_other_loss(block: Block, at: Place, edit out: [u8]) -> Size {
   hint.no_inline()
-  outcome = block.outcomes[at]
+  outcome = block.loss(at)
   if outcome is :missing { return put_text(missing_cells, edit out) }
   (original, bits) = (block.original(at), block.bits[at])
   error = if outcome is :overflow { "" } else { "{rounding_error(original, bits)}" }

@@ -33,10 +33,6 @@ pub type Roundings {
 
 pub fn Roundings.new() -> Roundings { Roundings {} }
 
-pub inline fn covers(block: Block, at: Place) -> Bool {
-  (block.outcomes[at] is :rounded) & shortest.is_in_range(block.bits[at])
-}
-
 pub fn Roundings.write(edit self, block: Block) {
   reduce(block.tops, block.bits, block.count, edit @significands, edit @details)
   @words.spell(@significands, block.count)

@@ -1,5 +1,5 @@
 // Converts a block of readings with vector instructions, in three passes: shuffle the bytes into
-// words, turn the words into doubles, and blank out the missing ones.
+// words, turn the words into doubles, and mark the missing ones.
 import masks
 import cpu/simd512
 import ./decoder { Decoder }
@@ -8,6 +8,7 @@ import ./figure { Span }
 import ./format { Batch, Format, WordCode, plain_convert }
 import ./lane
 import ./layout { Layout, max_size }
+import ./ordinary { Shortcut }
 
 // Few enough readings that a block stays in the processor's nearest cache between passes.
 pub const block_size = 128
@@ -22,6 +23,8 @@ pub type Column = [u64; block_size]
 // One bit for each reading of a block.
 pub type Marks = [u64; block_size / 64]
 
+const no_marks: Marks = [0; block_size / 64]
+
 // Every pass covers the whole block, so that none needs a scalar loop at its end. Whatever is past
 // `count` is left over from earlier readings, and means nothing.
 pub type Block {
@@ -30,6 +33,7 @@ pub type Block {
   shuffle: Shuffle,
   decoder: Decoder,
   is_lossless: Bool,
+  shortcut: Shortcut?,
 
   pub readonly count: Count = 0,
   pub readonly stored: [u8; max_size * block_size] = [0; max_size * block_size],
@@ -37,8 +41,8 @@ pub type Block {
   // Each significand with its leading bit at bit 63. It's only set for a reading that's rounded.
   pub readonly tops: Column = [0; block_size],
   pub readonly bits: Column = [0; block_size],
-  pub readonly outcomes: [Outcome; block_size] = [Outcome.exact; block_size],
-  pub readonly lossy: Marks = [0; block_size / 64],
+  inexact: Marks = no_marks,
+  missing: Marks = no_marks,
 }
 
 // Makes eight words out of a row of stored bytes. A word's bytes above the layout's size are zero.
@@ -51,6 +55,7 @@ pub fn Block.new(format: Format) -> Block {
     shuffle: Shuffle(format.layout),
     decoder: Decoder(format.layout),
     is_lossless: is_lossless(format.layout),
+    shortcut: ordinary.shortcut(format.layout),
   }
 }
 
@@ -61,22 +66,58 @@ pub fn Block.convert(edit self, input: [u8]) {
   @count = input.size / @value_size
   @stored[..input.size].copy_from(input)
   gather(@shuffle, @stored, @value_size, edit @words)
-  if @is_lossless {
-    pack_all(@decoder, @words, edit @bits)
-    @outcomes.fill(:exact)
-  } else {
-    round_all(@decoder, @words, edit @tops, edit @bits, edit @outcomes)
+  @missing = no_marks
+  for code in @format.missing_words { mark_words(code, @words, edit @missing) }
+  if not @try_shortcut() { @convert_words() }
+  for span in @format.missing_values { mark_values(span, @bits, edit @missing) }
+
+  keep_first(@count, edit @inexact)
+  keep_first(@count, edit @missing)
+  each_marked(@missing, at => { @bits[at] = double.nan })
+}
+
+// Returns false unless every word is ordinary or is a code.
+fn Block.try_shortcut(edit self) -> Bool {
+  shortcut = @shortcut else return false
+  var unusual = no_marks
+  read_ordinary(shortcut, @words, edit @tops, edit @bits, edit @inexact, edit unusual)
+  keep_first(@count, edit unusual)
+  for group, marks in unusual {
+    if marks & ~@missing[group] != 0 { return false }
   }
 
-  for code in @format.missing_words { blank_words(code, @words, edit @bits) }
-  for span in @format.missing_values { blank_values(span, edit @bits) }
-  @lossy = find_losses(@bits, edit @outcomes, @count)
+  true
+}
+
+fn Block.convert_words(edit self) {
+  var outcomes = [Outcome.exact; block_size]
+  if @is_lossless {
+    pack_all(@decoder, @words, edit @bits)
+  } else {
+    round_all(@decoder, @words, edit @tops, edit @bits, edit outcomes)
+  }
+
+  @inexact = find_inexact(outcomes)
 }
 
 pub fn Block.original(self, at: Place) -> Exact { @decoder.decode(@words[at]) }
-pub simd fn Block.loss_count(self) -> Size { @lossy.sum(marks => marks.count_ones()) }
 
-pub fn Block.has_rounded(self) -> Bool { not @is_lossless and @outcomes[..@count].has(:rounded) }
+// The readings that weren't carried over exactly.
+pub inline fn Block.losses(self) -> Marks {
+  var losses = @inexact
+  for group, marks in @missing { losses[group] |= marks }
+  losses
+}
+
+// What became of a reading that's among the losses. Rounding never gives a NaN.
+pub fn Block.loss(self, at: Place) -> Outcome {
+  magnitude = @bits[at] & ~double.sign_bit
+  if magnitude == double.nan { return :missing }
+  if magnitude == double.infinity { return :overflow }
+  if magnitude == 0 { :underflow } else { :rounded }
+}
+
+pub fn Block.has_inexact(self) -> Bool { @inexact.any(marks => marks != 0) }
 
 // Calls `visit` for the first `count` places, and any others that share a vector with those.
 pub inline fn each_lane(count: Count, visit: fn(Place)) {
@@ -85,15 +126,44 @@ pub inline fn each_lane(count: Count, visit: fn(Place)) {
   }
 }
 
-// Calls `visit` for each reading that wasn't carried over exactly, in order.
-pub inline fn Block.each_loss(self, visit: fn(Place)) {
-  for group, marks in @lossy {
-    var left = marks
+// Calls `visit` for each marked place, in order.
+pub inline fn each_marked(marks: Marks, visit: fn(Place)) {
+  for group, bits in marks {
+    var left = bits
     while left != 0 {
       visit(64 * group + masks.first_set_bit(left))
       left = masks.clear_first_set_bit(left)
     }
   }
+}
+
+// Calls `test` on every lane, and sets the marks for which each of its two answers is true. Each
+// lane gathers its own bits, so that they only have to be joined once in 64 places.
+inline fn mark_lanes(edit firsts: Marks, edit seconds: Marks, test: fn(Place) -> (Bool, Bool)) {
+  for group in 0..block_size / 64 {
+    var first = [u64(0); 8], second = [u64(0); 8]
+    var bit: [u64; 8] = [1, 2, 4, 8, 16, 32, 64, 128]
+    for row in 0..8 {
+      for k in 0..8 {
+        (is_first, is_second) = test(64 * group + 8 * row + k)
+        first[k] = if is_first { first[k] | bit[k] } else { first[k] }
+        second[k] = if is_second { second[k] | bit[k] } else { second[k] }
+        bit[k] = bit[k] <<% 8
+      }
+    }
+
+    var first_bits: u64 = 0, second_bits: u64 = 0
+    for k in 0..8 { first_bits |= first[k] }
+    for k in 0..8 { second_bits |= second[k] }
+    firsts[group] |= first_bits
+    seconds[group] |= second_bits
+  }
+}
+
+fn keep_first(count: Count, edit marks: Marks) {
+  if count == block_size { return }
+  marks[count / 64] &= (u64(1) << (count % 64)) - 1
+  marks[count / 64 + 1..].fill(0)
 }
 
 // Converts a run of any length in one block, as the program does.
@@ -107,7 +177,7 @@ pub fn convert(format: Format, input: [u8]) -> Batch {
     start = bits.size
     bits.extend(block.bits[..block.count])
     outcomes.grow_by(block.count, :exact)
-    block.each_loss(at => { outcomes[start + at] = block.outcomes[at] })
+    each_marked(block.losses(), at => { outcomes[start + at] = block.loss(at) })
   }
 
   Batch { bits, outcomes }
@@ -190,35 +260,63 @@ inline fn with_sign(number: Exact, magnitude: u64) -> u64 {
   magnitude | (if number.is_negative { double.sign_bit } else { 0 })
 }
 
-simd fn blank_words(code: WordCode, words: Column, edit bits: Column) {
+simd fn find_inexact(outcomes: [Outcome; block_size]) -> Marks {
+  var marks = no_marks
+  for group in 0..marks.size {
+    marks[group] = masks.bitmask_x64(k => outcomes[64 * group + k] is not :exact)
+  }
+
+  marks
+}
+
+simd fn read_ordinary(
+  shortcut: Shortcut,
+  words: Column,
+  edit tops: Column,
+  edit bits: Column,
+  edit rounded: Marks,
+  edit unusual: Marks,
+) {
   simd512.enable()
-  for at, word in words {
-    bits[at] = if code.matches(word) { double.nan } else { bits[at] }
+  match (shortcut.needs_shifts(), shortcut.needs_rounding()) {
+    (false, false) =>
+      read_with(shortcut, false, false, words, edit tops, edit bits, edit rounded, edit unusual)
+    (false, true) =>
+      read_with(shortcut, false, true, words, edit tops, edit bits, edit rounded, edit unusual)
+    (true, false) =>
+      read_with(shortcut, true, false, words, edit tops, edit bits, edit rounded, edit unusual)
+    (true, true) =>
+      read_with(shortcut, true, true, words, edit tops, edit bits, edit rounded, edit unusual)
   }
 }
 
-simd fn blank_values(span: Span, edit bits: Column) {
-  simd512.enable()
-  for edit value in bits {
-    value = if span.has(F64.from_bits(value)) { double.nan } else { value }
-  }
+inline fn read_with(
+  shortcut: Shortcut,
+  shifts: Bool,
+  rounds: Bool,
+  words: Column,
+  edit tops: Column,
+  edit bits: Column,
+  edit rounded: Marks,
+  edit unusual: Marks,
+) {
+  rounded = no_marks
+  mark_lanes(edit rounded, edit unusual, at => {
+    reading = shortcut.read(words[at], shifts, rounds)
+    if rounds { tops[at] = reading.top }
+    bits[at] = reading.bits
+    (reading.is_rounded, not reading.is_ordinary)
+  })
 }
 
-simd fn find_losses(bits: [u64], edit outcomes: [Outcome], count: Count) -> Marks {
-  require bits.size == outcomes.size, outcomes.size >= block_size
-
-  // Rounding never gives a NaN, so each one is a missing reading.
+simd fn mark_words(code: WordCode, words: Column, edit missing: Marks) {
   simd512.enable()
-  for at, value in bits {
-    outcomes[at] = if value == double.nan { :missing } else { outcomes[at] }
-  }
+  var unused = no_marks
+  mark_lanes(edit missing, edit unused, at => (code.matches(words[at]), false))
+}
 
-  var lossy = [u64(0); block_size / 64]
-  for group in 0..count.ceil_div(64) {
-    start = 64 * group
-    marks = masks.bitmask_x64(k => outcomes[start + k] is not :exact)
-    lossy[group] = marks & (u64.max_value() >> max(start + 64 - count, 0))
-  }
-
-  lossy
+simd fn mark_values(span: Span, bits: Column, edit missing: Marks) {
+  simd512.enable()
+  var unused = no_marks
+  mark_lanes(edit missing, edit unused, at => (span.has(F64.from_bits(bits[at])), false))
 }

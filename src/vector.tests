@@ -1,3 +1,4 @@
+import codec
 import sim
 import ./catalog
 import ./samples
@@ -35,4 +36,33 @@ test "a code is missing at any place in a run" (size: ValueSize, before: Run, af
   format = Format { name: "any", missing_words: [WordCode { bits: layout.word(code) }], layout }
   batch = convert(format, samples.any_bytes(size * before) + code + samples.any_bytes(size * after))
   expect F64.from_bits(batch.bits[before]).is_nan() and batch.outcomes[before] is :missing
+}
+
+// Random bytes seldom make a whole block of ordinary words.
+test "ordinary words convert as the plain version does, with or without another among them" (
+  _seed: u64,
+) {
+  format = sim.one_of(catalog.parse(samples.classic.utf8_lossy()))
+  size = format.layout.size()
+  var input = List<u8>()
+  for _ in 0..200 {
+    bytes = samples.any_bytes(size)
+    if ordinary.convert(format.layout, format.layout.word(bytes)) is not none {
+      input.append(bytes)
+    }
+  }
+
+  input.append(samples.any_bytes(size * Sim.below(2)))
+  expect convert(format, input) == plain_convert(format, input)
+}
+
+test "a gauge's readings and codes take the shortcut" {
+  (name, hex) = each(
+    ("ibm-single", "41340000c33e7e6600000000"),
+    ("vax-f", "5041000079c59af900000000"),
+    ("vax-d", "53410ad7703dd7a379c599f999999a99"),
+  )
+  var block = Block(samples.classic_format(name))
+  block.convert(codec.from_hex(hex) else panic("not hex"))
+  expect block.try_shortcut()
 }

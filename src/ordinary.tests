@@ -1,0 +1,35 @@
+import ./layout { Sign }
+import ./samples
+import ./vector { ValueSize }
+
+test "an ordinary word converts as the plain version does" (size: ValueSize, _seed: u64) {
+  drawn = samples.any_layout(size)
+  layout = Layout {
+    ..drawn,
+    sign: drawn.sign.map(sign => Sign { ..sign, coding: :magnitude }),
+    exponent_sign: none,
+  }
+
+  for _ in 0..20 {
+    word = layout.word(samples.any_bytes(size))
+    if convert(layout, word) is some(converted) {
+      expect converted == layout.decode(word).to_double()
+    }
+  }
+}
+
+test "around both ends of a double's range" {
+  cray = samples.classic_format("cray-1").layout
+  wide = Layout { ..samples.classic_format("ibm-double").layout, bias: each(-192, 319) }
+  for step in 0..8 {
+    for (layout, word) in [
+      (cray, (u64(0x3c00 + step) << 48) | 0xffff_ffff_ffff),
+      (cray, (u64(0x43fc + step) << 48) | 0xffff_ffff_ffff),
+      (wide, (u64(62 + step / 2) << 56) | (0xff_ffff_ffff_ffff >> (3 * (step % 2)))),
+    ] {
+      if convert(layout, word) is some(converted) {
+        expect converted == layout.decode(word).to_double()
+      }
+    }
+  }
+}
