@@ -4,6 +4,7 @@
 pub type Buffer { bytes: List<u8> = [], pub readonly size: Size = 0 } where size <= bytes.size
 
 pub fn Buffer.new() -> Buffer { Buffer {} }
+pub fn Buffer.reserve(edit self, size: Size) { @bytes.reserve_exact(size) }
 pub fn Buffer.contents(self) -> [u8] { @bytes[..@size] }
 pub fn Buffer.clear(edit self) { @size = 0 }
 

@@ -5,7 +5,7 @@ import ./format { Format }
 import ./losses { Reporter, Tally }
 import ./shortest { Texts }
 import ./values { Encoding }
-import ./vector { Block, block_size }
+import ./vector { Block, ValueSize, block_size }
 
 pub data Output { values: Buffer = Buffer(), losses: Buffer = Buffer(), tally: Tally = Tally() }
 
@@ -21,6 +21,8 @@ pub type Converter {
 pub fn Converter.new(format: Format, encoding: Encoding, start: Size) -> Converter {
   Converter { encoding, block: Block(format), reporter: Reporter(start) }
 }
+
+pub fn Converter.value_size(self) -> ValueSize { @block.value_size }
 
 // Replaces `output` with what comes of `input`, which has `index` readings before it in the
 // archive. Only the archive's last piece may end partway through a reading.

@@ -4,7 +4,6 @@ import ./format { WordCode }
 import ./layout { Field, Layout, Sign }
 import ./plain { Written }
 import ./samples
-import ./vector { ValueSize }
 
 // Converts the pieces in turn, with one converter and one output, as a core does.
 fn expect_plain_output(format: Format, pieces: [List<u8>]) {

@@ -1,13 +1,15 @@
 // The command line, and all reading and writing of files.
 import cli
+import file_changes
 import io
 import system
 import ./catalog
-import ./converter { Converter, Output }
+import ./converter { Converter }
 import ./format { Format }
 import ./lines { Mistake }
 import ./losses { Tally }
 import ./paper { Known }
+import ./pipeline { Pipeline }
 import ./ranking
 import ./values { Encoding }
 
@@ -42,8 +44,11 @@ Convert is cli.Cli {
 // The ways that a run can fail. Each one holds the message for the user.
 type Failure = bad_input(Text) | write_failed(Text)
 
-// Few enough readings that their text stays in the processor's cache until it's written.
-const piece_size = 2048
+// Where an output goes: a plain file, standard output, or anything else, such as a named pipe.
+type Sink = file(file_changes.Writer) | stdout | other
+
+// A file is written in aligned pieces of this size, which the system can cache as large pages.
+const write_size = 256 << 10
 
 fn main() -> u8 {
   command = cli.read<Command>("rescue") catch e { return cli.report(e) }
@@ -75,9 +80,17 @@ fn convert(formats: cli.File, archive: cli.FileOrDash, options: Convert) -> u8 {
 
   // The report is saved first, so that new values are never left without theirs.
   var tally = Tally()
-  io.save_or_print(options.out?.path(), add_values => {
-    io.save_or_print(options.report.path(), add_losses => {
-      stream(chosen, options, edit reader, edit tally, add_values, add_losses)
+  save(options.out, (edit values_sink, add_values) => {
+    save(options.report, (edit losses_sink, add_losses) => {
+      tally = stream(
+        chosen,
+        options,
+        edit reader,
+        edit values_sink,
+        edit losses_sink,
+        add_values,
+        add_losses,
+      )
     })
   }) catch io.Error(e) {
     fail Failure.write_failed("{e}")
@@ -91,24 +104,77 @@ fn stream(
   chosen: Format,
   options: Convert,
   edit reader: io.Reader,
-  edit tally: Tally,
+  edit values_sink: Sink,
+  edit losses_sink: Sink,
   add_values: fn([u8]) fails io.Error,
   add_losses: fn([u8]) fails io.Error,
-) {
-  add_values(options.encoding.header)
-  add_losses(losses.header)
-  size = piece_size * chosen.layout.size()
-  var converter = Converter(chosen, options.encoding, options.skip), output = Output {}
+) -> Tally {
+  values_sink.write(options.encoding.header)
+  add_values(values_sink.unwritten(options.encoding.header))
+  losses_sink.write(losses.header)
+  add_losses(losses_sink.unwritten(losses.header))
+
+  var rounds = Pipeline(Converter(chosen, options.encoding, options.skip)), tally = Tally()
   loop {
-    available = reader.fill(size) catch e { fail Failure.bad_input("{e}") }
-    if available == 0 { break }
-    used = min(available, size)
-    converter.convert(reader.buffered()[..used], tally.readings, edit output)
-    add_values(output.values.contents())
-    add_losses(output.losses.contents())
-    tally.add(output.tally)
+    available = reader.fill(rounds.wanted()) catch e { fail Failure.bad_input("{e}") }
+    used = min(available, rounds.wanted())
+    rounds.run_round(reader.buffered()[..used], output => {
+      values_sink.write(output.values.contents())
+      losses_sink.write(output.losses.contents())
+    })
+
+    for output in rounds.previous {
+      add_values(values_sink.unwritten(output.values.contents()))
+      add_losses(losses_sink.unwritten(output.losses.contents()))
+      tally.add(output.tally)
+    }
+
+    if used == 0 { return tally }
     reader.skip(used)
   }
+}
+
+// Saves or prints as `io.save_or_print` does. That function's `add` can't be called while other
+// cores convert, so `fill` writes to the Sink then, and afterward adds whatever that left
+// unwritten.
+fn save<E>(out: cli.File?, fill: fn(edit Sink, fn([u8]) fails io.Error) fails E | io.Error) {
+  if out is some(file) and is_plain_file(file) {
+    file_changes.save_by_writer(file.path(), (edit writer) => {
+      var sink = Sink.file(writer.take())
+      fill(edit sink, _ => {})
+      if take sink is :file(returned) { writer = returned }
+    })
+  } else {
+    var sink = if out is none { Sink.stdout } else { Sink.other }
+    io.save_or_print(out?.path(), add => fill(edit sink, add))
+  }
+}
+
+// On some systems, a descriptor in /dev looks like the file that it was opened on.
+fn is_plain_file(file: cli.File) -> Bool {
+  if file.text().starts_with("/dev/") and not file.text().starts_with("/dev/shm/") { return false }
+  stat = io.stat_no_follow(file.path()) else return true
+  stat.kind is :file
+}
+
+fn Sink.write(edit self, bytes: [u8]) {
+  match edit self {
+    :file(writer) => {
+      var rest = bytes
+      while not rest.is_empty() {
+        part = rest.first_items(write_size - writer.position() % write_size)
+        writer.add(part)
+        if writer.position() % write_size == 0 { writer.flush() }
+        rest = rest[part.size..]
+      }
+    }
+    :stdout => io.with_stdout(add => add(bytes))
+    :other => {}
+  }
+}
+
+fn Sink.unwritten(self, bytes: [u8]) -> [u8] {
+  if self is :other { bytes } else { bytes[..0] }
 }
 
 fn choose(formats: [Format], wanted: Text?) -> Format {

@@ -3,6 +3,7 @@ import server/scenarios {
   CommandResult, check_all_or_nothing, read_file, read_file_bytes, run_command, start_command,
   write_file,
 }
+import ./plain
 
 const gauge_formats: [u8] = embed "../examples/gauge.formats"
 const weir: [u8] = embed "../examples/weir.dat"
@@ -107,6 +108,29 @@ test "no values are saved if the report can't be" with scenarios {
 
 test "whatever fails, the values are saved whole or not at all" with scenarios {
   with_tool(() => check_all_or_nothing("{convert_weir} -o out", ignored_files: ["losses"]))
+}
+
+test "an archive of several rounds is the same, wherever its values go" with scenarios {
+  set_time_limit(120s)
+  archive = concat(List.filled(1100, weir))
+  vax = catalog.parse(gauge_formats.utf8_lossy())[1]
+  expected = plain.write(vax, :csv, 0, 0, archive)
+  with_tool(() => {
+    write_file("weir", archive)
+    printed = run_command(convert_weir)
+    expect printed.stdout.bytes == concat(["reading,value\n", expected.values])
+    expect read_file("losses") == "{losses.header}{expected.losses}"
+    expect run_command("{convert_weir} -o out") == CommandResult { stderr: "{expected.summary}\n" }
+    expect read_file("out") == printed.stdout
+  })
+}
+
+test "whatever fails in a later round, the values are saved whole or not at all" with scenarios {
+  set_time_limit(120s)
+  with_tool(() => {
+    write_file("weir", List.filled(8 * 34_000, u8(0)))
+    check_all_or_nothing("{convert_weir} --as binary -o out", ignored_files: ["losses"])
+  })
 }
 
 test "a reader that goes away ends the tool with 141" with scenarios {

@@ -67,9 +67,9 @@ pub fn Block.convert(edit self, input: [u8]) {
   @stored[..input.size].copy_from(input)
   gather(@shuffle, @stored, @value_size, edit @words)
   @missing = no_marks
-  for code in @format.missing_words { mark_words(code, @words, edit @missing) }
+  for code in @format.missing_words { mark_words(code, @words, @count, edit @missing) }
   if not @try_shortcut() { @convert_words() }
-  for span in @format.missing_values { mark_values(span, @bits, edit @missing) }
+  for span in @format.missing_values { mark_values(span, @bits, @count, edit @missing) }
 
   keep_first(@count, edit @inexact)
   keep_first(@count, edit @missing)
@@ -80,7 +80,7 @@ pub fn Block.convert(edit self, input: [u8]) {
 fn Block.try_shortcut(edit self) -> Bool {
   shortcut = @shortcut else return false
   var unusual = no_marks
-  read_ordinary(shortcut, @words, edit @tops, edit @bits, edit @inexact, edit unusual)
+  read_ordinary(shortcut, @words, @count, edit @tops, edit @bits, edit @inexact, edit unusual)
   keep_first(@count, edit unusual)
   for group, marks in unusual {
     if marks & ~@missing[group] != 0 { return false }
@@ -139,8 +139,13 @@ pub inline fn each_marked(marks: Marks, visit: fn(Place)) {
 
 // Calls `test` on every lane, and sets the marks for which each of its two answers is true. Each
 // lane gathers its own bits, so that they only have to be joined once in 64 places.
-inline fn mark_lanes(edit firsts: Marks, edit seconds: Marks, test: fn(Place) -> (Bool, Bool)) {
-  for group in 0..block_size / 64 {
+inline fn mark_lanes(
+  count: Count,
+  edit firsts: Marks,
+  edit seconds: Marks,
+  test: fn(Place) -> (Bool, Bool),
+) {
+  for group in 0..(count + 63) >> 6 {
     var first = [u64(0); 8], second = [u64(0); 8]
     var bit: [u64; 8] = [1, 2, 4, 8, 16, 32, 64, 128]
     for row in 0..8 {
@@ -272,6 +277,7 @@ simd fn find_inexact(outcomes: [Outcome; block_size]) -> Marks {
 simd fn read_ordinary(
   shortcut: Shortcut,
   words: Column,
+  count: Count,
   edit tops: Column,
   edit bits: Column,
   edit rounded: Marks,
@@ -279,14 +285,50 @@ simd fn read_ordinary(
 ) {
   simd512.enable()
   match (shortcut.needs_shifts(), shortcut.needs_rounding()) {
-    (false, false) =>
-      read_with(shortcut, false, false, words, edit tops, edit bits, edit rounded, edit unusual)
-    (false, true) =>
-      read_with(shortcut, false, true, words, edit tops, edit bits, edit rounded, edit unusual)
-    (true, false) =>
-      read_with(shortcut, true, false, words, edit tops, edit bits, edit rounded, edit unusual)
-    (true, true) =>
-      read_with(shortcut, true, true, words, edit tops, edit bits, edit rounded, edit unusual)
+    (false, false) => read_with(
+      shortcut,
+      false,
+      false,
+      words,
+      count,
+      edit tops,
+      edit bits,
+      edit rounded,
+      edit unusual,
+    )
+    (false, true) => read_with(
+      shortcut,
+      false,
+      true,
+      words,
+      count,
+      edit tops,
+      edit bits,
+      edit rounded,
+      edit unusual,
+    )
+    (true, false) => read_with(
+      shortcut,
+      true,
+      false,
+      words,
+      count,
+      edit tops,
+      edit bits,
+      edit rounded,
+      edit unusual,
+    )
+    (true, true) => read_with(
+      shortcut,
+      true,
+      true,
+      words,
+      count,
+      edit tops,
+      edit bits,
+      edit rounded,
+      edit unusual,
+    )
   }
 }
 
@@ -295,13 +337,14 @@ inline fn read_with(
   shifts: Bool,
   rounds: Bool,
   words: Column,
+  count: Count,
   edit tops: Column,
   edit bits: Column,
   edit rounded: Marks,
   edit unusual: Marks,
 ) {
   rounded = no_marks
-  mark_lanes(edit rounded, edit unusual, at => {
+  mark_lanes(count, edit rounded, edit unusual, at => {
     reading = shortcut.read(words[at], shifts, rounds)
     if rounds { tops[at] = reading.top }
     bits[at] = reading.bits
@@ -309,14 +352,14 @@ inline fn read_with(
   })
 }
 
-simd fn mark_words(code: WordCode, words: Column, edit missing: Marks) {
+simd fn mark_words(code: WordCode, words: Column, count: Count, edit missing: Marks) {
   simd512.enable()
   var unused = no_marks
-  mark_lanes(edit missing, edit unused, at => (code.matches(words[at]), false))
+  mark_lanes(count, edit missing, edit unused, at => (code.matches(words[at]), false))
 }
 
-simd fn mark_values(span: Span, bits: Column, edit missing: Marks) {
+simd fn mark_values(span: Span, bits: Column, count: Count, edit missing: Marks) {
   simd512.enable()
   var unused = no_marks
-  mark_lanes(edit missing, edit unused, at => (span.has(F64.from_bits(bits[at])), false))
+  mark_lanes(count, edit missing, edit unused, at => (span.has(F64.from_bits(bits[at])), false))
 }

@@ -92,6 +92,11 @@ class Format:
         value = Fraction(fraction, 2 ** places) * Fraction(self.base) ** (exponent - self.bias)
         return (-1, -value) if sign == "1" else (1, value)
 
+    def is_normalized(self, stored):
+        """Whether the fraction's first digit isn't zero."""
+        word = int.from_bytes(bytes(stored[at] for at in self.order), "big")
+        return word % 2 ** self.fraction_width * self.base >= 2 ** self.fraction_width
+
     def expected(self, stored):
         """Returns the double, the outcome and the exact value."""
         if stored == self.code:
@@ -164,11 +169,28 @@ def any_reading(size):
 seen = Counter()
 for trial in range(200):
     described = Format(min(1 + trial % 10, 8))
-    count = rng.randrange(4096, 5000) if trial < 10 else rng.randrange(1, 600)  # Some span batches.
+    count = rng.randrange(4096, 5000) if trial < 10 else rng.randrange(1, 600)  # Some span rounds.
     readings = [any_reading(described.size) for _ in range(count)]
     readings.insert(rng.randrange(count + 1), described.code)
     try:
         seen += check(described, readings)
+    except Exception:
+        print(described.description())
+        raise
+
+# Normalized readings of everyday sizes take other paths than random bytes do.
+for trial in range(40):
+    described = Format(rng.choice([4, 8, 8]))
+    while described.coding or described.signs == 2 or described.exponent_width > 8:
+        described = Format(described.size)
+    readings = [described.code]
+    while len(readings) < 1000:
+        stored = rng.randbytes(described.size)
+        if described.lowest or described.is_normalized(stored):
+            if Fraction(1, 2 ** 20) < abs(described.decode(stored)[1]) < 2 ** 70:
+                readings.append(stored)
+    try:
+        check(described, readings)
     except Exception:
         print(described.description())
         raise
