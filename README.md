@@ -52,8 +52,17 @@ In the report, `error` is the written double less the exact value, and `loss` is
 The exit code is 0 even with losses, but 1 for an incomplete reading, 2 for bad input, and 3 if the
 output couldn't be written.
 
-A century of readings, one a minute, needs under 15 MB of memory. On one Xeon core it takes 0.25 s
-as binary and 4 s as CSV, apart from the disk's time. Each million rows of the report add 0.25 s.
+A century of readings, one a minute, needs about 5 MB of memory, and its time is mostly the disk's.
+These are seconds on four Xeon cores, with a disk that takes 1.6 GB a second, and in brackets with no
+disk. bench/century.py measures them.
+
+| Format | CSV | Binary |
+|-|-|-|
+| ibm-single or vax-f | 1.0 (0.4) | 0.32 (0.13) |
+| vax-d, with 4 GB of loss report | 3.6 (1.0) | 2.9 (0.9) |
+
+Values below 2^-17 or from 2^52 up take several times as long to write as text. Set `STET_CORES` to
+use fewer cores.
 
 ## Describing a format
 
@@ -86,12 +95,12 @@ Add any number of missing-value codes, in any of these ways.
 ## What's proved
 
 For one reading, in any layout:
-- The vector code takes the same exact number from a word as the plain version, and rounds its
-  magnitude to the same bits.
-- A magnitude that a double can hold becomes that double, and a finite result is called exact if and
-  only if it is.
-- The bits that are dropped are rounded to nearest, with ties to even. For a number that no double
-  holds, how many are dropped and where overflow begins are only tested.
+- The general vector lane takes the same exact number from a word as the plain version, and rounds
+  its magnitude to the same bits. Most real readings take a shorter lane, which is only tested.
+- In the plain version and that general lane, a magnitude that a double can hold becomes that double,
+  and a finite result is called exact if and only if it is.
+- In both, the bits that are dropped are rounded to nearest, with ties to even. For a number that no
+  double holds, how many are dropped and where overflow begins are only tested.
 - In the plain version, a word that matches a code gives no number, and no reading comes out in the
   range of a `missing value`. Working out that range is only tested.
 
@@ -100,9 +109,13 @@ misses rank ahead. Finding the misses and printing the ranks are only tested.
 
 ## What's only tested
 
-- The rest of the vector code (shuffles, signs, missing codes and loops) is compared with the plain
-  version, bit for bit, on generated formats.
+- The shorter lane, for blocks of normalized readings, and the rest of the vector code (shuffles,
+  signs, missing codes and loops) are compared with the plain version, bit for bit, on generated
+  formats.
+- The text of the values and of the report is compared with a plain version's (src/plain.tests), byte
+  for byte, and so is sharing the work among cores. A script checks that real threads give what one
+  core does, in files and in pipes.
 - That a description means what this page says is checked on known values from each classic format.
-  The built program's values and reports are also compared with Python's exact fractions, on 200
-  random formats.
+  The built program's values and reports are also compared with Python's exact fractions and
+  shortest decimals, on 240 random formats.
 - The command line and the files are tested on a simulated machine, with crashes and failing disks.

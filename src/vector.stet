@@ -25,8 +25,9 @@ pub type Marks = [u64; block_size / 64]
 
 const no_marks: Marks = [0; block_size / 64]
 
-// Every pass covers the whole block, so that none needs a scalar loop at its end. Whatever is past
-// `count` is left over from earlier readings, and means nothing.
+// Every pass covers whole vectors, so that none needs a scalar loop at its end. Whatever is past
+// `count` is left over from earlier readings, and means nothing. Those lanes, and any whose reading
+// a pass doesn't cover, have to run without panicking, which is why lanes use wrapping arithmetic.
 pub type Block {
   pub readonly format: Format,
   pub readonly value_size: ValueSize,
