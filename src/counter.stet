@@ -1,8 +1,6 @@
 // Writes a rising series of numbers as CSV cells. Neighbors share all but their last three digits,
 // so those come from a table, and the others are only worked out once in a thousand.
 
-import hint
-
 // The most bytes that `put` touches: the 19 digits of an Int, and a comma.
 pub const room = 20
 
@@ -27,7 +25,6 @@ pub inline fn Counter.put(edit self, number: Int, edit out: [u8], start: Int) ->
 
   var ending = u64.wrap(number -% @base)
   if ending >= 1000 {
-    hint.cold_path()
     if number < 1000 { return put_short(number, edit out[start..]) }
     @move_to(number)
     ending = u64(number % 1000)

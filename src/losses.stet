@@ -1,6 +1,5 @@
 // The loss report: a CSV row for each reading that wasn't carried over exactly.
 import codec
-import hint
 import ./buffer { Buffer }
 import ./counter { Counter }
 import ./double { Exact, Outcome }
@@ -129,7 +128,6 @@ inline fn put_hex(bytes: [u8], edit out: [u8]) {
 }
 
 fn put_other_loss(block: Block, at: Place, edit out: [u8]) -> Size {
-  hint.no_inline()
   outcome = block.loss(at)
   if outcome is :missing { return put_text(missing_cells, edit out) }
   (original, bits) = (block.original(at), block.bits[at])
