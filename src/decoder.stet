@@ -134,7 +134,7 @@ proof fn negations_agree(word: u64, coding: Coding) {
   claim Negation(coding, u64.max_value()).apply(word, true) == negate_word(word, coding)
 }
 
-proof fn masking_keeps_field(field: Field, word: u64, others: u64) {
+pub proof fn masking_keeps_field(field: Field, word: u64, others: u64) {
   claim ((word & (others | field.mask())) >> field.low) & field.max_value()
     == (word >> field.low) & field.max_value()
 }

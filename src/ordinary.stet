@@ -1,5 +1,7 @@
 // A shorter lane for the words that fill nearly every archive: those that are zero, or have a
 // leading digit that isn't zero and a value that's well inside a double's range.
+part proofs/ordinary
+
 import ./digits { product }
 import ./double { Converted, sign_bit }
 import ./layout { Bit, DigitWidth, Layout, sign_mask }
@@ -29,10 +31,11 @@ pub data Reading { is_ordinary: Bool, top: u64, bits: u64, is_rounded: Bool }
 
 // What the shortcut makes of a word, if the layout has one and the word is ordinary.
 pub fn convert(layout: Layout, word: u64) -> Converted? {
-  tested claim result is none or result == layout.decode(word).to_double()
+  claim result is none or result == layout.decode(word).to_double()
 
-  lane = try shortcut(layout)
-  reading = lane.read(word, lane.needs_shifts(), lane.needs_rounding())
+  short = try shortcut(layout)
+  proof reads_as_the_plain_version(layout, word, short.needs_shifts(), short.needs_rounding())
+  reading = short.read(word, short.needs_shifts(), short.needs_rounding())
   if not reading.is_ordinary { return none }
   Converted { bits: reading.bits, outcome: if reading.is_rounded { :rounded } else { :exact } }
 }
@@ -65,28 +68,42 @@ pub fn Shortcut.needs_rounding(self) -> Bool { @lift < 11 }
 
 // The two flags may be true even if they aren't needed. Pass literals, so that they fold away.
 pub inline fn Shortcut.read(self, word: u64, shifts: Bool, rounds: Bool) -> Reading {
-  var top = (((word >> @fraction_low) & @fraction_max) | @hidden_bit) <<% @lift
-  var field =
-    Int.wrap(product((word >> @exponent_low) & @exponent_max, u64(@digit_width))) +% @field_at_zero
-  if shifts {
-    // A leading digit that isn't zero has at most three zero bits, so two fixed steps are enough.
-    (top, field) = if top < 1 << 62 { (top <<% 2, field -% 2) } else { (top, field) }
-    (top, field) = if top < 1 << 63 { (top <<% 1, field -% 1) } else { (top, field) }
-  }
+  var top = @lifted(word), field = @field(word)
+  if shifts { (top, field) = normalize_digit(top, field) }
 
-  dropped = if rounds { top & 0x7ff } else { 0 }
-  cut = (u64.wrap(field) <<% 52) +% (top >> 11)
-
-  // Adding in the last bit that's kept breaks a tie upward if that bit is odd.
-  nearest = if rounds and (dropped | (cut & 1)) > 0x400 { cut +% 1 } else { cut }
   is_zero = word & @magnitude == 0
-  magnitude = if is_zero { 0 } else { nearest }
+  magnitude = if is_zero { 0 } else { pack(top, field, rounds) }
   is_normalized = if shifts { top >= 1 << 63 } else { true }
   is_in_range = (field >= @min_field) & (field <= max_field)
   Reading {
     is_ordinary: is_zero | (is_normalized & is_in_range),
     top,
     bits: if word & @sign != 0 { magnitude | sign_bit } else { magnitude },
-    is_rounded: dropped != 0,
+    is_rounded: dropped_bits(top, rounds) != 0,
   }
+}
+
+inline fn Shortcut.lifted(self, word: u64) -> u64 {
+  (((word >> @fraction_low) & @fraction_max) | @hidden_bit) <<% @lift
+}
+
+inline fn Shortcut.field(self, word: u64) -> Int {
+  Int.wrap(product((word >> @exponent_low) & @exponent_max, u64(@digit_width))) +% @field_at_zero
+}
+
+// A leading digit that isn't zero has at most three zero bits, so two fixed steps are enough.
+inline fn normalize_digit(top: u64, field: Int) -> (u64, Int) {
+  (near, near_field) = if top < 1 << 62 { (top <<% 2, field -% 2) } else { (top, field) }
+  if near < 1 << 63 { (near <<% 1, near_field -% 1) } else { (near, near_field) }
+}
+
+inline fn dropped_bits(top: u64, rounds: Bool) -> u64 {
+  if rounds { top & 0x7ff } else { 0 }
+}
+
+inline fn pack(top: u64, field: Int, rounds: Bool) -> u64 {
+  cut = (u64.wrap(field) <<% 52) +% (top >> 11)
+
+  // Adding in the last bit that's kept breaks a tie upward if that bit is odd.
+  if rounds and (dropped_bits(top, rounds) | (cut & 1)) > 0x400 { cut +% 1 } else { cut }
 }
