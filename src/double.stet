@@ -1,5 +1,6 @@
 // Exact binary numbers, and the plain way to round one to an IEEE 754 double. Doubles are handled
 // as their bits, so that the two zeros stay apart and "the same" means bit for bit.
+part proofs/double
 
 pub const sign_bit: u64 = 0x8000_0000_0000_0000
 pub const infinity: u64 = 0x7ff0_0000_0000_0000
@@ -27,8 +28,55 @@ pub data Converted { bits: u64, outcome: Outcome }
 
 // Rounds to the nearest double, with ties to even.
 pub fn Exact.to_double(self) -> Converted {
+  spec magnitude_bits = result.bits % sign_bit
+  claim never panics
+  claim (result.bits >= sign_bit) == @is_negative and magnitude_bits <= infinity
+
+  // No double is nearer, and if another is as near, this one is even.
+  claim every other: u64 {
+    if other <= infinity { is_preferred(magnitude_bits, other, @significand, @scale) }
+  }
+
+  // The outcome says what happened.
+  claim result.outcome == outcome_of(self, magnitude_bits)
+
   magnitude = round_magnitude(@significand, @scale)
+  prove every other: u64 {
+    if other <= infinity { is_preferred(magnitude.bits, other, @significand, @scale) }
+  } by {
+    rounds_to_nearest(@significand, @scale, other)
+  }
+
   Converted { ..magnitude, bits: magnitude.bits | (if @is_negative { sign_bit } else { 0 }) }
+}
+
+// Whether a number should be rounded to `chosen` and not to `other`. As in IEEE 754, infinity
+// counts here as 2^1024, so overflow begins halfway between that and the largest double.
+spec fn is_preferred(chosen: u64, other: u64, significand: u64, scale: Scale) -> Bool {
+  opaque
+
+  unit = min(scale, -1074)
+  number = in_units(Exact { significand, scale }, unit)
+  near = in_units(Exact.of_double(chosen), unit)
+  far = in_units(Exact.of_double(other), unit)
+  near == far
+    or distance(near, number) < distance(far, number)
+    or (distance(near, number) == distance(far, number) and chosen % 2 == 0)
+}
+
+// A number's magnitude, as a multiple of 2^unit.
+spec fn in_units(number: Exact, unit: Int) -> Int {
+  require unit <= number.scale
+
+  number.significand * (1 << (number.scale - unit))
+}
+
+spec fn distance(a: Int, b: Int) -> Int { max(a - b, b - a) }
+
+spec fn outcome_of(number: Exact, magnitude_bits: u64) -> Outcome {
+  if magnitude_bits == infinity { return :overflow }
+  if is_same_magnitude(number, Exact.of_double(magnitude_bits)) { return :exact }
+  if magnitude_bits == 0 { :underflow } else { :rounded }
 }
 
 pub fn round_magnitude(significand: u64, scale: Scale) -> Converted {
@@ -59,7 +107,8 @@ pub fn round_magnitude(significand: u64, scale: Scale) -> Converted {
 
 // Returns the whole number nearest to n / 2^count, with ties to even, and whether it's exact.
 pub fn drop_bits(n: u64, count: Int) -> (u64, Bool) {
-  require count > -precision
+  require count > -precision, n.bit_width() - count <= 64
+  claim never panics
   claim if count <= 0 { result.0 == n * (1 << -count) and result.1 }
   claim if count > 0 { is_nearest_even(result.0, n, 1 << count) }
   claim if count > 0 { result.1 == (result.0 * (1 << count) == n) }
@@ -83,7 +132,7 @@ spec fn is_nearest_even(steps: Int, n: Int, step: Int) -> Bool {
   twice_error < step or (twice_error == step and steps % 2 == 0)
 }
 
-// The value of a finite double, as IEEE 754 defines it.
+// The value of a finite double, as IEEE 754 defines it. Infinity gives 2^1024.
 pub fn Exact.of_double(bits: u64) -> Exact {
   exponent = Int((bits >> 52) & 0x7ff)
   fraction = bits & ((1 << 52) - 1)

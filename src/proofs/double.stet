@@ -1,0 +1,123 @@
+// Why rounding finds the nearest of all doubles.
+part of double
+
+proof fn rounds_to_nearest(significand: u64, scale: Scale, other: u64) {
+  require other <= infinity
+  claim is_preferred(round_magnitude(significand, scale).bits, other, significand, scale)
+
+  bits = round_magnitude(significand, scale).bits
+  unit = min(scale, min_scale)
+  number = in_units(Exact { significand, scale }, unit)
+  rival = Exact.of_double(other)
+  near = in_units(Exact.of_double(bits), unit)
+  far = in_units(rival, unit)
+  spacing = max(scale + significand.bit_width() - precision, min_scale)
+  unfold is_preferred(bits, other, significand, scale)
+  if significand == 0 {
+    prove near == 0 and number == 0
+  } else if spacing > max_scale {
+    reaches_its_binade(significand, scale, spacing, unit)
+    rises_with_scale(1 << 52, max_scale + 1 - unit, spacing - unit)
+    prove bits == infinity and near == (1 << 52) * (1 << (max_scale + 1 - unit))
+    if other < infinity {
+      stays_below(rival.significand, rival.scale - unit, max_scale + 1 - unit)
+    }
+
+    prove far <= near <= number
+  } else {
+    steps = drop_bits(significand, spacing - scale).0
+    step = 1 << (spacing - unit)
+    packs_its_steps(significand, scale, spacing, unit)
+    steps_are_nearest(steps, significand, scale, spacing, unit)
+    prove near == steps * step and is_nearest_even(steps, number, step)
+    if rival.scale >= spacing {
+      // The rival is a whole number of steps too.
+      shift_of_sum(rival.scale - spacing, spacing - unit)
+      others = rival.significand * (1 << (rival.scale - spacing))
+      prove far == others * step
+      no_multiple_is_nearer(steps, number, step, others)
+    } else {
+      // The rival is below a power of two that the number reaches.
+      reaches_its_binade(significand, scale, spacing, unit)
+      stays_below(rival.significand, rival.scale - unit, spacing - unit)
+      no_multiple_is_nearer(steps, number, step, 1 << 52)
+    }
+  }
+}
+
+proof fn packs_its_steps(significand: u64, scale: Scale, spacing: Int, unit: Int) {
+  require significand != 0, unit <= min_scale, spacing <= max_scale
+  require spacing == max(scale + significand.bit_width() - precision, min_scale)
+
+  spec bits = round_magnitude(significand, scale).bits
+  spec steps = drop_bits(significand, spacing - scale).0
+  claim in_units(Exact.of_double(bits), unit) == steps * (1 << (spacing - unit))
+  claim bits % 2 == steps % 2
+
+  prove steps <= 1 << 53 and (spacing == min_scale or steps >= 1 << 52)
+  prove bits == (spacing - min_scale) * (1 << 52) + steps
+  written = Exact.of_double(bits)
+  if steps < 1 << 53 {
+    prove written.significand == steps and written.scale == spacing
+  } else {
+    prove written.significand == 1 << 52 and written.scale == spacing + 1
+    shift_of_sum(1, spacing - unit)
+  }
+}
+
+proof fn steps_are_nearest(steps: Int, significand: u64, scale: Int, spacing: Int, unit: Int) {
+  require unit <= scale, unit <= spacing
+  require if spacing <= scale {
+    steps == significand * (1 << (scale - spacing))
+  } else {
+    is_nearest_even(steps, significand, 1 << (spacing - scale))
+  }
+
+  claim is_nearest_even(steps, significand * (1 << (scale - unit)), 1 << (spacing - unit))
+
+  if spacing <= scale {
+    shift_of_sum(scale - spacing, spacing - unit)
+    prove steps * (1 << (spacing - unit)) == significand * (1 << (scale - unit))
+  } else {
+    shift_of_sum(spacing - scale, scale - unit)
+    scaling_keeps_nearest(steps, significand, 1 << (spacing - scale), 1 << (scale - unit))
+  }
+}
+
+proof fn scaling_keeps_nearest(steps: Int, n: Int, step: Int, factor: Int) {
+  require factor > 0, is_nearest_even(steps, n, step)
+  claim is_nearest_even(steps, n * factor, step * factor)
+}
+
+proof fn no_multiple_is_nearer(steps: Int, n: Int, step: Int, others: Int) {
+  require step > 0, is_nearest_even(steps, n, step)
+  claim steps == others
+    or distance(steps * step, n) < distance(others * step, n)
+    or (distance(steps * step, n) == distance(others * step, n) and steps % 2 == 0)
+}
+
+proof fn reaches_its_binade(significand: u64, scale: Scale, spacing: Int, unit: Int) {
+  require significand != 0, unit <= scale, unit <= spacing
+  require spacing == scale + significand.bit_width() - precision
+  claim significand * (1 << (scale - unit)) >= (1 << 52) * (1 << (spacing - unit))
+
+  prove significand >= 1 << (significand.bit_width() - 1)
+
+  shift_of_sum(significand.bit_width() - 1, scale - unit)
+  shift_of_sum(52, spacing - unit)
+}
+
+proof fn stays_below(significand: Int, count: Int, larger: Int) {
+  require 0 <= significand < 1 << 53, 0 <= count < larger
+  claim significand * (1 << count) < (1 << 52) * (1 << larger)
+
+  shift_of_sum(1, count)
+  rises_with_scale(1, count + 1, larger)
+}
+
+proof fn rises_with_scale(n: Int, count: Int, larger: Int) {
+  require n >= 0, 0 <= count <= larger
+  claim n * (1 << count) <= n * (1 << larger)
+
+  shift_of_sum(count, larger - count)
+}
