@@ -3,9 +3,10 @@ import ./buffer { Buffer }
 import ./counter { Counter }
 import ./format { Format }
 import ./losses { Reporter, Tally }
+import ./marks { block_size }
 import ./shortest { Texts }
 import ./values { Encoding }
-import ./vector { Block, ValueSize, block_size }
+import ./vector { Block, ValueSize }
 
 pub data Output { values: Buffer = Buffer(), losses: Buffer = Buffer(), tally: Tally = Tally() }
 

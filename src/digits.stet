@@ -1,6 +1,7 @@
 // Writes a whole block of numbers in decimal at once, each as 24 digits in three words.
 import cpu/simd512
-import ./vector { Column, Count, Place, block_size, each_lane }
+import ./marks { Count, Place, block_size }
+import ./vector { Column, each_lane }
 
 pub const width = 24
 

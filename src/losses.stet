@@ -3,9 +3,10 @@ import codec
 import ./buffer { Buffer }
 import ./counter { Counter }
 import ./double { Exact, Outcome }
+import ./marks { Place }
 import ./rounding { Roundings }
 import ./shortest { Texts }
-import ./vector { Block, Place, ValueSize }
+import ./vector { Block, ValueSize }
 
 pub const header = "reading,offset,bytes,loss,exact,written,error\n"
 
@@ -62,7 +63,7 @@ pub fn Reporter.add(
 ) {
   if block.has_inexact() { @roundings.write(block) }
   rows.add(
-    block.losses().sum(marks => marks.count_ones()) * row_room,
+    block.losses().sum(group => group.count_ones()) * row_room,
     (edit out) => @put_rows(block, texts, index, edit out, edit tally),
   )
   tally.readings += block.count
@@ -93,21 +94,25 @@ simd fn Reporter.put_rows(
   size = block.value_size
   first_offset = @start + index * size
   var end: Size = 0, rounded = 0
-  vector.each_marked(block.losses(), at => {
-    edit row = out[end..][..row_room]
-    offset_start = @numbers.put(index + at + 1, edit row, 0)
-    bytes_start = offset_start + @offsets.put(first_offset + at * size, edit row, offset_start)
-    put_hex(block.stored[at * size..][..8], edit row[bytes_start..][..16])
-    place_end = bytes_start + 2 * size
-    if shortest.is_in_range(block.bits[at]) {
-      row[place_end..][..8].copy_from(",rounded")
-      end += place_end + 8 + @roundings.put(texts, at, block.bits[at], edit row, place_end + 8)
-      rounded += 1
-    } else {
-      end += place_end + put_other_loss(block, at, edit row[place_end..])
-      tally.losses[Int(block.loss(at))] += 1
+  for group, lost in block.losses() {
+    var left = lost
+    while left != 0 {
+      at = 64 * group + marks.take_first(edit left)
+      edit row = out[end..][..row_room]
+      offset_start = @numbers.put(index + at + 1, edit row, 0)
+      bytes_start = offset_start + @offsets.put(first_offset + at * size, edit row, offset_start)
+      put_hex(block.stored[at * size..][..8], edit row[bytes_start..][..16])
+      place_end = bytes_start + 2 * size
+      if shortest.is_in_range(block.bits[at]) {
+        row[place_end..][..8].copy_from(",rounded")
+        end += place_end + 8 + @roundings.put(texts, at, block.bits[at], edit row, place_end + 8)
+        rounded += 1
+      } else {
+        end += place_end + put_other_loss(block, at, edit row[place_end..])
+        tally.losses[Int(block.loss(at))] += 1
+      }
     }
-  })
+  }
 
   tally.losses[Int(Outcome.rounded)] += rounded
   end

@@ -2,7 +2,7 @@
 // while this one writes out the last.
 import parallel
 import ./converter { Converter, Output }
-import ./vector { block_size }
+import ./marks { block_size }
 
 // Writing is the slower side once three cores convert. Two shares for each even out their work.
 const share_count = 6

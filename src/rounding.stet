@@ -2,8 +2,9 @@
 // It covers the doubles that are in `shortest`'s range.
 import cpu/simd512
 import ./digits { Words, zeros }
+import ./marks { Count, Place, block_size }
 import ./shortest { Texts }
-import ./vector { Block, Column, Count, Place, block_size, each_lane }
+import ./vector { Block, Column, each_lane }
 
 // The most bytes that `put` touches.
 pub const room = digits.width + shortest.room + 3 * 8

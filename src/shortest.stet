@@ -6,7 +6,8 @@ import cpu/simd
 import cpu/simd512
 import ./digits { Words, product, zeros }
 import ./double { sign_bit }
-import ./vector { Column, Count, Place, block_size, each_lane }
+import ./marks { Count, Place, block_size }
+import ./vector { Column, each_lane }
 
 // A double that's covered is a 53-bit significand, with 1 to this many binary places.
 pub const max_binary_places = 69

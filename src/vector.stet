@@ -8,22 +8,13 @@ import ./figure { Span }
 import ./format { Batch, Format, WordCode, plain_convert }
 import ./lane
 import ./layout { Layout, max_size }
+import ./marks { Count, Marks, Place, block_size, is_marked, no_lanes, no_marks }
 import ./ordinary { Shortcut }
 
-// Few enough readings that a block stays in the processor's nearest cache between passes.
-pub const block_size = 128
-
-pub type Count = Int where 0 <= it <= block_size
-pub type Place = Int where 0 <= it < block_size
 pub type ValueSize = Int where 1 <= it <= max_size
 
 // One number for each reading of a block.
 pub type Column = [u64; block_size]
-
-// One bit for each reading of a block.
-pub type Marks = [u64; block_size / 64]
-
-const no_marks: Marks = [0; block_size / 64]
 
 // Every pass covers whole vectors, so that none needs a scalar loop at its end. Whatever is past
 // `count` is left over from earlier readings, and means nothing. Those lanes, and any whose reading
@@ -72,9 +63,9 @@ pub fn Block.convert(edit self, input: [u8]) {
   if not @try_shortcut() { @convert_words() }
   for span in @format.missing_values { mark_values(span, @bits, @count, edit @missing) }
 
-  keep_first(@count, edit @inexact)
-  keep_first(@count, edit @missing)
-  each_marked(@missing, at => { @bits[at] = double.nan })
+  marks.keep_first(@count, edit @inexact)
+  marks.keep_first(@count, edit @missing)
+  blank_out(@missing, edit @bits)
 }
 
 // Returns false unless every word is ordinary or is a code.
@@ -82,12 +73,8 @@ fn Block.try_shortcut(edit self) -> Bool {
   shortcut = @shortcut else return false
   var unusual = no_marks
   read_ordinary(shortcut, @words, @count, edit @tops, edit @bits, edit @inexact, edit unusual)
-  keep_first(@count, edit unusual)
-  for group, marks in unusual {
-    if marks & ~@missing[group] != 0 { return false }
-  }
-
-  true
+  marks.keep_first(@count, edit unusual)
+  marks.is_within(unusual, @missing)
 }
 
 fn Block.convert_words(edit self) {
@@ -104,11 +91,7 @@ fn Block.convert_words(edit self) {
 pub fn Block.original(self, at: Place) -> Exact { @decoder.decode(@words[at]) }
 
 // The readings that weren't carried over exactly.
-pub inline fn Block.losses(self) -> Marks {
-  var losses = @inexact
-  for group, marks in @missing { losses[group] |= marks }
-  losses
-}
+pub inline fn Block.losses(self) -> Marks { marks.union(@inexact, @missing) }
 
 // What became of a reading that's among the losses. Rounding never gives a NaN.
 pub fn Block.loss(self, at: Place) -> Outcome {
@@ -118,58 +101,13 @@ pub fn Block.loss(self, at: Place) -> Outcome {
   if magnitude == 0 { :underflow } else { :rounded }
 }
 
-pub fn Block.has_inexact(self) -> Bool { @inexact.any(marks => marks != 0) }
+pub fn Block.has_inexact(self) -> Bool { @inexact.any(group => group != 0) }
 
 // Calls `visit` for the first `count` places, and any others that share a vector with those.
 pub inline fn each_lane(count: Count, visit: fn(Place)) {
   for group in 0..(count + 7) >> 3 {
     for k in 0..8 { visit(8 * group + k) }
   }
-}
-
-// Calls `visit` for each marked place, in order.
-pub inline fn each_marked(marks: Marks, visit: fn(Place)) {
-  for group, bits in marks {
-    var left = bits
-    while left != 0 {
-      visit(64 * group + masks.first_set_bit(left))
-      left = masks.clear_first_set_bit(left)
-    }
-  }
-}
-
-// Calls `test` on every lane, and sets the marks for which each of its two answers is true. Each
-// lane gathers its own bits, so that they only have to be joined once in 64 places.
-inline fn mark_lanes(
-  count: Count,
-  edit firsts: Marks,
-  edit seconds: Marks,
-  test: fn(Place) -> (Bool, Bool),
-) {
-  for group in 0..(count + 63) >> 6 {
-    var first = [u64(0); 8], second = [u64(0); 8]
-    var bit: [u64; 8] = [1, 2, 4, 8, 16, 32, 64, 128]
-    for row in 0..8 {
-      for k in 0..8 {
-        (is_first, is_second) = test(64 * group + 8 * row + k)
-        first[k] = if is_first { first[k] | bit[k] } else { first[k] }
-        second[k] = if is_second { second[k] | bit[k] } else { second[k] }
-        bit[k] = bit[k] <<% 8
-      }
-    }
-
-    var first_bits: u64 = 0, second_bits: u64 = 0
-    for k in 0..8 { first_bits |= first[k] }
-    for k in 0..8 { second_bits |= second[k] }
-    firsts[group] |= first_bits
-    seconds[group] |= second_bits
-  }
-}
-
-fn keep_first(count: Count, edit marks: Marks) {
-  if count == block_size { return }
-  marks[count / 64] &= (u64(1) << (count % 64)) - 1
-  marks[count / 64 + 1..].fill(0)
 }
 
 // Converts a run of any length in one block, as the program does.
@@ -180,10 +118,11 @@ pub fn convert(format: Format, input: [u8]) -> Batch {
   var block = Block(format), bits = List<u64>(), outcomes = List<Outcome>()
   for part in input.chunks(block_size * block.value_size) {
     block.convert(part)
-    start = bits.size
     bits.extend(block.bits[..block.count])
-    outcomes.grow_by(block.count, :exact)
-    each_marked(block.losses(), at => { outcomes[start + at] = block.loss(at) })
+    for at in 0..block.count {
+      is_lost = (block.losses()[at / 64] >> (at % 64)) & 1 == 1
+      outcomes.push(if is_lost { block.loss(at) } else { :exact })
+    }
   }
 
   Batch { bits, outcomes }
@@ -267,12 +206,16 @@ inline fn with_sign(number: Exact, magnitude: u64) -> u64 {
 }
 
 simd fn find_inexact(outcomes: [Outcome; block_size]) -> Marks {
-  var marks = no_marks
-  for group in 0..marks.size {
-    marks[group] = masks.bitmask_x64(k => outcomes[64 * group + k] is not :exact)
+  claim every at in 0..block_size { is_marked(result, at) == (outcomes[at] is not :exact) }
+
+  var inexact = no_marks
+  for group in 0..inexact.size {
+    invariant every at in 0..64 * group { is_marked(inexact, at) == (outcomes[at] is not :exact) }
+
+    inexact[group] = masks.bitmask_x64(k => outcomes[64 * group + k] is not :exact)
   }
 
-  marks
+  inexact
 }
 
 simd fn read_ordinary(
@@ -344,23 +287,66 @@ inline fn read_with(
   edit rounded: Marks,
   edit unusual: Marks,
 ) {
-  rounded = no_marks
-  mark_lanes(count, edit rounded, edit unusual, at => {
-    reading = shortcut.read(words[at], shifts, rounds)
-    if rounds { tops[at] = reading.top }
-    bits[at] = reading.bits
-    (reading.is_rounded, not reading.is_ordinary)
-  })
+  (rounded, unusual) = (no_marks, no_marks)
+  for group in 0..(count + 63) >> 6 {
+    var rounded_lanes = no_lanes, unusual_lanes = no_lanes
+    for row in 0..8 {
+      for k in 0..8 {
+        at = 64 * group + 8 * row + k
+        reading = shortcut.read(words[at], shifts, rounds)
+        if rounds { tops[at] = reading.top }
+        bits[at] = reading.bits
+        marks.mark_lane(edit rounded_lanes, row, k, reading.is_rounded)
+        marks.mark_lane(edit unusual_lanes, row, k, not reading.is_ordinary)
+      }
+    }
+
+    marks.add_group(edit rounded, group, marks.join(rounded_lanes))
+    marks.add_group(edit unusual, group, marks.join(unusual_lanes))
+  }
 }
 
 simd fn mark_words(code: WordCode, words: Column, count: Count, edit missing: Marks) {
+  claim every at in 0..count {
+    is_marked(missing, at) == (is_marked(old missing, at) or code.matches(words[at]))
+  }
+
   simd512.enable()
-  var unused = no_marks
-  mark_lanes(count, edit missing, edit unused, at => (code.matches(words[at]), false))
+  marks.mark_where(count, edit missing, at => code.matches(words[at]))
 }
 
 simd fn mark_values(span: Span, bits: Column, count: Count, edit missing: Marks) {
+  claim every at in 0..count {
+    is_marked(missing, at) == (is_marked(old missing, at) or span.has(F64.from_bits(bits[at])))
+  }
+
   simd512.enable()
-  var unused = no_marks
-  mark_lanes(count, edit missing, edit unused, at => (span.has(F64.from_bits(bits[at])), false))
+  marks.mark_where(count, edit missing, at => span.has(F64.from_bits(bits[at])))
+}
+
+inline fn blank_out(missing: Marks, edit bits: Column) {
+  claim every at in 0..block_size {
+    bits[at] == if is_marked(missing, at) { double.nan } else { (old bits)[at] }
+  }
+
+  for group in 0..missing.size {
+    invariant every at in 0..block_size {
+      bits[at]
+        == if is_marked(missing, at) and at < 64 * group { double.nan } else { (old bits)[at] }
+    }
+
+    var left = missing[group]
+    while left != 0 {
+      invariant every bit in 0..64 {
+        if has_bit(left, bit) { has_bit(missing[group], bit) }
+      }
+
+      invariant every at in 0..block_size {
+        is_done = at < 64 * group + 64 and not has_bit(left, at - 64 * group)
+        bits[at] == if is_marked(missing, at) and is_done { double.nan } else { (old bits)[at] }
+      }
+
+      bits[64 * group + marks.take_first(edit left)] = double.nan
+    }
+  }
 }
