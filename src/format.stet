@@ -21,6 +21,8 @@ pub data Batch { bits: List<u64>, outcomes: List<Outcome> } where bits.size == o
 pub inline fn WordCode.matches(self, word: u64) -> Bool { word & @mask == @bits }
 
 pub fn Format.convert_word(self, word: u64) -> Converted {
+  claim never panics
+
   // A word that's a code gives no number, and no word gives a number that's a code.
   claim every code in @missing_words {
     if word & code.mask == code.bits { result.bits == double.nan }

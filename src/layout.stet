@@ -92,10 +92,28 @@ pub fn sign_mask(sign: Sign?) -> u64 {
 
 pub fn Layout.word(self, bytes: [u8]) -> u64 {
   require bytes.size == @size()
+  claim never panics
+  claim every k in 0..8 {
+    byte_of(result, k) == if k < @size() { bytes[@order[@size() - 1 - k]] } else { 0 }
+  }
 
   var word = u64(0)
-  for at in @order { word = (word << 8) | u64(bytes[at]) }
+  for rank, at in @order {
+    invariant every k in 0..8 {
+      byte_of(word, k) == if k < rank { bytes[@order[rank - 1 - k]] } else { 0 }
+    }
+
+    proof shifting_moves_bytes(word, bytes[at])
+    word = (word <<% 8) | u64(bytes[at])
+  }
+
   word
+}
+
+proof fn shifting_moves_bytes(word: u64, byte: u8) {
+  claim every k in 0..8 {
+    byte_of((word <<% 8) | u64(byte), k) == if k == 0 { byte } else { byte_of(word, k - 1) }
+  }
 }
 
 pub fn Layout.decode(self, word: u64) -> Exact {

@@ -1,5 +1,7 @@
 // Converts a block of readings with vector instructions, in three passes: shuffle the bytes into
 // words, turn the words into doubles, and mark the missing ones.
+part proofs/vector
+
 import masks
 import cpu/simd512
 import ./decoder { Decoder }
@@ -36,11 +38,16 @@ pub type Block {
   inexact: Marks = no_marks,
   missing: Marks = no_marks,
 }
+  claim @value_size == @format.layout.size() and @shuffle.fits(@format.layout)
+  claim @decoder == Decoder(@format.layout) and @is_lossless == is_lossless(@format.layout)
+  claim @shortcut == ordinary.shortcut(@format.layout)
 
 // Makes eight words out of a row of stored bytes. A word's bytes above the layout's size are zero.
 type Shuffle { picks: [u8; 64] = [0; 64], keeps: [u8; 64] = [0; 64] }
 
 pub fn Block.new(format: Format) -> Block {
+  claim identical(result.format, format)
+
   Block {
     format,
     value_size: format.layout.size(),
@@ -51,38 +58,109 @@ pub fn Block.new(format: Format) -> Block {
   }
 }
 
+// The bytes of a reading, as they were in the archive.
+pub spec fn Block.bytes_of(self, at: Place) -> [u8] {
+  @stored[at * @value_size..at * @value_size + @value_size]
+}
+
+// The block has all that the plain version makes of this reading.
+pub spec fn Block.is_plain_at(self, at: Place) -> Bool {
+  opaque
+
+  word = @format.layout.word(@bytes_of(at))
+  number = @format.layout.decode(word)
+  plain = @format.convert_word(word)
+  @bits[at] == plain.bits
+    and is_marked(@losses(), at) == (plain.outcome is not :exact)
+    and (plain.outcome is :exact or @loss(at) == plain.outcome)
+    and @original(at) == number
+    and (plain.outcome is not :rounded
+      or (@has_inexact() and @tops[at] == lane.normalize(number.significand).0))
+}
+
+pub spec fn Block.is_plain(self) -> Bool {
+  (every at in 0..@count { @is_plain_at(at) })
+    and (every at in @count..block_size { not is_marked(@losses(), at) })
+}
+
 // Replaces the block's readings with these.
 pub fn Block.convert(edit self, input: [u8]) {
   require input.size % @value_size == 0, input.size <= block_size * @value_size
+  claim identical(@format, old @format) and @value_size == old @value_size
+  claim @count * @value_size == input.size and @stored[..input.size] == input
+  claim @is_plain()
 
   @count = input.size / @value_size
   @stored[..input.size].copy_from(input)
   gather(@shuffle, @stored, @value_size, edit @words)
-  @missing = no_marks
-  for code in @format.missing_words { mark_words(code, @words, @count, edit @missing) }
-  if not @try_shortcut() { @convert_words() }
-  for span in @format.missing_values { mark_values(span, @bits, @count, edit @missing) }
+  prove every at in 0..@count { @words[at] == @format.layout.word(@bytes_of(at)) } by {
+    shuffles_as_the_plain_version(@shuffle, @format.layout, @stored, at, @words[at])
+  }
 
+  @missing = find_codes(@format.missing_words, @words, @count)
+  if not @try_shortcut() { @convert_words() }
+  mark_spans(@format.missing_values, @bits, @count, edit @missing)
+
+  spec unblanked = @bits
   marks.keep_first(@count, edit @inexact)
   marks.keep_first(@count, edit @missing)
   blank_out(@missing, edit @bits)
+  prove every at in 0..@count { @is_plain_at(at) } by { passes_add_up(self, at, unblanked[at]) }
 }
 
 // Returns false unless every word is ordinary or is a code.
 fn Block.try_shortcut(edit self) -> Bool {
+  claim identical(self, Block { ..old self, tops: @tops, bits: @bits, inexact: @inexact })
+  claim if result {
+    every at in 0..@count { is_marked(@missing, at) or @has_rounded(at) }
+  }
+
   shortcut = @shortcut else return false
   var unusual = no_marks
   read_ordinary(shortcut, @words, @count, edit @tops, edit @bits, edit @inexact, edit unusual)
+  prove every at in 0..@count { is_marked(unusual, at) or @has_rounded(at) } by {
+    ordinary.reads_as_the_plain_version(
+      @format.layout,
+      @words[at],
+      shortcut.needs_shifts(),
+      shortcut.needs_rounding(),
+    )
+    unfold rounds_plainly(
+      @format.layout.decode(@words[at]),
+      @bits[at],
+      @tops[at],
+      is_marked(@inexact, at),
+    )
+  }
+
   marks.keep_first(@count, edit unusual)
   marks.is_within(unusual, @missing)
 }
 
 fn Block.convert_words(edit self) {
+  claim identical(self, Block { ..old self, tops: @tops, bits: @bits, inexact: @inexact })
+  claim every at in 0..block_size { @has_rounded(at) }
+
   var outcomes = [Outcome.exact; block_size]
   if @is_lossless {
     pack_all(@decoder, @words, edit @bits)
+    prove every at in 0..block_size {
+      rounds_plainly(@format.layout.decode(@words[at]), @bits[at], @tops[at], false)
+    } by {
+      packs_plainly(@format.layout, @words[at], @tops[at])
+    }
   } else {
     round_all(@decoder, @words, edit @tops, edit @bits, edit outcomes)
+    prove every at in 0..block_size {
+      rounds_plainly(
+        @format.layout.decode(@words[at]),
+        @bits[at],
+        @tops[at],
+        outcomes[at] is not :exact,
+      )
+    } by {
+      decoder.decodes_as_the_plain_version(@format.layout, @words[at])
+    }
   }
 
   @inexact = find_inexact(outcomes)
@@ -129,12 +207,18 @@ pub fn convert(format: Format, input: [u8]) -> Batch {
 }
 
 fn Shuffle.new(layout: Layout) -> Shuffle {
+  claim result.fits(layout)
+
   size = layout.size()
   var shuffle = Shuffle {}
-  for rank, at in layout.order {
-    for word in 0..8 {
-      shuffle.picks[8 * word + size - 1 - rank] = u8(word * size + at)
-      shuffle.keeps[8 * word + size - 1 - rank] = 0xff
+  for lane_byte in 0..64 {
+    invariant every i in 0..lane_byte { shuffle.fits_at(layout, i) }
+    invariant every i in lane_byte..64 { shuffle.keeps[i] == 0 }
+
+    (word, k) = (lane_byte / 8, lane_byte % 8)
+    if k < size {
+      shuffle.picks[lane_byte] = u8(word * size + layout.order[size - 1 - k])
+      shuffle.keeps[lane_byte] = 0xff
     }
   }
 
@@ -147,8 +231,12 @@ simd fn gather(
   size: ValueSize,
   edit words: Column,
 ) {
+  claim every at in 0..block_size { shuffle.makes(words[at], stored, size, at) }
+
   simd512.enable()
   for group in 0..block_size / 8 {
+    invariant every at in 0..8 * group { shuffle.makes(words[at], stored, size, at) }
+
     source = stored[8 * group * size..][..64]
     var row = [u8(0); 64], shuffled = [u8(0); 64]
     for k in 0..64 { row[k] = source[k] }
@@ -156,7 +244,14 @@ simd fn gather(
       shuffled[k] = row[Int(shuffle.picks[k] & 63)] & shuffle.keeps[k]
     }
 
-    for k in 0..8 { words[8 * group + k] = shuffled.load_le64(8 * k) }
+    prove every i in 0..64 { shuffled[i] == shuffle.byte(stored, 8 * group * size, i) }
+    for k in 0..8 {
+      invariant every at in 0..8 * group + k { shuffle.makes(words[at], stored, size, at) }
+
+      proof loaded_word_has_bytes(shuffled, 8 * k)
+      words[8 * group + k] = shuffled.load_le64(8 * k)
+      prove shuffle.makes(words[8 * group + k], stored, size, 8 * group + k)
+    }
   }
 }
 
@@ -167,19 +262,16 @@ fn is_lossless(layout: Layout) -> Bool {
     and layout.scale(layout.max_exponent()) <= 970
 }
 
-// These are the numbers for which `lane.pack` gives the plain version's answer.
-pub proof fn lossless_values_can_be_packed(layout: Layout, word: u64) {
-  require is_lossless(layout)
-  claim layout.decode(word).significand <= 1 << 53
-  claim -1022 <= layout.decode(word).scale <= 970
+simd fn pack_all(decoder: Decoder, words: Column, edit bits: Column) {
+  claim every at in 0..block_size { bits[at] == pack_word(decoder, words[at]) }
+
+  simd512.enable()
+  for at, word in words { bits[at] = pack_word(decoder, word) }
 }
 
-simd fn pack_all(decoder: Decoder, words: Column, edit bits: Column) {
-  simd512.enable()
-  for at, word in words {
-    number = decoder.decode(word)
-    bits[at] = with_sign(number, lane.pack(number.significand, number.scale))
-  }
+inline fn pack_word(decoder: Decoder, word: u64) -> u64 {
+  number = decoder.decode(word)
+  with_sign(number, lane.pack(number.significand, number.scale))
 }
 
 simd fn round_all(
@@ -190,14 +282,22 @@ simd fn round_all(
   edit outcomes: [Outcome],
 ) {
   require tops.size == words.size, bits.size == words.size, outcomes.size == words.size
+  claim every at in 0..words.size {
+    rounds_plainly(decoder.decode(words[at]), bits[at], tops[at], outcomes[at] is not :exact)
+  }
 
   simd512.enable()
   for at, word in words {
+    invariant every i in 0..at {
+      rounds_plainly(decoder.decode(words[i]), bits[i], tops[i], outcomes[i] is not :exact)
+    }
+
     number = decoder.decode(word)
     tops[at] = lane.normalize(number.significand).0
     magnitude = lane.round(number.significand, number.scale)
     bits[at] = with_sign(number, magnitude.bits)
     outcomes[at] = magnitude.outcome
+    prove rounds_plainly(number, bits[at], tops[at], outcomes[at] is not :exact)
   }
 }
 
@@ -227,6 +327,11 @@ simd fn read_ordinary(
   edit rounded: Marks,
   edit unusual: Marks,
 ) {
+  claim every at in 0..count {
+    reading = shortcut.read(words[at], shortcut.needs_shifts(), shortcut.needs_rounding())
+    keeps(reading, tops[at], bits[at], is_marked(rounded, at), is_marked(unusual, at))
+  }
+
   simd512.enable()
   match (shortcut.needs_shifts(), shortcut.needs_rounding()) {
     (false, false) => read_with(
@@ -287,13 +392,49 @@ inline fn read_with(
   edit rounded: Marks,
   edit unusual: Marks,
 ) {
+  claim every at in 0..count {
+    keeps(
+      shortcut.read(words[at], shifts, rounds),
+      tops[at],
+      bits[at],
+      is_marked(rounded, at),
+      is_marked(unusual, at),
+    )
+  }
+
+  spec readings = words.map(word => shortcut.read(word, shifts, rounds))
   (rounded, unusual) = (no_marks, no_marks)
   for group in 0..(count + 63) >> 6 {
+    invariant stores(readings, 64 * group, tops, bits)
+    invariant every at in 0..block_size {
+      is_marked(rounded, at) == (at < 64 * group and readings[at].is_rounded)
+        and is_marked(unusual, at) == (at < 64 * group and not readings[at].is_ordinary)
+    }
+
     var rounded_lanes = no_lanes, unusual_lanes = no_lanes
     for row in 0..8 {
+      invariant stores(readings, 64 * group + 8 * row, tops, bits)
+      invariant flags(
+        readings,
+        group,
+        8 * row,
+        marks.join(rounded_lanes),
+        marks.join(unusual_lanes),
+      )
+
       for k in 0..8 {
+        invariant stores(readings, 64 * group + 8 * row + k, tops, bits)
+        invariant flags(
+          readings,
+          group,
+          8 * row + k,
+          marks.join(rounded_lanes),
+          marks.join(unusual_lanes),
+        )
+
         at = 64 * group + 8 * row + k
         reading = shortcut.read(words[at], shifts, rounds)
+        prove reading == readings[at] and (rounds or not reading.is_rounded)
         if rounds { tops[at] = reading.top }
         bits[at] = reading.bits
         marks.mark_lane(edit rounded_lanes, row, k, reading.is_rounded)
@@ -303,6 +444,40 @@ inline fn read_with(
 
     marks.add_group(edit rounded, group, marks.join(rounded_lanes))
     marks.add_group(edit unusual, group, marks.join(unusual_lanes))
+  }
+}
+
+inline fn find_codes(codes: [WordCode], words: Column, count: Count) -> Marks {
+  claim every at in 0..count {
+    is_marked(result, at) == codes.any(code => code.matches(words[at]))
+  }
+
+  var missing = no_marks
+  for done, code in codes {
+    invariant every at in 0..count {
+      is_marked(missing, at) == codes[..done].any(earlier => earlier.matches(words[at]))
+    }
+
+    mark_words(code, words, count, edit missing)
+  }
+
+  missing
+}
+
+inline fn mark_spans(spans: [Span], bits: Column, count: Count, edit missing: Marks) {
+  claim every at in 0..count {
+    is_marked(missing, at)
+      == (is_marked(old missing, at) or spans.any(span => span.has(F64.from_bits(bits[at]))))
+  }
+
+  for done, span in spans {
+    invariant every at in 0..count {
+      is_marked(missing, at)
+        == (is_marked(old missing, at)
+          or spans[..done].any(earlier => earlier.has(F64.from_bits(bits[at]))))
+    }
+
+    mark_values(span, bits, count, edit missing)
   }
 }
 
