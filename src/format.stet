@@ -38,12 +38,43 @@ pub fn Format.convert_word(self, word: u64) -> Converted {
   if is_missing { Converted { bits: double.nan, outcome: :missing } } else { converted }
 }
 
+// The bytes of the reading that has `at` others before it in the input.
+pub spec fn Format.bytes_at(self, input: [u8], at: Int) -> [u8] {
+  require 0 <= at < input.size / @layout.size()
+  claim result.size == @layout.size()
+
+  input[at * @layout.size()..at * @layout.size() + @layout.size()]
+}
+
+pub spec fn Format.converted_at(self, input: [u8], at: Int) -> Converted {
+  opaque
+
+  require 0 <= at < input.size / @layout.size()
+
+  @convert_word(@layout.word(@bytes_at(input, at)))
+}
+
+// The lists have the input's first `count` readings, each once and in order.
+pub spec fn Format.gives(self, input: [u8], count: Int, bits: [u64], outcomes: [Outcome]) -> Bool {
+  count <= input.size / @layout.size()
+    and bits.size == count
+    and outcomes.size == count
+    and every at in 0..count {
+      bits[at] == @converted_at(input, at).bits and outcomes[at] == @converted_at(input, at).outcome
+    }
+}
+
 pub fn plain_convert(format: Format, input: [u8]) -> Batch {
   require input.size % format.layout.size() == 0
+  claim format.gives(input, input.size / format.layout.size(), result.bits, result.outcomes)
 
+  size = format.layout.size()
   var bits = List<u64>(), outcomes = List<Outcome>()
-  for bytes in input.chunks(format.layout.size()) {
-    converted = format.convert_word(format.layout.word(bytes))
+  for at in 0..input.size / size {
+    invariant format.gives(input, at, bits, outcomes)
+
+    converted = format.convert_word(format.layout.word(input[at * size..][..size]))
+    prove converted == format.converted_at(input, at)
     bits.push(converted.bits)
     outcomes.push(converted.outcome)
   }

@@ -42,6 +42,7 @@ pub inline fn join(lanes: Lanes) -> u64 {
 // Removes a group's first mark, and returns its bit.
 pub inline fn take_first(edit bits: u64) -> Int {
   require bits != 0
+  claim bits < old bits
   claim has_bit(old bits, result) and every bit in 0..result { not has_bit(old bits, bit) }
   claim every bit in 0..64 {
     has_bit(bits, bit) == (has_bit(old bits, bit) and bit > result)

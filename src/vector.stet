@@ -89,6 +89,8 @@ pub fn Block.convert(edit self, input: [u8]) {
   claim identical(@format, old @format) and @value_size == old @value_size
   claim @count * @value_size == input.size and @stored[..input.size] == input
   claim @is_plain()
+  claim never panics
+  claim terminates
 
   @count = input.size / @value_size
   @stored[..input.size].copy_from(input)
@@ -191,14 +193,27 @@ pub inline fn each_lane(count: Count, visit: fn(Place)) {
 // Converts a run of any length in one block, as the program does.
 pub fn convert(format: Format, input: [u8]) -> Batch {
   require input.size % format.layout.size() == 0
-  tested claim same as plain_convert
+  claim format.gives(input, input.size / format.layout.size(), result.bits, result.outcomes)
+  claim same as plain_convert
 
+  size = format.layout.size()
+  total = input.size / size
   var block = Block(format), bits = List<u64>(), outcomes = List<Outcome>()
-  for part in input.chunks(block_size * block.value_size) {
-    block.convert(part)
-    bits.extend(block.bits[..block.count])
-    for at in 0..block.count {
+  while bits.size < total {
+    invariant identical(block.format, format) and format.gives(input, bits.size, bits, outcomes)
+    decreases total - bits.size
+
+    first = bits.size
+    count = min(block_size, total - first)
+    block.convert(input[first * size..][..count * size])
+    prove block.count == count
+    for at in 0..count {
+      invariant format.gives(input, first + at, bits, outcomes)
+
+      proof holds_part_of(block, input, first, at)
       is_lost = (block.losses()[at / 64] >> (at % 64)) & 1 == 1
+      prove is_lost == is_marked(block.losses(), at)
+      bits.push(block.bits[at])
       outcomes.push(if is_lost { block.loss(at) } else { :exact })
     }
   }
@@ -520,6 +535,8 @@ inline fn blank_out(missing: Marks, edit bits: Column) {
         is_done = at < 64 * group + 64 and not has_bit(left, at - 64 * group)
         bits[at] == if is_marked(missing, at) and is_done { double.nan } else { (old bits)[at] }
       }
+
+      decreases left
 
       bits[64 * group + marks.take_first(edit left)] = double.nan
     }
