@@ -8,7 +8,13 @@ type CellSize = Int where 0 <= it <= room
 type PrefixSize = Int where 0 <= it <= 16
 
 // From "000," to "999,".
-const endings: List<u32> = List.filled_by(1000, n => "{n.zero_pad(3)},".bytes.load_le32(0))
+const endings: List<u32> = List.filled_by(1000, n => ending(n))
+
+fn ending(n: Int) -> u32 {
+  require 0 <= n < 1000
+
+  u32(n / 100 + 0x100 * (n / 10 % 10) + 0x1_0000 * (n % 10)) + 0x2c30_3030
+}
 
 pub type Counter {
   // The digits of `base` apart from its last three, which are zeros.
@@ -16,27 +22,33 @@ pub type Counter {
   prefix: [u8; 16] = [0; 16],
   prefix_size: PrefixSize = 0,
 }
+  claim @base == -1000
+    or (@base >= 1000 and @base % 1000 == 0 and @prefix[..@prefix_size] == decimal(@base / 1000))
 
 pub fn Counter.new() -> Counter { Counter {} }
 
 // Writes the number and a comma at `start`, and returns how many bytes they take.
 pub inline fn Counter.put(edit self, number: Int, edit out: [u8], start: Int) -> CellSize {
   require number >= 0, 0 <= start, start + room <= out.size
+  claim out[..start + result] == (old out)[..start] + decimal(number) + [',']
 
-  var ending = u64.wrap(number -% @base)
-  if ending >= 1000 {
+  var last = u64.wrap(number -% @base)
+  if last >= 1000 {
     if number < 1000 { return put_short(number, edit out[start..]) }
     @move_to(number)
-    ending = u64(number % 1000)
+    last = u64(number % 1000)
   }
 
+  prove last == number % 1000 and @base / 1000 == number / 1000 and number >= 1000
+  proof ends_with_three_digits(number)
   out[start..][..16].copy_from(@prefix)
-  out.store_le32(start + @prefix_size, endings[Int(ending)])
+  put_ending(Int(last), edit out, start + @prefix_size)
   @prefix_size + 4
 }
 
 fn Counter.move_to(edit self, number: Int) {
   require number >= 1000
+  claim @base == number - number % 1000
 
   var text = [u8(0); room]
   @base = number - number % 1000
@@ -44,15 +56,54 @@ fn Counter.move_to(edit self, number: Int) {
   @prefix.copy_from(text[..16])
 }
 
-fn put_digits(number: Int, edit out: [u8]) -> Int {
+fn put_digits(number: Size, edit out: [u8]) -> Int {
+  claim 0 <= result <= out.size and out[..result] == decimal(number)
+
   if number < 1000 { return put_short(number, edit out) - 1 }
   size = put_digits(number / 1000, edit out)
-  out.store_le32(size, endings[number % 1000])
+  proof ends_with_three_digits(number)
+  put_ending(number % 1000, edit out, size)
   size + 3
 }
 
+inline fn put_ending(number: Int, edit out: [u8], start: Int) {
+  require 0 <= number < 1000, 0 <= start, start + 4 <= out.size
+  claim out[..start + 4] == (old out)[..start] + three_digits(number) + [',']
+
+  proof ending_has_digits(number)
+  out.store_le32(start, endings[number])
+}
+
 fn put_short(number: Int, edit out: [u8]) -> CellSize {
+  require 0 <= number < 1000
+  claim result <= out.size and out[..result] == decimal(number) + [',']
+
   padding = Int(number < 10) + Int(number < 100)
+  proof ending_has_digits(number)
+  prove decimal(number) == three_digits(number)[padding..] by { unfold decimal(number) 3 }
   out.store_le32(0, endings[number] >> (8 * padding))
   4 - padding
+}
+
+spec fn three_digits(n: Int) -> [u8] {
+  require 0 <= n < 1000
+
+  [u8('0' + n / 100), u8('0' + n / 10 % 10), u8('0' + n % 10)]
+}
+
+proof fn ending_has_digits(n: Int) {
+  require 0 <= n < 1000
+
+  spec word = endings[n]
+  claim [u8.wrap(word), u8.wrap(word >> 8), u8.wrap(word >> 16)] == three_digits(n)
+    and word >> 24 == ','
+
+  prove endings[n] == ending(n)
+}
+
+proof fn ends_with_three_digits(n: Int) {
+  require n >= 1000
+  claim decimal(n) == decimal(n / 1000) + three_digits(n % 1000)
+
+  unfold decimal(n) 3
 }
