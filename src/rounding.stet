@@ -111,7 +111,7 @@ simd fn punctuate(
     to_minus: u64 = '0' - '-'
     to_marks = if doubles[at] >> 63 == 0 { to_comma } else { to_comma | (to_minus << 8) }
     marked = (first | zeros) -% (to_marks <<% Int((start & 7) << 3))
-    words.set_from(at, start, marked, second | zeros, third | zeros)
+    words.set(at, digits.without_first(start, (marked, second | zeros, third | zeros)))
     details[at] |= digits.width -% start
   })
 }

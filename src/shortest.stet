@@ -41,7 +41,7 @@ pub fn Texts.write(edit self, doubles: Column, count: Count) {
     text = double.text(bits & ~sign_bit)
     var bytes = [u8(0); digits.width]
     bytes[..text.size].copy_from(text)
-    @words.set(at, bytes.load_le64(0), bytes.load_le64(8), bytes.load_le64(16))
+    @words.set(at, (bytes.load_le64(0), bytes.load_le64(8), bytes.load_le64(16)))
     @sizes[at] = u64(text.size)
   }
 }
@@ -165,13 +165,12 @@ simd fn punctuate(
     sizes[at] = if bits == double.nan { 0 } else { end -% start }
 
     to_point = u64('0' - '.') <<% Int((point & 7) << 3)
-    words.set_from(
-      at,
-      start,
+    text = (
       (first | zeros) -% (if point < 8 { to_point } else { 0 }),
       (second | zeros) -% (if point >> 3 == 1 { to_point } else { 0 }),
       (third | zeros) -% (if point >= 16 { to_point } else { 0 }),
     )
+    words.set(at, digits.without_first(start, text))
   })
 }
 

@@ -184,7 +184,7 @@ pub fn Block.loss(self, at: Place) -> Outcome {
 pub fn Block.has_inexact(self) -> Bool { @inexact.any(group => group != 0) }
 
 // Calls `visit` for the first `count` places, and any others that share a vector with those.
-pub inline fn each_lane(count: Count, visit: fn(Place)) {
+pub inline fn each_lane(count: Count, visit: fn(Int)) {
   for group in 0..(count + 7) >> 3 {
     for k in 0..8 { visit(8 * group + k) }
   }
