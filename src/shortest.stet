@@ -2,6 +2,8 @@
 //
 // Those cover zero, and magnitudes from 2^-17 up to 2^52. There a double times a power of ten is
 // exact in two words, and is written without an exponent. Any others are written one at a time.
+part proofs/shortest_digits
+
 import cpu/simd
 import cpu/simd512
 import ./digits { Words, product, zeros }
@@ -96,50 +98,83 @@ simd fn choose_places(
   edit powers: Column,
 ) {
   require fives.size == 32
+  claim every at in 0..count {
+    places[at] == decimal_places(doubles[at]) and powers[at] == fives[Int(places[at])]
+  }
 
   simd512.enable()
   simd.enable_gathers()
   each_lane(count, at => {
-    bits = doubles[at]
-    decimal_places = (binary_places(bits) * 1233) >> 12  // This multiplies by log10(2).
-    places[at] = decimal_places
-    powers[at] = fives[Int(decimal_places)]
+    invariant every i in 0..at {
+      places[i] == decimal_places(doubles[i]) and powers[i] == fives[Int(places[i])]
+    }
+
+    chosen = decimal_places(doubles[at])
+    places[at] = chosen
+    powers[at] = fives[Int(chosen)]
   })
 }
+
+// This multiplies by log10(2).
+inline fn decimal_places(bits: u64) -> u64 { (binary_places(bits) * 1233) >> 12 }
 
 // Replaces each power of five with the double's digits, which include the extra place.
 simd fn choose_digits(doubles: Column, count: Count, places: Column, edit numbers: Column) {
+  claim every at in 0..count {
+    numbers[at] == spaced_digits(doubles[at], places[at], (old numbers)[at])
+  }
+
   simd512.enable()
   each_lane(count, at => {
-    bits = doubles[at]
-    power = numbers[at]
-    significand = if bits & ~sign_bit == 0 { 0 } else { (bits & low_52) | (1 << 52) }
-
-    // `gap` is the distance between doubles. It and `rest` count 2^-52ths of a unit.
-    gap = (power <<% Int((64 +% places[at] -% binary_places(bits)) & 63)) >> 12
-    (units, rest) = wide_product(significand, gap)
-    tenths = times_ten(rest)
-    nearest_digit = (tenths + ((1 << 51) - 1) + ((tenths >> 52) & 1)) >> 52
-    last_digit = if rest < gap >> 1 {
-      0
-    } else if rest + (gap >> 1) > low_52 {
-      10
-    } else {
-      nearest_digit
+    invariant every i in 0..at {
+      numbers[i] == spaced_digits(doubles[i], places[i], (old numbers)[i])
     }
 
-    // Adding the whole part nine more times moves it up a digit, which leaves the spare zero.
-    whole = significand >> Int(min(binary_places(bits), 63))
-    moved = (whole *% power *% 9) <<% Int(places[at] & 63)
-    numbers[at] = times_ten(units +% moved) +% last_digit
+    invariant every i in at..block_size { numbers[i] == (old numbers)[i] }
+
+    numbers[at] = spaced_digits(doubles[at], places[at], numbers[at])
   })
 }
 
+inline fn spaced_digits(bits: u64, places: u64, power: u64) -> u64 {
+  significand = if bits & ~sign_bit == 0 { 0 } else { (bits & low_52) | (1 << 52) }
+
+  // `gap` is the distance between doubles. It and `rest` count 2^-52ths of a unit.
+  gap = gap_of(binary_places(bits), places, power)
+  (units, rest) = wide_product(significand, gap)
+  whole = significand >> Int(min(binary_places(bits), 63))
+  with_spare_zero(whole, units, last_digit(rest, gap), places, power)
+}
+
+inline fn gap_of(binary: u64, places: u64, power: u64) -> u64 {
+  (power <<% Int((64 +% places -% binary) & 63)) >> 12
+}
+
+// This is 0 or 10 if the units are near enough without it.
+inline fn last_digit(rest: u64, gap: u64) -> u64 {
+  tenths = times_ten(rest)
+  nearest = (tenths +% ((1 << 51) - 1) +% ((tenths >> 52) & 1)) >> 52
+  if rest < gap >> 1 { 0 } else if rest +% (gap >> 1) > low_52 { 10 } else { nearest }
+}
+
+// Adding the whole part nine more times moves it up a digit, which leaves the spare zero.
+inline fn with_spare_zero(whole: u64, units: u64, last: u64, places: u64, power: u64) -> u64 {
+  times_ten(units +% ((whole *% power *% 9) <<% Int(places & 63))) +% last
+}
+
 // Vectors shift and add faster than they multiply.
-inline fn times_ten(n: u64) -> u64 { (n +% (n <<% 2)) <<% 1 }
+inline fn times_ten(n: u64) -> u64 {
+  claim if n < 1 << 60 { result == 10 * n }
+
+  (n +% (n <<% 2)) <<% 1
+}
 
 // The product of two numbers of up to 53 bits, cut at bit 52. Vectors have no wide multiplication.
 inline fn wide_product(a: u64, b: u64) -> (u64, u64) {
+  claim result.1 < 1 << 52
+  claim if a < 1 << 53 and b < 1 << 53 { result.0 * (1 << 52) + result.1 == a * b }
+
+  proof multiplies_by_halves(a, b)
   low = product(a & low_26, b & low_26)
   middle = product(a >> 26, b & low_26) + product(a & low_26, b >> 26) + (low >> 26)
   (product(a >> 26, b >> 26) +% (middle >> 26), ((middle & low_26) << 26) | (low & low_26))

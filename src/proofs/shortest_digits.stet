@@ -1,0 +1,181 @@
+// Why the digits that are chosen for a double are nearer to it than to any other.
+part of shortest
+
+import ../double { Exact }
+
+spec fn ten_to(n: Int) -> Int { Int(10).power(n) }
+
+// What's spelled for a double.
+spec fn number_of(bits: u64) -> u64 {
+  opaque
+
+  spaced_digits(bits, decimal_places(bits), powers_of_five[Int(decimal_places(bits))])
+}
+
+// The number has the double's whole part, a zero, and then one more place than `decimal_places`.
+pub proof fn digits_are_near(bits: u64) {
+  require is_in_range(bits)
+
+  spec places = Int(decimal_places(bits))
+  spec whole = number_of(bits) / (100 * ten_to(places))
+  spec fraction = number_of(bits) % (100 * ten_to(places))
+  claim number_of(bits) < 1_000_000_000_000_000_000 and fraction < 10 * ten_to(places)
+  claim is_nearest(
+    whole * (10 * ten_to(places)) + fraction,
+    10 * ten_to(places),
+    Exact.of_double(bits),
+  )
+
+  binary = binary_places(bits)
+  significand = (bits & low_52) | (1 << 52)
+  prove Exact.of_double(bits).significand == significand
+    and Exact.of_double(bits).scale == -Int(binary)
+  prove 1 <= binary <= max_binary_places
+    and 1 << 52 <= significand < 1 << 53
+    and bits & ~sign_bit != 0
+  power = powers_of_five[places]
+  tens = ten_to(places)
+  gap = gap_of(binary, u64(places), power)
+  gap_is_in_range(binary, u64(places))
+  (units, rest) = wide_product(significand, gap)
+  last = last_digit(rest, gap)
+  midpoint_is_not_whole(binary, u64(places), significand, units, rest)
+  last_digit_is_near(rest, gap)
+  integer = significand >> Int(min(binary, 63))
+  step = 1 << Int(binary)
+  prove integer * step <= significand < (integer + 1) * step by { cases binary < 63 }
+  decimal = 10 * units + last
+  prove significand > 1 << 52 or rest == 0
+  prove units < 1 << 53
+  in_other_units(significand, gap, step, tens, decimal)
+  keeps_whole_part(significand, gap, step, tens, units, rest, decimal, integer)
+  spare_zero_is_added(integer, units, last, u64(places), power, tens)
+  unfold number_of(bits)
+  prove number_of(bits) == integer * (100 * tens) + (decimal - integer * (10 * tens))
+  splits_at(number_of(bits), 100 * tens, integer, decimal - integer * (10 * tens))
+}
+
+// Whether n / divisor is nearer to this normal double than to either of its neighbors. Below a
+// power of two, the neighbor is half as far away.
+spec fn is_nearest(n: Int, divisor: Int, number: Exact) -> Bool {
+  if number.scale > 0 { return false }
+  error = n * (1 << -number.scale) - number.significand * divisor
+  below = if number.significand == 1 << 52 { 4 } else { 2 }
+  2 * error < divisor and -below * error < divisor
+}
+
+proof fn gap_is_in_range(binary: u64, places: u64) {
+  require 1 <= binary <= max_binary_places, places == (binary * 1233) >> 12
+
+  spec power = powers_of_five[Int(places)]
+  spec gap = gap_of(binary, places, power)
+  claim places <= 20 and power * (1 << Int(places)) == ten_to(Int(places))
+  claim gap * (1 << Int(binary)) == ten_to(Int(places)) * (1 << 52)
+  claim gap < 1 << 52 < 10 * gap and gap % 2 == 0
+  claim gap == power * (1 << (52 + places - binary)) and power % 2 == 1 and places < binary
+
+  cases binary
+}
+
+proof fn midpoint_is_not_whole(binary: u64, places: u64, significand: u64, units: u64, rest: u64) {
+  require 1 <= binary <= max_binary_places, places == (binary * 1233) >> 12
+
+  spec gap = gap_of(binary, places, powers_of_five[Int(places)])
+
+  require units * (1 << 52) + rest == significand * gap
+
+  claim 2 * rest + gap != 1 << 53
+
+  gap_is_in_range(binary, places)
+  odd = (2 * significand + 1) * powers_of_five[Int(places)]
+  odd_times_odd(significand, powers_of_five[Int(places)] / 2)
+  count = 52 + places - binary
+  prove 0 <= count < 52 and odd % 2 == 1
+  shift_of_sum(count, 52 - count)
+  if 2 * rest + gap == 1 << 53 {
+    prove odd * (1 << count) == (2 * ((units + 1) * (1 << (52 - count)))) * (1 << count)
+    prove odd == 2 * ((units + 1) * (1 << (52 - count)))
+  }
+}
+
+proof fn odd_times_odd(a: Int, b: Int) {
+  require a >= 0, b >= 0
+  claim ((2 * a + 1) * (2 * b + 1)) % 2 == 1
+}
+
+proof fn last_digit_is_near(rest: u64, gap: u64) {
+  require rest < 1 << 52, gap < 1 << 52 < 10 * gap, gap % 2 == 0, 2 * rest + gap != 1 << 53
+
+  spec last = last_digit(rest, gap)
+  claim last <= 10 and -5 * gap < last * (1 << 52) - 10 * rest < 5 * gap
+  claim rest != 0 or last == 0
+}
+
+proof fn in_other_units(significand: Int, gap: Int, step: Int, tens: Int, decimal: Int) {
+  spec error = decimal * (1 << 52) - 10 * (significand * gap)
+  spec scaled = decimal * step - significand * (10 * tens)
+
+  require step > 0, gap * step == tens * (1 << 52), -5 * gap < error < 5 * gap
+
+  claim -5 * tens < scaled < 5 * tens and (error != 0 or scaled == 0)
+
+  prove error * step == scaled * (1 << 52)
+  prove -5 * (gap * step) < error * step < 5 * (gap * step)
+}
+
+proof fn keeps_whole_part(
+  significand: Int,
+  gap: Int,
+  step: Int,
+  tens: Int,
+  units: Int,
+  rest: Int,
+  decimal: Int,
+  whole: Int,
+) {
+  require step > 0, gap > 0, tens > 0, gap * step == tens * (1 << 52), 0 <= rest < 1 << 52
+  require units * (1 << 52) + rest == significand * gap,
+    whole * step <= significand < (whole + 1) * step
+  require decimal * step - significand * (10 * tens) < 5 * tens
+  claim whole * tens <= units and decimal < (whole + 1) * (10 * tens)
+
+  prove (whole * step) * gap <= significand * gap
+  prove (whole * tens) * (1 << 52) <= significand * gap
+  prove (significand + 1) * tens <= ((whole + 1) * step) * tens
+  prove decimal * step < ((whole + 1) * (10 * tens)) * step
+}
+
+proof fn spare_zero_is_added(
+  whole: u64,
+  units: u64,
+  last: u64,
+  places: u64,
+  power: u64,
+  tens: Int,
+) {
+  require places <= 20,
+    power * (1 << Int(places)) == tens,
+    whole * tens <= units < 1 << 53,
+    last <= 10
+  claim with_spare_zero(whole, units, last, places, power)
+    == 10 * units + last + 90 * (whole * tens)
+
+  prove (whole * power) * (1 << Int(places)) == whole * tens
+  prove whole * power <= whole * tens
+  prove whole *% power == whole * power
+  prove (whole *% power *% 9) <<% Int(places & 63) == 9 * (whole * tens)
+}
+
+proof fn splits_at(n: Int, divisor: Int, quotient: Int, remainder: Int) {
+  require quotient >= 0, 0 <= remainder < divisor, n == quotient * divisor + remainder
+  claim n / divisor == quotient and n % divisor == remainder
+}
+
+proof fn multiplies_by_halves(a: u64, b: u64) {
+  claim a * b
+    == (a >> 26) * (b >> 26) * (1 << 52)
+      + ((a >> 26) * (b & low_26) + (a & low_26) * (b >> 26)) * (1 << 26)
+      + (a & low_26) * (b & low_26)
+
+  prove a == (a >> 26) * (1 << 26) + (a & low_26) and b == (b >> 26) * (1 << 26) + (b & low_26)
+}
