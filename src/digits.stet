@@ -38,6 +38,12 @@ pub spec fn digits_of(n: Int, count: Int) -> [u8] {
   if count <= 0 { [] } else { digits_of(n / 10, count - 1) + [u8(n % 10)] }
 }
 
+pub spec fn in_ascii(digits: [u8]) -> [u8] {
+  claim result.size == digits.size and every i in 0..digits.size { result[i] == digits[i] | '0' }
+
+  digits.map(digit => digit | '0')
+}
+
 pub fn Words.new() -> Words { Words {} }
 
 pub inline fn Words.get(self, at: Place) -> Triple {

@@ -176,7 +176,13 @@ pub proof fn shift_adds_width(n: u64, count: Int, shifted: u64) {
 
 // The shortest decimal that reads back as this double.
 pub fn text(bits: u64) -> Text {
+  claim result == standard_text(bits)
+
   if bits == sign_bit { "-0" } else { "{F64.from_bits(bits)}" }
+}
+
+pub spec fn standard_text(bits: u64) -> [u8] {
+  if bits == sign_bit { "-0".bytes } else { "{F64.from_bits(bits)}".bytes }
 }
 
 // In lowest terms, as in -5*2^-1. In decimal, an exact number could have billions of digits.

@@ -2,12 +2,12 @@
 //
 // Those cover zero, and magnitudes from 2^-17 up to 2^52. There a double times a power of ten is
 // exact in two words, and is written without an exponent. Any others are written one at a time.
-part proofs/shortest_digits
+part proofs/shortest_digits, proofs/shortest_text
 
 import cpu/simd
 import cpu/simd512
-import ./digits { Words, product, zeros }
-import ./double { sign_bit }
+import ./digits { Triple, Words, bytes_in, digits_of, product, zeros }
+import ./double { Exact, sign_bit }
 import ./marks { Count, Place, block_size }
 import ./vector { Column, each_lane }
 
@@ -35,30 +35,123 @@ pub type Texts {
 
 pub fn Texts.new() -> Texts { Texts {} }
 
+// What's written for a double. `text_reads_back` says what that means.
+pub spec fn text_of(bits: u64) -> [u8] {
+  (if bits >= sign_bit { ['-'] } else { [] }) + magnitude_text(bits)
+}
+
+// A missing reading has no text, and a zero is "0". Any other magnitude from 2^-17 up to 2^52 is a
+// plain decimal that's nearer to its double than to any other, and the rest are as std writes them.
+pub proof fn text_reads_back(bits: u64) {
+  spec magnitude = bits % sign_bit
+  spec text = text_of(bits)[Int(bits >= sign_bit)..]
+  claim if bits >= sign_bit { text_of(bits)[0] == '-' }
+  claim if bits == double.nan {
+    text.is_empty()
+  } else if magnitude == 0 {
+    text == ['0']
+  } else if (1023 - 17) << 52 <= magnitude < (1023 + 52) << 52 {
+    is_decimal_for(text, Exact.of_double(bits))
+  } else {
+    text == double.standard_text(magnitude)
+  }
+
+  prove text == magnitude_text(bits) and magnitude == bits & ~sign_bit
+  prove is_in_range(bits) == ((1023 - 17) << 52 <= magnitude < (1023 + 52) << 52)
+  unfold magnitude_text(bits)
+  if is_in_range(bits) {
+    lays_out_its_number(bits)
+  } else if magnitude == 0 {
+    zero_is_one_digit(bits)
+  }
+}
+
+// Digits, and perhaps a point and more digits, whose value rounds to this double.
+spec fn is_decimal_for(text: [u8], number: Exact) -> Bool {
+  point = text.find_where(c => c == '.') else text.size
+  fraction = text[min(point + 1, text.size)..]
+  all = text[..point] + fraction
+  point > 0
+    and (every c in all { '0' <= c <= '9' })
+    and is_nearest(value_of_digits(all, 10), Int(10).power(fraction.size), number)
+}
+
+// Whether n / divisor is nearer to this normal double than to either of its neighbors. Below a
+// power of two, the neighbor is half as far away.
+spec fn is_nearest(n: Int, divisor: Int, number: Exact) -> Bool {
+  if number.scale > 0 { return false }
+  error = n * (1 << -number.scale) - number.significand * divisor
+  below = if number.significand == 1 << 52 { 4 } else { 2 }
+  2 * error < divisor and -below * error < divisor
+}
+
+// The text for this double is ready at this place.
+pub spec fn Texts.has(self, at: Place, bits: u64) -> Bool {
+  opaque
+
+  @sizes[at] <= digits.width and bytes_in(@words.get(at))[..@sizes[at]] == magnitude_text(bits)
+}
+
 pub fn Texts.write(edit self, doubles: Column, count: Count) {
+  claim every at in 0..count { @has(at, doubles[at]) }
+
   @write_covered(doubles, count)
   if are_covered(doubles[..count]) { return }
   for at, bits in doubles[..count] {
-    if is_covered(bits) { continue }
-    text = double.text(bits & ~sign_bit)
-    var bytes = [u8(0); digits.width]
-    bytes[..text.size].copy_from(text)
-    @words.set(at, (bytes.load_le64(0), bytes.load_le64(8), bytes.load_le64(16)))
-    @sizes[at] = u64(text.size)
+    invariant every i in 0..count {
+      (i >= at and not is_covered(doubles[i])) or @has(i, doubles[i])
+    }
+
+    if not is_covered(bits) { @write_other(at, bits) }
   }
+}
+
+inline fn Texts.write_other(edit self, at: Place, bits: u64) {
+  proved require not is_covered(bits)
+  claim @has(at, bits)
+  claim every other in 0..block_size {
+    every held: u64 {
+      other == at or @has(other, held) == (old self).has(other, held)
+    }
+  }
+
+  text = double.text(bits & ~sign_bit)
+  var bytes = [u8(0); digits.width]
+  bytes[..text.size].copy_from(text)
+  words = (bytes.load_le64(0), bytes.load_le64(8), bytes.load_le64(16))
+  prove bytes_in(words) == bytes by {
+    loaded_word_has_bytes(bytes, 0)
+    loaded_word_has_bytes(bytes, 8)
+    loaded_word_has_bytes(bytes, 16)
+  }
+
+  @words.set(at, words)
+  @sizes[at] = u64(text.size)
 }
 
 // Writes just the texts that vectors can.
 pub fn Texts.write_covered(edit self, doubles: Column, count: Count) {
+  claim every at in 0..count {
+    if is_covered(doubles[at]) { @has(at, doubles[at]) }
+  }
+
   choose_places(doubles, count, powers_of_five, edit @places, edit @numbers)
   choose_digits(doubles, count, @places, edit @numbers)
+  prove every at in 0..count { @numbers[at] == number_of(doubles[at]) }
   @words.spell(@numbers, count)
+  spec spelled = @words
   punctuate(doubles, count, @places, edit @words, edit @sizes)
+  prove every at in 0..count {
+    if is_covered(doubles[at]) { @has(at, doubles[at]) }
+  } by {
+    punctuates_its_digits(doubles[at], spelled.get(at))
+  }
 }
 
 // Copies the text that was written for `bits`, and returns its size.
 pub inline fn Texts.put(self, at: Place, bits: u64, edit out: [u8], start: Int) -> TextSize {
   require 0 <= start, start + room <= out.size
+  claim if @has(at, bits) { out[..start + result] == (old out)[..start] + text_of(bits) }
 
   size = @sizes[at]
   if size > digits.width { panic("a text wasn't written") }
@@ -69,16 +162,24 @@ pub inline fn Texts.put(self, at: Place, bits: u64, edit out: [u8], start: Int) 
 }
 
 simd fn are_covered(doubles: [u64]) -> Bool {
+  claim if result {
+    every bits in doubles { is_covered(bits) }
+  }
+
   simd512.enable()
   var uncovered: u64 = 0
-  for bits in doubles {
+  for at, bits in doubles {
+    invariant if uncovered == 0 {
+      every i in 0..at { is_covered(doubles[i]) }
+    }
+
     uncovered |= if is_covered(bits) { 0 } else { bits }
   }
 
   uncovered == 0
 }
 
-inline fn is_covered(bits: u64) -> Bool {
+pub inline fn is_covered(bits: u64) -> Bool {
   is_in_range(bits) | (bits & ~sign_bit == 0) | (bits == double.nan)
 }
 
@@ -188,29 +289,52 @@ simd fn punctuate(
   edit words: Words,
   edit sizes: Column,
 ) {
+  claim every at in 0..count {
+    (words.get(at), sizes[at]) == punctuated(doubles[at], places[at], (old words).get(at))
+  }
+
   simd512.enable()
   each_lane(count, at => {
-    bits = doubles[at]
-    (first, second, third) = words.get(at)
-    point = (digits.width - 2) -% places[at]
+    invariant every i in 0..at {
+      (words.get(i), sizes[i]) == punctuated(doubles[i], places[i], (old words).get(i))
+    }
 
-    // With its spare zero, a number of 1 or more has 17 or 18 digits.
-    start = min(point -% 1, if first & (0xff << 48) != 0 { 6 } else { 7 })
-    end = max(point, end_of_digits(first, second, third))
-    sizes[at] = if bits == double.nan { 0 } else { end -% start }
+    invariant every i in at..block_size { words.get(i) == (old words).get(i) }
 
-    to_point = u64('0' - '.') <<% Int((point & 7) << 3)
-    text = (
-      (first | zeros) -% (if point < 8 { to_point } else { 0 }),
-      (second | zeros) -% (if point >> 3 == 1 { to_point } else { 0 }),
-      (third | zeros) -% (if point >= 16 { to_point } else { 0 }),
-    )
-    words.set(at, digits.without_first(start, text))
+    (text, size) = punctuated(doubles[at], places[at], words.get(at))
+    sizes[at] = size
+    words.set(at, text)
   })
 }
 
+// Returns the text and its size.
+inline fn punctuated(bits: u64, places: u64, spelled: Triple) -> (Triple, u64) {
+  point = (digits.width - 2) -% places
+
+  // With its spare zero, a number of 1 or more has 17 or 18 digits.
+  start = min(point -% 1, if spelled.0 & (0xff << 48) != 0 { 6 } else { 7 })
+  end = max(point, end_of_digits(spelled))
+  (
+    digits.without_first(start, with_point(spelled, point)),
+    if bits == double.nan { 0 } else { end -% start },
+  )
+}
+
+inline fn with_point(spelled: Triple, point: u64) -> Triple {
+  to_point = u64('0' - '.') <<% Int((point & 7) << 3)
+  (
+    (spelled.0 | zeros) -% (if point < 8 { to_point } else { 0 }),
+    (spelled.1 | zeros) -% (if point >> 3 == 1 { to_point } else { 0 }),
+    (spelled.2 | zeros) -% (if point >= 16 { to_point } else { 0 }),
+  )
+}
+
 // The position after the last digit that isn't zero, or 1 if there's none.
-inline fn end_of_digits(first: u64, second: u64, third: u64) -> u64 {
+inline fn end_of_digits(spelled: Triple) -> u64 {
+  claim 1 <= result <= digits.width and (result == 1 or bytes_in(spelled)[result - 1] != 0)
+  claim every i in Int(result)..digits.width { bytes_in(spelled)[i] == 0 }
+
+  (first, second, third) = spelled
   eight = if third != 0 { third } else if second != 0 { second } else { first }
   four = if eight >> 32 != 0 { eight >> 32 } else { eight }
   two = if four >> 16 != 0 { four >> 16 } else { four }

@@ -110,3 +110,83 @@ proof fn divides_in_steps(n: Int, lower: Int) {
   prove n == (n / 10 / lower) * (10 * lower) + (10 * (n / 10 % lower) + n % 10)
   prove n / 10 / lower == n / (10 * lower)
 }
+
+// Taking a mark's distance from '0' turns a zero into that mark, and leaves the other digits alone.
+pub proof fn marks_a_zero(word: u64, at: Int, distance: u8) {
+  require 0 <= at < 8, distance <= '0', byte_of(word, at) == 0
+  claim every k in 0..8 {
+    byte_of((word | zeros) -% (u64(distance) <<% (8 * at)), k)
+      == if k == at { '0' - distance } else { byte_of(word, k) | '0' }
+  } by {
+    cases at
+  }
+}
+
+pub proof fn zeros_make_ascii(word: u64) {
+  claim every k in 0..8 { byte_of(word | zeros, k) == byte_of(word, k) | '0' }
+}
+
+pub proof fn ascii_has_digits(digits: [u8]) {
+  require every digit in digits { digit <= 9 }
+  claim every i in 0..digits.size { in_ascii(digits)[i] == '0' + digits[i] }
+  claim every c in in_ascii(digits) { '0' <= c <= '9' }
+}
+
+pub proof fn powers_multiply(m: Int, n: Int) {
+  require m >= 0, n >= 0
+  claim Int(10).power(m + n) == Int(10).power(m) * Int(10).power(n)
+}
+
+// A number below 10^size has zeros in front of its last `size` digits.
+pub proof fn leads_with_zeros(n: Int, count: Int, size: Int) {
+  require 0 <= size <= count, 0 <= n < Int(10).power(size)
+  decreases count
+  claim every i in 0..count - size { digits_of(n, count)[i] == 0 }
+
+  if count > size { leads_with_zeros(n / 10, count - 1, max(size - 1, 0)) }
+}
+
+pub proof fn digits_have_value(n: Int, count: Int) {
+  require count >= 0, 0 <= n < Int(10).power(count)
+  decreases count
+  claim value_of_digits(in_ascii(digits_of(n, count)), 10) == n
+
+  if count > 0 {
+    digits_have_value(n / 10, count - 1)
+    ascii_has_digits(digits_of(n, count))
+    prove in_ascii(digits_of(n, count))[..count - 1] == in_ascii(digits_of(n / 10, count - 1))
+  }
+}
+
+pub proof fn values_join(front: [u8], back: [u8]) {
+  decreases back.size
+  claim value_of_digits(front + back, 10)
+    == value_of_digits(front, 10) * Int(10).power(back.size) + value_of_digits(back, 10)
+
+  if back.size > 0 {
+    values_join(front, back[..back.size - 1])
+    prove (front + back)[..front.size + back.size - 1] == front + back[..back.size - 1]
+  }
+}
+
+// If the digits outside start..end are zeros, those inside give the same value, less its last
+// zeros.
+pub proof fn trimming_keeps_value(digits: [u8], start: Int, end: Int) {
+  require 0 <= start <= end <= digits.size
+  require every i in 0..digits.size { start <= i < end or digits[i] == 0 }
+  claim value_of_digits(in_ascii(digits[start..end]), 10) * Int(10).power(digits.size - end)
+    == value_of_digits(in_ascii(digits), 10)
+
+  (front, middle, back) =
+    (in_ascii(digits[..start]), in_ascii(digits[start..end]), in_ascii(digits[end..]))
+  prove in_ascii(digits) == front + middle + back
+  zeros_have_no_value(front)
+  zeros_have_no_value(back)
+  values_join(front, middle)
+  values_join(front + middle, back)
+}
+
+proof fn zeros_have_no_value(text: [u8]) {
+  require every c in text { c == '0' }
+  claim value_of_digits(text, 10) == 0
+}

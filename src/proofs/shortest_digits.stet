@@ -1,8 +1,6 @@
 // Why the digits that are chosen for a double are nearer to it than to any other.
 part of shortest
 
-import ../double { Exact }
-
 spec fn ten_to(n: Int) -> Int { Int(10).power(n) }
 
 // What's spelled for a double.
@@ -13,7 +11,7 @@ spec fn number_of(bits: u64) -> u64 {
 }
 
 // The number has the double's whole part, a zero, and then one more place than `decimal_places`.
-pub proof fn digits_are_near(bits: u64) {
+proof fn digits_are_near(bits: u64) {
   require is_in_range(bits)
 
   spec places = Int(decimal_places(bits))
@@ -53,15 +51,6 @@ pub proof fn digits_are_near(bits: u64) {
   unfold number_of(bits)
   prove number_of(bits) == integer * (100 * tens) + (decimal - integer * (10 * tens))
   splits_at(number_of(bits), 100 * tens, integer, decimal - integer * (10 * tens))
-}
-
-// Whether n / divisor is nearer to this normal double than to either of its neighbors. Below a
-// power of two, the neighbor is half as far away.
-spec fn is_nearest(n: Int, divisor: Int, number: Exact) -> Bool {
-  if number.scale > 0 { return false }
-  error = n * (1 << -number.scale) - number.significand * divisor
-  below = if number.significand == 1 << 52 { 4 } else { 2 }
-  2 * error < divisor and -below * error < divisor
 }
 
 proof fn gap_is_in_range(binary: u64, places: u64) {
