@@ -185,12 +185,44 @@ pub spec fn standard_text(bits: u64) -> [u8] {
   if bits == sign_bit { "-0".bytes } else { "{F64.from_bits(bits)}".bytes }
 }
 
+// A number that isn't zero, as the loss report gives it.
+pub spec fn exact_text(number: Exact) -> [u8] {
+  in_lowest_terms(signed_units(number, number.scale), number.scale)
+}
+
+// The double that was written, less the number, as the loss report gives it.
+pub spec fn error_text(number: Exact, bits: u64) -> [u8] {
+  opaque
+
+  written = Exact.of_double(bits)
+  unit = min(number.scale, written.scale)
+  in_lowest_terms(signed_units(written, unit) - signed_units(number, unit), unit)
+}
+
+pub spec fn signed_units(number: Exact, unit: Int) -> Int {
+  require unit <= number.scale
+
+  if number.is_negative { -in_units(number, unit) } else { in_units(number, unit) }
+}
+
+pub spec fn in_lowest_terms(n: Int, scale: Int) -> [u8] {
+  decreases max(n, -n)
+
+  if n != 0 and n % 2 == 0 { return in_lowest_terms(n / 2, scale + 1) }
+  signed_decimal(n) + "*2^".bytes + signed_decimal(scale)
+}
+
 // In lowest terms, as in -5*2^-1. In decimal, an exact number could have billions of digits.
 pub Exact is Shown {
   fn text(self) -> Text {
+    claim @significand == 0 or result == exact_text(self)
+
     sign = if @is_negative { "-" } else { "" }
     if @significand == 0 { return "{sign}0" }
     zeros = @significand.trailing_zeros()
-    "{sign}{@significand >> zeros}*2^{@scale + zeros}"
+    odd = @significand >> zeros
+    prove odd % 2 == 1 and odd * (1 << zeros) == @significand
+    proof has_odd_part(if @is_negative { 0 - odd } else { odd }, zeros, @scale)
+    "{sign}{odd}*2^{@scale + zeros}"
   }
 }

@@ -117,3 +117,16 @@ proof fn common_factor_cancels(n: Int, divisor: Int, factor: Int) {
   claim nearest(n * factor, divisor * factor) == nearest(n, divisor)
   claim ((n * factor) % (divisor * factor) == 0) == (n % divisor == 0)
 }
+
+// A number that's rounded to a double well above the subnormals loses the last 11 bits of its top.
+pub proof fn rounds_its_top(significand: u64, scale: Scale) {
+  spec rounded = round(significand, scale)
+  spec top = normalize(significand).0
+  spec cut = (scale - normalize(significand).1 + field_offset) * (1 << 52) + top / 2048
+
+  require rounded.outcome is :rounded, rounded.bits >= 2 << 52
+
+  claim top >= 1 << 63
+  claim (rounded.bits == cut and 0 < top % 2048 <= 1024)
+    or (rounded.bits == cut + 1 and top % 2048 >= 1024)
+}

@@ -190,3 +190,16 @@ proof fn zeros_have_no_value(text: [u8]) {
   require every c in text { c == '0' }
   claim value_of_digits(text, 10) == 0
 }
+
+// A number's own digits are the last of its padded ones.
+pub proof fn ends_with_decimal(n: Int, count: Int, size: Int) {
+  require 1 <= size <= count, Int(10).power(size - 1) <= n < Int(10).power(size)
+  decreases size
+  claim in_ascii(digits_of(n, count))[count - size..] == decimal(n)
+
+  ascii_has_digits(digits_of(n, count))
+  if size > 1 {
+    ends_with_decimal(n / 10, count - 1, size - 1)
+    prove in_ascii(digits_of(n, count))[..count - 1] == in_ascii(digits_of(n / 10, count - 1))
+  }
+}

@@ -121,3 +121,42 @@ proof fn rises_with_scale(n: Int, count: Int, larger: Int) {
 
   shift_of_sum(count, larger - count)
 }
+
+pub proof fn twos_cancel(n: Int, count: Int, scale: Int) {
+  require n != 0, count >= 0
+  decreases count
+  claim in_lowest_terms(n * (1 << count), scale) == in_lowest_terms(n, scale + count)
+
+  if count > 0 {
+    shift_of_sum(1, count - 1)
+    half = n * (1 << (count - 1))
+    prove half != 0 and n * (1 << count) == 2 * half
+    twos_cancel(n, count - 1, scale + 1)
+  }
+}
+
+pub proof fn has_odd_part(odd: Int, count: Int, scale: Int) {
+  require odd % 2 != 0, count >= 0
+  claim in_lowest_terms(odd * (1 << count), scale)
+    == signed_decimal(odd) + "*2^".bytes + signed_decimal(scale + count)
+
+  twos_cancel(odd, count, scale)
+}
+
+pub proof fn error_in_any_units(number: Exact, bits: u64, unit: Int) {
+  spec written = Exact.of_double(bits)
+
+  require unit <= number.scale, unit <= written.scale
+  require signed_units(written, unit) != signed_units(number, unit)
+
+  claim error_text(number, bits)
+    == in_lowest_terms(signed_units(written, unit) - signed_units(number, unit), unit)
+
+  coarse = min(number.scale, written.scale)
+  error = signed_units(written, coarse) - signed_units(number, coarse)
+  shift_of_sum(number.scale - coarse, coarse - unit)
+  shift_of_sum(written.scale - coarse, coarse - unit)
+  prove error * (1 << (coarse - unit)) == signed_units(written, unit) - signed_units(number, unit)
+  twos_cancel(error, coarse - unit, unit)
+  unfold error_text(number, bits)
+}
