@@ -1,14 +1,27 @@
 // Turns a piece of an archive into its values and its part of the loss report, a block at a time.
+import ./archive { readings_in }
 import ./buffer { Buffer }
 import ./counter { Counter }
 import ./format { Format }
 import ./losses { Reporter, Tally }
 import ./marks { block_size }
 import ./shortest { Texts }
-import ./values { Encoding }
+import ./values { Encoding, values_of }
 import ./vector { Block, ValueSize }
 
 pub data Output { values: Buffer = Buffer(), losses: Buffer = Buffer(), tally: Tally = Tally() }
+
+// What a converter was asked for, and so what it has to write for a piece of the archive that has
+// `index` readings before it.
+pub spec data Job { format: Format, encoding: Encoding, start: Int }
+
+pub spec fn Job.size(self) -> Int { @format.layout.size() }
+
+pub spec fn Job.values(self, input: [u8], index: Int) -> [u8] {
+  opaque
+
+  values_of(@format, @encoding, readings_in(input, @size(), index))
+}
 
 pub type Converter {
   encoding: Encoding,
@@ -20,36 +33,68 @@ pub type Converter {
 
 // `start` is the offset of the archive's first reading.
 pub fn Converter.new(format: Format, encoding: Encoding, start: Size) -> Converter {
+  claim identical(result.job(), Job { format, encoding, start })
+
   Converter { encoding, block: Block(format), reporter: Reporter(start) }
 }
 
-pub fn Converter.value_size(self) -> ValueSize { @block.value_size }
+pub spec fn Converter.job(self) -> Job {
+  Job { format: @block.format, encoding: @encoding, start: @reporter.start }
+}
+
+pub fn Converter.value_size(self) -> ValueSize {
+  claim result == @job().size()
+
+  @block.value_size
+}
 
 // Replaces `output` with what comes of `input`, which has `index` readings before it in the
 // archive. Only the archive's last piece may end partway through a reading.
 pub fn Converter.convert(edit self, input: [u8], index: Size, edit output: Output) {
+  spec job = (old self).job()
+  claim identical(@job(), job)
+  claim output.values.contents() == job.values(input, index)
+
   output.values.clear()
   output.losses.clear()
   output.tally = Tally()
   size = @block.value_size
-  whole = input.size.round_down(size)
-  for part in input[..whole].chunks(block_size * size) {
+  total = input.size / size
+  var done = 0
+  while done < total {
+    invariant 0 <= done <= total and identical(@job(), job)
+    invariant output.values.contents() == job.values(input[..done * size], index)
+
+    count = min(block_size, total - done)
+    part = input[done * size..][..count * size]
     @block.convert(part)
-    @add_block(index + output.tally.readings, edit output)
+    prove @block.count == count
+    prove @block.readings(index + done) == readings_in(part, size, index + done) by {
+      archive.whole_readings(part, size, index + done, count)
+    }
+
+    @add_block(index + done, edit output)
+    proof outputs_join(job, input[..done * size], part, index, done)
+    prove input[..done * size] + part == input[..(done + count) * size]
+    done += count
   }
 
-  if whole < input.size {
-    @reporter.add_leftover(
-      input[whole..],
-      index + whole / size,
-      size,
-      edit output.losses,
-      edit output.tally,
-    )
+  leftover = input[total * size..]
+  proof outputs_join(job, input[..total * size], leftover, index, total)
+  prove input[..total * size] + leftover == input
+  prove job.values(leftover, index + total) == []
+  if not leftover.is_empty() {
+    @reporter.add_leftover(leftover, index + total, size, edit output.losses, edit output.tally)
   }
 }
 
 fn Converter.add_block(edit self, index: Size, edit output: Output) {
+  proved require @block.is_plain()
+  spec readings = (old @block).readings(index)
+  claim identical(@job(), (old self).job())
+  claim output.values.contents()
+    == (old output).values.contents() + values_of(@block.format, @encoding, readings)
+
   match @encoding {
     :csv => {
       @texts.write(@block.bits, @block.count)
@@ -57,9 +102,19 @@ fn Converter.add_block(edit self, index: Size, edit output: Output) {
     }
     :binary => {
       if @block.has_inexact() { @texts.write_covered(@block.bits, @block.count) }
-      values.add_doubles(@block, edit output.values)
+      values.add_doubles(@block, index, edit output.values)
     }
   }
 
   @reporter.add(@block, @texts, index, edit output.losses, edit output.tally)
+}
+
+// Converting two pieces apart gives what converting them together would, if the first has `count`
+// whole readings.
+pub proof fn outputs_join(job: Job, front: [u8], back: [u8], index: Int, count: Int) {
+  require count >= 0, front.size == count * job.size()
+  claim job.values(front + back, index)
+    == job.values(front, index) + job.values(back, index + count)
+
+  archive.readings_join(front, back, job.size(), index, count)
 }

@@ -43,7 +43,7 @@ pub fn Tally.summary(self) -> Text {
 }
 
 pub type Reporter {
-  start: Size,  // The offset of the first reading in the archive.
+  pub readonly start: Size,  // The offset of the first reading in the archive.
   numbers: Counter = Counter(),
   offsets: Counter = Counter(),
   roundings: Roundings = Roundings(),

@@ -1,6 +1,10 @@
 // The ways that converted readings are written.
+import ./archive { Stored }
 import ./buffer { Buffer }
 import ./counter { Counter }
+import ./digits
+import ./format { Format }
+import ./marks { Place }
 import ./shortest { Texts }
 import ./vector { Block }
 
@@ -11,19 +15,67 @@ pub table Encoding | header: Str {
 
 const row_room = counter.room + shortest.room + 1
 
-pub fn add_doubles(block: Block, edit out: Buffer) {
+// What has to be written for these readings: the plain version's double for each whole one.
+pub spec fn values_of(format: Format, encoding: Encoding, readings: [Stored]) -> [u8] {
+  readings.flat_map(reading => value_of(format, encoding, reading))
+}
+
+spec fn value_of(format: Format, encoding: Encoding, reading: Stored) -> [u8] {
+  opaque
+
+  if not reading.is_whole(format) { return [] }
+  bits = reading.converted(format).bits
+  match encoding {
+    :csv => row_of(reading.index + 1, bits)
+    :binary => digits.eight_bytes(bits)
+  }
+}
+
+spec fn row_of(number: Int, bits: u64) -> [u8] {
+  signed_decimal(number) + [','] + shortest.text_of(bits) + ['\n']
+}
+
+pub fn add_doubles(block: Block, _index: Size, edit out: Buffer) {
+  proved require block.is_plain()
+  spec readings = block.readings(_index)
+  claim out.contents() == (old out).contents() + values_of(block.format, :binary, readings)
+
+  prove every at in 0..block.count {
+    value_of(block.format, :binary, readings[at]) == digits.eight_bytes(block.bits[at])
+  } by {
+    unfold block.is_plain_at(at)
+  }
+
+  proof flat_map_same(
+    readings,
+    reading => value_of(block.format, :binary, reading),
+    block.bits[..block.count],
+    bits => digits.eight_bytes(bits),
+  )
   out.add(8 * block.count, (edit bytes) => put_doubles(block.bits[..block.count], edit bytes))
 }
 
 simd fn put_doubles(doubles: [u64], edit out: [u8]) -> Size {
   require 8 * doubles.size <= out.size
+  claim result == 8 * doubles.size
+    and out[..result] == doubles.flat_map(bits => digits.eight_bytes(bits))
 
-  for at, bits in doubles { out.store_le64(8 * at, bits) }
+  for at, bits in doubles {
+    invariant out[..8 * at] == doubles[..at].flat_map(done => digits.eight_bytes(done))
+
+    out.store_le64(8 * at, bits)
+    prove out[8 * at..8 * at + 8] == digits.eight_bytes(bits)
+  }
+
   8 * doubles.size
 }
 
 // Adds a CSV row for each reading. `index` is the number of readings before them in the archive.
 pub fn add_rows(block: Block, texts: Texts, index: Size, edit numbers: Counter, edit out: Buffer) {
+  proved require block.is_plain() and every at in 0..block.count { texts.has(at, block.bits[at]) }
+  claim out.contents()
+    == (old out).contents() + values_of(block.format, :csv, block.readings(index))
+
   out.add(
     block.count * row_room,
     (edit bytes) => put_rows(block, texts, index, edit numbers, edit bytes),
@@ -37,14 +89,45 @@ simd fn put_rows(
   edit numbers: Counter,
   edit out: [u8],
 ) -> Size {
+  proved require block.is_plain() and every at in 0..block.count { texts.has(at, block.bits[at]) }
+  claim result <= out.size and out[..result] == values_of(block.format, :csv, block.readings(index))
+
+  spec readings = block.readings(index)
   var end: Size = 0
   for at in 0..block.count {
-    edit row = out[end..][..row_room]
-    value_start = numbers.put(index + at + 1, edit row, 0)
-    value_end = value_start + texts.put(at, block.bits[at], edit row, value_start)
-    row[value_end] = '\n'
-    end += value_end + 1
+    invariant end <= out.size and out[..end] == values_of(block.format, :csv, readings[..at])
+
+    prove value_of(block.format, :csv, readings[at]) == row_of(index + at + 1, block.bits[at]) by {
+      unfold block.is_plain_at(at)
+    }
+
+    end += put_row(
+      texts,
+      at,
+      index + at + 1,
+      block.bits[at],
+      edit numbers,
+      edit out[end..][..row_room],
+    )
   }
 
   end
+}
+
+inline fn put_row(
+  texts: Texts,
+  at: Place,
+  number: Int,
+  bits: u64,
+  edit numbers: Counter,
+  edit row: [u8],
+) -> Size {
+  require number >= 0, row.size == row_room
+  proved require texts.has(at, bits)
+  claim result <= row_room and row[..result] == row_of(number, bits)
+
+  value_start = numbers.put(number, edit row, 0)
+  value_end = value_start + texts.put(at, bits, edit row, value_start)
+  row[value_end] = '\n'
+  value_end + 1
 }

@@ -4,6 +4,7 @@ part proofs/vector
 
 import masks
 import cpu/simd512
+import ./archive { Stored }
 import ./decoder { Decoder }
 import ./double { Exact, Outcome }
 import ./figure { Span }
@@ -81,6 +82,18 @@ pub spec fn Block.is_plain_at(self, at: Place) -> Bool {
 pub spec fn Block.is_plain(self) -> Bool {
   (every at in 0..@count { @is_plain_at(at) })
     and (every at in @count..block_size { not is_marked(@losses(), at) })
+}
+
+// The block's readings, if `index` others come before them.
+pub spec fn Block.readings(self, index: Int) -> [Stored] {
+  opaque
+
+  claim result.size == @count
+  claim every at in 0..@count {
+    result[at] == Stored { index: index + at, bytes: @bytes_of(at) }
+  }
+
+  range_list(0, @count).map(at => Stored { index: index + at, bytes: @bytes_of(at) })
 }
 
 // Replaces the block's readings with these.

@@ -1,7 +1,7 @@
 // Why the passes that split a number leave its decimal digits.
 part of digits
 
-spec fn eight_bytes(word: u64) -> [u8] {
+pub spec fn eight_bytes(word: u64) -> [u8] {
   claim result.size == 8 and every k in 0..8 { result[k] == byte_of(word, k) }
 
   range_list(0, 8).map(k => byte_of(word, k))
