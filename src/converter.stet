@@ -1,9 +1,9 @@
 // Turns a piece of an archive into its values and its part of the loss report, a block at a time.
-import ./archive { readings_in }
+import ./archive { Stored, readings_in }
 import ./buffer { Buffer }
 import ./counter { Counter }
 import ./format { Format }
-import ./losses { Reporter, Tally }
+import ./losses { Reporter, Tally, losses_of }
 import ./marks { block_size }
 import ./shortest { Texts }
 import ./values { Encoding, values_of }
@@ -21,6 +21,12 @@ pub spec fn Job.values(self, input: [u8], index: Int) -> [u8] {
   opaque
 
   values_of(@format, @encoding, readings_in(input, @size(), index))
+}
+
+pub spec fn Job.losses(self, input: [u8], index: Int) -> [u8] {
+  opaque
+
+  losses_of(@format, @start, readings_in(input, @size(), index))
 }
 
 pub type Converter {
@@ -54,6 +60,7 @@ pub fn Converter.convert(edit self, input: [u8], index: Size, edit output: Outpu
   spec job = (old self).job()
   claim identical(@job(), job)
   claim output.values.contents() == job.values(input, index)
+  claim output.losses.contents() == job.losses(input, index)
 
   output.values.clear()
   output.losses.clear()
@@ -64,6 +71,7 @@ pub fn Converter.convert(edit self, input: [u8], index: Size, edit output: Outpu
   while done < total {
     invariant 0 <= done <= total and identical(@job(), job)
     invariant output.values.contents() == job.values(input[..done * size], index)
+    invariant output.losses.contents() == job.losses(input[..done * size], index)
 
     count = min(block_size, total - done)
     part = input[done * size..][..count * size]
@@ -82,7 +90,7 @@ pub fn Converter.convert(edit self, input: [u8], index: Size, edit output: Outpu
   leftover = input[total * size..]
   proof outputs_join(job, input[..total * size], leftover, index, total)
   prove input[..total * size] + leftover == input
-  prove job.values(leftover, index + total) == []
+  proof has_no_whole_reading(job, leftover, index + total)
   if not leftover.is_empty() {
     @reporter.add_leftover(leftover, index + total, size, edit output.losses, edit output.tally)
   }
@@ -94,6 +102,8 @@ fn Converter.add_block(edit self, index: Size, edit output: Output) {
   claim identical(@job(), (old self).job())
   claim output.values.contents()
     == (old output).values.contents() + values_of(@block.format, @encoding, readings)
+  claim output.losses.contents()
+    == (old output).losses.contents() + losses_of(@block.format, @reporter.start, readings)
 
   match @encoding {
     :csv => {
@@ -115,6 +125,22 @@ pub proof fn outputs_join(job: Job, front: [u8], back: [u8], index: Int, count: 
   require count >= 0, front.size == count * job.size()
   claim job.values(front + back, index)
     == job.values(front, index) + job.values(back, index + count)
+  claim job.losses(front + back, index)
+    == job.losses(front, index) + job.losses(back, index + count)
 
   archive.readings_join(front, back, job.size(), index, count)
+}
+
+proof fn has_no_whole_reading(job: Job, input: [u8], index: Int) {
+  require input.size < job.size()
+  claim job.values(input, index) == []
+  claim job.losses(input, index)
+    == if input.is_empty() {
+      []
+    } else {
+      losses_of(job.format, job.start, [Stored { index, bytes: input }])
+    }
+
+  prove readings_in(input, job.size(), index)
+    == if input.is_empty() { [] } else { [Stored { index, bytes: input }] }
 }

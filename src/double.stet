@@ -39,6 +39,7 @@ pub fn Exact.to_double(self) -> Converted {
 
   // The outcome says what happened.
   claim result.outcome == outcome_of(self, magnitude_bits)
+  claim (result.outcome is :exact) == is_held_by(self, result.bits)
 
   magnitude = round_magnitude(@significand, @scale)
   prove every other: u64 {
@@ -157,6 +158,14 @@ pub proof fn doubles_convert_exactly(bits: u64, significand: u64, scale: Scale) 
       shift_adds_width(held.significand, held.scale - scale, significand)
     }
   }
+}
+
+// Whether this double is the number, with its sign.
+pub spec fn is_held_by(number: Exact, bits: u64) -> Bool {
+  written = Exact.of_double(bits)
+  bits % sign_bit < infinity
+    and written.is_negative == number.is_negative
+    and is_same_magnitude(number, written)
 }
 
 spec fn is_same_magnitude(a: Exact, b: Exact) -> Bool {

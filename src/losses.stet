@@ -1,9 +1,12 @@
 // The loss report: a CSV row for each reading that wasn't carried over exactly.
-import codec
+part proofs/losses
+
+import ./archive { Stored }
 import ./buffer { Buffer }
 import ./counter { Counter }
-import ./double { Exact, Outcome }
-import ./marks { Place }
+import ./double { Exact, Outcome, error_text, exact_text, standard_text }
+import ./format { Format }
+import ./marks { Place, is_marked }
 import ./rounding { Roundings }
 import ./shortest { Texts }
 import ./vector { Block, ValueSize }
@@ -16,6 +19,55 @@ const missing_cells = ",missing,,,\n"
 // Besides its place, the longest row has "underflow", a double, and two exact numbers that each
 // have a sign, 20 digits, "*2^" and a scale of 14 characters.
 const row_room = 2 * counter.room + 16 + 9 + shortest.room + 2 * 38 + 5
+
+// What the report has to say of these readings. `start` is the offset of the archive's first.
+pub spec fn losses_of(format: Format, start: Int, readings: [Stored]) -> [u8] {
+  readings.flat_map(reading => row_of(format, start, reading))
+}
+
+spec fn row_of(format: Format, start: Int, reading: Stored) -> [u8] {
+  opaque
+
+  place =
+    place_cells(reading.index + 1, start + reading.index * format.layout.size(), reading.bytes)
+  if not reading.is_whole(format) { return place + ",incomplete,,,\n".bytes }
+  converted = reading.converted(format)
+  if converted.outcome is :exact { return [] }
+  place + loss_cells(reading.number(format), converted.bits, converted.outcome)
+}
+
+spec fn place_cells(number: Int, offset: Int, bytes: [u8]) -> [u8] {
+  signed_decimal(number) + [','] + signed_decimal(offset) + [','] + hex_text(bytes)
+}
+
+spec fn hex_text(bytes: [u8]) -> [u8] {
+  claim result.size == 2 * bytes.size
+
+  range_list(0, 2 * bytes.size).map(
+    k => "0123456789abcdef".bytes[if k % 2 == 0 { bytes[k / 2] / 16 } else { bytes[k / 2] % 16 }]
+  )
+}
+
+spec fn loss_cells(number: Exact, bits: u64, outcome: Outcome) -> [u8] {
+  opaque
+
+  if outcome is :missing { return ",missing,,,\n".bytes }
+  written = if shortest.is_in_range(bits) { shortest.text_of(bits) } else { standard_text(bits) }
+  error = if outcome is :overflow { [] } else { error_text(number, bits) }
+  [','] + outcome.name.bytes + [','] + exact_text(number) + [','] + written + [','] + error + ['\n']
+}
+
+// A reading is left out of the report just when its double is its exact value, and its row begins
+// with its number.
+pub proof fn only_exact_readings_have_no_row(format: Format, start: Int, reading: Stored) {
+  spec row = losses_of(format, start, [reading])
+  claim row.is_empty()
+    == (reading.is_whole(format)
+      and double.is_held_by(reading.number(format), reading.converted(format).bits))
+  claim row.is_empty() or (signed_decimal(reading.index + 1) + [',']).is_prefix_of(row)
+
+  unfold row_of(format, start, reading)
+}
 
 pub type Tally {
   pub readonly readings: Size = 0,
@@ -52,7 +104,6 @@ pub type Reporter {
 pub fn Reporter.new(start: Size) -> Reporter { Reporter { start } }
 
 // Counts a block's readings and adds their rows. It has `index` readings before it in the archive.
-// If any were rounded, `texts` has to hold those that vectors cover.
 pub fn Reporter.add(
   edit self,
   block: Block,
@@ -61,12 +112,28 @@ pub fn Reporter.add(
   edit rows: Buffer,
   edit tally: Tally,
 ) {
+  proved require block.is_plain() and has_texts(block, texts)
+  claim rows.contents()
+    == (old rows).contents() + losses_of(block.format, @start, block.readings(index))
+  claim @start == old @start
+
   if block.has_inexact() { @roundings.write(block) }
+  prove every at in 0..block.count { is_ready(block, texts, @roundings, at) } by {
+    in_range_losses_are_rounded(block, at)
+  }
+
   rows.add(
     block.losses().sum(group => group.count_ones()) * row_room,
     (edit out) => @put_rows(block, texts, index, edit out, edit tally),
   )
   tally.readings += block.count
+}
+
+// If any of the block's readings were rounded, `texts` has those that vectors cover.
+pub spec fn has_texts(block: Block, texts: Texts) -> Bool {
+  not block.has_inexact() or every at in 0..block.count {
+    if shortest.is_in_range(block.bits[at]) { texts.has(at, block.bits[at]) }
+  }
 }
 
 // Adds the row for the bytes at the archive's end, which are too few for a reading of this size.
@@ -78,7 +145,21 @@ pub fn Reporter.add_leftover(
   edit rows: Buffer,
   edit tally: Tally,
 ) {
-  row = "{index + 1},{@start + index * size},{codec.hex(bytes)},incomplete,,,\n"
+  require bytes.size < size
+  claim every format: Format {
+    if format.layout.size() == size {
+      rows.contents()
+        == (old rows).contents() + losses_of(format, @start, [Stored { index, bytes }])
+    }
+  }
+
+  var padded = [u8(0); 8], hex = [u8(0); 16]
+  padded[..bytes.size].copy_from(bytes)
+  put_hex(padded, edit hex)
+  proof hex_of_a_prefix(padded, bytes.size)
+  offset = @start + index * size
+  row = concat(["{index + 1},{offset},", hex[..2 * bytes.size], ",incomplete,,,\n"])
+  prove row == place_cells(index + 1, offset, bytes) + ",incomplete,,,\n".bytes
   rows.add(row.size, (edit out) => put_text(row, edit out))
   tally.is_cut_short = true
 }
@@ -91,35 +172,118 @@ simd fn Reporter.put_rows(
   edit out: [u8],
   edit tally: Tally,
 ) -> Size {
+  spec readings = block.readings(index)
+  proved require block.is_plain()
+  proved require every at in 0..block.count { is_ready(block, texts, @roundings, at) }
+  claim result <= out.size and out[..result] == losses_of(block.format, @start, readings)
+  claim @start == old @start
+
   size = block.value_size
   first_offset = @start + index * size
   var end: Size = 0, rounded = 0
+  spec var done = 0
   for group, lost in block.losses() {
+    invariant @start == old @start and identical(@roundings, old @roundings)
+    invariant 0 <= done <= min(64 * group, block.count)
+    invariant every at in done..64 * group { not is_marked(block.losses(), at) }
+    invariant end <= out.size and out[..end] == losses_of(block.format, @start, readings[..done])
+
     var left = lost
     while left != 0 {
-      at = 64 * group + marks.take_first(edit left)
-      edit row = out[end..][..row_room]
-      offset_start = @numbers.put(index + at + 1, edit row, 0)
-      bytes_start = offset_start + @offsets.put(first_offset + at * size, edit row, offset_start)
-      put_hex(block.stored[at * size..][..8], edit row[bytes_start..][..16])
-      place_end = bytes_start + 2 * size
-      if shortest.is_in_range(block.bits[at]) {
-        row[place_end..][..8].copy_from(",rounded")
-        end += place_end + 8 + @roundings.put(texts, at, block.bits[at], edit row, place_end + 8)
-        rounded += 1
-      } else {
-        end += place_end + put_other_loss(block, at, edit row[place_end..])
-        tally.losses[Int(block.loss(at))] += 1
+      invariant @start == old @start and identical(@roundings, old @roundings)
+      invariant 0 <= done <= min(64 * group + 64, block.count)
+      invariant every at in done..64 * group { not is_marked(block.losses(), at) }
+      invariant every bit in 0..64 {
+        has_bit(left, bit) == (has_bit(lost, bit) and 64 * group + bit >= done)
       }
+
+      invariant end <= out.size and out[..end] == losses_of(block.format, @start, readings[..done])
+
+      at = 64 * group + marks.take_first(edit left)
+      prove is_marked(block.losses(), at) and done <= at < block.count
+      proof has_next_row(block, @start, index, done, at)
+      spec before = out[..end]
+      edit row = out[end..][..row_room]
+      place_end = put_place(
+        edit @numbers,
+        edit @offsets,
+        block,
+        at,
+        index + at + 1,
+        first_offset + at * size,
+        edit row,
+      )
+      spec place = row[..place_end]
+      row_size = if shortest.is_in_range(block.bits[at]) {
+        rounded += 1
+        put_rounded(block, texts, @roundings, at, edit row, place_end)
+      } else {
+        tally.losses[Int(block.loss(at))] += 1
+        place_end + put_other_loss(block, at, edit row[place_end..])
+      }
+
+      prove row_size <= row_room
+        and row[..row_size]
+          == place + loss_cells(block.original(at), block.bits[at], block.loss(at))
+      end += row_size
+      prove out[..end] == before + row_of(block.format, @start, readings[at])
+      spec done = at + 1
     }
   }
 
+  proof skips_exact_readings(block, @start, index, done, block.count)
   tally.losses[Int(Outcome.rounded)] += rounded
   end
 }
 
+// Writes a row's first three cells, and returns their size.
+inline fn put_place(
+  edit numbers: Counter,
+  edit offsets: Counter,
+  block: Block,
+  at: Place,
+  number: Int,
+  offset: Int,
+  edit row: [u8],
+) -> Size {
+  require number >= 0, offset >= 0, row.size == row_room
+  claim result <= 2 * counter.room + 16
+    and row[..result] == place_cells(number, offset, block.bytes_of(at))
+
+  size = block.value_size
+  offset_start = numbers.put(number, edit row, 0)
+  bytes_start = offset_start + offsets.put(offset, edit row, offset_start)
+  put_hex(block.stored[at * size..][..8], edit row[bytes_start..][..16])
+  proof hex_of_a_prefix(block.stored[at * size..][..8], size)
+  prove block.stored[at * size..][..8][..size] == block.bytes_of(at)
+  bytes_start + 2 * size
+}
+
+// Writes the rest of a row from `start`, and returns where it ends.
+inline fn put_rounded(
+  block: Block,
+  texts: Texts,
+  roundings: Roundings,
+  at: Place,
+  edit row: [u8],
+  start: Size,
+) -> Size {
+  require start + 8 + rounding.room <= row.size
+  proved require block.loss(at) is :rounded and shortest.is_in_range(block.bits[at])
+  proved require texts.has(at, block.bits[at])
+    and roundings.has(at, block.original(at), block.bits[at])
+  claim result <= row.size
+    and row[..result]
+      == (old row)[..start] + loss_cells(block.original(at), block.bits[at], :rounded)
+
+  row[start..][..8].copy_from(",rounded")
+  prove row[..start + 8] == (old row)[..start] + ",rounded".bytes
+  start + 8 + roundings.put(texts, at, block.bits[at], edit row, start + 8)
+}
+
 inline fn put_hex(bytes: [u8], edit out: [u8]) {
   require bytes.size == 8, out.size == 16
+  claim out == hex_text(bytes)
 
   hex_digits: [u8; 16] = [
     '0', '1', '2', '3', '4', '5', '6', '7', '8', '9', 'a', 'b', 'c', 'd', 'e', 'f',
@@ -129,30 +293,49 @@ inline fn put_hex(bytes: [u8], edit out: [u8]) {
     halves.store_le16(2 * k, (u16(bytes[k]) >> 4) | (u16(bytes[k]) << 8))
   }
 
+  prove every k in 0..16 {
+    halves[k] & 15 == if k % 2 == 0 { bytes[k / 2] / 16 } else { bytes[k / 2] % 16 }
+  }
+
   for k in 0..16 { out[k] = hex_digits[Int(halves[k] & 15)] }
 }
 
 fn put_other_loss(block: Block, at: Place, edit out: [u8]) -> Size {
+  proved require at < block.count and block.is_plain_at(at) and is_marked(block.losses(), at)
+  proved require not shortest.is_in_range(block.bits[at])
+  claim result <= out.size
+    and out[..result] == loss_cells(block.original(at), block.bits[at], block.loss(at))
+
   outcome = block.loss(at)
+  proof lost_numbers_differ(block, at)
   if outcome is :missing { return put_text(missing_cells, edit out) }
   (original, bits) = (block.original(at), block.bits[at])
   error = if outcome is :overflow { "" } else { "{rounding_error(original, bits)}" }
   put_text(",{outcome.name},{original},{double.text(bits)},{error}\n", edit out)
 }
 
-inline fn put_text(text: Str, edit out: [u8]) -> Size {
+inline fn put_text(text: [u8], edit out: [u8]) -> Size {
+  claim result <= out.size and out[..result] == text
+
   out[..text.size].copy_from(text)
   text.size
 }
 
 // The double that a number was rounded to, less that number.
 fn rounding_error(original: Exact, bits: u64) -> Exact {
+  proved require differs_from(original, bits)
+  claim result.significand != 0 and exact_text(result) == error_text(original, bits)
+
   written = Exact.of_double(bits)
+  proof double.rounding_drops_bits(original)
   if written.significand == 0 {
+    proof double.error_of_zero(original, bits)
     return Exact { ..original, is_negative: not original.is_negative }
   }
 
   gain = (i128(written.significand) << (written.scale - original.scale)) - original.significand
+  prove gain == written.significand * (1 << (written.scale - original.scale)) - original.significand
+  proof unfold error_text(original, bits)
   Exact {
     is_negative: (gain < 0) != original.is_negative,
     significand: u64(gain.abs()),

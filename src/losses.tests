@@ -1,3 +1,4 @@
+import codec
 import ./converter { Converter, Output }
 import ./samples
 

@@ -160,3 +160,32 @@ pub proof fn error_in_any_units(number: Exact, bits: u64, unit: Int) {
   twos_cancel(error, coarse - unit, unit)
   unfold error_text(number, bits)
 }
+
+pub proof fn error_of_zero(number: Exact, bits: u64) {
+  require number.significand != 0, Exact.of_double(bits).significand == 0
+  claim error_text(number, bits)
+    == exact_text(Exact { ..number, is_negative: not number.is_negative })
+
+  unit = min(number.scale, Exact.of_double(bits).scale)
+  twos_cancel(-signed_units(number, number.scale), number.scale - unit, unit)
+  unfold error_text(number, bits)
+}
+
+// A number that's rounded to a double has bits below that double's last.
+pub proof fn rounding_drops_bits(number: Exact) {
+  spec converted = number.to_double()
+  spec written = Exact.of_double(converted.bits)
+  claim converted.outcome is :exact or number.significand != 0
+  claim if converted.outcome is :underflow { written.significand == 0 }
+  claim if converted.outcome is :rounded {
+    written.significand != 0
+      and written.is_negative == number.is_negative
+      and written.scale > number.scale
+      and written.significand * (1 << (written.scale - number.scale)) != number.significand
+  }
+
+  magnitude = round_magnitude(number.significand, number.scale)
+  prove converted.bits % sign_bit == magnitude.bits and converted.outcome == magnitude.outcome
+  prove written.significand == Exact.of_double(magnitude.bits).significand
+    and written.scale == Exact.of_double(magnitude.bits).scale
+}
