@@ -116,6 +116,8 @@ fn stream(
 
   var rounds = Pipeline(Converter(chosen, options.encoding, options.skip)), tally = Tally()
   loop {
+    invariant rounds.is_sound()
+
     available = reader.fill(rounds.wanted()) catch e { fail Failure.bad_input("{e}") }
     used = min(available, rounds.wanted())
     rounds.run_round(reader.buffered()[..used], output => {

@@ -28,3 +28,10 @@ test "rounds and shares come out whole and in order" {
   expect Written { values: written, losses: rows.utf8_lossy(), summary: tally.summary() }
     == plain.write(format, encoding, 5, 0, input)
 }
+
+// Its last reading may be cut off, and any that followed would then be read from the wrong bytes.
+test "nothing is wanted after a round that was short" {
+  var rounds = Pipeline(Converter(samples.classic_format("vax-f"), :binary, 0))
+  rounds.run_round([1, 2, 3, 4, 5], _ => {})
+  expect rounds.wanted() == 0
+}
