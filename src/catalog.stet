@@ -31,11 +31,20 @@ table Setting     | words: Str        | may_repeat: Bool {
 // One format's description. Each Line holds only the name, or the text after the equals sign.
 type Section { name: Line, settings: List<(Setting, Line)> = [] }
 
-pub fn parse(text: Str) -> List<Format> { sections(text).map(section => section.format()) }
+pub fn parse(text: Str) -> List<Format> {
+  claim if succeeds { result.all_distinct(described => described.name) }
+
+  sections(text).map(section => section.format())
+}
 
 fn sections(text: Str) -> List<Section> {
+  claim if succeeds { result.all_distinct(section => section.name.text) }
+
   var found = List<Section>(), names = Set<Text>()
   for line in lines.meaningful(text) {
+    invariant found.all_distinct(section => section.name.text)
+    invariant every section in found { names.has(section.name.text) }
+
     if line.text.strip_prefix("[")?.strip_suffix("]") is some(name) {
       if name.words().list() != [name] { fail line.mistake("a format's name has to be one word") }
       if names.has(name) { fail line.mistake("{name} is described twice") }
@@ -77,6 +86,8 @@ fn Section.required(self, setting: Setting) -> Line {
 }
 
 fn Section.format(self) -> Format {
+  claim if succeeds { result.name == @name.text }
+
   layout = @layout()
   Format {
     name: @name.text,

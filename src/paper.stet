@@ -34,6 +34,10 @@ fn parse_line(line: Line) -> Known {
 // A reading agrees if it rounds to the paper's figure, or is as near to it as the layout could
 // store.
 pub fn Known.agrees_with(self, reading: Converted, layout: Layout) -> Bool {
+  // A missing reading agrees with the word "missing", and with no figure.
+  claim if @figure is none { result == (reading.outcome is :missing) }
+  claim if @figure is not none and F64.from_bits(reading.bits).is_nan() { not result }
+
   written = @figure else return reading.outcome is :missing
   value = F64.from_bits(reading.bits)
   written.rounding_span().has(value)
