@@ -60,13 +60,17 @@ spec fn is_preferred(chosen: u64, other: u64, significand: u64, scale: Scale) ->
   number = in_units(Exact { significand, scale }, unit)
   near = in_units(Exact.of_double(chosen), unit)
   far = in_units(Exact.of_double(other), unit)
+  is_nearer(near, far, number, chosen % 2 == 0)
+}
+
+spec fn is_nearer(near: Int, far: Int, number: Int, wins_ties: Bool) -> Bool {
   near == far
     or distance(near, number) < distance(far, number)
-    or (distance(near, number) == distance(far, number) and chosen % 2 == 0)
+    or (distance(near, number) == distance(far, number) and wins_ties)
 }
 
 // A number's magnitude, as a multiple of 2^unit.
-spec fn in_units(number: Exact, unit: Int) -> Int {
+pub spec fn in_units(number: Exact, unit: Int) -> Int {
   require unit <= number.scale
 
   number.significand * (1 << (number.scale - unit))

@@ -1,4 +1,6 @@
 // Decimal figures as people write them, and the doubles that one can stand for.
+part proofs/figure
+
 import big { Integer, Nat }
 import ./double { Exact }
 import ./layout { Layout }
@@ -40,24 +42,126 @@ const fixed_places = 1200
 // and some cut off, so if the layout can't hold the figure, the span runs between its neighbors on
 // both sides. Returns none if the figure is out of the layout's range.
 pub fn Figure.stored_span(self, layout: Layout) -> Span? {
-  if @digits.is_zero() { return Span { low: 0.0, high: 0.0 } }
-  if @is_negative and layout.sign is none { return none }
+  // The span has the figure itself, however it's normalized.
+  claim every number: Exact {
+    if result is some(span) and @is_value_of(number) {
+      span.has(F64.from_bits(number.to_double().bits))
+    }
+  }
 
-  numerator = @digits.mul(power_of_ten(max(@exponent, 0))).shl(fixed_places)
-  fixed = numerator.div_rem(power_of_ten(max(-@exponent, 0))) else panic("10^n isn't zero")
+  // If the figure falls between two normalized values, the span runs from the one to the other.
+  claim every exponent in layout.min_exponent()..=layout.max_exponent() {
+    every below: u64 {
+      if result is some(span) and @falls_after(below, layout, exponent) {
+        low = Exact { significand: below, scale: layout.scale(exponent) }
+        identical(span, @span_between(low, next_up(low)))
+      }
+    }
+  }
+
+  if @digits.is_zero() {
+    prove every number: Exact {
+      if @is_value_of(number) { number.to_double().bits % double.sign_bit == 0 }
+    } by {
+      zero_is_only_zero(self, number)
+    }
+
+    return Span { low: 0.0, high: 0.0 }
+  }
+
+  if @is_negative and layout.sign is none { return none }
+  (fixed, is_whole) = @in_fixed_places()
+  if fixed.is_zero() { return none }
 
   // A fraction in two's complement reaches -1, so a negative power of two needs one bit less.
-  is_power_of_two = fixed.quotient.count_ones() == 1 and fixed.remainder.is_zero()
+  is_power_of_two = is_whole and fixed.low_bits(fixed.bit_length() - 1).is_zero()
   saves_a_bit = @is_negative and is_power_of_two and layout.fraction_coding() is :twos_complement
-  width = fixed.quotient.bit_length() - fixed_places - Int(saves_a_bit)
+  width = fixed.bit_length() - fixed_places - Int(saves_a_bit)
   scale = try finest_scale(layout, width)
-  below = fixed.quotient.shr(fixed_places + scale).to_u64() else panic("it fits the significand")
-  if below == 0 { return none }
+  cut = fixed.shr(fixed_places + scale).to_u64() else panic("it fits the significand")
+  if cut == 0 { return none }
 
-  is_held = fixed.remainder.is_zero() and fixed.quotient.low_bits(fixed_places + scale).is_zero()
-  low = Exact { significand: below, scale }
+  is_held = is_whole and fixed.low_bits(fixed_places + scale).is_zero()
+  low = Exact { significand: cut, scale }
   high = if is_held { low } else { next_up(low) }
+  proof {
+    powers_are_shifts(fixed_places + scale)
+    powers_are_shifts(fixed.bit_length())
+    powers_are_shifts(fixed.bit_length() - 1)
+    brackets_the_figure(self, fixed.value(), is_whole, low, high)
+  }
+
+  prove every number: Exact {
+    if @is_value_of(number) {
+      @span_between(low, high).has(F64.from_bits(number.to_double().bits))
+    }
+  } by {
+    span_has_the_figure(self, low, high, number)
+  }
+
+  prove every exponent in layout.min_exponent()..=layout.max_exponent() {
+    every below: u64 {
+      if @falls_after(below, layout, exponent) {
+        scale == layout.scale(exponent) and cut == below and not is_held
+      }
+    }
+  } by {
+    finds_its_exponent(self, layout, fixed.value(), is_whole, fixed.bit_length(), exponent, below)
+  }
+
+  @span_between(low, high)
+}
+
+// The figure's magnitude times 2^fixed_places, cut off, and whether that's all of it.
+fn Figure.in_fixed_places(self) -> (Nat, Bool) {
+  claim result.0.value() == @numerator() / @denominator()
+  claim result.1 == (@numerator() % @denominator() == 0)
+
+  proof powers_are_shifts(fixed_places)
+  numerator = @digits.mul(power_of_ten(max(@exponent, 0))).shl(fixed_places)
+  fixed = numerator.div_rem(power_of_ten(max(-@exponent, 0))) else panic("10^n isn't zero")
+  (fixed.quotient, fixed.remainder.is_zero())
+}
+
+fn Figure.span_between(self, low: Exact, high: Exact) -> Span {
   @signed_span(F64.from_bits(low.to_double().bits), F64.from_bits(high.to_double().bits))
+}
+
+// The figure's magnitude is this fraction of 2^-fixed_places.
+spec fn Figure.numerator(self) -> Int {
+  @digits.value() * big.power(10, max(@exponent, 0)) * (1 << fixed_places)
+}
+
+spec fn Figure.denominator(self) -> Int {
+  claim result > 0
+
+  big.power(10, max(-@exponent, 0))
+}
+
+// How far this multiple of 2^scale is above the figure's magnitude, in some small unit.
+spec fn Figure.excess(self, significand: Int, scale: Int) -> Int {
+  require scale >= -fixed_places
+
+  significand * (1 << (fixed_places + scale)) * @denominator() - @numerator()
+}
+
+// No number with a lower scale is large enough for a double, unless it's zero.
+spec fn Figure.is_value_of(self, number: Exact) -> Bool {
+  if number.significand == 0 { return @digits.value() == 0 }
+  number.scale >= -fixed_places
+    and number.is_negative == @is_negative
+    and @excess(number.significand, number.scale) == 0
+}
+
+// At this exponent, `below` is a normalized significand, and the figure is between it and the next.
+spec fn Figure.falls_after(self, below: u64, layout: Layout, exponent: Int) -> Bool {
+  opaque
+
+  layout.min_exponent() < exponent <= layout.max_exponent()
+    and layout.digit_width <= layout.precision()
+    and 1 << (layout.precision() - layout.digit_width) <= below < 1 << layout.precision()
+    and layout.scale(exponent) >= -fixed_places
+    and @excess(below, layout.scale(exponent)) < 0 < @excess(below + 1, layout.scale(exponent))
 }
 
 // The scale at which the layout normalizes a number from 2^(width - 1) up to 2^width, if it can.

@@ -189,3 +189,72 @@ pub proof fn rounding_drops_bits(number: Exact) {
   prove written.significand == Exact.of_double(magnitude.bits).significand
     and written.scale == Exact.of_double(magnitude.bits).scale
 }
+
+// A larger number is never rounded to a smaller double. Both are compared in any common unit.
+pub proof fn rounding_keeps_order(a: Exact, b: Exact, unit: Int) {
+  require unit <= min(a.scale, b.scale), unit <= min_scale, in_units(a, unit) <= in_units(b, unit)
+
+  spec first = round_magnitude(a.significand, a.scale).bits
+  spec second = round_magnitude(b.significand, b.scale).bits
+  claim first <= second
+
+  if first > second {
+    doubles_rise(second, first, unit)
+    is_preferred_in_any_units(a, second, unit)
+    is_preferred_in_any_units(b, first, unit)
+
+    // So it's a tie that both won, but the double after `second` is nearer than either.
+    prove first % 2 == 0 and second % 2 == 0
+    doubles_rise(second, second + 1, unit)
+    doubles_rise(second + 1, first, unit)
+    is_preferred_in_any_units(a, second + 1, unit)
+  }
+}
+
+proof fn doubles_rise(lower: u64, higher: u64, unit: Int) {
+  require lower < higher <= infinity, unit <= min_scale
+  claim in_units(Exact.of_double(lower), unit) < in_units(Exact.of_double(higher), unit)
+
+  (a, b) = (Exact.of_double(lower), Exact.of_double(higher))
+  prove (a.scale == b.scale and a.significand < b.significand)
+    or (a.scale < b.scale and b.significand >= 1 << 52)
+  if a.scale < b.scale { stays_below(a.significand, a.scale - unit, b.scale - unit) }
+}
+
+proof fn is_preferred_in_any_units(number: Exact, other: u64, unit: Int) {
+  require other <= infinity, unit <= number.scale, unit <= min_scale
+
+  spec chosen = round_magnitude(number.significand, number.scale).bits
+  spec near = in_units(Exact.of_double(chosen), unit)
+  spec far = in_units(Exact.of_double(other), unit)
+  claim is_nearer(near, far, in_units(number, unit), chosen % 2 == 0)
+
+  coarse = min(number.scale, min_scale)
+  rounds_to_nearest(number.significand, number.scale, other)
+  unfold is_preferred(chosen, other, number.significand, number.scale)
+  changes_units(number, coarse, unit)
+  changes_units(Exact.of_double(chosen), coarse, unit)
+  changes_units(Exact.of_double(other), coarse, unit)
+  scaling_keeps_nearer(
+    in_units(Exact.of_double(chosen), coarse),
+    in_units(Exact.of_double(other), coarse),
+    in_units(number, coarse),
+    chosen % 2 == 0,
+    1 << (coarse - unit),
+  )
+}
+
+proof fn changes_units(number: Exact, coarse: Int, fine: Int) {
+  require fine <= coarse <= number.scale
+  claim in_units(number, fine) == in_units(number, coarse) * (1 << (coarse - fine))
+
+  shift_of_sum(number.scale - coarse, coarse - fine)
+}
+
+proof fn scaling_keeps_nearer(near: Int, far: Int, number: Int, wins_ties: Bool, factor: Int) {
+  require factor > 0, is_nearer(near, far, number, wins_ties)
+  claim is_nearer(near * factor, far * factor, number * factor, wins_ties)
+
+  prove distance(near * factor, number * factor) == distance(near, number) * factor
+  prove distance(far * factor, number * factor) == distance(far, number) * factor
+}

@@ -1,0 +1,146 @@
+// Why a stored span has the figure and its neighbors.
+part of figure
+
+import ../double { in_units }
+
+proof fn powers_are_shifts(n: Int) {
+  require n >= 0
+  decreases n
+  claim big.power(2, n) == 1 << n
+
+  if n > 0 {
+    powers_are_shifts(n - 1)
+    shift_of_sum(1, n - 1)
+  }
+}
+
+proof fn zero_is_only_zero(figure: Figure, number: Exact) {
+  require figure.digits.value() == 0, figure.is_value_of(number)
+  claim number.significand == 0
+}
+
+proof fn brackets_the_figure(figure: Figure, fixed: Int, is_whole: Bool, low: Exact, high: Exact) {
+  require low.scale >= -fixed_places, low.scale <= 1 << 39
+
+  spec step = 1 << (fixed_places + low.scale)
+
+  require fixed == figure.numerator() / figure.denominator(),
+    is_whole == (figure.numerator() % figure.denominator() == 0)
+  require low.significand == fixed / step
+  require high == if is_whole and fixed % step == 0 { low } else { next_up(low) }
+
+  claim figure.excess(low.significand, low.scale)
+    <= 0
+    <= figure.excess(high.significand, high.scale)
+  claim high.scale >= low.scale
+
+  prove figure.numerator() >= 0
+  divides_twice(figure.numerator(), figure.denominator(), step)
+  shift_of_sum(64, fixed_places + low.scale)
+  prove next_up(low).significand * (1 << (fixed_places + next_up(low).scale))
+    == (low.significand + 1) * step
+}
+
+proof fn divides_twice(n: Int, divisor: Int, step: Int) {
+  require n >= 0, divisor > 0, step > 0
+
+  spec cut = n / divisor / step
+  claim cut * step * divisor <= n < (cut + 1) * step * divisor
+  claim (cut * step * divisor == n) == (n % divisor == 0 and n / divisor % step == 0)
+
+  prove cut * step * divisor + (n / divisor % step) * divisor + n % divisor == n
+  prove (n / divisor + 1) * divisor <= ((cut + 1) * step) * divisor
+}
+
+proof fn span_has_the_figure(figure: Figure, low: Exact, high: Exact, number: Exact) {
+  require figure.digits.value() != 0,
+    figure.is_value_of(number),
+    not low.is_negative,
+    not high.is_negative
+  require low.scale >= -fixed_places, high.scale >= -fixed_places
+  require figure.excess(low.significand, low.scale)
+    <= 0
+    <= figure.excess(high.significand, high.scale)
+  claim figure.span_between(low, high).has(F64.from_bits(number.to_double().bits))
+
+  unit = -fixed_places
+  prove in_units(low, unit) * figure.denominator() <= in_units(number, unit) * figure.denominator()
+  prove in_units(number, unit) * figure.denominator() <= in_units(high, unit) * figure.denominator()
+  double.rounding_keeps_order(low, number, unit)
+  double.rounding_keeps_order(number, high, unit)
+  magnitude = double.round_magnitude(number.significand, number.scale).bits
+  floats_keep_order(low.to_double().bits, magnitude)
+  floats_keep_order(magnitude, high.to_double().bits)
+}
+
+proof fn floats_keep_order(a: u64, b: u64) {
+  require a <= b <= double.infinity
+  claim F64.from_bits(a) <= F64.from_bits(b)
+  claim -F64.from_bits(b) <= F64.from_bits(a | double.sign_bit)
+    and F64.from_bits(b | double.sign_bit) <= -F64.from_bits(a)
+}
+
+proof fn finds_its_exponent(
+  figure: Figure,
+  layout: Layout,
+  fixed: Int,
+  is_whole: Bool,
+  length: Int,
+  exponent: Int,
+  below: u64,
+) {
+  require figure.falls_after(below, layout, exponent),
+    1 <= length <= 1 << 54,
+    1 << (length - 1) <= fixed < 1 << length
+  require fixed == figure.numerator() / figure.denominator(),
+    is_whole == (figure.numerator() % figure.denominator() == 0)
+
+  spec scale = layout.scale(exponent)
+  claim scale >= -fixed_places and finest_scale(layout, length - fixed_places) == scale
+  claim fixed / (1 << (fixed_places + scale)) == below
+  claim not is_whole
+    or (fixed % (1 << (fixed_places + scale)) != 0 and fixed % (1 << (length - 1)) != 0)
+
+  unfold figure.falls_after(below, layout, exponent)
+  count = fixed_places + scale
+  step = 1 << count
+  prove figure.numerator() >= 0
+  divides_twice(figure.numerator(), figure.denominator(), step)
+  cut = fixed / step
+  prove cut * (step * figure.denominator()) < (below + 1) * (step * figure.denominator())
+  prove below * (step * figure.denominator()) < (cut + 1) * (step * figure.denominator())
+  prove cut == below
+  has_length(fixed, length, count, layout.precision() - layout.digit_width, layout.precision())
+  prove count + layout.precision() - layout.digit_width < length <= count + layout.precision()
+  shift_of_sum(count, length - 1 - count)
+  multiples_divide(fixed, step, 1 << (length - 1 - count))
+  normalizes_at(layout, exponent, length - fixed_places)
+}
+
+proof fn has_length(n: Int, length: Int, count: Int, least: Int, most: Int) {
+  require length >= 1, count >= 0, 0 <= least <= most, 1 << (length - 1) <= n < 1 << length
+  require 1 << least <= n / (1 << count) < 1 << most
+  claim count + least < length <= count + most
+
+  shift_of_sum(least, count)
+  shift_of_sum(most, count)
+  prove 1 << (least + count) <= n < 1 << (most + count)
+  if length <= count + least { shift_of_sum(length, count + least - length) }
+  if length > count + most { shift_of_sum(count + most, length - 1 - count - most) }
+}
+
+proof fn multiples_divide(n: Int, step: Int, factor: Int) {
+  require n >= 0, step > 0, factor > 0
+  claim if n % (step * factor) == 0 { n % step == 0 }
+
+  prove if n % (step * factor) == 0 { n == (n / (step * factor) * factor) * step }
+}
+
+proof fn normalizes_at(layout: Layout, exponent: Int, width: Int) {
+  require layout.min_exponent() < exponent <= layout.max_exponent()
+  require -layout.digit_width < width - layout.precision() - layout.scale(exponent) <= 0
+  claim finest_scale(layout, width) == layout.scale(exponent)
+
+  prove layout.scale(exponent) == layout.scale(0) + exponent * layout.digit_width
+  prove (width - layout.precision() - layout.scale(0)).ceil_div(layout.digit_width) == exponent
+}
