@@ -93,7 +93,7 @@ pub inline fn pack(significand: u64, scale: Scale) -> u64 {
 }
 
 // The whole number nearest to n / divisor, with ties to even.
-spec fn nearest(n: Int, divisor: Int) -> Int {
+pub spec fn nearest(n: Int, divisor: Int) -> Int {
   require divisor > 0
 
   twice_rest = 2 * (n % divisor)
@@ -129,4 +129,18 @@ pub proof fn rounds_its_top(significand: u64, scale: Scale) {
   claim top >= 1 << 63
   claim (rounded.bits == cut and 0 < top % 2048 <= 1024)
     or (rounded.bits == cut + 1 and top % 2048 >= 1024)
+}
+
+pub proof fn rounds_a_normal_number(significand: u64, scale: Scale) {
+  spec top = normalize(significand).0
+  spec field = scale - normalize(significand).1 + field_offset
+
+  require significand != 0, 0 <= field < 2045
+
+  spec plain = double.round_magnitude(significand, scale)
+  claim plain.bits == field * (1 << 52) + nearest(top, 2048)
+  claim plain.outcome == if top % 2048 == 0 { :exact } else { :rounded }
+
+  prove shift_rounded(top, 11).0 == nearest(top, 2048) and 1 << 52 <= nearest(top, 2048) <= 1 << 53
+  prove round(significand, scale).bits == field * (1 << 52) + nearest(top, 2048)
 }

@@ -117,9 +117,13 @@ proof fn packs_the_nearest(
   double.shift_adds_width(significand, moved, top)
   double.shift_adds_width(significand, lane.normalize(significand).1, lane.normalize(significand).0)
   prove lane.normalize(significand) == (top, moved)
-  prove rounds or top & 0x7ff == 0
-  prove lane.round(significand, scale) == Converted {
-    bits: pack(top, field, rounds),
-    outcome: if dropped_bits(top, rounds) != 0 { :rounded } else { :exact },
-  }
+  prove rounds or top % 2048 == 0
+  lane.rounds_a_normal_number(significand, scale)
+  packs_by_arithmetic(top, field, rounds)
+}
+
+proof fn packs_by_arithmetic(top: u64, field: Int, rounds: Bool) {
+  require 0 <= field <= max_field, rounds or top % 2048 == 0
+  claim pack(top, field, rounds) == field * (1 << 52) + lane.nearest(top, 2048)
+  claim dropped_bits(top, rounds) == top % 2048
 }
