@@ -1,8 +1,10 @@
 #!/usr/bin/env python3
-"""Checks the built program's values and loss reports against Python's exact fractions.
+"""Checks the built program's values, loss reports and ranks against Python's exact fractions.
 
 It shares nothing with the program, and it's the test that runs the real vector instructions.
 """
+import bisect
+import copy
 import csv
 import math
 import os
@@ -10,7 +12,7 @@ import random
 import struct
 import subprocess
 from collections import Counter
-from decimal import Decimal
+from decimal import Context, Decimal
 from fractions import Fraction
 
 CODINGS = ["", "ones-complement", "twos-complement"]
@@ -47,11 +49,12 @@ class Format:
         self.base = 2 if self.lowest else rng.choice([2, 4, 8, 16])
         self.point = rng.choice(["left", "after-first-bit", "right"])
         self.code = rng.randbytes(size)
+        self.missing_value = None
 
-    def description(self):
+    def description(self, name="random"):
         top = 8 * self.size - 1
         lines = [
-            "[random]",
+            f"[{name}]",
             f"bytes = {self.size}",
             f"order = {' '.join(str(at + 1) for at in self.order)}",
             f"sign = {top} {self.coding} {'word' if self.negates_word else ''}",
@@ -64,6 +67,7 @@ class Format:
             f"lowest exponent = {self.lowest}" if self.lowest else "",
             f"point = {self.point}",
             f"missing bytes = {self.code.hex()}",
+            f"missing value = {self.missing_value}" if self.missing_value else "",
         ]
         return "\n".join(lines)
 
@@ -97,6 +101,27 @@ class Format:
         word = int.from_bytes(bytes(stored[at] for at in self.order), "big")
         return word % 2 ** self.fraction_width * self.base >= 2 ** self.fraction_width
 
+    def around(self, number):
+        """The readings near a number at each exponent, for a format that has no complements."""
+        readings = []
+        fractions = range(2 ** self.fraction_width)
+        for exponent in range(2 ** self.exponent_width):
+            def stored(fraction):
+                word = ((number < 0) << self.exponent_width | exponent) << self.fraction_width | fraction
+                ordered = word.to_bytes(self.size, "big")
+                return bytes(ordered[self.order.index(at)] for at in range(self.size))
+            at = bisect.bisect(fractions, abs(number), key=lambda each: abs(self.decode(stored(each))[1]))
+            readings += map(stored, fractions[max(at - 20, 0):at + 20])
+        return readings
+
+    def neighbors(self, figure):
+        """The doubles of the nearest values on each side, or None if the figure is out of range."""
+        number = Fraction(figure)
+        values = [self.decode(stored)[1] for stored in self.around(number)]
+        below = [value for value in values if 0 != value <= number]
+        above = [value for value in values if 0 != value >= number]
+        return (float(max(below)), float(min(above))) if below and above else None
+
     def expected(self, stored):
         """Returns the double, the outcome and the exact value."""
         if stored == self.code:
@@ -106,6 +131,8 @@ class Format:
             nearest = math.copysign(float(value), sign)
         except OverflowError:
             return sign * math.inf, "overflow", value
+        if self.missing_value and self.span[0] <= nearest <= self.span[1]:
+            return math.nan, "missing", None
         if nearest == value:
             return nearest, "exact", value
         return nearest, "rounded" if nearest else "underflow", value
@@ -196,3 +223,79 @@ for trial in range(40):
         raise
 
 assert all(seen[outcome] > 100 for outcome in OUTCOMES), seen
+
+
+def simple_format(size):
+    """A format with few enough exponents that `around` can search them all."""
+    while True:
+        described = Format(size)
+        if not described.coding and described.signs == 1 and described.exponent_width == 5:
+            return described
+
+
+def any_figure(value, most_digits):
+    return Context(prec=rng.randint(1, most_digits)).divide(value.numerator, value.denominator)
+
+
+# A missing value covers its two neighbors, normalized or not, and nothing beyond them.
+covered = 0
+for trial in range(40):
+    described = simple_format(rng.choice([2, 4, 6, 8, 8]))
+    figure = any_figure(described.decode(rng.randbytes(described.size))[1], 22)
+    described.span = described.neighbors(figure)
+    if described.span:
+        described.missing_value = figure
+        try:
+            assert check(described, described.around(Fraction(figure)))["missing"] > 0
+        except Exception:
+            print(described.description())
+            raise
+        covered += 1
+
+assert covered > 30, covered
+
+
+def fits(described, stored, figure):
+    nearest, outcome, _ = described.expected(stored)
+    if figure == "missing" or outcome == "missing":
+        return figure == outcome
+    half = Fraction(10) ** figure.as_tuple().exponent / 2
+    if float(Fraction(figure) - half) <= nearest <= float(Fraction(figure) + half):
+        return True
+    return nearest in (described.neighbors(figure) or [])
+
+
+def headings(fit, count):
+    for name in sorted(fit, key=lambda name: (-fit[name], name)):
+        rank = 1 + sum(other > fit[name] for other in fit.values())
+        tied = ", ".join(other for other in sorted(fit) if other != name and fit[other] == fit[name])
+        yield f"{rank}. {name} fits {fit[name]} of {count}" + (f", tied with {tied}" if tied else "")
+
+
+# The rivals differ from the true format in one setting, so they fit some readings and often tie.
+fits_seen = set()
+for trial in range(12):
+    true = simple_format(rng.choice([2, 3, 4]))
+    candidates = {name: copy.copy(true) for name in ["true", "twin", "bias", "code", "order"]}
+    candidates["bias"].bias += 1
+    candidates["code"].code = rng.randbytes(true.size)
+    candidates["order"].order = true.order[:-2] + true.order[:-3:-1]
+    readings = [true.code] + [rng.randbytes(true.size) for _ in range(5)]
+
+    # Some figures are off by about the format's last bit.
+    values = [true.decode(stored)[1] for stored in readings[1:]]
+    errors = [Fraction(rng.randint(-3, 3), 2 ** (true.fraction_width + 1)) for _ in values]
+    figures = ["missing"] + [any_figure(value * (1 + error), 10) for value, error in zip(values, errors)]
+    fit = {name: sum(fits(described, *known) for known in zip(readings, figures))
+           for name, described in candidates.items()}
+    fits_seen |= set(fit.values())
+
+    with open("formats", "w") as formats, open("archive", "wb") as archive, open("paper", "w") as paper:
+        names = rng.sample(sorted(candidates), len(candidates))
+        formats.write("\n".join(candidates[name].description(name) for name in names))
+        archive.write(b"".join(readings))
+        paper.write("".join(f"{at + 1} {figure}\n" for at, figure in enumerate(figures)))
+    printed = subprocess.check_output([os.environ["PROGRAM"], "rank", "formats", "archive", "paper"], text=True)
+    assert [line for line in printed.splitlines() if line[0].isdigit()] == list(headings(fit, 6)), printed
+
+assert len(fits_seen) > 4, fits_seen
