@@ -32,6 +32,17 @@ pub fn Format.convert_word(self, word: u64) -> Converted {
     result.bits == double.nan or not (span.low <= F64.from_bits(result.bits) <= span.high)
   }
 
+  // Any other word is rounded, so no real reading is taken for a missing one.
+  spec nearest = @layout.decode(word).to_double()
+  claim if (every code in @missing_words { word & code.mask != code.bits })
+      and (every span in @missing_values {
+        not (span.low <= F64.from_bits(nearest.bits) <= span.high)
+      }) {
+    result == nearest
+  } else {
+    result == Converted { bits: double.nan, outcome: :missing }
+  }
+
   converted = @layout.decode(word).to_double()
   is_missing = @missing_words.any(code => code.matches(word))
     or @missing_values.any(span => span.has(F64.from_bits(converted.bits)))
