@@ -38,7 +38,6 @@ pub proof fn readings_join(front: [u8], back: [u8], size: Int, index: Int, count
 
   if count > 0 {
     readings_join(front[size..], back, size, index + 1, count - 1)
-    prove (front + back)[size..] == front[size..] + back and (front + back)[..size] == front[..size]
   }
 }
 
@@ -52,10 +51,5 @@ pub proof fn whole_readings(input: [u8], size: Int, index: Int, count: Int) {
     readings[at] == Stored { index: index + at, bytes: input[at * size..at * size + size] }
   }
 
-  if count > 0 {
-    whole_readings(input[size..], size, index + 1, count - 1)
-    prove every at in 1..count {
-      input[size..][(at - 1) * size..(at - 1) * size + size] == input[at * size..at * size + size]
-    }
-  }
+  if count > 0 { whole_readings(input[size..], size, index + 1, count - 1) }
 }

@@ -42,7 +42,6 @@ fn sections(text: Str) -> List<Section> {
 
   var found = List<Section>(), names = Set<Text>()
   for line in lines.meaningful(text) {
-    invariant found.all_distinct(section => section.name.text)
     invariant every section in found { names.has(section.name.text) }
 
     if line.text.strip_prefix("[")?.strip_suffix("]") is some(name) {

@@ -69,14 +69,12 @@ pub fn Converter.convert(edit self, input: [u8], index: Size, edit output: Outpu
   total = input.size / size
   var done = 0
   while done < total {
-    invariant 0 <= done <= total and identical(@job(), job)
     invariant output.values.contents() == job.values(input[..done * size], index)
     invariant output.losses.contents() == job.losses(input[..done * size], index)
 
     count = min(block_size, total - done)
     part = input[done * size..][..count * size]
     @block.convert(part)
-    prove @block.count == count
     prove @block.readings(index + done) == readings_in(part, size, index + done) by {
       archive.whole_readings(part, size, index + done, count)
     }
@@ -89,7 +87,6 @@ pub fn Converter.convert(edit self, input: [u8], index: Size, edit output: Outpu
 
   leftover = input[total * size..]
   proof outputs_join(job, input[..total * size], leftover, index, total)
-  prove input[..total * size] + leftover == input
   proof has_no_whole_reading(job, leftover, index + total)
   if not leftover.is_empty() {
     @reporter.add_leftover(leftover, index + total, size, edit output.losses, edit output.tally)
@@ -140,7 +137,4 @@ proof fn has_no_whole_reading(job: Job, input: [u8], index: Int) {
     } else {
       losses_of(job.format, job.start, [Stored { index, bytes: input }])
     }
-
-  prove readings_in(input, job.size(), index)
-    == if input.is_empty() { [] } else { [Stored { index, bytes: input }] }
 }

@@ -40,7 +40,6 @@ pub inline fn Counter.put(edit self, number: Int, edit out: [u8], start: Int) ->
   }
 
   prove last == number % 1000 and @base / 1000 == number / 1000 and number >= 1000
-  proof ends_with_three_digits(number)
   out[start..][..16].copy_from(@prefix)
   put_ending(Int(last), edit out, start + @prefix_size)
   @prefix_size + 4
@@ -61,7 +60,6 @@ fn put_digits(number: Size, edit out: [u8]) -> Int {
 
   if number < 1000 { return put_short(number, edit out) - 1 }
   size = put_digits(number / 1000, edit out)
-  proof ends_with_three_digits(number)
   put_ending(number % 1000, edit out, size)
   size + 3
 }
@@ -80,7 +78,6 @@ fn put_short(number: Int, edit out: [u8]) -> CellSize {
 
   padding = Int(number < 10) + Int(number < 100)
   proof ending_has_digits(number)
-  prove decimal(number) == three_digits(number)[padding..] by { unfold decimal(number) 3 }
   out.store_le32(0, endings[number] >> (8 * padding))
   4 - padding
 }
@@ -99,11 +96,4 @@ proof fn ending_has_digits(n: Int) {
     and word >> 24 == ','
 
   prove endings[n] == ending(n)
-}
-
-proof fn ends_with_three_digits(n: Int) {
-  require n >= 1000
-  claim decimal(n) == decimal(n / 1000) + three_digits(n % 1000)
-
-  unfold decimal(n) 3
 }

@@ -75,7 +75,6 @@ pub inline fn without_first(skipped: u64, words: Triple) -> Triple {
   proof if skipped < 8 {
     joining_moves_bytes(first, second, Int(skipped))
     joining_moves_bytes(second, third, Int(skipped))
-    joining_moves_bytes(third, 0, Int(skipped))
   }
 
   (joined(first, second, down), joined(second, third, down), joined(third, 0, down))
@@ -129,9 +128,7 @@ inline fn in_eights(number: u64) -> Triple {
   claim result.1 == number / 100_000_000 % 100_000_000 and result.2 == number % 100_000_000
 
   (first, rest) = divide(number, 10_000_000_000_000_000, 32, 53)
-  prove first == number / 10_000_000_000_000_000 and rest == number % 10_000_000_000_000_000
   (second, third) = divide(rest, 100_000_000, 22, 36)
-  prove second == rest / 100_000_000 and third == rest % 100_000_000
   (first, second, third)
 }
 
@@ -150,7 +147,6 @@ inline fn split_eight(eight: u64) -> u64 {
   claim if eight < 100_000_000 { result == eight / 10_000 + (eight % 10_000) * (1 << 32) }
 
   myriads = product(eight, 109_951_163) >> 40
-  prove if eight < 100_000_000 { myriads == eight / 10_000 }
   (eight <<% 32) -% myriads *% ((10_000 << 32) - 1)
 }
 
@@ -159,7 +155,6 @@ inline fn split_fours(edit bytes: Columns) {
 
   for at in 0..bytes.size / 4 {
     invariant every i in 0..at { has_split_four(old bytes, bytes, i) }
-    invariant every i in 4 * at..bytes.size { bytes[i] == (old bytes)[i] }
 
     bytes.store_le32(4 * at, split_four(bytes.load_le32(4 * at)))
   }
@@ -175,12 +170,7 @@ inline fn split_four(four: u32) -> u32 {
 inline fn split_twos(edit bytes: Columns) {
   claim every at in 0..bytes.size / 2 { has_split_two(old bytes, bytes, at) }
 
-  for at in 0..bytes.size / 2 {
-    invariant every i in 0..at { has_split_two(old bytes, bytes, i) }
-    invariant every i in 2 * at..bytes.size { bytes[i] == (old bytes)[i] }
-
-    bytes.store_le16(2 * at, split_two(bytes.load_le16(2 * at)))
-  }
+  for at in 0..bytes.size / 2 { bytes.store_le16(2 * at, split_two(bytes.load_le16(2 * at))) }
 }
 
 inline fn split_two(two: u16) -> u16 {

@@ -103,9 +103,7 @@ pub fn round_magnitude(significand: u64, scale: Scale) -> Converted {
   if bits == 0 { return Converted { bits, outcome: :underflow } }
   if bits == infinity { return Converted { bits, outcome: :overflow } }
 
-  spec written = Exact.of_double(bits)
   prove steps <= 1 << 53 and (spacing == min_scale or steps >= 1 << 52)
-  prove if steps < 1 << 53 { written.significand == steps and written.scale == spacing }
 
   Converted { bits, outcome: if is_exact { :exact } else { :rounded } }
 }
@@ -119,10 +117,7 @@ pub fn drop_bits(n: u64, count: Int) -> (u64, Bool) {
   claim if count > 0 { result.1 == (result.0 * (1 << count) == n) }
 
   if count <= 0 { return (n << -count, true) }
-  if count > 64 {
-    proof shift_of_sum(65, count - 65)
-    return (0, n == 0)
-  }
+  if count > 64 { return (0, n == 0) }
 
   divisor = i128(1) << count
   quotient = i128(n) / divisor

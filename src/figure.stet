@@ -59,15 +59,7 @@ pub fn Figure.stored_span(self, layout: Layout) -> Span? {
     }
   }
 
-  if @digits.is_zero() {
-    prove every number: Exact {
-      if @is_value_of(number) { number.to_double().bits % double.sign_bit == 0 }
-    } by {
-      zero_is_only_zero(self, number)
-    }
-
-    return Span { low: 0.0, high: 0.0 }
-  }
+  if @digits.is_zero() { return Span { low: 0.0, high: 0.0 } }
 
   if @is_negative and layout.sign is none { return none }
   (fixed, is_whole) = @in_fixed_places()
@@ -87,7 +79,6 @@ pub fn Figure.stored_span(self, layout: Layout) -> Span? {
   proof {
     powers_are_shifts(fixed_places + scale)
     powers_are_shifts(fixed.bit_length())
-    powers_are_shifts(fixed.bit_length() - 1)
     brackets_the_figure(self, fixed.value(), is_whole, low, high)
   }
 

@@ -82,8 +82,6 @@ pub fn plain_convert(format: Format, input: [u8]) -> Batch {
   size = format.layout.size()
   var bits = List<u64>(), outcomes = List<Outcome>()
   for at in 0..input.size / size {
-    invariant format.gives(input, at, bits, outcomes)
-
     converted = format.convert_word(format.layout.word(input[at * size..][..size]))
     prove converted == format.converted_at(input, at)
     bits.push(converted.bits)

@@ -103,17 +103,10 @@ pub fn Layout.word(self, bytes: [u8]) -> u64 {
       byte_of(word, k) == if k < rank { bytes[@order[rank - 1 - k]] } else { 0 }
     }
 
-    proof shifting_moves_bytes(word, bytes[at])
     word = (word <<% 8) | u64(bytes[at])
   }
 
   word
-}
-
-proof fn shifting_moves_bytes(word: u64, byte: u8) {
-  claim every k in 0..8 {
-    byte_of((word <<% 8) | u64(byte), k) == if k == 0 { byte } else { byte_of(word, k - 1) }
-  }
 }
 
 pub fn Layout.decode(self, word: u64) -> Exact {

@@ -159,7 +159,6 @@ pub fn Reporter.add_leftover(
   proof hex_of_a_prefix(padded, bytes.size)
   offset = @start + index * size
   row = concat(["{index + 1},{offset},", hex[..2 * bytes.size], ",incomplete,,,\n"])
-  prove row == place_cells(index + 1, offset, bytes) + ",incomplete,,,\n".bytes
   rows.add(row.size, (edit out) => put_text(row, edit out))
   tally.is_cut_short = true
 }
@@ -183,14 +182,11 @@ simd fn Reporter.put_rows(
   var end: Size = 0, rounded = 0
   spec var done = 0
   for group, lost in block.losses() {
-    invariant @start == old @start and identical(@roundings, old @roundings)
     invariant 0 <= done <= min(64 * group, block.count)
     invariant every at in done..64 * group { not is_marked(block.losses(), at) }
-    invariant end <= out.size and out[..end] == losses_of(block.format, @start, readings[..done])
 
     var left = lost
     while left != 0 {
-      invariant @start == old @start and identical(@roundings, old @roundings)
       invariant 0 <= done <= min(64 * group + 64, block.count)
       invariant every at in done..64 * group { not is_marked(block.losses(), at) }
       invariant every bit in 0..64 {
@@ -213,7 +209,6 @@ simd fn Reporter.put_rows(
         first_offset + at * size,
         edit row,
       )
-      spec place = row[..place_end]
       row_size = if shortest.is_in_range(block.bits[at]) {
         rounded += 1
         put_rounded(block, texts, @roundings, at, edit row, place_end)
@@ -222,9 +217,6 @@ simd fn Reporter.put_rows(
         place_end + put_other_loss(block, at, edit row[place_end..])
       }
 
-      prove row_size <= row_room
-        and row[..row_size]
-          == place + loss_cells(block.original(at), block.bits[at], block.loss(at))
       end += row_size
       prove out[..end] == before + row_of(block.format, @start, readings[at])
       spec done = at + 1
@@ -254,8 +246,6 @@ inline fn put_place(
   offset_start = numbers.put(number, edit row, 0)
   bytes_start = offset_start + offsets.put(offset, edit row, offset_start)
   put_hex(block.stored[at * size..][..8], edit row[bytes_start..][..16])
-  proof hex_of_a_prefix(block.stored[at * size..][..8], size)
-  prove block.stored[at * size..][..8][..size] == block.bytes_of(at)
   bytes_start + 2 * size
 }
 

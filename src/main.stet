@@ -116,6 +116,7 @@ fn stream(
 
   var rounds = Pipeline(Converter(chosen, options.encoding, options.skip)), tally = Tally()
   loop {
+    // The pipeline still holds all that has been read and not yet written.
     invariant rounds.is_sound()
 
     available = reader.fill(rounds.wanted()) catch e { fail Failure.bad_input("{e}") }

@@ -131,8 +131,6 @@ inline fn convert_in_turn(edit workers: [Worker], input: [u8], index: Size, shar
       workers[i].has_share((old workers)[i].converter.job(), input, index, i * share, share)
     }
 
-    invariant every i in at..workers.size { identical(workers[i], (old workers)[i]) }
-
     workers[at].convert(input, index, at * share, share)
   }
 }
@@ -147,8 +145,6 @@ inline fn convert_at_once(edit workers: [Worker], input: [u8], index: Size, shar
       workers[i].has_share((old workers)[i].converter.job(), input, index, i * share, share)
     }
 
-    invariant every i in at..workers.size { identical(workers[i], (old workers)[i]) }
-
     worker.convert(input, index, at * share, share)
   })
 }
@@ -159,7 +155,6 @@ fn Worker.convert(edit self, input: [u8], index: Size, start: Size, count: Size)
 
   size = @converter.value_size()
   share = input[min(start * size, input.size)..].first_items(count * size)
-  prove share == input[bytes_before(input, size, start)..bytes_before(input, size, start + count)]
   @converter.convert(share, index + start, edit @output)
 }
 

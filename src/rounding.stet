@@ -25,8 +25,6 @@ fn snippet(text: Str) -> Snippet {
   var bytes = [u8(0); 8]
   bytes[..text.size].copy_from(text)
   bytes[7] = u8(text.size << 5)
-  proof loaded_word_has_bytes(bytes, 0)
-  prove bytes.load_le64(0) >> 61 == text.size
   bytes.load_le64(0)
 }
 
@@ -143,7 +141,6 @@ pub inline fn Roundings.put(
     unended == (old out)[..start] + front + shortest.text_of(bits) + back
   }
 
-  prove out[..end] == unended[..end - 1] + ['\n']
   end - start
 }
 
@@ -171,10 +168,6 @@ simd fn reduce(
 
   simd512.enable()
   each_lane(count, at => {
-    invariant every i in 0..at {
-      (significands[i], details[i]) == reduced(tops[i], doubles[i])
-    }
-
     (significand, detail) = reduced(tops[at], doubles[at])
     significands[at] = significand
     details[at] = detail

@@ -56,9 +56,6 @@ pub proof fn text_reads_back(bits: u64) {
     text == double.standard_text(magnitude)
   }
 
-  prove text == magnitude_text(bits) and magnitude == bits & ~sign_bit
-  prove is_in_range(bits) == ((1023 - 17) << 52 <= magnitude < (1023 + 52) << 52)
-  unfold magnitude_text(bits)
   if is_in_range(bits) {
     lays_out_its_number(bits)
   } else if magnitude == 0 {
@@ -122,7 +119,6 @@ inline fn Texts.write_other(edit self, at: Place, bits: u64) {
   prove bytes_in(words) == bytes by {
     loaded_word_has_bytes(bytes, 0)
     loaded_word_has_bytes(bytes, 8)
-    loaded_word_has_bytes(bytes, 16)
   }
 
   @words.set(at, words)
@@ -137,7 +133,6 @@ pub fn Texts.write_covered(edit self, doubles: Column, count: Count) {
 
   choose_places(doubles, count, powers_of_five, edit @places, edit @numbers)
   choose_digits(doubles, count, @places, edit @numbers)
-  prove every at in 0..count { @numbers[at] == number_of(doubles[at]) }
   @words.spell(@numbers, count)
   spec spelled = @words
   punctuate(doubles, count, @places, edit @words, edit @sizes)
@@ -168,11 +163,7 @@ simd fn are_covered(doubles: [u64]) -> Bool {
 
   simd512.enable()
   var uncovered: u64 = 0
-  for at, bits in doubles {
-    invariant if uncovered == 0 {
-      every i in 0..at { is_covered(doubles[i]) }
-    }
-
+  for bits in doubles {
     uncovered |= if is_covered(bits) { 0 } else { bits }
   }
 
@@ -206,10 +197,6 @@ simd fn choose_places(
   simd512.enable()
   simd.enable_gathers()
   each_lane(count, at => {
-    invariant every i in 0..at {
-      places[i] == decimal_places(doubles[i]) and powers[i] == fives[Int(places[i])]
-    }
-
     chosen = decimal_places(doubles[at])
     places[at] = chosen
     powers[at] = fives[Int(chosen)]
@@ -275,7 +262,6 @@ inline fn wide_product(a: u64, b: u64) -> (u64, u64) {
   claim result.1 < 1 << 52
   claim if a < 1 << 53 and b < 1 << 53 { result.0 * (1 << 52) + result.1 == a * b }
 
-  proof multiplies_by_halves(a, b)
   low = product(a & low_26, b & low_26)
   middle = product(a >> 26, b & low_26) + product(a & low_26, b >> 26) + (low >> 26)
   (product(a >> 26, b >> 26) +% (middle >> 26), ((middle & low_26) << 26) | (low & low_26))

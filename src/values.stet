@@ -61,8 +61,6 @@ simd fn put_doubles(doubles: [u64], edit out: [u8]) -> Size {
     and out[..result] == doubles.flat_map(bits => digits.eight_bytes(bits))
 
   for at, bits in doubles {
-    invariant out[..8 * at] == doubles[..at].flat_map(done => digits.eight_bytes(done))
-
     out.store_le64(8 * at, bits)
     prove out[8 * at..8 * at + 8] == digits.eight_bytes(bits)
   }

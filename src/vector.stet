@@ -140,12 +140,6 @@ fn Block.try_shortcut(edit self) -> Bool {
       shortcut.needs_shifts(),
       shortcut.needs_rounding(),
     )
-    unfold rounds_plainly(
-      @format.layout.decode(@words[at]),
-      @bits[at],
-      @tops[at],
-      is_marked(@inexact, at),
-    )
   }
 
   marks.keep_first(@count, edit unusual)
@@ -219,13 +213,9 @@ pub fn convert(format: Format, input: [u8]) -> Batch {
     first = bits.size
     count = min(block_size, total - first)
     block.convert(input[first * size..][..count * size])
-    prove block.count == count
     for at in 0..count {
-      invariant format.gives(input, first + at, bits, outcomes)
-
       proof holds_part_of(block, input, first, at)
       is_lost = (block.losses()[at / 64] >> (at % 64)) & 1 == 1
-      prove is_lost == is_marked(block.losses(), at)
       bits.push(block.bits[at])
       outcomes.push(if is_lost { block.loss(at) } else { :exact })
     }
@@ -240,9 +230,6 @@ fn Shuffle.new(layout: Layout) -> Shuffle {
   size = layout.size()
   var shuffle = Shuffle {}
   for lane_byte in 0..64 {
-    invariant every i in 0..lane_byte { shuffle.fits_at(layout, i) }
-    invariant every i in lane_byte..64 { shuffle.keeps[i] == 0 }
-
     (word, k) = (lane_byte / 8, lane_byte % 8)
     if k < size {
       shuffle.picks[lane_byte] = u8(word * size + layout.order[size - 1 - k])
@@ -263,8 +250,6 @@ simd fn gather(
 
   simd512.enable()
   for group in 0..block_size / 8 {
-    invariant every at in 0..8 * group { shuffle.makes(words[at], stored, size, at) }
-
     source = stored[8 * group * size..][..64]
     var row = [u8(0); 64], shuffled = [u8(0); 64]
     for k in 0..64 { row[k] = source[k] }
@@ -316,16 +301,11 @@ simd fn round_all(
 
   simd512.enable()
   for at, word in words {
-    invariant every i in 0..at {
-      rounds_plainly(decoder.decode(words[i]), bits[i], tops[i], outcomes[i] is not :exact)
-    }
-
     number = decoder.decode(word)
     tops[at] = lane.normalize(number.significand).0
     magnitude = lane.round(number.significand, number.scale)
     bits[at] = with_sign(number, magnitude.bits)
     outcomes[at] = magnitude.outcome
-    prove rounds_plainly(number, bits[at], tops[at], outcomes[at] is not :exact)
   }
 }
 
@@ -433,7 +413,6 @@ inline fn read_with(
   spec readings = words.map(word => shortcut.read(word, shifts, rounds))
   (rounded, unusual) = (no_marks, no_marks)
   for group in 0..(count + 63) >> 6 {
-    invariant stores(readings, 64 * group, tops, bits)
     invariant every at in 0..block_size {
       is_marked(rounded, at) == (at < 64 * group and readings[at].is_rounded)
         and is_marked(unusual, at) == (at < 64 * group and not readings[at].is_ordinary)
@@ -451,7 +430,6 @@ inline fn read_with(
       )
 
       for k in 0..8 {
-        invariant stores(readings, 64 * group + 8 * row + k, tops, bits)
         invariant flags(
           readings,
           group,
@@ -481,13 +459,7 @@ inline fn find_codes(codes: [WordCode], words: Column, count: Count) -> Marks {
   }
 
   var missing = no_marks
-  for done, code in codes {
-    invariant every at in 0..count {
-      is_marked(missing, at) == codes[..done].any(earlier => earlier.matches(words[at]))
-    }
-
-    mark_words(code, words, count, edit missing)
-  }
+  for code in codes { mark_words(code, words, count, edit missing) }
 
   missing
 }
@@ -498,15 +470,7 @@ inline fn mark_spans(spans: [Span], bits: Column, count: Count, edit missing: Ma
       == (is_marked(old missing, at) or spans.any(span => span.has(F64.from_bits(bits[at]))))
   }
 
-  for done, span in spans {
-    invariant every at in 0..count {
-      is_marked(missing, at)
-        == (is_marked(old missing, at)
-          or spans[..done].any(earlier => earlier.has(F64.from_bits(bits[at]))))
-    }
-
-    mark_values(span, bits, count, edit missing)
-  }
+  for span in spans { mark_values(span, bits, count, edit missing) }
 }
 
 simd fn mark_words(code: WordCode, words: Column, count: Count, edit missing: Marks) {
@@ -533,11 +497,6 @@ inline fn blank_out(missing: Marks, edit bits: Column) {
   }
 
   for group in 0..missing.size {
-    invariant every at in 0..block_size {
-      bits[at]
-        == if is_marked(missing, at) and at < 64 * group { double.nan } else { (old bits)[at] }
-    }
-
     var left = missing[group]
     while left != 0 {
       invariant every bit in 0..64 {

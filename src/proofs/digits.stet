@@ -12,8 +12,6 @@ proof fn joining_moves_bytes(low: u64, high: u64, skipped: Int) {
   claim every k in 0..8 {
     byte_of(joined(low, high, 8 * skipped), k)
       == if k + skipped < 8 { byte_of(low, k + skipped) } else { byte_of(high, k + skipped - 8) }
-  } by {
-    cases skipped
   }
 }
 
@@ -43,14 +41,11 @@ proof fn spells_a_word(eights: Columns, fours: Columns, twos: Columns, ones: Col
   claim eight_bytes(ones.load_le64(8 * at)) == digits_of(eights.load_le64(8 * at), 8)
 
   eight = eights.load_le64(8 * at)
-  prove fours.load_le64(8 * at) == fours.load_le32(8 * at) + fours.load_le32(8 * at + 4) * (1 << 32)
   prove fours.load_le32(8 * at) == eight / 10_000 and fours.load_le32(8 * at + 4) == eight % 10_000
   spells_four(fours, twos, ones, 2 * at)
   spells_four(fours, twos, ones, 2 * at + 1)
   digits_join(eight, 4, 4, 10_000)
   loaded_word_has_bytes(ones, 8 * at)
-  prove eight_bytes(ones.load_le64(8 * at))
-    == ones[8 * at..8 * at + 4] + ones[8 * at + 4..8 * at + 8]
 }
 
 proof fn spells_four(fours: Columns, twos: Columns, ones: Columns, at: Int) {
@@ -59,22 +54,7 @@ proof fn spells_four(fours: Columns, twos: Columns, ones: Columns, at: Int) {
   require has_split_two(twos, ones, 2 * at), has_split_two(twos, ones, 2 * at + 1)
   claim ones[4 * at..4 * at + 4] == digits_of(fours.load_le32(4 * at), 4)
 
-  four = fours.load_le32(4 * at)
   prove twos.load_le32(4 * at) == twos.load_le16(4 * at) + twos.load_le16(4 * at + 2) * (1 << 16)
-  prove twos.load_le16(4 * at) == four / 100 and twos.load_le16(4 * at + 2) == four % 100
-  spells_two(twos, ones, 2 * at)
-  spells_two(twos, ones, 2 * at + 1)
-  digits_join(four, 2, 2, 100)
-}
-
-proof fn spells_two(twos: Columns, ones: Columns, at: Int) {
-  require 0 <= at < twos.size / 2, twos.load_le16(2 * at) < 100, has_split_two(twos, ones, at)
-  claim ones[2 * at..2 * at + 2] == digits_of(twos.load_le16(2 * at), 2)
-
-  two = twos.load_le16(2 * at)
-  prove ones.load_le16(2 * at) == ones[2 * at] + ones[2 * at + 1] * (1 << 8)
-  prove ones[2 * at] == two / 10 and ones[2 * at + 1] == two % 10
-  unfold digits_of(two, 2) 3
 }
 
 proof fn spells_three_words(number: u64, eights: Triple, spelled: Triple) {
@@ -86,7 +66,6 @@ proof fn spells_three_words(number: u64, eights: Triple, spelled: Triple) {
 
   digits_join(number, 16, 8, 100_000_000)
   digits_join(number / 100_000_000, 8, 8, 100_000_000)
-  unfold bytes_in(spelled)
 }
 
 // A number's digits are those of its quotient by a power of ten, and then those of the remainder.
@@ -98,17 +77,7 @@ pub proof fn digits_join(n: Int, high: Int, low: Int, power: Int) {
   if low > 0 {
     lower = Int(10).power(low - 1)
     digits_join(n / 10, high, low - 1, lower)
-    divides_in_steps(n, lower)
   }
-}
-
-proof fn divides_in_steps(n: Int, lower: Int) {
-  require n >= 0, lower >= 1
-  claim n / 10 / lower == n / (10 * lower)
-  claim n % (10 * lower) / 10 == n / 10 % lower and n % (10 * lower) % 10 == n % 10
-
-  prove n == (n / 10 / lower) * (10 * lower) + (10 * (n / 10 % lower) + n % 10)
-  prove n / 10 / lower == n / (10 * lower)
 }
 
 // Taking a mark's distance from '0' turns a zero into that mark, and leaves the other digits alone.
@@ -117,8 +86,6 @@ pub proof fn marks_a_zero(word: u64, at: Int, distance: u8) {
   claim every k in 0..8 {
     byte_of((word | zeros) -% (u64(distance) <<% (8 * at)), k)
       == if k == at { '0' - distance } else { byte_of(word, k) | '0' }
-  } by {
-    cases at
   }
 }
 
@@ -151,11 +118,7 @@ pub proof fn digits_have_value(n: Int, count: Int) {
   decreases count
   claim value_of_digits(in_ascii(digits_of(n, count)), 10) == n
 
-  if count > 0 {
-    digits_have_value(n / 10, count - 1)
-    ascii_has_digits(digits_of(n, count))
-    prove in_ascii(digits_of(n, count))[..count - 1] == in_ascii(digits_of(n / 10, count - 1))
-  }
+  if count > 0 { digits_have_value(n / 10, count - 1) }
 }
 
 pub proof fn values_join(front: [u8], back: [u8]) {
@@ -163,10 +126,7 @@ pub proof fn values_join(front: [u8], back: [u8]) {
   claim value_of_digits(front + back, 10)
     == value_of_digits(front, 10) * Int(10).power(back.size) + value_of_digits(back, 10)
 
-  if back.size > 0 {
-    values_join(front, back[..back.size - 1])
-    prove (front + back)[..front.size + back.size - 1] == front + back[..back.size - 1]
-  }
+  if back.size > 0 { values_join(front, back[..back.size - 1]) }
 }
 
 // If the digits outside start..end are zeros, those inside give the same value, less its last
@@ -182,7 +142,6 @@ pub proof fn trimming_keeps_value(digits: [u8], start: Int, end: Int) {
   prove in_ascii(digits) == front + middle + back
   zeros_have_no_value(front)
   zeros_have_no_value(back)
-  values_join(front, middle)
   values_join(front + middle, back)
 }
 
@@ -197,9 +156,5 @@ pub proof fn ends_with_decimal(n: Int, count: Int, size: Int) {
   decreases size
   claim in_ascii(digits_of(n, count))[count - size..] == decimal(n)
 
-  ascii_has_digits(digits_of(n, count))
-  if size > 1 {
-    ends_with_decimal(n / 10, count - 1, size - 1)
-    prove in_ascii(digits_of(n, count))[..count - 1] == in_ascii(digits_of(n / 10, count - 1))
-  }
+  if size > 1 { ends_with_decimal(n / 10, count - 1, size - 1) }
 }

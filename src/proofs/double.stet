@@ -10,37 +10,27 @@ proof fn rounds_to_nearest(significand: u64, scale: Scale, other: u64) {
   number = in_units(Exact { significand, scale }, unit)
   rival = Exact.of_double(other)
   near = in_units(Exact.of_double(bits), unit)
-  far = in_units(rival, unit)
   spacing = max(scale + significand.bit_width() - precision, min_scale)
-  unfold is_preferred(bits, other, significand, scale)
   if significand == 0 {
+    // Zero is a double.
     prove near == 0 and number == 0
   } else if spacing > max_scale {
+    // The number is at least 2^1024, which is what infinity counts as.
     reaches_its_binade(significand, scale, spacing, unit)
-    rises_with_scale(1 << 52, max_scale + 1 - unit, spacing - unit)
     prove bits == infinity and near == (1 << 52) * (1 << (max_scale + 1 - unit))
-    if other < infinity {
-      stays_below(rival.significand, rival.scale - unit, max_scale + 1 - unit)
-    }
-
-    prove far <= near <= number
   } else {
     steps = drop_bits(significand, spacing - scale).0
     step = 1 << (spacing - unit)
     packs_its_steps(significand, scale, spacing, unit)
     steps_are_nearest(steps, significand, scale, spacing, unit)
-    prove near == steps * step and is_nearest_even(steps, number, step)
     if rival.scale >= spacing {
       // The rival is a whole number of steps too.
       shift_of_sum(rival.scale - spacing, spacing - unit)
       others = rival.significand * (1 << (rival.scale - spacing))
-      prove far == others * step
       no_multiple_is_nearer(steps, number, step, others)
     } else {
       // The rival is below a power of two that the number reaches.
       reaches_its_binade(significand, scale, spacing, unit)
-      stays_below(rival.significand, rival.scale - unit, spacing - unit)
-      no_multiple_is_nearer(steps, number, step, 1 << 52)
     }
   }
 }
@@ -57,11 +47,9 @@ proof fn packs_its_steps(significand: u64, scale: Scale, spacing: Int, unit: Int
   prove steps <= 1 << 53 and (spacing == min_scale or steps >= 1 << 52)
   prove bits == (spacing - min_scale) * (1 << 52) + steps
   written = Exact.of_double(bits)
-  if steps < 1 << 53 {
-    prove written.significand == steps and written.scale == spacing
-  } else {
+  if steps == 1 << 53 {
+    // Rounding up carried into the exponent.
     prove written.significand == 1 << 52 and written.scale == spacing + 1
-    shift_of_sum(1, spacing - unit)
   }
 }
 
@@ -76,17 +64,10 @@ proof fn steps_are_nearest(steps: Int, significand: u64, scale: Int, spacing: In
   claim is_nearest_even(steps, significand * (1 << (scale - unit)), 1 << (spacing - unit))
 
   if spacing <= scale {
-    shift_of_sum(scale - spacing, spacing - unit)
     prove steps * (1 << (spacing - unit)) == significand * (1 << (scale - unit))
   } else {
     shift_of_sum(spacing - scale, scale - unit)
-    scaling_keeps_nearest(steps, significand, 1 << (spacing - scale), 1 << (scale - unit))
   }
-}
-
-proof fn scaling_keeps_nearest(steps: Int, n: Int, step: Int, factor: Int) {
-  require factor > 0, is_nearest_even(steps, n, step)
-  claim is_nearest_even(steps, n * factor, step * factor)
 }
 
 proof fn no_multiple_is_nearer(steps: Int, n: Int, step: Int, others: Int) {
@@ -101,25 +82,8 @@ proof fn reaches_its_binade(significand: u64, scale: Scale, spacing: Int, unit: 
   require spacing == scale + significand.bit_width() - precision
   claim significand * (1 << (scale - unit)) >= (1 << 52) * (1 << (spacing - unit))
 
-  prove significand >= 1 << (significand.bit_width() - 1)
-
   shift_of_sum(significand.bit_width() - 1, scale - unit)
   shift_of_sum(52, spacing - unit)
-}
-
-proof fn stays_below(significand: Int, count: Int, larger: Int) {
-  require 0 <= significand < 1 << 53, 0 <= count < larger
-  claim significand * (1 << count) < (1 << 52) * (1 << larger)
-
-  shift_of_sum(1, count)
-  rises_with_scale(1, count + 1, larger)
-}
-
-proof fn rises_with_scale(n: Int, count: Int, larger: Int) {
-  require n >= 0, 0 <= count <= larger
-  claim n * (1 << count) <= n * (1 << larger)
-
-  shift_of_sum(count, larger - count)
 }
 
 pub proof fn twos_cancel(n: Int, count: Int, scale: Int) {
@@ -127,12 +91,7 @@ pub proof fn twos_cancel(n: Int, count: Int, scale: Int) {
   decreases count
   claim in_lowest_terms(n * (1 << count), scale) == in_lowest_terms(n, scale + count)
 
-  if count > 0 {
-    shift_of_sum(1, count - 1)
-    half = n * (1 << (count - 1))
-    prove half != 0 and n * (1 << count) == 2 * half
-    twos_cancel(n, count - 1, scale + 1)
-  }
+  if count > 0 { twos_cancel(n, count - 1, scale + 1) }
 }
 
 pub proof fn has_odd_part(odd: Int, count: Int, scale: Int) {
@@ -158,7 +117,6 @@ pub proof fn error_in_any_units(number: Exact, bits: u64, unit: Int) {
   shift_of_sum(written.scale - coarse, coarse - unit)
   prove error * (1 << (coarse - unit)) == signed_units(written, unit) - signed_units(number, unit)
   twos_cancel(error, coarse - unit, unit)
-  unfold error_text(number, bits)
 }
 
 pub proof fn error_of_zero(number: Exact, bits: u64) {
@@ -168,7 +126,6 @@ pub proof fn error_of_zero(number: Exact, bits: u64) {
 
   unit = min(number.scale, Exact.of_double(bits).scale)
   twos_cancel(-signed_units(number, number.scale), number.scale - unit, unit)
-  unfold error_text(number, bits)
 }
 
 // A number that's rounded to a double has bits below that double's last.
@@ -218,7 +175,6 @@ proof fn doubles_rise(lower: u64, higher: u64, unit: Int) {
   (a, b) = (Exact.of_double(lower), Exact.of_double(higher))
   prove (a.scale == b.scale and a.significand < b.significand)
     or (a.scale < b.scale and b.significand >= 1 << 52)
-  if a.scale < b.scale { stays_below(a.significand, a.scale - unit, b.scale - unit) }
 }
 
 proof fn is_preferred_in_any_units(number: Exact, other: u64, unit: Int) {
@@ -231,7 +187,6 @@ proof fn is_preferred_in_any_units(number: Exact, other: u64, unit: Int) {
 
   coarse = min(number.scale, min_scale)
   rounds_to_nearest(number.significand, number.scale, other)
-  unfold is_preferred(chosen, other, number.significand, number.scale)
   changes_units(number, coarse, unit)
   changes_units(Exact.of_double(chosen), coarse, unit)
   changes_units(Exact.of_double(other), coarse, unit)
@@ -247,14 +202,9 @@ proof fn is_preferred_in_any_units(number: Exact, other: u64, unit: Int) {
 proof fn changes_units(number: Exact, coarse: Int, fine: Int) {
   require fine <= coarse <= number.scale
   claim in_units(number, fine) == in_units(number, coarse) * (1 << (coarse - fine))
-
-  shift_of_sum(number.scale - coarse, coarse - fine)
 }
 
 proof fn scaling_keeps_nearer(near: Int, far: Int, number: Int, wins_ties: Bool, factor: Int) {
   require factor > 0, is_nearer(near, far, number, wins_ties)
   claim is_nearer(near * factor, far * factor, number * factor, wins_ties)
-
-  prove distance(near * factor, number * factor) == distance(near, number) * factor
-  prove distance(far * factor, number * factor) == distance(far, number) * factor
 }

@@ -8,15 +8,7 @@ proof fn powers_are_shifts(n: Int) {
   decreases n
   claim big.power(2, n) == 1 << n
 
-  if n > 0 {
-    powers_are_shifts(n - 1)
-    shift_of_sum(1, n - 1)
-  }
-}
-
-proof fn zero_is_only_zero(figure: Figure, number: Exact) {
-  require figure.digits.value() == 0, figure.is_value_of(number)
-  claim number.significand == 0
+  if n > 0 { powers_are_shifts(n - 1) }
 }
 
 proof fn brackets_the_figure(figure: Figure, fixed: Int, is_whole: Bool, low: Exact, high: Exact) {
@@ -34,7 +26,6 @@ proof fn brackets_the_figure(figure: Figure, fixed: Int, is_whole: Bool, low: Ex
     <= figure.excess(high.significand, high.scale)
   claim high.scale >= low.scale
 
-  prove figure.numerator() >= 0
   divides_twice(figure.numerator(), figure.denominator(), step)
   shift_of_sum(64, fixed_places + low.scale)
   prove next_up(low).significand * (1 << (fixed_places + next_up(low).scale))
@@ -47,9 +38,6 @@ proof fn divides_twice(n: Int, divisor: Int, step: Int) {
   spec cut = n / divisor / step
   claim cut * step * divisor <= n < (cut + 1) * step * divisor
   claim (cut * step * divisor == n) == (n % divisor == 0 and n / divisor % step == 0)
-
-  prove cut * step * divisor + (n / divisor % step) * divisor + n % divisor == n
-  prove (n / divisor + 1) * divisor <= ((cut + 1) * step) * divisor
 }
 
 proof fn span_has_the_figure(figure: Figure, low: Exact, high: Exact, number: Exact) {
@@ -64,8 +52,6 @@ proof fn span_has_the_figure(figure: Figure, low: Exact, high: Exact, number: Ex
   claim figure.span_between(low, high).has(F64.from_bits(number.to_double().bits))
 
   unit = -fixed_places
-  prove in_units(low, unit) * figure.denominator() <= in_units(number, unit) * figure.denominator()
-  prove in_units(number, unit) * figure.denominator() <= in_units(high, unit) * figure.denominator()
   double.rounding_keeps_order(low, number, unit)
   double.rounding_keeps_order(number, high, unit)
   magnitude = double.round_magnitude(number.significand, number.scale).bits
@@ -104,16 +90,10 @@ proof fn finds_its_exponent(
   unfold figure.falls_after(below, layout, exponent)
   count = fixed_places + scale
   step = 1 << count
-  prove figure.numerator() >= 0
-  divides_twice(figure.numerator(), figure.denominator(), step)
   cut = fixed / step
   prove cut * (step * figure.denominator()) < (below + 1) * (step * figure.denominator())
   prove below * (step * figure.denominator()) < (cut + 1) * (step * figure.denominator())
-  prove cut == below
   has_length(fixed, length, count, layout.precision() - layout.digit_width, layout.precision())
-  prove count + layout.precision() - layout.digit_width < length <= count + layout.precision()
-  shift_of_sum(count, length - 1 - count)
-  multiples_divide(fixed, step, 1 << (length - 1 - count))
   normalizes_at(layout, exponent, length - fixed_places)
 }
 
@@ -124,16 +104,6 @@ proof fn has_length(n: Int, length: Int, count: Int, least: Int, most: Int) {
 
   shift_of_sum(least, count)
   shift_of_sum(most, count)
-  prove 1 << (least + count) <= n < 1 << (most + count)
-  if length <= count + least { shift_of_sum(length, count + least - length) }
-  if length > count + most { shift_of_sum(count + most, length - 1 - count - most) }
-}
-
-proof fn multiples_divide(n: Int, step: Int, factor: Int) {
-  require n >= 0, step > 0, factor > 0
-  claim if n % (step * factor) == 0 { n % step == 0 }
-
-  prove if n % (step * factor) == 0 { n == (n / (step * factor) * factor) * step }
 }
 
 proof fn normalizes_at(layout: Layout, exponent: Int, width: Int) {

@@ -17,9 +17,6 @@ proof fn in_range_losses_are_rounded(block: Block, at: Place) {
       and block.has_inexact()
       and rounding.is_rounded_to(block.original(at), block.tops[at], block.bits[at])
   }
-
-  unfold block.is_plain_at(at)
-  prove if shortest.is_in_range(block.bits[at]) { block.loss(at) is :rounded }
 }
 
 spec fn differs_from(number: Exact, bits: u64) -> Bool {

@@ -30,8 +30,8 @@ pub proof fn reads_as_the_plain_version(layout: Layout, word: u64, shifts: Bool,
   field_follows_scale(layout, word)
   prove short.sign == sign_mask(layout.sign) and short.magnitude == layout.magnitude_mask()
   if word & short.magnitude == 0 {
-    prove number.significand == 0
-    prove not reading.is_rounded
+    // A word with no bits in its fields is zero, whatever the lowest exponent means.
+    prove number.significand == 0 and not reading.is_rounded
   } else if reading.is_ordinary {
     significand = fraction | short.hidden_bit
     (top, field) = if shifts {
@@ -42,13 +42,10 @@ pub proof fn reads_as_the_plain_version(layout: Layout, word: u64, shifts: Bool,
 
     extra = short.field(word) - field
     digit_shift_is_exact(short.lifted(word), short.field(word))
-    prove 0 <= extra <= 3 and top == short.lifted(word) * (1 << extra)
-    prove top >= 1 << 63
     prove short.min_field <= field <= max_field
     prove layout.hidden_bit is none or exponent > 0
     prove number.significand == significand and number.scale == layout.scale(Int(exponent))
     shift_of_sum(short.lift, extra)
-    prove top == significand * (1 << (short.lift + extra))
     packs_the_nearest(significand, number.scale, short.lift + extra, top, field, rounds)
   }
 }

@@ -40,14 +40,12 @@ proof fn shares_add_up(job: Job, workers: [Worker], input: [u8], index: Int, sha
   claim losses_in(outputs_of(workers)) == job.losses(covered, index)
   claim every worker in workers { identical(worker.converter.job(), job) }
 
-  nothing_gives_nothing(job, index)
   if workers.size > 0 {
     last = workers.size - 1
     shares_add_up(job, workers[..last], input, index, share)
     unfold workers[last].has_share(job, input, index, last * share, share)
     front = input[..bytes_before(input, job.size(), last * share)]
     back = input[front.size..covered.size]
-    prove covered == front + back
     prove identical(outputs_of(workers), outputs_of(workers[..last]) + [workers[last].output])
     nothing_gives_nothing(job, index + last * share)
     if not back.is_empty() {

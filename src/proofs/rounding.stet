@@ -86,10 +86,8 @@ proof fn cuts_eleven_bits(number: Exact, top: u64, bits: u64) {
   claim is_cut_from(top, bits, number.scale - moved + 1086)
   claim top == number.significand * (1 << moved) and (bits >= 1 << 63) == number.is_negative
 
-  unfold is_rounded_to(number, top, bits)
   magnitude = lane.round(number.significand, number.scale)
   prove magnitude.bits == bits % (1 << 63) and magnitude.outcome is :rounded
-  prove 1006 * (1 << 52) <= magnitude.bits < 1075 * (1 << 52)
   lane.rounds_its_top(number.significand, number.scale)
   prove ((top >> 11) ^ bits) & 1 == (top / 2048 + magnitude.bits) % 2
 }
@@ -124,15 +122,11 @@ proof fn error_in_top_units(number: Exact, moved: Int, top: u64, bits: u64, up: 
     == in_lowest_terms(signed(2048 * up - top % 2048, number.is_negative), unit)
 
   written = Exact.of_double(bits)
-  prove written.is_negative == number.is_negative
   if top / 2048 + up < 1 << 53 {
     prove written.significand == top / 2048 + up and written.scale == unit + 11
-  } else {
-    prove written.significand == 1 << 52 and written.scale == unit + 12
   }
 
   prove signed_units(written, unit) == signed(2048 * (top / 2048 + up), number.is_negative)
-  prove signed_units(number, unit) == signed(top, number.is_negative)
   double.error_in_any_units(number, bits, unit)
 }
 
@@ -146,7 +140,6 @@ proof fn punctuates_its_digits(bits: u64, significand: u64, spelled: Triple) {
   size = Int(digit_count(significand))
   is_negative = bits >= 1 << 63
   prove 16 <= size <= 20
-  prove Int(10).power(size - 1) <= significand < Int(10).power(size) by { cases size }
   digits.leads_with_zeros(significand, digits.width, size)
   digits.ends_with_decimal(significand, digits.width, size)
   start = digits.width - 1 - size - Int(is_negative)
@@ -158,8 +151,6 @@ proof fn punctuates_its_digits(bits: u64, significand: u64, spelled: Triple) {
   prove text.1 == digits.width - start and bytes_in(text.0)[..text.1] == marked[start..]
   prove marked[digits.width - size..] == in_ascii(bytes_in(spelled))[digits.width - size..]
   prove marked[start] == ',' and (not is_negative or marked[start + 1] == '-')
-  prove marked[start..]
-    == (if is_negative { [',', '-'] } else { [','] }) + marked[digits.width - size..]
 }
 
 proof fn marks_two_zeros(word: u64, start: Int, is_negative: Bool) {
@@ -174,7 +165,5 @@ proof fn marks_two_zeros(word: u64, start: Int, is_negative: Bool) {
       } else {
         byte_of(word, k) | '0'
       }
-  } by {
-    cases start
   }
 }

@@ -38,18 +38,16 @@ proof fn digits_are_near(bits: u64) {
   (units, rest) = wide_product(significand, gap)
   last = last_digit(rest, gap)
   midpoint_is_not_whole(binary, u64(places), significand, units, rest)
-  last_digit_is_near(rest, gap)
+
+  // With its last digit, the decimal is less than half a gap from the double.
+  prove -5 * gap < last * (1 << 52) - 10 * rest < 5 * gap
   integer = significand >> Int(min(binary, 63))
   step = 1 << Int(binary)
-  prove integer * step <= significand < (integer + 1) * step by { cases binary < 63 }
   decimal = 10 * units + last
   prove significand > 1 << 52 or rest == 0
-  prove units < 1 << 53
   in_other_units(significand, gap, step, tens, decimal)
   keeps_whole_part(significand, gap, step, tens, units, rest, decimal, integer)
   spare_zero_is_added(integer, units, last, u64(places), power, tens)
-  unfold number_of(bits)
-  prove number_of(bits) == integer * (100 * tens) + (decimal - integer * (10 * tens))
   splits_at(number_of(bits), 100 * tens, integer, decimal - integer * (10 * tens))
 }
 
@@ -83,21 +81,12 @@ proof fn midpoint_is_not_whole(binary: u64, places: u64, significand: u64, units
   shift_of_sum(count, 52 - count)
   if 2 * rest + gap == 1 << 53 {
     prove odd * (1 << count) == (2 * ((units + 1) * (1 << (52 - count)))) * (1 << count)
-    prove odd == 2 * ((units + 1) * (1 << (52 - count)))
   }
 }
 
 proof fn odd_times_odd(a: Int, b: Int) {
   require a >= 0, b >= 0
   claim ((2 * a + 1) * (2 * b + 1)) % 2 == 1
-}
-
-proof fn last_digit_is_near(rest: u64, gap: u64) {
-  require rest < 1 << 52, gap < 1 << 52 < 10 * gap, gap % 2 == 0, 2 * rest + gap != 1 << 53
-
-  spec last = last_digit(rest, gap)
-  claim last <= 10 and -5 * gap < last * (1 << 52) - 10 * rest < 5 * gap
-  claim rest != 0 or last == 0
 }
 
 proof fn in_other_units(significand: Int, gap: Int, step: Int, tens: Int, decimal: Int) {
@@ -107,9 +96,6 @@ proof fn in_other_units(significand: Int, gap: Int, step: Int, tens: Int, decima
   require step > 0, gap * step == tens * (1 << 52), -5 * gap < error < 5 * gap
 
   claim -5 * tens < scaled < 5 * tens and (error != 0 or scaled == 0)
-
-  prove error * step == scaled * (1 << 52)
-  prove -5 * (gap * step) < error * step < 5 * (gap * step)
 }
 
 proof fn keeps_whole_part(
@@ -129,9 +115,6 @@ proof fn keeps_whole_part(
   claim whole * tens <= units and decimal < (whole + 1) * (10 * tens)
 
   prove (whole * step) * gap <= significand * gap
-  prove (whole * tens) * (1 << 52) <= significand * gap
-  prove (significand + 1) * tens <= ((whole + 1) * step) * tens
-  prove decimal * step < ((whole + 1) * (10 * tens)) * step
 }
 
 proof fn spare_zero_is_added(
@@ -148,23 +131,9 @@ proof fn spare_zero_is_added(
     last <= 10
   claim with_spare_zero(whole, units, last, places, power)
     == 10 * units + last + 90 * (whole * tens)
-
-  prove (whole * power) * (1 << Int(places)) == whole * tens
-  prove whole * power <= whole * tens
-  prove whole *% power == whole * power
-  prove (whole *% power *% 9) <<% Int(places & 63) == 9 * (whole * tens)
 }
 
 proof fn splits_at(n: Int, divisor: Int, quotient: Int, remainder: Int) {
   require quotient >= 0, 0 <= remainder < divisor, n == quotient * divisor + remainder
   claim n / divisor == quotient and n % divisor == remainder
-}
-
-proof fn multiplies_by_halves(a: u64, b: u64) {
-  claim a * b
-    == (a >> 26) * (b >> 26) * (1 << 52)
-      + ((a >> 26) * (b & low_26) + (a & low_26) * (b >> 26)) * (1 << 26)
-      + (a & low_26) * (b & low_26)
-
-  prove a == (a >> 26) * (1 << 26) + (a & low_26) and b == (b >> 26) * (1 << 26) + (b & low_26)
 }

@@ -34,7 +34,6 @@ proof fn punctuates_its_digits(bits: u64, spelled: Triple) {
   spec text = punctuated(bits, decimal_places(bits), spelled)
   claim text.1 <= digits.width and bytes_in(text.0)[..text.1] == magnitude_text(bits)
 
-  unfold magnitude_text(bits)
   if bits != double.nan {
     point = 22 - Int(decimal_places(bits))
     has_spare_zero(bits)
@@ -42,11 +41,8 @@ proof fn punctuates_its_digits(bits: u64, spelled: Triple) {
     puts_the_point(spelled, point)
     prove (spelled.0 & (0xff << 48) != 0) == (all[6] != 0)
     start = min(point - 1, if all[6] != 0 { 6 } else { 7 })
-    kept = significant_size(all[point + 1..])
     end = max(point, Int(end_of_digits(spelled)))
-    prove end == if kept == 0 { point } else { point + 1 + kept }
     marked = bytes_in(with_point(spelled, u64(point)))
-    prove text.1 == end - start and bytes_in(text.0)[..digits.width - start] == marked[start..]
     prove marked[start..end] == laid_out(all, point)
   }
 }
@@ -63,13 +59,6 @@ proof fn puts_the_point(spelled: Triple, point: Int) {
   digits.zeros_make_ascii(spelled.2)
   word = if point < 8 { spelled.0 } else if point < 16 { spelled.1 } else { spelled.2 }
   digits.marks_a_zero(word, point % 8, 2)
-  marked = (word | zeros) -% (u64(2) <<% (8 * (point % 8)))
-  prove with_point(spelled, u64(point))
-    == (
-      if point < 8 { marked } else { spelled.0 | zeros },
-      if 8 <= point < 16 { marked } else { spelled.1 | zeros },
-      if point >= 16 { marked } else { spelled.2 | zeros },
-    )
 }
 
 proof fn has_spare_zero(bits: u64) {
@@ -83,21 +72,15 @@ proof fn has_spare_zero(bits: u64) {
     == digits_of(whole, 22 - places) + [0] + digits_of(fraction, places + 1)
 
   if is_in_range(bits) { digits_are_near(bits) } else { zero_has_no_digits(bits) }
-  prove places <= 20
   prove ten_to(places + 1) == 10 * ten_to(places) and ten_to(places + 2) == 100 * ten_to(places)
   digits.digits_join(number, 22 - places, places + 2, 100 * ten_to(places))
   digits.digits_join(fraction, 1, places + 1, 10 * ten_to(places))
   splits_at(fraction, 10 * ten_to(places), 0, fraction)
-  prove digits_of(0, 1) == [0]
 }
 
 proof fn zero_has_no_digits(bits: u64) {
   require bits & ~sign_bit == 0
   claim number_of(bits) == 0 and decimal_places(bits) == 20
-
-  prove bits == 0 or bits == sign_bit
-
-  unfold number_of(bits)
 }
 
 proof fn zero_is_one_digit(bits: u64) {
@@ -120,18 +103,14 @@ proof fn lays_out_its_number(bits: u64) {
   point = 22 - places
   whole = number_of(bits) / (100 * ten_to(places))
   fraction = number_of(bits) % (100 * ten_to(places))
-  prove 0 <= places <= 20
   prove ten_to(places + 1) == 10 * ten_to(places) and ten_to(places + 2) == 100 * ten_to(places)
   prove spelled[..point] == digits_of(whole, point)
     and spelled[point + 1..] == digits_of(fraction, places + 1)
 
   // Only zeros are left out in front.
   start = min(point - 1, if spelled[6] != 0 { 6 } else { 7 })
-  digits.leads_with_zeros(number_of(bits), digits.width, 18)
   digits.powers_multiply(point, places + 2)
-  prove ten_to(24) == 1_000_000 * 1_000_000_000_000_000_000
   prove whole * (100 * ten_to(places)) < ten_to(point) * (100 * ten_to(places))
-  digits.digits_have_value(whole, point)
   digits.trimming_keeps_value(spelled[..point], start, point)
   front = in_ascii(spelled[start..point])
   prove value_of_digits(front, 10) == whole
@@ -152,25 +131,9 @@ proof fn lays_out_its_number(bits: u64) {
   common_factor_is_ignored(value, ten_to(kept), dropped, Exact.of_double(bits))
   digits.ascii_has_digits(spelled[start..point])
   digits.ascii_has_digits(spelled[point + 1..][..kept])
-  reads_two_parts(front, back, Exact.of_double(bits))
 }
 
 proof fn common_factor_is_ignored(n: Int, divisor: Int, factor: Int, number: Exact) {
   require factor > 0, is_nearest(n * factor, divisor * factor, number)
   claim is_nearest(n, divisor, number)
-
-  error = n * (1 << -number.scale) - number.significand * divisor
-  prove error * factor
-    == (n * factor) * (1 << -number.scale) - number.significand * (divisor * factor)
-}
-
-proof fn reads_two_parts(front: [u8], back: [u8], number: Exact) {
-  require front.size > 0, every c in front { '0' <= c <= '9' }, every c in back { '0' <= c <= '9' }
-  require is_nearest(value_of_digits(front + back, 10), ten_to(back.size), number)
-
-  spec text = if back.is_empty() { front } else { front + ['.'] + back }
-  claim is_decimal_for(text, number)
-
-  prove (text.find_where(c => c == '.') else text.size) == front.size
-  prove text[..front.size] == front and text[min(front.size + 1, text.size)..] == back
 }

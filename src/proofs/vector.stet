@@ -45,21 +45,11 @@ proof fn shuffles_as_the_plain_version(
   plain = layout.word(stored[at * size..at * size + size])
   prove every k in 0..8 { byte_of(word, k) == byte_of(plain, k) } by {
     i = 8 * (at % 8) + k
-    prove shuffle.fits_at(layout, i) and i % 8 == k and i / 8 == at % 8
-    prove byte_of(word, k) == shuffle.byte(stored, 8 * (at / 8) * size, i)
     if k < size {
       prove shuffle.picks[i] < 64
-      prove shuffle.picks[i] & 63 == shuffle.picks[i]
       prove 8 * (at / 8) * size + shuffle.picks[i] == at * size + layout.order[size - 1 - k]
     }
   }
-
-  same_bytes_are_equal(word, plain)
-}
-
-proof fn same_bytes_are_equal(a: u64, b: u64) {
-  require every k in 0..8 { byte_of(a, k) == byte_of(b, k) }
-  claim a == b
 }
 
 // These are what the plain version makes of a number, before it looks for missing codes.
@@ -149,17 +139,10 @@ proof fn passes_add_up(block: Block, at: Place, bits: u64) {
   claim block.is_plain_at(at)
 
   number = block.format.layout.decode(word)
-  plain = block.format.convert_word(word)
   decoder.decodes_as_the_plain_version(block.format.layout, word)
   unfold rounds_plainly(number, bits, block.tops[at], is_marked(block.inexact, at))
-  unfold block.is_plain_at(at)
-  if is_marked(block.missing, at) {
-    prove plain.bits == double.nan and plain.outcome is :missing
-  } else {
-    prove plain == number.to_double()
-    prove bits & ~double.sign_bit == bits % double.sign_bit
+  if is_marked(block.missing, at) {} else {
     prove if is_marked(block.inexact, at) { block.has_inexact() }
-    prove plain.outcome is :exact or block.loss(at) == plain.outcome
   }
 }
 
@@ -176,5 +159,4 @@ proof fn holds_part_of(block: Block, input: [u8], first: Int, at: Place) {
 
   prove block.bytes_of(at) == block.format.bytes_at(input, first + at)
   unfold block.is_plain_at(at)
-  unfold block.format.converted_at(input, first + at)
 }
