@@ -94,28 +94,49 @@ Add any number of missing-value codes, in any of these ways.
 
 ## What's proved
 
-For one reading, in any layout:
-- The general vector lane takes the same exact number from a word as the plain version, and rounds
-  its magnitude to the same bits. Most real readings take a shorter lane, which is only tested.
-- In the plain version and that general lane, a magnitude that a double can hold becomes that double,
-  and a finite result is called exact if and only if it is.
-- In both, the bits that are dropped are rounded to nearest, with ties to even. For a number that no
-  double holds, how many are dropped and where overflow begins are only tested.
-- In the plain version, a word that matches a code gives no number, and no reading comes out in the
-  range of a `missing value`. Working out that range is only tested.
+These hold for every layout and every input, in the functions that the command really calls. The
+*plain version* reads one word at a time (`Layout.decode` and `Format.convert_word`).
 
-Also, formats get the same rank exactly when they miss the same number of paper readings, and fewer
-misses rank ahead. Finding the misses and printing the ranks are only tested.
+- **Rounding.** A number that a double can hold becomes that double. Any other becomes the nearest
+  one, with its sign, and a tie goes to the even one. Overflow begins halfway from the largest double
+  to 2^1024. A number is called exact, rounded, underflow or overflow just when it is
+  (`Exact.to_double`).
+- **The vector code** gives the plain version's bits and outcome for each reading of a block,
+  whichever lane it takes, and never panics (`Block.convert`).
+- **Missing codes.** A word that matches a code, or rounds into the range of a `missing value`,
+  becomes a NaN or an empty cell, and no other does. Once a `missing value` is accepted, its range has
+  that number however it's normalized. If the number falls between two normalized values above the
+  lowest exponent, the range runs exactly from the one to the other (`Figure.stored_span`).
+- **The values.** Each whole reading gets one CSV row with its number, or eight bytes, in order
+  (`Converter.convert`). A zero is `0` or `-0`. A magnitude from 2^-17 up to 2^52 is a decimal that's
+  nearer to its double than to any other, so it reads back (`text_reads_back`). The rest are as the
+  standard library prints them, which is trusted.
+- **The report** has a row, in order, for each reading that's missing, incomplete or not its double's
+  exact value, and for no other. The row has the right number, offset, bytes, loss and double, and the
+  exact value and the error in lowest terms (`losses_of`).
+- **Rounds and cores.** However an archive is cut into rounds and shares, their outputs add up to what
+  converting it in one piece gives (`Pipeline.run_round`).
+- **Ranks.** A format's misses are the paper's readings that are past the archive's end or don't
+  agree, and a missing reading agrees only with `missing`. The printed list has each format once. Two
+  formats share a rank and name each other after `tied with` exactly when they miss as many, and fewer
+  misses rank ahead. The order of the formats makes no difference to it (`standings`).
+
+Apart from the plain version and the vector code above, these say what a call gives if it returns.
+Bounds and overflows that aren't proved, such as the room for a row, are checked as the program runs,
+and would stop it.
 
 ## What's only tested
 
-- The shorter lane, for blocks of normalized readings, and the rest of the vector code (shuffles,
-  signs, missing codes and loops) are compared with the plain version, bit for bit, on generated
-  formats.
-- The text of the values and of the report is compared with a plain version's (src/plain.tests), byte
-  for byte, and so is sharing the work among cores. A script checks that real threads give what one
-  core does, in files and in pipes.
-- That a description means what this page says is checked on known values from each classic format.
-  The built program's values and reports are also compared with Python's exact fractions and
-  shortest decimals, on 240 random formats.
-- The command line and the files are tested on a simulated machine, with crashes and failing disks.
+- That a description means what this page says: reading its text, and the number that the plain
+  version takes from a word. That's checked on known values from each classic format, and against
+  Python's exact fractions on some 280 random formats, through the built program.
+- Reading a decimal figure, which `missing value`s are accepted, and that a range is no wider than it
+  should be in the other cases. They're compared with a search of all the values of one-byte formats,
+  and the Python script tries the readings around a code in wider ones.
+- Whether a reading is near enough to the paper's figure, and fetching its bytes. The Python script
+  works out whole rankings by itself.
+- That a decimal is the *shortest* that reads back, and the counts in the summary. All the text is
+  compared with a plain version's (src/plain.tests) and with Python's.
+- The way from the archive to the rounds, and from their outputs to the files, with the headers, the
+  command line and the exit codes. That's tested on a simulated machine, with crashes and failing
+  disks. A script checks that real threads give what one core does, in files and in pipes.
