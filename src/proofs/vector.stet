@@ -141,7 +141,7 @@ proof fn passes_add_up(block: Block, at: Place, bits: u64) {
   number = block.format.layout.decode(word)
   decoder.decodes_as_the_plain_version(block.format.layout, word)
   unfold rounds_plainly(number, bits, block.tops[at], is_marked(block.inexact, at))
-  if is_marked(block.missing, at) {} else {
+  if not is_marked(block.missing, at) {
     prove if is_marked(block.inexact, at) { block.has_inexact() }
   }
 }
