@@ -17,3 +17,21 @@ code=0
 "$PROGRAM" convert "$examples/gauge.formats" - -f vax-d -r losses.csv -o weir < weir || code=$?
 [ "$code" -eq 2 ]
 cmp weir "$examples/weir.dat"
+
+# Nor is it added to, if standard output is redirected to it.
+code=0
+"$PROGRAM" convert "$examples/gauge.formats" weir -f vax-d -r losses.csv >> weir || code=$?
+[ "$code" -eq 2 ]
+cmp weir "$examples/weir.dat"
+
+# The report can't take the place of the values that are printed.
+code=0
+"$PROGRAM" convert "$examples/gauge.formats" weir -f vax-d -r both > both || code=$?
+[ "$code" -eq 2 ]
+
+# Nor can the values replace the report, through a link to a file that isn't there yet.
+ln -s new link
+code=0
+"$PROGRAM" convert "$examples/gauge.formats" weir -f vax-d -r new -o link || code=$?
+[ "$code" -eq 2 ]
+[ ! -e new ]
