@@ -1,6 +1,7 @@
 // The command line, and all reading and writing of files.
 import cli
 import file_changes
+import file_details
 import io
 import system
 import ./catalog
@@ -74,7 +75,7 @@ fn run(command: Command) -> u8 {
 
 fn convert(formats: cli.File, archive: cli.FileOrDash, options: Convert) -> u8 {
   chosen = choose(read_formats(formats), options.format)
-  refuse_overwrites(formats, archive, options)
+  refuse_overwrites([formats.path(), archive.path() else "/dev/stdin"], options.report, options.out)
   var reader = io.reader_or_stdin(archive.path())
   if not reader.seek(options.skip) { fail Failure.bad_input("the archive is shorter than --skip") }
 
@@ -187,25 +188,46 @@ fn choose(formats: [Format], wanted: Text?) -> Format {
     else fail Failure.bad_input("--format has to be one of {names}")
 }
 
-fn refuse_overwrites(formats: cli.File, archive: cli.FileOrDash, options: Convert) {
-  var taken: List<Path> = [formats.path(), archive.path() else "/dev/stdin"]
-  var outputs: List<cli.File> = [options.report]
-  if options.out is some(file) { outputs.push(file) }
+fn refuse_overwrites(inputs: [Path], report: cli.File, out: cli.File?) {
+  report_path = unused_path(report, inputs)
+  if out is some(file) {
+    _ = unused_path(file, inputs + [report_path])
+  } else {
+    refuse_printing_over(inputs, [report_path])
+  }
+}
 
-  for output in outputs {
-    // `is_within` also matches two names for a file that doesn't exist yet.
-    path = output.path()
-    if taken.any(other => io.is_same_file(path, other) or io.is_within(path, other)) {
-      fail Failure.bad_input("{output.text()} is named twice, and would be overwritten")
-    }
+// Returns the output's path, or for a link that leads to nothing, the path that a save would
+// create.
+fn unused_path(output: cli.File, taken: [Path]) -> Path {
+  is_new = io.stat(output.path()) is none
+  path = if is_new { file_details.resolve_link(output.path()) } else { output.path() }
 
-    taken.push(path)
+  // `is_within` also matches two names for a file that doesn't exist yet.
+  if taken.any(other => io.is_same_file(path, other) or io.is_within(path, other)) {
+    fail Failure.bad_input("{output.text()} is named twice, and would be overwritten")
+  }
+
+  path
+}
+
+fn refuse_printing_over(inputs: [Path], outputs: [Path]) {
+  printed = io.stat("/dev/stdout") else return
+  taken = match printed.kind {
+    :char_device => return   // A terminal or /dev/null keeps nothing, so it can be shared.
+    :socket => copy outputs  // What's written to a socket isn't read back from it.
+    else => inputs + outputs
+  }
+
+  if taken.any(path => io.is_same_file(path, "/dev/stdout")) {
+    fail Failure.bad_input("standard output goes to a file that's in use, and would be overwritten")
   }
 }
 
 fn rank(formats: cli.File, archive: cli.File, paper_file: cli.File, options: Rank) -> u8 {
   candidates = read_formats(formats)
   readings = read_paper(paper_file)
+  refuse_printing_over([formats.path(), archive.path(), paper_file.path()], [])
   file = io.open(archive.path())
   trials = candidates.map(candidate => {
     size = candidate.layout.size()

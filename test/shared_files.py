@@ -6,6 +6,7 @@ has to give each output its own bytes.
 """
 import itertools
 import os
+import socket
 import subprocess
 import tempfile
 from pathlib import Path
@@ -85,3 +86,24 @@ for command, roles in COMMANDS.items():
             wrong.append(f"{case}, apart: {ended.stderr}")
 
 assert not wrong, "\n".join([f"{len(wrong)} runs went wrong", *wrong])
+
+
+def convert(archive, report, **streams):
+    arguments = ["convert", EXAMPLES / "gauge.formats", archive, "-f", "vax-d", "-r", report]
+    return subprocess.run([os.environ["PROGRAM"], *arguments], timeout=60, **streams).returncode
+
+
+# Two outputs can't be mixed in a pipe or a socket, but a terminal and /dev/null can be shared.
+weir = EXAMPLES / "weir.dat"
+near, far = socket.socketpair()
+assert convert(weir, "/dev/stdout", stdout=subprocess.PIPE) == 2
+assert convert(weir, "/dev/stdout", stdout=far) == 2
+assert convert(weir, "/dev/stdout", stdout=os.openpty()[1]) == 0
+assert convert(weir, "/dev/null", stdout=subprocess.DEVNULL) == 0
+
+# One socket can bring the archive and take the values.
+near.sendall(weir.read_bytes())
+near.shutdown(socket.SHUT_WR)
+assert convert("-", "losses", stdin=far, stdout=far) == 0
+far.close()
+assert near.makefile().read() == "reading,value\n1,3.25\n2,3.31\n3,\n4,4.5\n"
