@@ -19,12 +19,17 @@ same values.2 losses.2
 convert archive -o /dev/stdout -r /dev/fd/3 > values.3 3> losses.3
 same values.3 losses.3
 
-ln -s values.4 link
+# These descriptors are pipes that have no name, as in `<(zcat archive.gz)` and `>(gzip)`.
+cat archive | convert /dev/fd/3 -o values.4 -r /dev/fd/4 3<&0 4>&1 < /dev/null > /dev/null |
+  cat > losses.4
+same values.4 losses.4
+
+ln -s values.5 link
 mkfifo pipe
-timeout 60 cat pipe > losses.4 &
+timeout 60 cat pipe > losses.5 &
 convert archive -o link -r pipe
 wait
-same values.4 losses.4
+same values.5 losses.5
 [ -L link ]
 
 # An output that fails partway leaves nothing behind.
