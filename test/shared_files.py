@@ -24,6 +24,7 @@ WAYS = {
     "two links": ("ln -s {file} {role}.via; ln -s {role}.via {role}.to", "{role}.to", ""),
     "hard link": (": >> {file}; ln {file} {role}.to", "{role}.to", ""),
     "descriptor": (": >> {file}", "/dev/fd/{number}", "{number}{arrow} {file}"),
+    "pipe": ("", "{arrow[0]}(cat {arrow} {file})", ""),
     "standard input": ("", "-", "< {file}"),
     "standard output": (": >> {file}", "", ">> {file}"),
 }
@@ -64,7 +65,8 @@ def pairs(command):
     """Each two roles of which one is an output, with each way to reach them."""
     for first, second in itertools.combinations(COMMANDS[command], 2):
         for first_way, second_way in itertools.product(ways(first), ways(second)):
-            if second not in INPUTS and (command, first_way) != ("rank", "standard input"):
+            is_streamed = first == "archive" and first_way in ["pipe", "standard input"]
+            if second not in INPUTS and not (command == "rank" and is_streamed):
                 yield first, first_way, second, second_way
 
 
@@ -74,9 +76,10 @@ for command, roles in COMMANDS.items():
     assert all(expected[role] for role in roles)
     for first, first_way, second, second_way in pairs(command):
         case = f"{command}: {first} by {first_way}, {second} by {second_way}"
-        ended, before, after = run(command, {first: (first, first_way), second: (first, second_way)})
-        if ended.returncode != 2 or b"would be overwritten" not in ended.stderr or after != before:
-            wrong.append(f"{case}, in one place")
+        if "pipe" not in (first_way, second_way):  # Nothing shows which file is behind a pipe.
+            ended, before, after = run(command, {first: (first, first_way), second: (first, second_way)})
+            if ended.returncode != 2 or b"would be overwritten" not in ended.stderr or after != before:
+                wrong.append(f"{case}, in one place")
 
         ended, _, after = run(command, {first: (first, first_way), second: (second, second_way)})
         # A save replaces the name that it's given, so it parts that from the file's other hard links.
