@@ -202,13 +202,18 @@ fn refuse_overwrites(inputs: [Path], report: cli.File, out: cli.File?) {
 fn unused_path(output: cli.File, taken: [Path]) -> Path {
   is_new = io.stat(output.path()) is none
   path = if is_new { file_details.resolve_link(output.path()) } else { output.path() }
-
-  // `is_within` also matches two names for a file that doesn't exist yet.
-  if taken.any(other => io.is_same_file(path, other) or io.is_within(path, other)) {
+  if taken.any(other => is_same_place(path, other)) {
     fail Failure.bad_input("{output.text()} is named twice, and would be overwritten")
   }
 
   path
+}
+
+// Files that don't exist yet are compared by their full paths. One that does exist may have none,
+// as with the pipe in `<(zcat archive.gz)`.
+fn is_same_place(path: Path, other: Path) -> Bool {
+  if io.stat(path) is none and io.stat(other) is none { return io.is_within(path, other) }
+  io.is_same_file(path, other)
 }
 
 fn refuse_printing_over(inputs: [Path], outputs: [Path]) {
