@@ -1,3 +1,4 @@
+import ./catalog
 import ./lines { Mistake }
 import ./samples
 
@@ -15,6 +16,28 @@ test "a reading agrees to as many places as the paper has" {
 test "a format isn't blamed for digits that it couldn't store" {
   expect agrees("12345.6789", "ibm-single", each(0x4430_39ad, 0x4430_39ae))
   expect not agrees("12345.6789", "ibm-single", each(0x4430_39ac, 0x4430_39af))
+}
+
+// Its values are 0, 1, 2 and so on.
+const logger = """
+  [logger]
+  bytes = 2
+  order = big
+  sign = 15
+  exponent = 14-11
+  bias = 0
+  base = 2
+  fraction = 10-0
+  hidden bit = no
+  point = right
+  """
+
+test "a figure below the smallest value has that and zero as its neighbors" {
+  format = catalog.parse(logger)[0]
+  (value, fitting) = each(("1.3", [1, 2]), ("0.3", [0, 1]), ("-0.3", [0, 0x8001]))
+  word = each(0, 1, 2, 0x8001)
+  expect parse("1 {value}")[0].agrees_with(format.convert_word(u64(word)), format.layout)
+    == fitting.has(word)
 }
 
 test "a missing reading agrees with no figure" {
