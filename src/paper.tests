@@ -1,4 +1,5 @@
 import ./catalog
+import ./format { Format }
 import ./lines { Mistake }
 import ./samples
 
@@ -38,6 +39,31 @@ test "a figure below the smallest value has that and zero as its neighbors" {
   word = each(0, 1, 2, 0x8001)
   expect parse("1 {value}")[0].agrees_with(format.convert_word(u64(word)), format.layout)
     == fitting.has(word)
+}
+
+type Power = Int where -6 <= it <= 3
+
+test "a reading agrees just if it rounds to the figure or is next to it" (
+  digits: i8,
+  power: Power,
+) {
+  format = Format { name: "any", layout: samples.any_layout(1) }
+  readings = List.filled_by(256, word => format.convert_word(u64(word)))
+  values = readings.map(reading => F64.from_bits(reading.bits))
+  tenths = 10 * Int(digits)
+  [low, number, high] =
+    [-5, 0, 5].map(step => F64.from_decimal(tenths + step, power - 1)) else panic("there are three")
+  below = values.filter(value => value <= number).max_by(value => value)
+  above = values.filter(value => value >= number).min_by(value => value)
+
+  known = parse("1 {digits}e{power}")[0]
+  for word, value in values {
+    is_next = value.is_finite() and (value == below or value == above)
+
+    // The format's last value fits a figure beyond it only if that's within one more step.
+    if is_next and (below is none or above is none) { continue }
+    expect known.agrees_with(readings[word], format.layout) == (low <= value <= high or is_next)
+  }
 }
 
 test "a missing reading agrees with no figure" {
