@@ -35,6 +35,16 @@ pub fn Figure.rounding_span(self) -> Span {
   @signed_span(low, high)
 }
 
+// If the figure falls between zero and the layout's smallest value, those two are its neighbors.
+// `stored_span` leaves zero out, since a missing-value code mustn't take real zeros with it.
+pub fn Figure.span_from_zero(self, layout: Layout) -> Span? {
+  if @is_negative and layout.sign is none { return none }
+  magnitude = decimal_to_double(@digits.to_integer(), @exponent) else panic("parse checked it")
+  smallest = F64.from_bits(layout.smallest().to_double().bits)
+  if not (0.0 < magnitude < smallest) { return none }
+  @signed_span(0.0, min(smallest, F64.max_value()))  // A reading that overflows is no neighbor.
+}
+
 // Enough binary places for 64 significant bits of the smallest double.
 const fixed_places = 1200
 

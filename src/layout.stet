@@ -81,6 +81,17 @@ pub fn Layout.scale(self, exponent: Int) -> Scale {
   (exponent - @bias) * @digit_width - bits_after_point
 }
 
+// The least magnitude that isn't zero.
+pub fn Layout.smallest(self) -> Exact {
+  (lowest, hidden) = (@min_exponent(), u64(1) << @fraction.width())
+  match @hidden_bit {
+    none => Exact { significand: 1, scale: @scale(lowest) }
+    some(:subnormal) => Exact { significand: 1, scale: @scale(lowest + 1) }
+    some(:zero) => Exact { significand: hidden, scale: @scale(lowest + 1) }
+    some(:zero_or_ordinary) => Exact { significand: hidden + 1, scale: @scale(lowest) }
+  }
+}
+
 // The bits that are negated if the layout negates its word. Unused bits take no part.
 pub fn Layout.magnitude_mask(self) -> u64 {
   @exponent.mask() | sign_mask(@exponent_sign) | @fraction.mask()
