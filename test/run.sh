@@ -11,6 +11,18 @@ printf 'reading,value\n1,3.25\n2,3.31\n3,\n4,4.5\n' | diff - values.csv
 "$PROGRAM" rank "$examples/gauge.formats" "$examples/weir.dat" "$examples/weir.paper" > ranks
 [ "$(head -n 1 ranks)" = '1. vax-d fits 3 of 3' ]
 
+# Ranking needs a file, however that's reached. Anything else is refused, and not taken as empty.
+rank() { "$PROGRAM" rank "$examples/gauge.formats" "$1" "$examples/weir.paper"; }
+ln -s "$examples/weir.dat" linked
+rank linked | diff ranks -
+rank /dev/stdin < linked | diff ranks -
+for archive in /dev/zero /dev/stdin .; do
+  code=0
+  cat linked | rank "$archive" > refused || code=$?
+  [ "$code" -eq 2 ]
+  [ ! -s refused ]
+done
+
 # An archive isn't overwritten, even if it arrives on standard input.
 cp "$examples/weir.dat" weir
 code=0
