@@ -233,7 +233,7 @@ fn rank(formats: cli.File, archive: cli.File, paper_file: cli.File, options: Ran
   candidates = read_formats(formats)
   readings = read_paper(paper_file)
   refuse_printing_over([formats.path(), archive.path(), paper_file.path()], [])
-  file = io.open(archive.path())
+  file = file_details.open_regular_file(archive.path())
   trials = candidates.map(candidate => {
     size = candidate.layout.size()
     ranking.try_format(candidate, readings, number => {
