@@ -18,8 +18,9 @@ against a few readings from paper. Build it with `stet build -o tmp/rescue`.
 
 Each line of the paper has a reading's number, from 1, and then its value or `missing`. A reading
 fits if it's within half a unit of the paper's last digit, so keep the zero in `3.20`. It also fits
-if it's the nearest that the format can store, above or below. Formats that fit the same number of
-readings share a rank, and are marked `tied with` each other.
+if it's the nearest that the format can store, above or below, unless the paper's value is outside
+the format's range. Formats that fit the same number of readings share a rank, and are marked
+`tied with` each other.
 
 ## Converting
 
@@ -106,7 +107,8 @@ These hold for every layout and every input, in the functions that the command r
 - **Missing codes.** A word that matches a code, or rounds into the range of a `missing value`,
   becomes a NaN or an empty cell, and no other does. Once a `missing value` is accepted, its range has
   that number however it's normalized. If the number falls between two normalized values above the
-  lowest exponent, the range runs exactly from the one to the other (`Figure.stored_span`).
+  lowest exponent, the range runs exactly from the one's double to the other's
+  (`Figure.stored_span`).
 - **The values.** Each whole reading gets one CSV row with its number, or eight bytes, in order
   (`Converter.convert`). A zero is `0` or `-0`. A magnitude from 2^-17 up to 2^52 is a decimal that's
   nearer to its double than to any other, so it reads back (`text_reads_back`). The rest are as the
@@ -116,10 +118,10 @@ These hold for every layout and every input, in the functions that the command r
   exact value and the error in lowest terms (`losses_of`).
 - **Rounds and cores.** However an archive is cut into rounds and shares, their outputs add up to what
   converting it in one piece gives (`Pipeline.run_round`).
-- **Ranks.** A format's misses are the paper's readings that are past the archive's end or don't
-  agree, and a missing reading agrees only with `missing`. The printed list has each format once. Two
-  formats share a rank and name each other after `tied with` exactly when they miss as many, and fewer
-  misses rank ahead. The order of the formats makes no difference to it (`standings`).
+- **Ranks.** A format has one miss for each of the paper's readings that's past the archive's end or
+  doesn't agree, and a missing reading agrees only with `missing`. The printed list has each format
+  once. Two formats share a rank and name each other after `tied with` exactly when they miss as many,
+  and fewer misses rank ahead. The order of the formats makes no difference to it (`standings`).
 
 Apart from the plain version and the vector code above, these say what a call gives if it returns.
 Bounds and overflows that aren't proved, such as the room for a row, are checked as the program runs,
@@ -133,10 +135,13 @@ and would stop it.
 - Reading a decimal figure, which `missing value`s are accepted, and that a range is no wider than it
   should be in the other cases. They're compared with a search of all the values of one-byte formats,
   and the Python script tries the readings around a code in wider ones.
-- Whether a reading is near enough to the paper's figure, and fetching its bytes. The Python script
-  works out whole rankings by itself.
+- Reading the paper, fetching a reading's bytes, whether it's near enough to the paper's figure, and
+  what the line for a miss says. Nearness is compared with a search of one-byte formats, and the
+  Python script works out whole rankings by itself.
 - That a decimal is the *shortest* that reads back, and the counts in the summary. All the text is
   compared with a plain version's (src/plain.tests) and with Python's.
 - The way from the archive to the rounds, and from their outputs to the files, with the headers, the
   command line and the exit codes. That's tested on a simulated machine, with crashes and failing
   disks. A script checks that real threads give what one core does, in files and in pipes.
+- That no output lands on an input or on the other output. A script tries each pair of files by name,
+  by link and by redirection.
