@@ -181,3 +181,93 @@ test "an empty paper is refused" with scenarios {
     expect run_command("rank formats weir paper") == refusal("paper has no readings")
   })
 }
+
+// One byte, whose sign is bit 6. So "30@ PA" is 3, 0, -0, 0, -0 and -0.125.
+const logger = """
+  [logger]
+  bytes = 1
+  order = big
+  sign = 6
+  exponent = 5-4
+  bias = 3
+  base = 2
+  fraction = 3-0
+  hidden bit = no
+  point = right
+  """
+
+// The code goes on the line after the description, which is line 11 in these tests.
+fn convert_with_code(description: Str, code: Str, archive: [u8]) -> CommandResult {
+  write_file("site.formats", "{description}\nmissing value = {code}\n")
+  write_file("site.dat", archive)
+  run_command("convert site.formats site.dat --report losses")
+}
+
+test "a code of -0 leaves a dry stream's zero alone" with scenarios {
+  with_tool(() => {
+    write_file("formats", concat([gauge_formats, "missing value = -0\n"]))
+    write_file("dry", [0x41, 0x34, 0, 0, 0, 0, 0, 0, 0x80, 0, 0, 0])
+    expect run_command("convert formats dry -f ibm-single -r losses").stdout
+      == "reading,value\n1,3.25\n2,0\n3,\n"
+    expect read_file("losses") == "{losses.header}3,8,80000000,missing,,,\n"
+  })
+}
+
+test "a code of -0 covers a negative zero with any exponent" with scenarios {
+  with_tool(() => {
+    expect convert_with_code(logger, "-0", "30@ PA") == CommandResult {
+      stdout: "reading,value\n1,3\n2,0\n3,\n4,0\n5,\n6,-0.125\n",
+      stderr: "6 readings: 4 exact, 0 rounded, 0 underflow, 0 overflow, 2 missing\n",
+    }
+  })
+}
+
+test "a code of -0 covers an underflow only if it's negative" with scenarios {
+  wide = """
+    [wide]
+    bytes = 3
+    order = big
+    sign = 22
+    exponent = 21-8
+    bias = 16000
+    base = 2
+    fraction = 7-0
+    hidden bit = no
+    point = right
+    """
+
+  with_tool(() => {
+    expect convert_with_code(wide, "-0.00", "0AApAA") == CommandResult {
+      stdout: "reading,value\n1,0\n2,\n",
+      stderr: "2 readings: 0 exact, 0 rounded, 1 underflow, 0 overflow, 1 missing\n",
+    }
+  })
+}
+
+test "a code of -0 is refused if the format has no negative zero" with scenarios {
+  description = logger.replace("sign = 6", each("sign = none", "sign = 6 twos-complement"))
+  with_tool(() => {
+    expect convert_with_code(description, "-0", "30") == refusal(
+      "site.formats:11: the format can't reach this number, so give its word or its bytes"
+    )
+  })
+}
+
+test "ranking tells a code of -0 from a code of 0" with scenarios {
+  both_zeros = "{logger.replace("logger", "both-zeros")}\nmissing value = 0"
+  minus_zero = "{logger.replace("logger", "minus-zero")}\nmissing value = -0"
+  with_tool(() => {
+    write_file("formats", "{both_zeros}\n{minus_zero}")
+    write_file("site.dat", "30@ ")
+    write_file("paper", "1 3\n2 0.00\n3 missing\n4 -0.00\n")
+    expect run_command("rank formats site.dat paper") == CommandResult {
+      stdout: """
+        1. minus-zero fits 4 of 4
+        2. both-zeros fits 2 of 4
+           reading 2 is missing, but the paper has 0.00
+           reading 4 is missing, but the paper has -0.00
+
+        """,
+    }
+  })
+}

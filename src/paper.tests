@@ -66,6 +66,10 @@ test "a reading agrees just if it rounds to the figure or is next to it" (
   }
 }
 
+test "a zero on paper fits either zero, whatever its sign" {
+  expect agrees(each("0.00", "-0.00", "0e-400", "-0e-400"), "ibm-single", each(0, 0x8000_0000))
+}
+
 test "a missing reading agrees with no figure" {
   expect agrees("missing", "vax-f", 0x8000_0000)
   expect not agrees("0", "vax-f", 0x8000_0000)
