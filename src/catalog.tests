@@ -1,3 +1,5 @@
+import sim
+import ./double { Exact }
 import ./lines { Mistake }
 import ./samples
 
@@ -113,6 +115,29 @@ test "a code that could never match is refused" {
   )
 
   expect refuses("left", "left\nmissing {code}", 12, message)
+}
+
+// Every word of a one-byte layout that this `missing value` blanks, or none if it's refused.
+fn blanked_words(code: Str, layout: Layout) -> List<u64>? {
+  accepted = parse_missing_value(Line { number: 1, text: code }, layout) catch _ { return none }
+  format = Format { name: "any", layout, missing_values: [accepted] }
+  all_words().filter(word => format.convert_word(word).outcome is :missing)
+}
+
+fn all_words() -> List<u64> { List.filled_by(256, word => u64(word)) }
+
+test "a code of zero blanks just the zeros that it names" (_seed: u64) {
+  layout = samples.any_layout(1)
+  zero = sim.one_of(["0", "0.00", ".0", "00e7"])
+  texts = all_words().map(word => double.text(layout.decode(word).to_double().bits))
+  expect blanked_words("{sim.one_of(["", "+"])}{zero}", layout)
+    == all_words().filter(word => texts[Int(word)] is "0" | "-0")
+
+  stores_negative_zero =
+    all_words().any(word => layout.decode(word) is Exact { is_negative: true, significand: 0, .. })
+  negative_zeros = all_words().filter(word => texts[Int(word)] == "-0")
+  expect blanked_words("-{zero}", layout)
+    == if stores_negative_zero { negative_zeros } else { none }
 }
 
 test "a damaged description is refused, or else can convert any word" (
