@@ -3,8 +3,8 @@
 // A wrong guess would give plausible but wrong water levels, so nothing that changes a value's
 // meaning has a default, and a setting that isn't understood is refused.
 import codec
-import ./figure { Span }
-import ./format { Format, WordCode }
+import ./figure
+import ./format { Format, ValueCode, WordCode, value_code }
 import ./layout {
   Bias, Bit, ByteOrder, Coding, DigitWidth, Field, Layout, LowestExponent, Point, Sign,
   max_exponent_width, max_size, sign_mask,
@@ -263,8 +263,9 @@ fn parse_missing_bytes(line: Line, layout: Layout) -> WordCode {
   fail line.mistake("expected {layout.size().with_noun("byte", "bytes")} in hex")
 }
 
-fn parse_missing_value(line: Line, layout: Layout) -> Span {
+fn parse_missing_value(line: Line, layout: Layout) -> ValueCode {
   code = figure.parse(line.text) else fail line.mistake("expected a number in a double's range")
-  code.stored_span(layout)
-    else fail line.mistake("the format can't reach this number, so give its word or its bytes")
+  value_code(code, layout) catch _ {
+    fail line.mistake("the format can't reach this number, so give its word or its bytes")
+  }
 }

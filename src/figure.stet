@@ -6,9 +6,14 @@ import ./double { Exact }
 import ./layout { Layout }
 
 // The number ±digits × 10^exponent. It keeps its trailing zeros, since "3.20" says more than "3.2".
-pub type Figure { pub readonly text: Text, is_negative: Bool, digits: Nat, exponent: Int }
+pub type Figure {
+  pub readonly text: Text,
+  pub readonly is_negative: Bool,
+  digits: Nat,
+  exponent: Int,
+}
 
-// The doubles from low to high, inclusive.
+// The doubles from low to high, inclusive. A span that has either zero has both.
 pub data Span { low: F64, high: F64 }
 
 pub inline fn Span.has(self, value: F64) -> Bool { @low <= value and value <= @high }
@@ -26,6 +31,8 @@ pub fn parse(text: Str) -> Figure? {
   if nearest == 0.0 and not digits.is_zero() { return none }
   Figure { text, is_negative: text.starts_with("-"), digits, exponent }
 }
+
+pub fn Figure.is_zero(self) -> Bool { @digits.is_zero() }
 
 // The values that round to this figure, which are within half a unit of its last digit.
 pub fn Figure.rounding_span(self) -> Span {

@@ -1,10 +1,16 @@
 // A format, which is a layout and its missing-value codes, and the plain way to convert from it.
 import ./double { Converted, Outcome }
-import ./figure { Span }
+import ./figure { Figure, Span }
 import ./layout { Layout }
 
 // The words that have these bits under this mask.
 pub data WordCode { bits: u64, mask: u64 = u64.max_value() }
+
+// The doubles that a `missing value` stands for.
+pub type ValueCode = either_zero | negative_zero | nonzero(Span)
+
+// Why a figure can't be a `missing value`.
+pub type Refusal = out_of_reach
 
 pub data Format {
   name: Text,
@@ -12,13 +18,38 @@ pub data Format {
   missing_words: List<WordCode> = [],
   // These are compared after rounding. That catches every unnormalized spelling of a code, and any
   // reading that would be written as one.
-  missing_values: List<Span> = [],
+  missing_values: List<ValueCode> = [],
 }
 
 // A run of converted readings: each one's double, and what became of it.
 pub data Batch { bits: List<u64>, outcomes: List<Outcome> } where bits.size == outcomes.size
 
 pub inline fn WordCode.matches(self, word: u64) -> Bool { word & @mask == @bits }
+
+pub fn ValueCode.covers(self, bits: u64) -> Bool {
+  match self {
+    :either_zero => bits == 0 or bits == double.sign_bit
+    :negative_zero => bits == double.sign_bit
+    :nonzero(span) => span.has(F64.from_bits(bits))
+  }
+}
+
+pub fn value_code(written: Figure, layout: Layout) -> ValueCode {
+  // A code of 0 covers both zeros, a code of -0 covers that one, and neither covers anything else.
+  claim every bits: u64 {
+    if succeeds and written.is_zero() {
+      result.covers(bits) == (bits == double.sign_bit or (bits == 0 and not written.is_negative))
+    }
+  }
+
+  if not written.is_zero() {
+    return :nonzero(written.stored_span(layout) else fail Refusal.out_of_reach)
+  }
+
+  if not written.is_negative { return :either_zero }
+  if not layout.has_negative_zero() { fail Refusal.out_of_reach }
+  :negative_zero
+}
 
 pub fn Format.convert_word(self, word: u64) -> Converted {
   claim never panics
@@ -28,16 +59,12 @@ pub fn Format.convert_word(self, word: u64) -> Converted {
     if word & code.mask == code.bits { result.bits == double.nan }
   }
 
-  claim every span in @missing_values {
-    result.bits == double.nan or not (span.low <= F64.from_bits(result.bits) <= span.high)
-  }
+  claim every code in @missing_values { result.bits == double.nan or not code.covers(result.bits) }
 
   // Any other word is rounded, so no real reading is taken for a missing one.
   spec nearest = @layout.decode(word).to_double()
   claim if (every code in @missing_words { word & code.mask != code.bits })
-      and (every span in @missing_values {
-        not (span.low <= F64.from_bits(nearest.bits) <= span.high)
-      }) {
+      and (every code in @missing_values { not code.covers(nearest.bits) }) {
     result == nearest
   } else {
     result == Converted { bits: double.nan, outcome: :missing }
@@ -45,7 +72,7 @@ pub fn Format.convert_word(self, word: u64) -> Converted {
 
   converted = @layout.decode(word).to_double()
   is_missing = @missing_words.any(code => code.matches(word))
-    or @missing_values.any(span => span.has(F64.from_bits(converted.bits)))
+    or @missing_values.any(code => code.covers(converted.bits))
   if is_missing { Converted { bits: double.nan, outcome: :missing } } else { converted }
 }
 

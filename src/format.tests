@@ -11,8 +11,8 @@ fn ibm(size: Int, missing_value: Str) -> Format {
     fraction: Field { high: top - 8, low: 0 },
   }
 
-  span = figure.parse(missing_value)?.stored_span(layout) else panic("not a code")
-  Format { name: "ibm", layout, missing_values: [span] }
+  written = figure.parse(missing_value) else panic("not a figure")
+  Format { name: "ibm", layout, missing_values: [value_code(written, layout)] }
 }
 
 const missing = Converted { bits: F64.nan().bits(), outcome: :missing }

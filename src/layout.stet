@@ -63,6 +63,11 @@ pub fn Layout.fraction_coding(self) -> Coding {
   if @sign is some(sign) and not @negates_word { sign.coding } else { :magnitude }
 }
 
+// In two's complement, a negative fraction of all zeros stands for -1.
+pub fn Layout.has_negative_zero(self) -> Bool {
+  @sign is not none and @fraction_coding() is not :twos_complement
+}
+
 pub fn Layout.min_exponent(self) -> Int {
   sign = @exponent_sign else return 0
   -@max_exponent() - Int(sign.coding is :twos_complement)

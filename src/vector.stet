@@ -8,7 +8,7 @@ import ./archive { Stored }
 import ./decoder { Decoder }
 import ./double { Exact, Outcome }
 import ./figure { Span }
-import ./format { Batch, Format, WordCode, plain_convert }
+import ./format { Batch, Format, ValueCode, WordCode, plain_convert }
 import ./lane
 import ./layout { Layout, max_size }
 import ./marks { Count, Marks, Place, block_size, is_marked, no_lanes, no_marks }
@@ -114,7 +114,7 @@ pub fn Block.convert(edit self, input: [u8]) {
 
   @missing = find_codes(@format.missing_words, @words, @count)
   if not @try_shortcut() { @convert_words() }
-  mark_spans(@format.missing_values, @bits, @count, edit @missing)
+  mark_value_codes(@format.missing_values, @bits, @count, edit @missing)
 
   spec unblanked = @bits
   marks.keep_first(@count, edit @inexact)
@@ -464,13 +464,19 @@ inline fn find_codes(codes: [WordCode], words: Column, count: Count) -> Marks {
   missing
 }
 
-inline fn mark_spans(spans: [Span], bits: Column, count: Count, edit missing: Marks) {
+inline fn mark_value_codes(codes: [ValueCode], bits: Column, count: Count, edit missing: Marks) {
   claim every at in 0..count {
     is_marked(missing, at)
-      == (is_marked(old missing, at) or spans.any(span => span.has(F64.from_bits(bits[at]))))
+      == (is_marked(old missing, at) or codes.any(code => code.covers(bits[at])))
   }
 
-  for span in spans { mark_values(span, bits, count, edit missing) }
+  for code in codes {
+    match code {
+      :either_zero => mark_values(Span { low: 0.0, high: 0.0 }, bits, count, edit missing)
+      :negative_zero => mark_words(WordCode { bits: double.sign_bit }, bits, count, edit missing)
+      :nonzero(span) => mark_values(span, bits, count, edit missing)
+    }
+  }
 }
 
 simd fn mark_words(code: WordCode, words: Column, count: Count, edit missing: Marks) {

@@ -5,6 +5,14 @@ import ./samples
 
 type Run = Int where 0 <= it <= 40
 
+fn any_value_code() -> ValueCode {
+  match Sim.below(3) {
+    0 => :either_zero
+    1 => :negative_zero
+    else => :nonzero(Span { low: -1.0, high: F64(Sim.below(3) - 1) })
+  }
+}
+
 test "any format converts as the plain version does" (size: ValueSize, count: Run, _seed: u64) {
   format = Format {
     name: "any",
@@ -13,10 +21,7 @@ test "any format converts as the plain version does" (size: ValueSize, count: Ru
       bits: u64(Sim.below(16)),
       mask: 0x8f,
     }),
-    missing_values: List.filled_by(Sim.below(3), _ => Span {
-      low: -1.0,
-      high: F64(Sim.below(3) - 1),
-    }),
+    missing_values: List.filled_by(Sim.below(3), _ => any_value_code()),
   }
 
   input = samples.any_bytes(size * sim.one_of([count, block_size + count]))

@@ -133,7 +133,7 @@ proof fn passes_add_up(block: Block, at: Place, bits: u64) {
       is_marked(block.inexact, at),
     )
   require is_marked(block.missing, at)
-    == (is_code or block.format.missing_values.any(span => span.has(F64.from_bits(bits))))
+    == (is_code or block.format.missing_values.any(code => code.covers(bits)))
   require block.bits[at] == if is_marked(block.missing, at) { double.nan } else { bits }
 
   claim block.is_plain_at(at)
