@@ -271,3 +271,47 @@ test "ranking tells a code of -0 from a code of 0" with scenarios {
     }
   })
 }
+
+const cray = """
+  [cray-1]
+  bytes = 8
+  order = big
+  sign = 63
+  exponent = 62-48
+  bias = 16384
+  base = 2
+  fraction = 47-0
+  hidden bit = no
+  point = left
+  """
+
+const overflow_and_underflow = "PPPPPPPP00000000"
+
+test "a code that would take overflows or zeros with it is refused" with scenarios {
+  code = "{each("", "-")}{each("1.7976931348623157e308", "2.4703282292062328e-324")}"
+  with_tool(() => {
+    expect convert_with_code(cray, code, overflow_and_underflow) == refusal(
+      "site.formats:11: this number is too near zero or infinity, so give its word or its bytes"
+    )
+    expect read_file("losses") is none
+  })
+}
+
+test "a code that's itself a zero or an infinity has to be given as a word" with scenarios {
+  code = each("1.8e308", "-1e400", "2.4703282292062327e-324", "-1e-400")
+  with_tool(() => {
+    expect convert_with_code(cray, code, overflow_and_underflow) == refusal(
+      "site.formats:11: expected a number in a double's range, or else give its word or its bytes"
+    )
+  })
+}
+
+test "a code near the end of a double's range hides no overflow or underflow" with scenarios {
+  code = each("1.79e308", "5e-324")
+  with_tool(() => {
+    expect convert_with_code(cray, code, overflow_and_underflow) == CommandResult {
+      stdout: "reading,value\n1,Infinity\n2,0\n",
+      stderr: "2 readings: 0 exact, 0 rounded, 1 underflow, 1 overflow, 0 missing\n",
+    }
+  })
+}
