@@ -1,3 +1,4 @@
+import big { Nat }
 import sim
 import ./double { Exact }
 import ./lines { Mistake }
@@ -138,6 +139,42 @@ test "a code of zero blanks just the zeros that it names" (_seed: u64) {
   negative_zeros = all_words().filter(word => texts[Int(word)] == "-0")
   expect blanked_words("-{zero}", layout)
     == if stores_negative_zero { negative_zeros } else { none }
+}
+
+// The exact decimal for number × 2^shift.
+fn decimal(number: F64, shift: Int) -> Text {
+  exact = Exact.of_double(number.bits())
+  (digits, scale) = (Nat.from_u64(exact.significand), exact.scale + shift)
+  sign = if exact.is_negative { "-" } else { "" }
+  if scale >= 0 { return "{sign}{digits.shl(scale)}" }
+  "{sign}{digits.mul(Nat.from_u64(5).pow(-scale))}e{scale}"
+}
+
+// A layout's values are searched with no bias, where doubles hold them all. Then a bias moves the
+// code to near 2^power.
+test "any other code blanks its neighbors, unless one is a zero or an infinity" (_seed: u64) {
+  unbiased = Layout { ..samples.any_layout(1), bias: 0 }
+  values = all_words().map(word => F64.from_bits(unbiased.decode(word).to_double().bits))
+  nonzero = values.filter(value => value != 0.0).sorted_by(value => value.abs())
+  for anchor in [nonzero[0], sim.one_of(nonzero), nonzero[nonzero.size - 1]] {
+    number = anchor * F64(256 + sim.one_of([-1, 0, 1, Sim.below(128) - 64])) / 256.0
+    power = sim.one_of([-1075, -1074, -1073, 0, 1024, 1025])
+    layout = Layout { ..unbiased, bias: (number.frexp().1 - power) / unbiased.digit_width }
+    shift = -layout.bias * layout.digit_width
+    blanked = blanked_words(decimal(number, shift), layout)
+
+    below = values.filter(value => value <= number).max_by(value => value)
+    above = values.filter(value => value >= number).min_by(value => value)
+    if below == 0.0 or above == 0.0 { continue }
+
+    // Past the format's last value, that's the only neighbor, and the bias changes nothing else.
+    is_in_reach = (below is not none and above is not none)
+      or blanked_words(decimal(number, 0), unbiased) is not none
+    (low, high) = ((below else number).ldexp(shift), (above else number).ldexp(shift))
+    is_usable = is_in_reach and [low, high].all(end => end != 0.0 and end.is_finite())
+    neighbors = all_words().filter(word => low <= values[Int(word)].ldexp(shift) <= high)
+    expect blanked == if is_usable { neighbors } else { none }
+  }
 }
 
 test "a damaged description is refused, or else can convert any word" (

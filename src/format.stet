@@ -70,6 +70,14 @@ pub fn Format.convert_word(self, word: u64) -> Converted {
     result == Converted { bits: double.nan, outcome: :missing }
   }
 
+  // Whatever the `missing value`s are, none hides an overflow, or a zero that it doesn't name.
+  claim if result.outcome is :missing and not @missing_words.any(code => code.matches(word)) {
+    nearest.outcome is not :overflow
+      and (nearest.bits != 0 or @missing_values.any(code => code is :either_zero))
+      and (nearest.bits != double.sign_bit
+        or @missing_values.any(code => code is :either_zero | :negative_zero))
+  }
+
   converted = @layout.decode(word).to_double()
   is_missing = @missing_words.any(code => code.matches(word))
     or @missing_values.any(code => code.covers(converted.bits))
