@@ -264,8 +264,13 @@ fn parse_missing_bytes(line: Line, layout: Layout) -> WordCode {
 }
 
 fn parse_missing_value(line: Line, layout: Layout) -> ValueCode {
-  code = figure.parse(line.text) else fail line.mistake("expected a number in a double's range")
-  value_code(code, layout) catch _ {
-    fail line.mistake("the format can't reach this number, so give its word or its bytes")
+  advice = "give its word or its bytes"
+  code = figure.parse(line.text)
+    else fail line.mistake("expected a number in a double's range, or else {advice}")
+  value_code(code, layout) catch refusal {
+    fail line.mistake(match refusal {
+      :out_of_reach => "the format can't reach this number, so {advice}"
+      :near_zero_or_infinity => "this number is too near zero or infinity, so {advice}"
+    })
   }
 }

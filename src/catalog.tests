@@ -108,7 +108,10 @@ test "a code that could never match is refused" {
   (code, message) = each(
     ("value = 1e39", "the format can't reach this number, so give its word or its bytes"),
     ("value = 1e-39", "the format can't reach this number, so give its word or its bytes"),
-    ("value = -9999 -999", "expected a number in a double's range"),
+    (
+      "value = -9999 -999",
+      "expected a number in a double's range, or else give its word or its bytes",
+    ),
     ("word = 0x3 mask 0x1", "the word has bits outside its mask"),
     ("word = 0x100000000", "expected up to 32 bits, in hex after 0x or octal after 0o"),
     ("word = 80000000", "expected up to 32 bits, in hex after 0x or octal after 0o"),
@@ -139,6 +142,25 @@ test "a code of zero blanks just the zeros that it names" (_seed: u64) {
   negative_zeros = all_words().filter(word => texts[Int(word)] == "-0")
   expect blanked_words("-{zero}", layout)
     == if stores_negative_zero { negative_zeros } else { none }
+}
+
+test "a code past the format's last value is accepted if that value is finite" {
+  // The last value is 15 * 2^1020, and the step after it would be 2^1024.
+  layout = Layout {
+    order: [0],
+    sign: Sign { bit: 7, coding: :magnitude },
+    exponent: Field { high: 6, low: 4 },
+    bias: -1017,
+    fraction: Field { high: 3, low: 0 },
+  }
+
+  expect blanked_words("1.79e308", layout) == [0x7f]
+  expect blanked_words("-1.79e308", layout) == [0xff]
+
+  // In two's complement, -2^1024 is one of the values.
+  complemented = Layout { ..layout, sign: Sign { bit: 7, coding: :twos_complement } }
+  expect blanked_words("1.79e308", complemented) == [0x7f]
+  expect blanked_words("-1.79e308", complemented) is none
 }
 
 // The exact decimal for number × 2^shift.

@@ -18,6 +18,10 @@ pub data Span { low: F64, high: F64 }
 
 pub inline fn Span.has(self, value: F64) -> Bool { @low <= value and value <= @high }
 
+pub fn Span.finite_part(self) -> Span {
+  Span { low: max(@low, F64.min_value()), high: min(@high, F64.max_value()) }
+}
+
 // Reads a figure such as -12.50 or 1e30. Returns none if it isn't one, or is out of a double's
 // range.
 pub fn parse(text: Str) -> Figure? {

@@ -7,10 +7,14 @@ import ./layout { Layout }
 pub data WordCode { bits: u64, mask: u64 = u64.max_value() }
 
 // The doubles that a `missing value` stands for.
-pub type ValueCode = either_zero | negative_zero | nonzero(Span)
+pub type ValueCode = either_zero | negative_zero | nonzero(NonzeroSpan)
+
+// Every underflow becomes a zero and every overflow an infinity, so a code that had either would
+// take in readings that are nowhere near it.
+pub type NonzeroSpan = Span where it.low.is_finite(), it.high.is_finite(), not it.has(0.0)
 
 // Why a figure can't be a `missing value`.
-pub type Refusal = out_of_reach
+pub type Refusal = out_of_reach | near_zero_or_infinity
 
 pub data Format {
   name: Text,
@@ -42,13 +46,28 @@ pub fn value_code(written: Figure, layout: Layout) -> ValueCode {
     }
   }
 
-  if not written.is_zero() {
-    return :nonzero(written.stored_span(layout) else fail Refusal.out_of_reach)
+  // Any other code covers the finite doubles of its stored span, and none of them is a zero.
+  claim every bits: u64 {
+    if succeeds and not written.is_zero() {
+      value = F64.from_bits(bits)
+      result is :nonzero(_)
+        and written.stored_span(layout) is some(span)
+        and result.covers(bits) == (span.has(value) and value.is_finite())
+    }
   }
 
-  if not written.is_negative { return :either_zero }
-  if not layout.has_negative_zero() { fail Refusal.out_of_reach }
-  :negative_zero
+  if written.is_zero() {
+    if not written.is_negative { return :either_zero }
+    if not layout.has_negative_zero() { fail Refusal.out_of_reach }
+    return :negative_zero
+  }
+
+  stored = written.stored_span(layout) else fail Refusal.out_of_reach
+
+  // A span can end one step past the layout's last value, where there's no neighbor to overflow.
+  can_overflow = layout.largest(written.is_negative).to_double().outcome is :overflow
+  covered = if can_overflow { stored } else { stored.finite_part() }
+  :nonzero(NonzeroSpan.of(covered) else fail Refusal.near_zero_or_infinity)
 }
 
 pub fn Format.convert_word(self, word: u64) -> Converted {

@@ -97,6 +97,12 @@ pub fn Layout.smallest(self) -> Exact {
   }
 }
 
+// The greatest magnitude that has this sign.
+pub fn Layout.largest(self, is_negative: Bool) -> Exact {
+  reaches_one = is_negative and @fraction_coding() is :twos_complement
+  @value(@exponent.mask(), @fraction.max_value() + u64(reaches_one))
+}
+
 // The bits that are negated if the layout negates its word. Unused bits take no part.
 pub fn Layout.magnitude_mask(self) -> u64 {
   @exponent.mask() | sign_mask(@exponent_sign) | @fraction.mask()

@@ -6,10 +6,11 @@ import ./samples
 type Run = Int where 0 <= it <= 40
 
 fn any_value_code() -> ValueCode {
-  match Sim.below(3) {
+  match Sim.below(4) {
     0 => :either_zero
     1 => :negative_zero
-    else => :nonzero(Span { low: -1.0, high: F64(Sim.below(3) - 1) })
+    2 => :nonzero(Span { low: -1.0, high: sim.one_of([-1.0, -5e-324]) })
+    else => :nonzero(Span { low: 5e-324, high: 1.0 })
   }
 }
 
