@@ -163,6 +163,22 @@ test "a code past the format's last value is accepted if that value is finite" {
   expect blanked_words("-1.79e308", complemented) is none
 }
 
+test "a code is refused if the format would store it as a zero" {
+  // The word 0 would be 8, but it's zero. So the least value is 9.
+  layout = Layout {
+    order: [0],
+    sign: Sign { bit: 7, coding: :magnitude },
+    exponent: Field { high: 6, low: 3 },
+    bias: 0,
+    fraction: Field { high: 2, low: 0 },
+    hidden_bit: :zero_or_ordinary,
+    point: :right,
+  }
+
+  expect blanked_words(each("7.9", "8", "8.5", "-8"), layout) is none
+  expect blanked_words("9", layout) == [1]
+}
+
 // The exact decimal for number × 2^shift.
 fn decimal(number: F64, shift: Int) -> Text {
   exact = Exact.of_double(number.bits())
