@@ -203,7 +203,6 @@ test "any other code blanks its neighbors, unless one is a zero or an infinity" 
 
     below = values.filter(value => value <= number).max_by(value => value)
     above = values.filter(value => value >= number).min_by(value => value)
-    if below == 0.0 or above == 0.0 { continue }
 
     // Past the format's last value, that's the only neighbor, and the bias changes nothing else.
     is_in_reach = (below is not none and above is not none)
