@@ -92,7 +92,8 @@ pub fn Figure.stored_span(self, layout: Layout) -> Span? {
   width = fixed.bit_length() - fixed_places - Int(saves_a_bit)
   scale = try finest_scale(layout, width)
   cut = fixed.shr(fixed_places + scale).to_u64() else panic("it fits the significand")
-  if cut == 0 { return none }
+  smallest = layout.smallest()
+  if cut == 0 or (scale == smallest.scale and cut < smallest.significand) { return none }
 
   is_held = is_whole and fixed.low_bits(fixed_places + scale).is_zero()
   low = Exact { significand: cut, scale }
