@@ -17,6 +17,7 @@ from fractions import Fraction
 
 CODINGS = ["", "ones-complement", "twos-complement"]
 OUTCOMES = ["exact", "rounded", "underflow", "overflow", "missing"]
+ZERO_CODES = {"0": ["0", "-0"], "-0": ["-0"]}
 rng = random.Random(1)
 
 
@@ -122,6 +123,12 @@ class Format:
         above = [value for value in values if 0 != value >= number]
         return (float(max(below)), float(min(above))) if below and above else None
 
+    def covers(self, nearest):
+        """Whether the missing value takes in a reading that would be written as this double."""
+        if self.missing_value in ZERO_CODES:
+            return shortest(nearest) in ZERO_CODES[self.missing_value]
+        return self.span[0] <= nearest <= self.span[1]
+
     def expected(self, stored):
         """Returns the double, the outcome and the exact value."""
         if stored == self.code:
@@ -131,7 +138,7 @@ class Format:
             nearest = math.copysign(float(value), sign)
         except OverflowError:
             return sign * math.inf, "overflow", value
-        if self.missing_value and self.span[0] <= nearest <= self.span[1]:
+        if self.missing_value and self.covers(nearest):
             return math.nan, "missing", None
         if nearest == value:
             return nearest, "exact", value
@@ -299,3 +306,18 @@ for trial in range(12):
     assert [line for line in printed.splitlines() if line[0].isdigit()] == list(headings(fit, 6)), printed
 
 assert len(fits_seen) > 4, fits_seen
+
+# A code of zero covers the zeros that it names, in blocks of zeros and among other readings.
+for trial in range(40):
+    described = Format(rng.randint(1, 8))
+    while described.coding == "twos-complement" and not described.negates_word:
+        described = Format(described.size)
+    readings = [any_reading(described.size) for _ in range(300)]
+    zeros = [bytes(first if at == described.order[0] else rest for at in range(described.size))
+             for first, rest in [(0, 0), (0x80, 0), (0xFF, 0xFF)]]
+    for described.missing_value in ZERO_CODES:
+        try:
+            check(described, zeros * 50 + readings)
+        except Exception:
+            print(described.description())
+            raise
