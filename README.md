@@ -16,11 +16,12 @@ against a few readings from paper. Build it with `stet build -o tmp/rescue`.
        reading 2 is 0, but the paper has 3.31
        reading 3 is 1.9197111325623887e+22, but the paper has missing
 
-Each line of the paper has a reading's number, from 1, and then its value or `missing`. A reading
-fits if it's within half a unit of the paper's last digit, so keep the zero in `3.20`. It also fits
-if it's the nearest that the format can store, above or below, unless the paper's value is outside
-the format's range. Formats that fit the same number of readings share a rank, and are marked
-`tied with` each other.
+Each line of the paper has a reading's number, from 1, and then its value or `missing`. The paper's
+values are taken to be rounded, not cut off. So a reading fits if it's within half a unit of the
+paper's last digit, and you should keep the zero in `3.20`. It also fits if it's the nearest that the
+format can store, above or below, unless the paper's value is outside the format's range. `0.00` and
+`-0.00` each fit either zero, if it isn't missing. Formats that fit the same number of readings share
+a rank, and are marked `tied with` each other.
 
 ## Converting
 
@@ -39,6 +40,8 @@ the format's range. Formats that fit the same number of readings share a rank, a
 Each value is the shortest decimal that reads back as its double, and the summary goes to standard
 error. `--out FILE` saves the values, `--as binary` writes them as little-endian doubles, and `-`
 reads the archive from standard input. Both commands take `--skip BYTES` to pass over a header.
+After that, an archive has to be nothing but readings, each in whole bytes. Records, such as a time
+beside each reading, and words that are packed across bytes aren't supported.
 
 In the report, `error` is the written double less the exact value, and `loss` is one of these.
 
@@ -51,7 +54,9 @@ In the report, `error` is the written double less the exact value, and `loss` is
 | incomplete | is cut off by the end of the file | nothing |
 
 The exit code is 0 even with losses, but 1 for an incomplete reading, 2 for bad input, and 3 if the
-output couldn't be written.
+output couldn't be written. Each output file is saved whole or not at all, but after exit 3 the
+values and the report may be from different runs, so make both again. A run that's killed, or whose
+reader goes away, may leave a hidden `.NAME.*.saving~` file, which is safe to delete.
 
 A century of readings, one a minute, needs about 5 MB of memory, and its time is mostly the disk's.
 These are seconds on four Xeon cores, with a disk that takes 1.6 GB a second, and in brackets with no
@@ -74,24 +79,36 @@ though many old manuals count from the other end.
 
 | Setting | Value |
 |-|-|
-| bytes | 1 to 8 |
+| bytes | 1 to 8. Longer values aren't supported |
 | order | `big`, `little`, or the file's bytes from most to least significant, as in `2 1 4 3` |
 | sign | A bit, or `none`. Add `ones-complement` or `twos-complement` if a negative fraction is stored that way, and then `word` if the exponent is complemented along with it |
 | exponent | Its highest and lowest bits, as in `30-23`. It can have up to 32 |
 | exponent sign | Optional. A bit, and perhaps `ones-complement` or `twos-complement` |
 | bias | A whole number |
-| base | A power of two, from 2 to 65536 |
+| base | A power of two, from 2 to 65536. Decimal formats aren't supported |
 | fraction | Its highest and lowest bits |
 | hidden bit | `yes` if the significand has a 1 in front of the fraction, or else `no` |
 | lowest exponent | Only with a hidden bit: `zero`, `subnormal`, or `zero-or-ordinary` if it means zero only when the fraction is 0 |
 | point | Where the point is in the significand: `left`, `after-first-bit` or `right` |
 
+Under `twos-complement word` with no hidden bit, a negative word with a zero fraction is -0, such as
+the PDP-10's 0o400000000000. If you know it for a missing-value code, describe it as one.
+
 Add any number of missing-value codes, in any of these ways.
 - `missing value = -999.9` covers the number, normalized or not. If the format can't store it
   exactly, it covers the neighbor on each side, since some machines rounded and some cut off.
+- `missing value = -0` covers just the readings that would be written as -0: a negative zero with
+  any exponent, and a negative reading that underflows. `missing value = 0` covers those, and the
+  ones that would be written as 0.
 - `missing word = 0x80000000` gives a word in hex, or in octal after `0o`. To compare only some bits,
   add `mask 0xff800000`.
 - `missing bytes = ff ff ff ff` gives the bytes as they are in the file.
+
+A `missing value` is refused in these cases, and you have to give its word or its bytes instead.
+- It's outside the format's range. That includes -0 if the sign is `none`, or `twos-complement`
+  without `word`.
+- It isn't zero, but it or a neighbor that it would cover comes out as a zero or an infinity. In
+  cray-1, `1.7976931348623157e308` is refused, and `1.79e308` isn't.
 
 ## What's proved
 
@@ -108,7 +125,10 @@ These hold for every layout and every input, in the functions that the command r
   becomes a NaN or an empty cell, and no other does. Once a `missing value` is accepted, its range has
   that number however it's normalized. If the number falls between two normalized values above the
   lowest exponent, the range runs exactly from the one's double to the other's
-  (`Figure.stored_span`).
+  (`Figure.stored_span`). A code leaves out any infinity in its range (`value_code`).
+- **Zeros and overflows.** A `missing value` of -0 covers the double -0 alone, and one of 0 covers
+  just the two zeros. No other `missing value` blanks a reading that would be written as a zero, and
+  none blanks an overflow (`value_code` and `Format.convert_word`).
 - **The values.** Each whole reading gets one CSV row with its number, or eight bytes, in order
   (`Converter.convert`). A zero is `0` or `-0`. A magnitude from 2^-17 up to 2^52 is a decimal that's
   nearer to its double than to any other, so it reads back (`text_reads_back`). The rest are as the
@@ -134,7 +154,8 @@ and would stop it.
   Python's exact fractions on some 280 random formats, through the built program.
 - Reading a decimal figure, which `missing value`s are accepted, and that a range is no wider than it
   should be in the other cases. They're compared with a search of all the values of one-byte formats,
-  and the Python script tries the readings around a code in wider ones.
+  in the middle of a double's range and at both ends, and the Python script tries the readings around
+  a code in wider ones.
 - Reading the paper, fetching a reading's bytes, whether it's near enough to the paper's figure, and
   what the line for a miss says. Nearness is compared with a search of one-byte formats, and the
   Python script works out whole rankings by itself.
