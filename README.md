@@ -121,11 +121,11 @@ These hold for every layout and every input, in the functions that the command r
   (`Exact.to_double`).
 - **The vector code** gives the plain version's bits and outcome for each reading of a block,
   whichever lane it takes, and never panics (`Block.convert`).
-- **Missing codes.** A word that matches a code, or rounds into the range of a `missing value`,
-  becomes a NaN or an empty cell, and no other does. Once a `missing value` is accepted, its range has
-  that number however it's normalized. If the number falls between two normalized values above the
-  lowest exponent, the range runs exactly from the one's double to the other's
-  (`Figure.stored_span`). A code leaves out any infinity in its range (`value_code`).
+- **Missing codes.** A word that matches a code, or rounds to a double that a `missing value` covers,
+  becomes a NaN or an empty cell, and no other does. Once a `missing value` that isn't zero is
+  accepted, it covers the finite doubles of a range (`value_code`), which has that number however it's
+  normalized. If the number falls between two normalized values above the lowest exponent, the range
+  runs exactly from the one's double to the other's (`Figure.stored_span`).
 - **Zeros and overflows.** A `missing value` of -0 covers the double -0 alone, and one of 0 covers
   just the two zeros. No other `missing value` blanks a reading that would be written as a zero, and
   none blanks an overflow (`value_code` and `Format.convert_word`).
