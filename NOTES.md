@@ -1,20 +1,25 @@
 # Notes
 
 ## Open questions
-- Should `rank` tell overflows apart? It compares readings as doubles, so in cray-1 a paper figure of
-  1.7976931348623157e308, whose upper neighbor overflows, fits every positive overflow.
+- Should `rank` have a line of its own for an incomplete column? The ticket gives three kinds of miss,
+  so it's "past the end of the archive", as a reading that's cut short is without records.
 
 ## Rules that must always hold
 1. A reading that a double can hold comes out exactly.
 2. Any other reading comes out as the nearest double, and a tie goes to the even one.
 3. The vector code gives the same bits as the plain version.
 4. A missing-value code never becomes a water level.
-5. Every reading that wasn't carried over exactly is in the loss report, and no other is.
+5. Every reading that wasn't carried over exactly is in the loss report, and no other is. So is
+   every incomplete or damaged column of a record.
 6. Formats that fit the paper readings equally well are reported as tied, in whatever order they
    were described.
 7. A zero is blanked only by a code that was given for that zero: `0`, `-0` for a negative one, or
    its word or bytes.
 8. No `missing value` hides an overflow.
+9. An overflow fits no figure on paper.
+10. A whole reading in an undamaged record gets the value and the loss that it would get alone, under
+    its own record and column.
+11. Nothing in a damaged record becomes a value, or fits anything on paper.
 
 ## Other rules
 - A reading that would round to the same double as a `missing value` is missing too.
@@ -35,3 +40,10 @@
 - `rank` needs its archive to be a file, not a pipe or a device. Any other input or output may be a
   pipe. A paper reading past the archive's end is a miss.
 - A paper that has no readings, or gives one twice, is refused. Tied formats are listed by name.
+- A record's file is an input like any other, so no output may be it.
+- `--format` has to name one of FORMATS even if the record has no use for it.
+- A marker's bytes have two hex digits each, in either case, and the spaces between bytes are optional.
+- In a record, names are case-sensitive, and `skip` and `marker` are names like any other before `=`.
+  `1 readings` makes the column `NAME.1`, and `1 reading` is refused.
+- The limit on skipped bytes is on all of a record's `skip`s together. Markers don't count toward it.
+- A column that's wholly past the archive's end is reported at the offset where it would have started.
