@@ -20,8 +20,8 @@ Each line of the paper has a reading's number, from 1, and then its value or `mi
 values are taken to be rounded, not cut off. So a reading fits if it's within half a unit of the
 paper's last digit, and you should keep the zero in `3.20`. It also fits if it's the nearest that the
 format can store, above or below, unless the paper's value is outside the format's range. `0.00` and
-`-0.00` each fit either zero, if it isn't missing. Formats that fit the same number of readings share
-a rank, and are marked `tied with` each other.
+`-0.00` each fit either zero, if it isn't missing. An overflow fits no figure. Formats that fit the
+same number of readings share a rank, and are marked `tied with` each other.
 
 ## Converting
 

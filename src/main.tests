@@ -315,3 +315,19 @@ test "a code near the end of a double's range hides no overflow or underflow" wi
     }
   })
 }
+
+test "an overflow is a miss, even at the end of a double's range" with scenarios {
+  with_tool(() => {
+    write_file("site.formats", cray)
+    write_file("site.dat", "PPPPPPPP")
+    write_file("site.paper", "1 1.7976931348623157e308\n")
+    expect run_command("rank site.formats site.dat site.paper") == CommandResult {
+      stdout: """
+        1. cray-1 fits 0 of 1
+           reading 1 is Infinity, but the paper has 1.7976931348623157e308
+        No format fits every reading.
+
+        """,
+    }
+  })
+}

@@ -38,7 +38,11 @@ pub fn Known.agrees_with(self, reading: Converted, layout: Layout) -> Bool {
   claim if @figure is none { result == (reading.outcome is :missing) }
   claim if @figure is not none and F64.from_bits(reading.bits).is_nan() { not result }
 
+  // An overflow could be any distance from the figure, though the figure's neighbor overflows too.
+  claim if reading.outcome is :overflow { not result }
+
   written = @figure else return reading.outcome is :missing
+  if reading.outcome is :overflow { return false }
   value = F64.from_bits(reading.bits)
   written.rounding_span().has(value)
     or (written.stored_span(layout) is some(span) and span.has(value))

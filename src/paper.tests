@@ -75,6 +75,17 @@ test "a missing reading agrees with no figure" {
   expect not agrees("0", "vax-f", 0x8000_0000)
 }
 
+test "an overflow fits no figure, though the last value below it may" {
+  (sign, sign_bit) = each(("", u64(0)), ("-", u64(1) << 63))
+  largest = "{sign}1.7976931348623157e308"
+  expect not agrees(
+    largest,
+    "cray-1",
+    sign_bit | each(0x4401_8000_0000_0000, 0x5050_5050_5050_5050),
+  )
+  expect agrees(largest, "cray-1", sign_bit | 0x4400_ffff_ffff_ffff)
+}
+
 test "a mistake is refused at its line" {
   line = each("2", "0 3.2", "x 3.2", "2 3,2", "2 3.2 m", "1 3.2", "99999999999999999999 1")
   expect parse("# ledger\n1 3.2\n{line}") fails Mistake { line_number: 3, .. }
