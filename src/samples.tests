@@ -58,7 +58,7 @@ fn place(widths: [Int; 5]) -> [Int; 5] {
   starts
 }
 
-fn shuffled(count: Int) -> List<Size> {
+pub fn shuffled(count: Int) -> List<Size> {
   var order = List<Size>()
   for item in 0..count { order.insert(Sim.below(item + 1), item) }
   order
