@@ -155,7 +155,7 @@ fn parse_size(line: Line) -> Int {
   fail line.mistake("expected a number of bytes from 1 to {max_size}")
 }
 
-fn parse_order(line: Line, size: Int) -> ByteOrder {
+pub fn parse_order(line: Line, size: Int) -> ByteOrder {
   ascending = List.filled_by(size, at => Size(at))
   if line.text == "big" { return ascending }
   if line.text == "little" { return ascending.reversed() }
