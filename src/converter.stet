@@ -102,15 +102,10 @@ fn Converter.add_block(edit self, index: Size, edit output: Output) {
   claim output.losses.contents()
     == (old output).losses.contents() + losses_of(@block.format, @reporter.start, readings)
 
+  values.write_texts(@encoding, @block, edit @texts)
   match @encoding {
-    :csv => {
-      @texts.write(@block.bits, @block.count)
-      values.add_rows(@block, @texts, index, edit @numbers, edit output.values)
-    }
-    :binary => {
-      if @block.has_inexact() { @texts.write_covered(@block.bits, @block.count) }
-      values.add_doubles(@block, index, edit output.values)
-    }
+    :csv => values.add_rows(@block, @texts, index, edit @numbers, edit output.values)
+    :binary => values.add_doubles(@block, index, edit output.values)
   }
 
   @reporter.add(@block, @texts, index, edit output.losses, edit output.tally)

@@ -117,16 +117,22 @@ pub fn Reporter.add(
     == (old rows).contents() + losses_of(block.format, @start, block.readings(index))
   claim @start == old @start
 
-  if block.has_inexact() { @roundings.write(block) }
-  prove every at in 0..block.count { is_ready(block, texts, @roundings, at) } by {
-    in_range_losses_are_rounded(block, at)
-  }
-
+  write_roundings(block, texts, edit @roundings)
   rows.add(
     block.losses().sum(group => group.count_ones()) * row_room,
     (edit out) => @put_rows(block, texts, index, edit out, edit tally),
   )
   tally.readings += block.count
+}
+
+// Works out the exact values and the errors of the block's rounded readings.
+pub inline fn write_roundings(block: Block, _texts: Texts, edit roundings: Roundings) {
+  proved require block.is_plain() and has_texts(block, _texts)
+  claim every at in 0..block.count { is_ready(block, _texts, roundings, at) } by {
+    in_range_losses_are_rounded(block, at)
+  }
+
+  if block.has_inexact() { roundings.write(block) }
 }
 
 // If any of the block's readings were rounded, `texts` has those that vectors cover.

@@ -1,8 +1,9 @@
 // Formats for the other tests.
 import sim
 import ./catalog
-import ./format { Format }
+import ./format { Format, WordCode }
 import ./layout { Coding, Field, Layout, LowestExponent, Point, Sign }
+import ./record { Record, Whole }
 
 pub const classic: [u8] = embed "../examples/classic.formats"
 
@@ -62,6 +63,28 @@ pub fn shuffled(count: Int) -> List<Size> {
   var order = List<Size>()
   for item in 0..count { order.insert(Sim.below(item + 1), item) }
   order
+}
+
+// Fields of every kind in any order, with readings in up to three formats.
+pub fn any_record() -> Record {
+  formats = List.filled_by(3, at => {
+    if Sim.below(3) == 0 { return Format { ..classic_format("vax-d"), name: "f{at}" } }
+    code = WordCode { bits: 0, mask: 0x8f }
+    Format { name: "f{at}", layout: any_layout(1 + Sim.below(8)), missing_words: [code] }
+  })
+
+  var fields = List.filled_by(Sim.below(8), at => any_field("c{at}"))
+  fields.insert(Sim.below(fields.size + 1), :reading("level", none))
+  record.lay_out(fields, formats, "f0")
+}
+
+fn any_field(name: Str) -> record.Field {
+  match Sim.below(6) {
+    0 => :marker(any_bytes(1 + Sim.below(3)))
+    1 => :skip(1 + Sim.below(9))
+    2 => :whole(name, Whole { order: shuffled(1 + Sim.below(6)), is_signed: Sim.below(2) == 0 })
+    else => :reading(name, "f{Sim.below(3)}")
+  }
 }
 
 // Runs of zeros and ones make ties, subnormals and unnormalized fractions likely.

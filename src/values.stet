@@ -35,6 +35,14 @@ spec fn row_of(number: Int, bits: u64) -> [u8] {
   signed_decimal(number) + [','] + shortest.text_of(bits) + ['\n']
 }
 
+// Writes the texts that the block's values need in this encoding, and those that its losses do.
+pub inline fn write_texts(encoding: Encoding, block: Block, edit texts: Texts) {
+  match encoding {
+    :csv => texts.write(block.bits, block.count)
+    :binary => if block.has_inexact() { texts.write_covered(block.bits, block.count) }
+  }
+}
+
 pub fn add_doubles(block: Block, _index: Size, edit out: Buffer) {
   proved require block.is_plain()
   spec readings = block.readings(_index)

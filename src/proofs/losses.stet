@@ -2,7 +2,7 @@
 part of losses
 
 // What `put_rounded` needs is there, if it's to write this reading.
-spec fn is_ready(block: Block, texts: Texts, roundings: Roundings, at: Place) -> Bool {
+pub spec fn is_ready(block: Block, texts: Texts, roundings: Roundings, at: Place) -> Bool {
   bits = block.bits[at]
   not (is_marked(block.losses(), at) and shortest.is_in_range(bits))
     or (block.loss(at) is :rounded
