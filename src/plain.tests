@@ -3,6 +3,7 @@
 import codec
 import ./double { Converted, Exact, Outcome }
 import ./format { Format }
+import ./record { Record }
 import ./values { Encoding }
 
 // The values and the report have no headers here.
@@ -39,6 +40,45 @@ pub fn write(format: Format, encoding: Encoding, start: Size, index: Size, input
   counts = Outcome.all.map(kind => "{outcomes.count(outcome => outcome == kind)} {kind.name}")
   noun = if outcomes.size == 1 { "reading" } else { "readings" }
   Written { values, losses, summary: "{outcomes.size} {noun}: {counts.join(", ")}" }
+}
+
+// The same for an archive of records.
+pub fn write_records(record: Record, encoding: Encoding, index: Size, input: [u8]) -> List<u8> {
+  var values = List<u8>(), number = index
+  for stored in input.chunks(record.size) {
+    number += 1
+    is_damaged = record.marker_bytes.any(marker => {
+      stored.get(marker.offset) is some(byte) and byte != marker.value
+    })
+
+    var doubles = List<u64>()
+    for column in record.columns {
+      bytes = List.filled_by(column.size, k => stored.get(column.offset + k)).filter_map(b => b)
+      if is_damaged or bytes.size < column.size {
+        doubles.push(double.nan)
+        continue
+      }
+
+      match column.content {
+        :whole(whole) => doubles.push(F64(whole.read(bytes)).bits())
+        :reading(at) => {
+          format = record.formats[at]
+          doubles.push(format.convert_word(format.layout.word(bytes)).bits)
+        }
+      }
+    }
+
+    match encoding {
+      :csv => values.extend("{number},{doubles.map(bits => cell(bits)).join(",")}\n")
+      :binary => for bits in doubles { values.put_le64(bits) }
+    }
+  }
+
+  values
+}
+
+fn cell(bits: u64) -> Text {
+  if bits == double.nan { "" } else { double.text(bits) }
 }
 
 fn loss_cells(original: Exact, converted: Converted) -> Text {

@@ -77,6 +77,23 @@ fn use_format(name: Text?, formats: [Format], edit used: List<Format>) -> Size {
 }
 
 // Here and below, `stored` is one record's bytes, which are too few if it was cut short.
+pub spec fn Record.has_wrong_marker(self, stored: [u8]) -> Bool {
+  any marker in @marker_bytes {
+    marker.offset < stored.size and stored[marker.offset] != marker.value
+  }
+}
+
+// The column is whole, in a record that isn't damaged.
+pub spec fn Record.has_value(self, column: Column, stored: [u8]) -> Bool {
+  column.fits(@formats)
+    and column.offset + column.size <= stored.size
+    and not @has_wrong_marker(stored)
+}
+
+pub spec fn Column.part_of(self, stored: [u8]) -> [u8] {
+  stored[min(@offset, stored.size)..min(@offset + @size, stored.size)]
+}
+
 pub inline fn Record.is_damaged(self, stored: [u8]) -> Bool {
   @marker_bytes.any(marker => marker.offset < stored.size and stored[marker.offset] != marker.value)
 }

@@ -87,6 +87,19 @@ fn any_field(name: Str) -> record.Field {
   }
 }
 
+// Most of these records have the right markers. The last may be cut short.
+pub fn any_records(record: Record, size: Size) -> List<u8> {
+  var input = any_bytes(size)
+  for start in 0..size by record.size {
+    for marker in record.marker_bytes {
+      at = start + marker.offset
+      if at < size and Sim.below(12) > 0 { input[at] = marker.value }
+    }
+  }
+
+  input
+}
+
 // Runs of zeros and ones make ties, subnormals and unnormalized fractions likely.
 pub fn any_bytes(count: Size) -> List<u8> {
   List.filled_by(count, _ => u8(sim.one_of([0, 0, 0xff, 0x80, Sim.below(256), Sim.below(256)])))

@@ -1,0 +1,127 @@
+// The ways that a record's values are written.
+import ./archive { Stored }
+import ./buffer { Buffer }
+import ./counter { Counter }
+import ./digits
+import ./double
+import ./marks { Place }
+import ./record { Column, Record }
+import ./shortest { Texts }
+import ./values { Encoding }
+
+pub fn header(record: Record, encoding: Encoding) -> Text {
+  match encoding {
+    :csv => "record,{record.columns.map(column => column.name).join(",")}\n"
+    :binary => ""
+  }
+}
+
+// What has to be written for one record, which may be cut short.
+pub spec fn row_of(record: Record, encoding: Encoding, stored: Stored) -> [u8] {
+  opaque
+
+  cells = record.columns.flat_map(column => cell_of(record, encoding, column, stored.bytes))
+  match encoding {
+    :csv => signed_decimal(stored.index + 1) + cells + ['\n']
+    :binary => cells
+  }
+}
+
+// In CSV, a cell includes the comma in front of it.
+pub spec fn cell_of(record: Record, encoding: Encoding, column: Column, stored: [u8]) -> [u8] {
+  opaque
+
+  if not record.has_value(column, stored) { return blank_cell(encoding) }
+  bytes = column.part_of(stored)
+  match column.content {
+    :whole(whole) => whole_cell(encoding, whole.read(bytes))
+    :reading(format) =>
+      double_cell(encoding, Stored { index: 0, bytes }.converted(record.formats[format]).bits)
+  }
+}
+
+pub spec fn blank_cell(encoding: Encoding) -> [u8] {
+  match encoding {
+    :csv => [',']
+    :binary => digits.eight_bytes(double.nan)
+  }
+}
+
+pub spec fn whole_cell(encoding: Encoding, number: Int) -> [u8] {
+  match encoding {
+    :csv => [','] + signed_decimal(number)
+    :binary => digits.eight_bytes(F64(number).bits())
+  }
+}
+
+pub spec fn double_cell(encoding: Encoding, bits: u64) -> [u8] {
+  match encoding {
+    :csv => [','] + shortest.text_of(bits)
+    :binary => digits.eight_bytes(bits)
+  }
+}
+
+pub type RowWriter {
+  pub readonly encoding: Encoding,
+  numbers: Counter = Counter(),
+  wholes: Counter = Counter(),
+}
+
+pub fn RowWriter.new(encoding: Encoding) -> RowWriter { RowWriter { encoding } }
+
+pub inline fn RowWriter.begin_row(edit self, number: Size, edit out: Buffer) {
+  if @encoding is :csv {
+    out.add(counter.room, (edit bytes) => @numbers.put(number, edit bytes, 0) - 1)
+  }
+}
+
+pub inline fn RowWriter.end_row(self, edit out: Buffer) {
+  if @encoding is :csv { add_byte('\n', edit out) }
+}
+
+pub inline fn RowWriter.add_blank(self, edit out: Buffer) {
+  match @encoding {
+    :csv => add_byte(',', edit out)
+    :binary => add_bits(double.nan, edit out)
+  }
+}
+
+pub inline fn RowWriter.add_whole(edit self, number: Int, edit out: Buffer) {
+  match @encoding {
+    :csv => out.add(2 + counter.room, (edit bytes) => put_whole(number, edit @wholes, edit bytes))
+    :binary => add_bits(F64(number).bits(), edit out)
+  }
+}
+
+pub inline fn RowWriter.add_double(self, bits: u64, texts: Texts, at: Place, edit out: Buffer) {
+  match @encoding {
+    :csv => out.add(1 + shortest.room, (edit bytes) => put_double(bits, texts, at, edit bytes))
+    :binary => add_bits(bits, edit out)
+  }
+}
+
+inline fn put_whole(number: Int, edit wholes: Counter, edit out: [u8]) -> Size {
+  out[0] = ','
+  out[1] = '-'
+  start = 1 + Int(number < 0)
+  start + wholes.put(number.abs(), edit out, start) - 1
+}
+
+inline fn put_double(bits: u64, texts: Texts, at: Place, edit out: [u8]) -> Size {
+  out[0] = ','
+  1 + texts.put(at, bits, edit out, 1)
+}
+
+inline fn add_byte(byte: u8, edit out: Buffer) {
+  out.add(1, (edit bytes) => {
+    bytes[0] = byte
+    1
+  })
+}
+
+inline fn add_bits(bits: u64, edit out: Buffer) {
+  out.add(8, (edit bytes) => {
+    bytes.store_le64(0, bits)
+    8
+  })
+}
