@@ -40,7 +40,7 @@ spec fn place_cells(number: Int, offset: Int, bytes: [u8]) -> [u8] {
   signed_decimal(number) + [','] + signed_decimal(offset) + [','] + hex_text(bytes)
 }
 
-spec fn hex_text(bytes: [u8]) -> [u8] {
+pub spec fn hex_text(bytes: [u8]) -> [u8] {
   claim result.size == 2 * bytes.size
 
   range_list(0, 2 * bytes.size).map(
@@ -48,7 +48,7 @@ spec fn hex_text(bytes: [u8]) -> [u8] {
   )
 }
 
-spec fn loss_cells(number: Exact, bits: u64, outcome: Outcome) -> [u8] {
+pub spec fn loss_cells(number: Exact, bits: u64, outcome: Outcome) -> [u8] {
   opaque
 
   if outcome is :missing { return ",missing,,,\n".bytes }
@@ -72,7 +72,9 @@ pub proof fn only_exact_readings_have_no_row(format: Format, start: Int, reading
 pub type Tally {
   pub readonly readings: Size = 0,
   losses: [Size; 5] = [0; 5],  // By Outcome.
-  pub readonly is_cut_short: Bool = false,
+  pub is_cut_short: Bool = false,
+  damaged_records: Size = 0,
+  first_damaged: Size? = none,
 }
 
 pub fn Tally.new() -> Tally { Tally {} }
@@ -81,6 +83,23 @@ pub fn Tally.add(edit self, later: Tally) {
   @readings += later.readings
   for kind, count in later.losses { @losses[kind] += count }
   @is_cut_short = @is_cut_short or later.is_cut_short
+  @damaged_records += later.damaged_records
+  @first_damaged = @first_damaged else later.first_damaged
+}
+
+pub inline fn Tally.count(edit self, outcome: Outcome) {
+  @readings += 1
+  if outcome is not :exact { @losses[Int(outcome)] += 1 }
+}
+
+pub fn Tally.count_damaged(edit self, number: Size) {
+  @damaged_records += 1
+  @first_damaged = @first_damaged else number
+}
+
+// Returns none if no record is damaged.
+pub fn Tally.damage(self) -> Text? {
+  "damaged records: {@damaged_records}, first at record {try @first_damaged}"
 }
 
 pub fn Tally.summary(self) -> Text {
@@ -255,6 +274,23 @@ inline fn put_place(
   bytes_start + 2 * size
 }
 
+// Ends the row of a reading that's among the block's losses.
+pub inline fn add_loss(
+  block: Block,
+  texts: Texts,
+  roundings: Roundings,
+  at: Place,
+  edit rows: Buffer,
+) {
+  rows.add(row_room, (edit row) => {
+    if shortest.is_in_range(block.bits[at]) {
+      put_rounded(block, texts, roundings, at, edit row, 0)
+    } else {
+      put_other_loss(block, at, edit row)
+    }
+  })
+}
+
 // Writes the rest of a row from `start`, and returns where it ends.
 inline fn put_rounded(
   block: Block,
@@ -277,7 +313,7 @@ inline fn put_rounded(
   start + 8 + roundings.put(texts, at, block.bits[at], edit row, start + 8)
 }
 
-inline fn put_hex(bytes: [u8], edit out: [u8]) {
+pub inline fn put_hex(bytes: [u8], edit out: [u8]) {
   require bytes.size == 8, out.size == 16
   claim out == hex_text(bytes)
 
@@ -310,7 +346,7 @@ fn put_other_loss(block: Block, at: Place, edit out: [u8]) -> Size {
   put_text(",{outcome.name},{original},{double.text(bits)},{error}\n", edit out)
 }
 
-inline fn put_text(text: [u8], edit out: [u8]) -> Size {
+pub inline fn put_text(text: [u8], edit out: [u8]) -> Size {
   claim result <= out.size and out[..result] == text
 
   out[..text.size].copy_from(text)

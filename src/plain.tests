@@ -7,7 +7,7 @@ import ./record { Record }
 import ./values { Encoding }
 
 // The values and the report have no headers here.
-pub data Written { values: List<u8>, losses: Text, summary: Text }
+pub data Written { values: List<u8>, losses: Text, summary: Text, damage: Text? = none }
 
 // `start` is the offset of the archive's first reading, and `index` readings come before `input`.
 pub fn write(format: Format, encoding: Encoding, start: Size, index: Size, input: [u8]) -> Written {
@@ -37,24 +37,33 @@ pub fn write(format: Format, encoding: Encoding, start: Size, index: Size, input
     }
   }
 
-  counts = Outcome.all.map(kind => "{outcomes.count(outcome => outcome == kind)} {kind.name}")
-  noun = if outcomes.size == 1 { "reading" } else { "readings" }
-  Written { values, losses, summary: "{outcomes.size} {noun}: {counts.join(", ")}" }
+  Written { values, losses, summary: summary(outcomes) }
 }
 
 // The same for an archive of records.
-pub fn write_records(record: Record, encoding: Encoding, index: Size, input: [u8]) -> List<u8> {
-  var values = List<u8>(), number = index
+pub fn write_records(
+  record: Record,
+  encoding: Encoding,
+  start: Size,
+  index: Size,
+  input: [u8],
+) -> Written {
+  var values = List<u8>(), losses = "", outcomes = List<Outcome>(), damaged = List<Int>()
+  var number = index
   for stored in input.chunks(record.size) {
     number += 1
     is_damaged = record.marker_bytes.any(marker => {
       stored.get(marker.offset) is some(byte) and byte != marker.value
     })
 
+    if is_damaged { damaged.push(number) }
     var doubles = List<u64>()
     for column in record.columns {
       bytes = List.filled_by(column.size, k => stored.get(column.offset + k)).filter_map(b => b)
+      offset = start + (number - 1) * record.size + column.offset
+      place = "{number},{column.name},{offset},{codec.hex(bytes)}"
       if is_damaged or bytes.size < column.size {
+        losses.add("{place},{if is_damaged { "damaged" } else { "incomplete" }},,,\n")
         doubles.push(double.nan)
         continue
       }
@@ -63,7 +72,14 @@ pub fn write_records(record: Record, encoding: Encoding, index: Size, input: [u8
         :whole(whole) => doubles.push(F64(whole.read(bytes)).bits())
         :reading(at) => {
           format = record.formats[at]
-          doubles.push(format.convert_word(format.layout.word(bytes)).bits)
+          word = format.layout.word(bytes)
+          converted = format.convert_word(word)
+          doubles.push(converted.bits)
+          outcomes.push(converted.outcome)
+          if converted.outcome is not :exact {
+            cells = loss_cells(format.layout.decode(word), converted)
+            losses.add("{place},{converted.outcome.name},{cells}\n")
+          }
         }
       }
     }
@@ -74,7 +90,14 @@ pub fn write_records(record: Record, encoding: Encoding, index: Size, input: [u8
     }
   }
 
-  values
+  damage = damaged.first().map(first => "damaged records: {damaged.size}, first at record {first}")
+  Written { values, losses, summary: summary(outcomes), damage }
+}
+
+fn summary(outcomes: [Outcome]) -> Text {
+  counts = Outcome.all.map(kind => "{outcomes.count(outcome => outcome == kind)} {kind.name}")
+  noun = if outcomes.size == 1 { "reading" } else { "readings" }
+  "{outcomes.size} {noun}: {counts.join(", ")}"
 }
 
 fn cell(bits: u64) -> Text {

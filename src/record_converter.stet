@@ -1,20 +1,26 @@
-// Turns a piece of an archive of records into its values.
+// Turns a piece of an archive of records into its values and its part of the loss report.
 import ./channel { Channel }
 import ./converter { Output }
+import ./losses { Tally }
 import ./record { Column, Record }
+import ./record_losses { PlaceWriter }
 import ./record_values { RowWriter }
 import ./values { Encoding }
 
 pub type RecordConverter {
   pub readonly record: Record,
   channels: List<Channel>,  // One for each of the record's formats.
+  start: Size,
   rows: RowWriter,
+  places: PlaceWriter = PlaceWriter(),
 }
 
-pub fn RecordConverter.new(record: Record, encoding: Encoding) -> RecordConverter {
+// `start` is the offset of the archive's first record.
+pub fn RecordConverter.new(record: Record, encoding: Encoding, start: Size) -> RecordConverter {
   RecordConverter {
     record,
     channels: List.filled_by(record.formats.size, format => Channel(record, format, encoding)),
+    start,
     rows: RowWriter(encoding),
   }
 }
@@ -23,6 +29,9 @@ pub fn RecordConverter.new(record: Record, encoding: Encoding) -> RecordConverte
 // Only the archive's last piece may end partway through a record.
 pub simd fn RecordConverter.convert(edit self, input: [u8], index: Size, edit output: Output) {
   output.values.clear()
+  output.losses.clear()
+  output.tally = Tally()
+  output.tally.is_cut_short = input.size % @record.size != 0
   for edit channel in @channels { channel.clear() }
   for at in 0..input.size.ceil_div(@record.size) {
     @add_record(input, at * @record.size, index + at, edit output)
@@ -39,19 +48,30 @@ inline fn RecordConverter.add_record(
 ) {
   stored = input[start..].first_items(@record.size)
   is_damaged = @record.is_damaged(stored)
+  if is_damaged { output.tally.count_damaged(index + 1) }
+  offset = @start + index * @record.size
   @rows.begin_row(index + 1, edit output.values)
   for column in @record.columns {
-    if column.flaw(stored, is_damaged) is not none {
+    bytes = column.bytes_in(stored)
+    if column.flaw(stored, is_damaged) is some(flaw) {
       @rows.add_blank(edit output.values)
+      @places.add(index + 1, column.name, offset + column.offset, bytes, edit output.losses)
+      record_losses.add_flaw(flaw, edit output.losses)
       continue
     }
 
     match column.content {
-      :whole(whole) => @rows.add_whole(whole.read(column.bytes_in(stored)), edit output.values)
+      :whole(whole) => @rows.add_whole(whole.read(bytes), edit output.values)
       :reading(format) => {
         edit channel = @channels[format]
         at = channel.find(input, start + column.offset)
         @rows.add_double(channel.block.bits[at], channel.texts, at, edit output.values)
+        outcome = channel.block.outcome(at)
+        output.tally.count(outcome)
+        if outcome is not :exact {
+          @places.add(index + 1, column.name, offset + column.offset, bytes, edit output.losses)
+          losses.add_loss(channel.block, channel.texts, channel.roundings, at, edit output.losses)
+        }
       }
     }
   }

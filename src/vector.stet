@@ -188,6 +188,11 @@ pub fn Block.loss(self, at: Place) -> Outcome {
   if magnitude == 0 { :underflow } else { :rounded }
 }
 
+pub inline fn Block.outcome(self, at: Place) -> Outcome {
+  is_lost = (@losses()[at / 64] >> (at % 64)) & 1 == 1
+  if is_lost { @loss(at) } else { :exact }
+}
+
 pub fn Block.has_inexact(self) -> Bool { @inexact.any(group => group != 0) }
 
 // Calls `visit` for the first `count` places, and any others that share a vector with those.
@@ -215,9 +220,8 @@ pub fn convert(format: Format, input: [u8]) -> Batch {
     block.convert(input[first * size..][..count * size])
     for at in 0..count {
       proof holds_part_of(block, input, first, at)
-      is_lost = (block.losses()[at / 64] >> (at % 64)) & 1 == 1
       bits.push(block.bits[at])
-      outcomes.push(if is_lost { block.loss(at) } else { :exact })
+      outcomes.push(block.outcome(at))
     }
   }
 
