@@ -1,4 +1,5 @@
-// An archive as a list of readings, for claims about what's written from it.
+// An archive as a list of readings, for claims about what's written from it. An archive of records
+// is cut up in the same way, with a record in place of each reading.
 import ./double { Converted, Exact }
 import ./format { Format }
 

@@ -115,7 +115,8 @@ fn stream(
   losses_sink.write(losses.header)
   add_losses(losses_sink.unwritten(losses.header))
 
-  var rounds = Pipeline(Converter(chosen, options.encoding, options.skip)), tally = Tally()
+  var rounds = Pipeline(:readings(Converter(chosen, options.encoding, options.skip)))
+  var tally = Tally()
   loop {
     // The pipeline still holds all that has been read and not yet written.
     invariant rounds.is_sound()

@@ -1,9 +1,10 @@
-// Converts an archive in rounds. In each one, other cores convert the next stretch of readings
+// Converts an archive in rounds. In each one, other cores convert the next stretch of items
 // while this one writes out the last.
 part proofs/pipeline
 
 import parallel
-import ./converter { Converter, Job, Output }
+import ./any_converter { AnyConverter, AnyJob }
+import ./converter { Output }
 import ./marks { block_size }
 
 // Writing is the slower side once three cores convert. Two shares for each even out their work.
@@ -13,36 +14,46 @@ const share_count = 6
 // then take a good part of each round.
 const round_bytes = 384 << 10
 
-// Up to this many readings aren't worth sharing out, and that's how many the first round takes.
-const few_readings = 2048
+// Up to this many values aren't worth sharing out, and that's how many the first round takes.
+const few_values = 2048
+
+// A record that's mostly skipped makes little, so a round is also kept to about this much input.
+const round_input = 1 << 20
 
 // An empty round would end the archive.
 type RoundSize = Size where it > 0
 
-type Worker { converter: Converter, output: Output }
+type Worker { converter: AnyConverter, output: Output }
 
 pub type Pipeline {
   workers: List<Worker>,
   pub readonly previous: List<Output>,  // What the round before the latest one made, in order.
-  value_size: Size,
-  readings: Size = 0,
-  round_readings: RoundSize = few_readings,
+  item_size: Size,
+  items: Size = 0,
+  few_items: RoundSize,
+  grain: RoundSize,  // A share is a multiple of this many items, which make about a block.
+  round_items: RoundSize,
   has_ended: Bool = false,
 
   // The input of all the rounds so far, and of all but the latest.
   pub readonly taken: ProofOnly<List<u8>> = proof_only([]),
   pub readonly finished: ProofOnly<List<u8>> = proof_only([]),
-  pub readonly job: ProofOnly<Job>,
+  pub readonly job: ProofOnly<AnyJob>,
 }
 
-pub fn Pipeline.new(converter: Converter) -> Pipeline {
+pub fn Pipeline.new(converter: AnyConverter) -> Pipeline {
   claim result.is_sound() and identical(result.job, converter.job())
   claim result.taken.is_empty() and result.finished.is_empty()
 
+  item_size = converter.item_size()
+  few_items = max(min(few_values / converter.values_per_item(), round_input / item_size), 1)
   Pipeline {
     workers: List.filled_by(share_count, _ => Worker { converter, output: roomy_output() }),
     previous: List.filled_by(share_count, _ => roomy_output()),
-    value_size: converter.value_size(),
+    item_size,
+    few_items,
+    grain: few_items.ceil_div(few_values / block_size),
+    round_items: few_items,
     job: proof_only(converter.job()),
   }
 }
@@ -58,9 +69,9 @@ fn roomy_output() -> Output {
 }
 
 // How many bytes the next round should have. One that has fewer is the archive's end, and may stop
-// partway through a reading, so nothing is wanted after it.
+// partway through an item, so nothing is wanted after it.
 pub fn Pipeline.wanted(self) -> Size {
-  if @has_ended { 0 } else { @round_readings * @value_size }
+  if @has_ended { 0 } else { @round_items * @item_size }
 }
 
 pub spec fn values_in(outputs: [Output]) -> [u8] {
@@ -86,11 +97,11 @@ pub fn Pipeline.run_round<E>(edit self, input: [u8], write: nonblocking fn(Outpu
 
   is_last = input.size < @wanted()
   swap_outputs(edit @workers, edit @previous)
-  (previous, index, count) = (@previous[..], @readings, input.size.ceil_div(@value_size))
+  (previous, index, count) = (@previous[..], @items, input.size.ceil_div(@item_size))
   edit workers = @workers
-  is_few = count <= few_readings
-  share = if is_few { count } else { count.ceil_div(share_count).round_up(block_size) }
-  prove input.size <= share_count * share * @value_size
+  is_few = count <= @few_items
+  share = if is_few { count } else { count.ceil_div(share_count).round_up(@grain) }
+  prove input.size <= share_count * share * @item_size
   if is_few {
     for output in previous { write(output) }
     convert_in_turn(edit workers, input, index, share)
@@ -105,12 +116,12 @@ pub fn Pipeline.run_round<E>(edit self, input: [u8], write: nonblocking fn(Outpu
 
   proof shares_add_up(@job, @workers, input, index, share)
   proof nothing_gives_nothing(@job, index)
-  proof if not @has_ended { converter.outputs_join(@job, @taken, input, 0, index) }
+  proof if not @has_ended { any_converter.outputs_join(@job, @taken, input, 0, index) }
   @finished = @taken
   @taken = proof_only(@taken + input)
   @has_ended = @has_ended or is_last
-  @readings += count
-  @round_readings = @next_round_readings(count)
+  @items += count
+  @round_items = @next_round_items(count)
 }
 
 inline fn swap_outputs(edit workers: [Worker], edit previous: [Output]) {
@@ -149,18 +160,19 @@ inline fn convert_at_once(edit workers: [Worker], input: [u8], index: Size, shar
   })
 }
 
-// Converts up to `count` of a round's readings, from the one at `start`.
+// Converts up to `count` of a round's items, from the one at `start`.
 fn Worker.convert(edit self, input: [u8], index: Size, start: Size, count: Size) {
   claim @has_share((old @converter).job(), input, index, start, count)
 
-  size = @converter.value_size()
+  size = @converter.item_size()
   share = input[min(start * size, input.size)..].first_items(count * size)
   @converter.convert(share, index + start, edit @output)
 }
 
-// A reading makes from 4 to about 200 bytes. The next ones probably make as many as the last did.
-fn Pipeline.next_round_readings(self, count: Size) -> RoundSize {
+// A value makes from 1 to about 200 bytes. The next items probably make as many as the last did.
+fn Pipeline.next_round_items(self, count: Size) -> RoundSize {
   made = @workers.sum(worker => worker.output.values.size + worker.output.losses.size)
-  if made == 0 { return @round_readings }
-  max(round_bytes * count / made, few_readings).round_up(share_count * block_size)
+  if made == 0 { return @round_items }
+  fitting = min(round_bytes * count / made, round_input / @item_size)
+  max(fitting, @few_items).round_up(share_count * @grain)
 }

@@ -1,4 +1,5 @@
 // Turns a piece of an archive of records into its values and its part of the loss report.
+import ./archive { readings_in }
 import ./channel { Channel }
 import ./converter { Output }
 import ./losses { Tally }
@@ -6,6 +7,24 @@ import ./record { Column, Record }
 import ./record_losses { PlaceWriter }
 import ./record_values { RowWriter }
 import ./values { Encoding }
+
+// What a converter was asked for, and so what it has to write for a piece of the archive that has
+// `index` records before it.
+pub spec data RecordJob { record: Record, encoding: Encoding, start: Int }
+
+pub spec fn RecordJob.values(self, input: [u8], index: Int) -> [u8] {
+  opaque
+
+  readings_in(input, @record.size, index)
+    .flat_map(stored => record_values.row_of(@record, @encoding, stored))
+}
+
+pub spec fn RecordJob.losses(self, input: [u8], index: Int) -> [u8] {
+  opaque
+
+  readings_in(input, @record.size, index)
+    .flat_map(stored => record_losses.rows_of(@record, @start, stored))
+}
 
 pub type RecordConverter {
   pub readonly record: Record,
@@ -23,6 +42,10 @@ pub fn RecordConverter.new(record: Record, encoding: Encoding, start: Size) -> R
     start,
     rows: RowWriter(encoding),
   }
+}
+
+pub spec fn RecordConverter.job(self) -> RecordJob {
+  RecordJob { record: @record, encoding: @rows.encoding, start: @start }
 }
 
 // Replaces `output` with what comes of `input`, which has `index` records before it in the archive.
@@ -77,4 +100,16 @@ inline fn RecordConverter.add_record(
   }
 
   @rows.end_row(edit output.values)
+}
+
+// Converting two pieces apart gives what converting them together would, if the first has `count`
+// whole records.
+pub proof fn outputs_join(job: RecordJob, front: [u8], back: [u8], index: Int, count: Int) {
+  require count >= 0, front.size == count * job.record.size
+  claim job.values(front + back, index)
+    == job.values(front, index) + job.values(back, index + count)
+  claim job.losses(front + back, index)
+    == job.losses(front, index) + job.losses(back, index + count)
+
+  archive.readings_join(front, back, job.record.size, index, count)
 }

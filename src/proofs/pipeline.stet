@@ -1,24 +1,29 @@
-// Why rounds and shares take each reading once and in order.
+// Why rounds and shares take each item once and in order.
 part of pipeline
 
 // The workers hold what's still to be written. This is true until a write fails.
 pub spec fn Pipeline.is_sound(self) -> Bool {
   @workers.size == share_count
     and @previous.size == share_count
-    and @value_size == @job.size()
+    and @item_size == @job.size()
     and (every worker in @workers { identical(worker.converter.job(), @job) })
-    and (@has_ended or @taken.size == @readings * @value_size)
+    and (@has_ended or @taken.size == @items * @item_size)
     and @job.values(@taken, 0) == @job.values(@finished, 0) + values_in(outputs_of(@workers))
     and @job.losses(@taken, 0) == @job.losses(@finished, 0) + losses_in(outputs_of(@workers))
 }
 
 spec fn outputs_of(workers: [Worker]) -> [Output] { workers.map(worker => worker.output) }
 
-spec fn bytes_before(input: [u8], size: Int, reading: Int) -> Int {
-  min(reading * size, input.size)
-}
+spec fn bytes_before(input: [u8], size: Int, item: Int) -> Int { min(item * size, input.size) }
 
-spec fn Worker.has_share(self, job: Job, input: [u8], index: Int, start: Int, count: Int) -> Bool {
+spec fn Worker.has_share(
+  self,
+  job: AnyJob,
+  input: [u8],
+  index: Int,
+  start: Int,
+  count: Int,
+) -> Bool {
   opaque
 
   if start < 0 or count < 0 { return false }
@@ -30,7 +35,7 @@ spec fn Worker.has_share(self, job: Job, input: [u8], index: Int, start: Int, co
 }
 
 // The workers' outputs are those of the input, as far as their shares reach.
-proof fn shares_add_up(job: Job, workers: [Worker], input: [u8], index: Int, share: Int) {
+proof fn shares_add_up(job: AnyJob, workers: [Worker], input: [u8], index: Int, share: Int) {
   require share >= 0,
     every at, worker in workers { worker.has_share(job, input, index, at * share, share) }
   decreases workers.size
@@ -49,11 +54,11 @@ proof fn shares_add_up(job: Job, workers: [Worker], input: [u8], index: Int, sha
     prove identical(outputs_of(workers), outputs_of(workers[..last]) + [workers[last].output])
     nothing_gives_nothing(job, index + last * share)
     if not back.is_empty() {
-      converter.outputs_join(job, front, back, index, last * share)
+      any_converter.outputs_join(job, front, back, index, last * share)
     }
   }
 }
 
-proof fn nothing_gives_nothing(job: Job, index: Int) {
+proof fn nothing_gives_nothing(job: AnyJob, index: Int) {
   claim job.values([], index) == [] and job.losses([], index) == []
 }
