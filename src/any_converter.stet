@@ -1,7 +1,10 @@
 // A converter for either kind of archive. An archive's *items* are its records, or its readings if
 // it has nothing else.
 import ./converter { Converter, Job, Output }
+import ./losses
 import ./record_converter { RecordConverter, RecordJob }
+import ./record_losses
+import ./record_values
 
 pub type AnyConverter = readings(Converter) | records(RecordConverter)
 
@@ -54,6 +57,15 @@ pub fn AnyConverter.values_per_item(self) -> Size {
   match self {
     :readings(_) => 1
     :records(converter) => converter.record.columns.size
+  }
+}
+
+// What the values begin with, and what the report does.
+pub fn AnyConverter.headers(self) -> (Text, Text) {
+  match self {
+    :readings(converter) => (converter.encoding.header, losses.header)
+    :records(converter) =>
+      (record_values.header(converter.record, converter.rows.encoding), record_losses.header)
   }
 }
 

@@ -30,7 +30,7 @@ pub spec fn Job.losses(self, input: [u8], index: Int) -> [u8] {
 }
 
 pub type Converter {
-  encoding: Encoding,
+  pub readonly encoding: Encoding,
   block: Block,
   reporter: Reporter,
   texts: Texts = Texts(),

@@ -4,6 +4,7 @@ import file_changes
 import file_details
 import io
 import system
+import ./any_converter { AnyConverter }
 import ./catalog
 import ./converter { Converter }
 import ./format { Format }
@@ -12,6 +13,9 @@ import ./losses { Tally }
 import ./paper { Known }
 import ./pipeline { Pipeline }
 import ./ranking
+import ./record { Field }
+import ./record_converter { RecordConverter }
+import ./record_file
 import ./values { Encoding }
 
 // Rescues measurements from obsolete floating-point formats.
@@ -25,6 +29,7 @@ data Convert {
   out: cli.File?,             // where to write the values, in place of standard output
   encoding: Encoding = :csv,  // text, or little-endian doubles
   skip: Size = 0,             // the size of the archive's header
+  record: cli.File?,          // the fields of each record, if the archive has records
 }
 
 data Rank {
@@ -39,7 +44,8 @@ Convert is cli.Cli {
   report as "-r --report",
   out as "-o --out",
   encoding as "--as",
-  skip as "--skip BYTES"
+  skip as "--skip BYTES",
+  record as "--record FILE"
 }
 
 // The ways that a run can fail. Each one holds the message for the user.
@@ -74,8 +80,9 @@ fn run(command: Command) -> u8 {
 }
 
 fn convert(formats: cli.File, archive: cli.FileOrDash, options: Convert) -> u8 {
-  chosen = choose(read_formats(formats), options.format)
-  refuse_overwrites([formats.path(), archive.path() else "/dev/stdin"], options.report, options.out)
+  converter = converter_for(read_formats(formats), options)
+  inputs = input_paths([formats.path(), archive.path() else "/dev/stdin"], options.record)
+  refuse_overwrites(inputs, options.report, options.out)
   var reader = io.reader_or_stdin(archive.path())
   if not reader.seek(options.skip) { fail Failure.bad_input("the archive is shorter than --skip") }
 
@@ -83,40 +90,50 @@ fn convert(formats: cli.File, archive: cli.FileOrDash, options: Convert) -> u8 {
   var tally = Tally()
   save(options.out, (edit values_sink, add_values) => {
     save(options.report, (edit losses_sink, add_losses) => {
-      tally = stream(
-        chosen,
-        options,
-        edit reader,
-        edit values_sink,
-        edit losses_sink,
-        add_values,
-        add_losses,
-      )
+      tally =
+        stream(converter, edit reader, edit values_sink, edit losses_sink, add_values, add_losses)
     })
   }) catch io.Error(e) {
     fail Failure.write_failed("{e}")
   }
 
   io.print_error(tally.summary())
-  if tally.is_cut_short { complain(1, "the archive ends partway through a reading") } else { 0 }
+  damage = tally.damage()
+  if damage is some(line) { io.print_error(line) }
+  item = if options.record is none { "reading" } else { "record" }
+  if tally.is_cut_short {
+    return complain(1, "the archive ends partway through a {item}")
+  }
+
+  if damage is none { 0 } else { 1 }
+}
+
+fn converter_for(formats: [Format], options: Convert) -> AnyConverter {
+  file = options.record else return :readings(
+    Converter(choose(formats, options.format), options.encoding, options.skip)
+  )
+
+  fields = read_fields(file, formats)
+  has_choice = options.format is not none or record.needs_chosen_format(fields)
+  chosen: Text? = if has_choice { choose(formats, options.format).name } else { none }
+  :records(RecordConverter(record.lay_out(fields, formats, chosen), options.encoding, options.skip))
 }
 
 fn stream(
-  chosen: Format,
-  options: Convert,
+  converter: AnyConverter,
   edit reader: io.Reader,
   edit values_sink: Sink,
   edit losses_sink: Sink,
   add_values: fn([u8]) fails io.Error,
   add_losses: fn([u8]) fails io.Error,
 ) -> Tally {
-  values_sink.write(options.encoding.header)
-  add_values(values_sink.unwritten(options.encoding.header))
-  losses_sink.write(losses.header)
-  add_losses(losses_sink.unwritten(losses.header))
+  (values_header, losses_header) = converter.headers()
+  values_sink.write(values_header)
+  add_values(values_sink.unwritten(values_header))
+  losses_sink.write(losses_header)
+  add_losses(losses_sink.unwritten(losses_header))
 
-  var rounds = Pipeline(:readings(Converter(chosen, options.encoding, options.skip)))
-  var tally = Tally()
+  var rounds = Pipeline(converter), tally = Tally()
   loop {
     // The pipeline still holds all that has been read and not yet written.
     invariant rounds.is_sound()
@@ -187,6 +204,11 @@ fn choose(formats: [Format], wanted: Text?) -> Format {
   names = formats.map(described => described.name).join(", ")
   formats.first_where(described => described.name == wanted)
     else fail Failure.bad_input("--format has to be one of {names}")
+}
+
+fn input_paths(take paths: List<Path>, optional: cli.File?) -> List<Path> {
+  if optional is some(file) { paths.push(file.path()) }
+  paths
 }
 
 fn refuse_overwrites(inputs: [Path], report: cli.File, out: cli.File?) {
@@ -260,6 +282,16 @@ fn read_formats(file: cli.File) -> List<Format> {
   formats = catalog.parse(io.read_text(file.path())) catch Mistake(e) { fail mistake_in(file, e) }
   if formats.is_empty() { fail Failure.bad_input("{file.text()} describes no format") }
   formats
+}
+
+fn read_fields(file: cli.File, formats: [Format]) -> List<Field> {
+  text = io.read_text(file.path())
+  fields = record_file.parse(text, formats) catch Mistake(e) { fail mistake_in(file, e) }
+  if not fields.any(field => field is :reading(_, _)) {
+    fail Failure.bad_input("{file.text()} has no readings")
+  }
+
+  fields
 }
 
 fn mistake_in(file: cli.File, mistake: Mistake) -> Failure {

@@ -1,4 +1,5 @@
 // These tests run the real main on a simulated machine.
+import codec
 import server/scenarios {
   CommandResult, check_all_or_nothing, read_file, read_file_bytes, run_command, start_command,
   write_file,
@@ -329,5 +330,179 @@ test "an overflow is a miss, even at the end of a double's range" with scenarios
 
         """,
     }
+  })
+}
+
+// Puts IBM's layout of this many bytes under a name.
+fn ibm(name: Str, size: Int) -> Text {
+  """
+    [{name}]
+    bytes = {size}
+    order = big
+    sign = {8 * size - 1}
+    exponent = {8 * size - 2}-{8 * size - 8}
+    bias = 64
+    base = 16
+    fraction = {8 * size - 9}-0
+    hidden bit = no
+    point = left
+
+    """
+}
+
+const ibm_single = "{ibm("ibm-single", 4)}missing value = 9999\n"
+const ibm_double = ibm("ibm-double", 8)
+
+// The archive is in hex, with any spaces.
+fn write_site(formats: Str, fields: Str, archive: Str) {
+  write_file("site.formats", formats)
+  write_file("site.record", fields)
+  write_file("site.dat", codec.from_hex(archive.words().list().join("")) else panic("not hex"))
+}
+
+const convert_site = "convert site.formats site.dat --report losses --record site.record"
+const record_header = "record,column,offset,bytes,loss,exact,written,error\n"
+const cut_record = "rescue: the archive ends partway through a record\n"
+
+test "each record becomes a row, and each reading has its own format's codes" with scenarios {
+  with_tool(() => {
+    write_site(
+      ibm_single + ibm_double,
+      """
+        # One day
+        marker 12 00
+        day = unsigned 2 little
+        skip 1
+
+        level = 2 readings
+        flow = reading ibm-double
+        """,
+      """
+        484452
+        1200 0101 7f 41340000 44270f00 4264400000000000
+        1200 0201 00 00000000 41480000 44270f0000000000
+        """,
+    )
+    expect run_command("{convert_site} --format ibm-single --skip 3") == CommandResult {
+      stdout: "record,day,level.1,level.2,flow\n1,257,3.25,,100.25\n2,258,0,4.5,9999\n",
+      stderr: "6 readings: 5 exact, 0 rounded, 0 underflow, 0 overflow, 1 missing\n",
+    }
+
+    expect read_file("losses") == "{record_header}1,level.2,12,44270f00,missing,,,\n"
+    expect run_command(convert_site) == refusal("--format has to be one of ibm-single, ibm-double")
+  })
+}
+
+test "no code applies to a whole number, and named formats need no --format" with scenarios {
+  with_tool(() => {
+    write_site(
+      ibm_single + cray,
+      """
+        station = unsigned 2 big
+        time = signed 4 2 1 4 3
+        level = reading ibm-single
+        flow = reading cray-1
+        """,
+      "270f 01000200 44270f00 5050505050505050",
+    )
+    expect run_command("{convert_site}{each("", " -f cray-1")}") == CommandResult {
+      stdout: "record,station,time,level,flow\n1,9999,65538,,Infinity\n",
+      stderr: "2 readings: 0 exact, 0 rounded, 0 underflow, 1 overflow, 1 missing\n",
+    }
+
+    expect run_command("{convert_site} -f vax")
+      == refusal("--format has to be one of ibm-single, cray-1")
+  })
+}
+
+test "a record that's cut short keeps its whole columns" with scenarios {
+  with_tool(() => {
+    fields = "day = unsigned 1 big\nlevel = reading\nflow = reading\nflag = unsigned 1 big\n"
+    write_site(ibm_single, fields, "01 41340000 41480000 07  02 41200000 4148")
+    expect run_command(convert_site) == CommandResult {
+      exit_code: 1,
+      stdout: "record,day,level,flow,flag\n1,1,3.25,4.5,7\n2,2,2,,\n",
+      stderr: "3 readings: 3 exact, 0 rounded, 0 underflow, 0 overflow, 0 missing\n{cut_record}",
+    }
+
+    expect read_file("losses")
+      == "{record_header}2,flow,15,4148,incomplete,,,\n2,flag,19,,incomplete,,,\n"
+    expect run_command("{convert_site} --as binary -o out").exit_code == 1
+    expect read_file_bytes("out")?.load_le64s(bits => bits)
+      == [1.0, 3.25, 4.5, 7.0, 2.0, 2.0, F64.nan(), F64.nan()].map(value => value.bits())
+  })
+}
+
+test "a record is cut short even if it only lacks a skip or a marker" with scenarios {
+  with_tool(() => {
+    write_site(ibm_single, "level = reading\n{each("skip 2", "marker 05 06")}", "41340000 05")
+    expect run_command(convert_site) == CommandResult {
+      exit_code: 1,
+      stdout: "record,level\n1,3.25\n",
+      stderr: "1 reading: 1 exact, 0 rounded, 0 underflow, 0 overflow, 0 missing\n{cut_record}",
+    }
+
+    expect read_file("losses") == record_header
+  })
+}
+
+const marked = "marker 05\nday = unsigned 1 big\nlevel = reading\nmarker 05\n"
+
+test "nothing in a damaged record becomes a value, and the next is in its place" with scenarios {
+  records = "05 01 41340000 05  05 02 41480000 06  05 03 41200000 05"
+  values = "record,day,level\n1,1,3.25\n2,,\n3,3,2\n"
+  summary = "2 readings: 2 exact, 0 rounded, 0 underflow, 0 overflow, 0 missing\n"
+  rows = "{record_header}2,day,8,02,damaged,,,\n2,level,9,41480000,damaged,,,\n"
+  with_tool(() => {
+    write_site(ibm_single, marked, records)
+    expect run_command(convert_site) == CommandResult {
+      exit_code: 1,
+      stdout: values,
+      stderr: "{summary}damaged records: 1, first at record 2\n",
+    }
+
+    expect read_file("losses") == rows
+
+    write_site(ibm_single, marked, "{records}  04 04 41")
+    expect run_command(convert_site) == CommandResult {
+      exit_code: 1,
+      stdout: "{values}4,,\n",
+      stderr: "{summary}damaged records: 2, first at record 2\n{cut_record}",
+    }
+
+    expect read_file("losses") == "{rows}4,day,22,04,damaged,,,\n4,level,23,41,damaged,,,\n"
+  })
+}
+
+test "an archive with no records gives just the headers" with scenarios {
+  with_tool(() => {
+    write_site(ibm_single, marked, "")
+    printed = run_command(convert_site)
+    expect (printed.exit_code, printed.stdout) == (0, "record,day,level\n")
+    expect read_file("losses") == record_header
+  })
+}
+
+test "a mistake in the record's file is refused with its place" with scenarios {
+  (fields, message) = each(
+    ("level = reading\nskip 2\nlevel = unsigned 2 big\n", "site.record:3: level is used twice"),
+    ("\nlevel = reading vax-d", "site.record:2: there's no format called 'vax-d'"),
+    ("day = unsigned 1 big\nskip 1", "site.record has no readings"),
+    ("", "site.record has no readings"),
+  )
+  with_tool(() => {
+    write_site(ibm_single, fields, "41340000 0000 0001")
+    expect run_command(convert_site) == refusal(message)
+    expect read_file("losses") is none
+  })
+}
+
+test "an output never replaces the record's file" with scenarios {
+  outputs = each("-r ./site.record", "-r x -o ./site.record")
+  with_tool(() => {
+    write_site(ibm_single, marked, "")
+    expect run_command("convert site.formats site.dat --record site.record {outputs}")
+      == refusal("./site.record is named twice, and would be overwritten")
+    expect read_file("site.record") == marked
   })
 }

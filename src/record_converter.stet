@@ -30,7 +30,7 @@ pub type RecordConverter {
   pub readonly record: Record,
   channels: List<Channel>,  // One for each of the record's formats.
   start: Size,
-  rows: RowWriter,
+  pub readonly rows: RowWriter,
   places: PlaceWriter = PlaceWriter(),
 }
 
