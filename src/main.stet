@@ -33,11 +33,12 @@ data Convert {
 }
 
 data Rank {
-  skip: Size = 0,  // the size of the archive's header
+  skip: Size = 0,     // the size of the archive's header
+  record: cli.File?,  // the fields of each record, if the archive has records
 }
 
 Command is cli.Cli
-Rank is cli.Cli { skip as "--skip BYTES" }
+Rank is cli.Cli { skip as "--skip BYTES", record as "--record FILE" }
 
 Convert is cli.Cli {
   format as "-f --format NAME",
@@ -254,14 +255,18 @@ fn refuse_printing_over(inputs: [Path], outputs: [Path]) {
 
 fn rank(formats: cli.File, archive: cli.File, paper_file: cli.File, options: Rank) -> u8 {
   candidates = read_formats(formats)
-  readings = read_paper(paper_file)
-  refuse_printing_over([formats.path(), archive.path(), paper_file.path()], [])
+  described = options.record.map(file => read_fields(file, candidates))
+  readings = read_paper(paper_file, described.map(fields => record.reading_columns(fields)))
+  inputs = input_paths([formats.path(), archive.path(), paper_file.path()], options.record)
+  refuse_printing_over(inputs, [])
+
+  // An archive that's nothing but readings has one in each record.
+  fields: List<Field> = described else [:reading("value", none)]
   file = file_details.open_regular_file(archive.path())
   trials = candidates.map(candidate => {
-    size = candidate.layout.size()
-    ranking.try_format(candidate, readings, number => {
-      offset = i128(number - 1) * size + options.skip
-      if offset < file.size() { file.read_exact(Int(offset), size) } else { none }
+    tried = record.lay_out(fields, candidates, candidate.name)
+    ranking.try_format(candidate.name, tried, readings, number => {
+      read_up_to(file, i128(number - 1) * tried.size + options.skip, tried.size)
     })
   })
 
@@ -272,8 +277,15 @@ fn rank(formats: cli.File, archive: cli.File, paper_file: cli.File, options: Ran
   0
 }
 
-fn read_paper(file: cli.File) -> List<Known> {
-  readings = paper.parse(io.read_text(file.path())) catch Mistake(e) { fail mistake_in(file, e) }
+fn read_up_to(file: io.File, offset: i128, size: Size) -> List<u8> {
+  left = file.size() - offset
+  if left <= 0 { return [] }
+  file.read_exact(Int(offset), Int(min(left, size))) else []  // The file has just been shortened.
+}
+
+fn read_paper(file: cli.File, columns: Map<Text, Size>?) -> List<Known> {
+  text = io.read_text(file.path())
+  readings = paper.parse(text, columns) catch Mistake(e) { fail mistake_in(file, e) }
   if readings.is_empty() { fail Failure.bad_input("{file.text()} has no readings") }
   readings
 }

@@ -506,3 +506,72 @@ test "an output never replaces the record's file" with scenarios {
     expect read_file("site.record") == marked
   })
 }
+
+const rank_site = "rank site.formats site.dat site.paper --record site.record"
+
+test "each format is tried with its own length of record" with scenarios {
+  with_tool(() => {
+    formats = ibm("no-codes", 4) + ibm_double + ibm_single
+    write_site(formats, marked, "05 01 41340000 05  05 02 44270f00 06  05 03 41200000 05")
+    write_file("site.paper", "1 level 3.25\n2 level missing\n3 level 2.00\n")
+    expect run_command(rank_site) == CommandResult {
+      stdout: """
+        1. ibm-single fits 2 of 3, tied with no-codes
+           record 2 level is damaged
+        1. no-codes fits 2 of 3, tied with ibm-single
+           record 2 level is damaged
+        3. ibm-double fits 0 of 3
+           record 1 level is damaged
+           record 2 level is damaged
+           record 3 level is past the end of the archive
+        No format fits every reading.
+
+        """,
+    }
+  })
+}
+
+test "a reading fits in its own format, even in a record that's cut short" with scenarios {
+  with_tool(() => {
+    write_site(
+      ibm("no-codes", 4) + ibm_single,
+      "level = 2 readings\nflow = reading no-codes\n",
+      "41340000 44270f00 44270f00  41480000 41",
+    )
+    write_file("site.paper", "1 level.1 3.25\n1 level.2 missing\n1 flow 9999\n2 level.1 4.50\n")
+    expect run_command(rank_site) == CommandResult {
+      stdout: """
+        1. ibm-single fits 4 of 4
+        2. no-codes fits 3 of 4
+           record 1 level.2 is 9999, but the paper has missing
+
+        """,
+    }
+  })
+}
+
+test "an incomplete reading fits nothing, and is damaged if its record is" with scenarios {
+  (archive, number, miss) = each(
+    ("05 01 4427", 1, "is past the end of the archive"),
+    ("05 01 4427", Int.max_value(), "is past the end of the archive"),
+    ("04", 1, "is damaged"),
+  )
+  with_tool(() => {
+    write_site(ibm_single, marked, "ff {archive}")
+    write_file("site.paper", "{number} level missing\n")
+    expect run_command("{rank_site} --skip 1").stdout
+      == "1. ibm-single fits 0 of 1\n   record {number} level {miss}\nNo format fits every reading.\n"
+  })
+}
+
+test "a paper that gives a whole number, or a reading twice, is refused" with scenarios {
+  (line, message) = each(
+    ("1 day 1", "the record has no reading called 'day'"),
+    ("1 level 3", "record 1 level is given twice"),
+  )
+  with_tool(() => {
+    write_site(ibm_single, marked, "05 01 41340000 05")
+    write_file("site.paper", "1 level 3.25\n{line}\n")
+    expect run_command(rank_site) == refusal("site.paper:2: {message}")
+  })
+}

@@ -2,20 +2,25 @@
 import ./double { Converted }
 import ./figure { Figure }
 import ./layout { Layout }
-import ./lines { Line }
+import ./lines { Line, Mistake }
 
-// A reading's place in the archive, from 1.
+// A record's place in the archive, from 1. Without records, it's a reading's.
 pub type Number = Int where it >= 1
 
-// There's no figure if the paper says that the reading is missing.
-pub data Known { number: Number, figure: Figure? }
+pub data Known {
+  number: Number,
+  column: Size = 0,
+  place: Text,      // What messages call it, such as "reading 2" or "record 2 flow".
+  figure: Figure?,  // There's none if the paper says that the reading is missing.
+}
 
-pub fn parse(text: Str) -> List<Known> {
-  var readings = List<Known>(), numbers = Set<Int>()
+// If the archive has records, `columns` has the position of each column that's a reading.
+pub fn parse(text: Str, columns: Map<Text, Size>? = none) -> List<Known> {
+  var readings = List<Known>(), places = Set<Text>()
   for line in lines.meaningful(text) {
-    known = parse_line(line)
-    if numbers.has(known.number) { fail line.mistake("reading {known.number} is given twice") }
-    numbers.add(known.number)
+    known = if columns is some(named) { parse_record_line(line, named) } else { parse_line(line) }
+    if places.has(known.place) { fail line.mistake("{known.place} is given twice") }
+    places.add(known.place)
     readings.push(known)
   }
 
@@ -24,11 +29,25 @@ pub fn parse(text: Str) -> List<Known> {
 
 fn parse_line(line: Line) -> Known {
   mistake = line.mistake("expected a reading's number, from 1, and then its value or 'missing'")
-  [place, value] = line.text.words().list() else fail mistake
-  number = Number.of(place.parse_digits(10) else fail mistake) else fail mistake
-  if value == "missing" { return Known { number, figure: none } }
+  [digits, value] = line.text.words().list() else fail mistake
+  number = parse_number(digits) else fail mistake
+  Known { number, place: "reading {number}", figure: parse_value(value, mistake) }
+}
+
+fn parse_record_line(line: Line, columns: Map<Text, Size>) -> Known {
+  mistake = line.mistake("expected a record's number, from 1, a column, and a value or 'missing'")
+  [digits, name, value] = line.text.words().list() else fail mistake
+  number = parse_number(digits) else fail mistake
+  column = columns.get(name) else fail line.mistake("the record has no reading called '{name}'")
+  Known { number, column, place: "record {number} {name}", figure: parse_value(value, mistake) }
+}
+
+fn parse_number(digits: Str) -> Number? { Number.of(try digits.parse_digits(10)) }
+
+fn parse_value(value: Str, mistake: Mistake) -> Figure? {
+  if value == "missing" { return none }
   written = figure.parse(value) else fail mistake
-  Known { number, figure: written }
+  written
 }
 
 // A reading agrees if it rounds to the paper's figure, or is as near to it as the layout could

@@ -90,3 +90,13 @@ test "a mistake is refused at its line" {
   line = each("2", "0 3.2", "x 3.2", "2 3,2", "2 3.2 m", "1 3.2", "99999999999999999999 1")
   expect parse("# ledger\n1 3.2\n{line}") fails Mistake { line_number: 3, .. }
 }
+
+test "with records, a line names a column that's a reading, and no place is given twice" {
+  columns: Map<Text, Size> = Map.of_pairs([("level.1", 1), ("flow", 3)])
+  start = "# ledger\n1 flow 3.2\n2 flow missing\n1 level.1 0\n"
+  expect parse(start, columns).map(known => (known.number, known.column))
+    == [(1, 3), (2, 3), (1, 1)]
+
+  line = each("3 3.2", "0 flow 3.2", "3 flow x", "3 flow 3.2 m", "3 level 3.2", "01 flow missing")
+  expect parse(start + line, columns) fails Mistake { line_number: 5, .. }
+}

@@ -3,38 +3,70 @@
 import ./double
 import ./format { Format }
 import ./paper { Known }
+import ./record { Column, Flaw, Record }
 
 // How a format fared. Each miss says where it disagrees with the paper.
 pub data Trial { name: Text, misses: List<Text> }
 
-// `fetch` returns the bytes of the reading with that number, or none if the archive ends first.
+// What the archive has where the paper has a reading.
+type Found = reading(format: Size, bytes: List<u8>) | flawed(Flaw)
+
+// `record` is laid out for the format that's being tried. `fetch` returns the bytes of the record
+// with that number, or as many of them as the archive has.
 pub fn try_format<E>(
-  candidate: Format,
+  name: Str,
+  record: Record,
   readings: [Known],
-  fetch: fn(paper.Number) -> List<u8>? fails E,
+  fetch: fn(paper.Number) -> List<u8> fails E,
 ) -> Trial {
-  judge(candidate, readings.map(known => (known, fetch(known.number))))
+  found = readings.map(known => {
+    (known, look_up(record, record.columns[known.column], fetch(known.number)))
+  })
+
+  judge(name, record.formats, found)
 }
 
-fn judge(candidate: Format, fetched: [(Known, List<u8>?)]) -> Trial {
-  claim result.name == candidate.name
-  claim result.misses.size == fetched.count(pair => miss(candidate, pair.0, pair.1) is not none)
+fn look_up(record: Record, column: Column, stored: [u8]) -> Found {
+  require column.fits(record.formats)
+  claim match result {
+    :reading(format, bytes) => record.has_value(column, stored)
+      and column.content == :reading(format)
+      and bytes == column.part_of(stored)
+    :flawed(flaw) =>
+      not record.has_value(column, stored) and (flaw is :damaged) == record.has_wrong_marker(stored)
+  }
 
-  misses = fetched.filter_map(pair => miss(candidate, pair.0, pair.1))
-  Trial { name: candidate.name, misses }
+  :reading(format) = column.content else panic("a paper only has readings")
+  if column.flaw(stored, record.is_damaged(stored)) is some(flaw) { return :flawed(flaw) }
+  :reading(format, column.bytes_in(stored))
 }
 
-fn miss(candidate: Format, known: Known, fetched: List<u8>?) -> Text? {
+fn judge(name: Str, formats: [Format], found: [(Known, Found)]) -> Trial {
+  claim result.name == name
+  claim result.misses.size == found.count(pair => miss(formats, pair.0, pair.1) is not none)
+
+  Trial { name, misses: found.filter_map(pair => miss(formats, pair.0, pair.1)) }
+}
+
+fn miss(formats: [Format], known: Known, found: Found) -> Text? {
   claim (result is none)
-    == (fetched is some(held)
-      and known.agrees_with(candidate.convert_word(candidate.layout.word(held)), candidate.layout))
+    == (found is :reading(at, held)
+      and known.agrees_with(
+        formats[at].convert_word(formats[at].layout.word(held)),
+        formats[at].layout,
+      ))
 
-  bytes = fetched else return "reading {known.number} is past the end of the archive"
-  reading = candidate.convert_word(candidate.layout.word(bytes))
-  if known.agrees_with(reading, candidate.layout) { return none }
-
-  found: Text = if reading.outcome is :missing { "missing" } else { double.text(reading.bits) }
-  "reading {known.number} is {found}, but the paper has {known.figure?.text else "missing"}"
+  match found {
+    :flawed(:damaged) => "{known.place} is damaged"
+    :flawed(:incomplete) => "{known.place} is past the end of the archive"
+    :reading(at, bytes) => {
+      format = formats[at]
+      reading = format.convert_word(format.layout.word(bytes))
+      if known.agrees_with(reading, format.layout) { return none }
+      value: Text = if reading.outcome is :missing { "missing" } else { double.text(reading.bits) }
+      "{known.place} is {value}, but the paper has {known.figure?.text else "missing"}"
+    }
+  }
 }
 
 fn rank(trial: Trial, trials: [Trial]) -> Int {

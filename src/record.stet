@@ -42,6 +42,16 @@ pub fn needs_chosen_format(fields: [Field]) -> Bool {
   fields.any(field => field is :reading(_, none))
 }
 
+// Each reading's position among the columns, which is the same in any format.
+pub fn reading_columns(fields: [Field]) -> Map<Text, Size> {
+  var positions = Map<Text, Size>()
+  for at, field in fields.filter(field => field is :whole(_, _) | :reading(_, _)) {
+    if field is :reading(name, _) { positions[name] = at }
+  }
+
+  positions
+}
+
 // Puts the fields one after another. Each format that's named, or chosen, has to be in `formats`.
 pub fn lay_out(fields: [Field], formats: [Format], chosen: Text?) -> Record {
   var size: Size = 0, columns = List<Column>(), marker_bytes = List<MarkerByte>()
