@@ -6,7 +6,8 @@ import ./record_converter { RecordConverter, RecordJob }
 import ./record_losses
 import ./record_values
 
-pub type AnyConverter = readings(Converter) | records(RecordConverter)
+// Without its Box, a Converter runs about 6% slower, probably as the tag misaligns its vectors.
+pub type AnyConverter = readings(Box<Converter>) | records(RecordConverter)
 
 pub spec type AnyJob = readings(Job) | records(RecordJob)
 

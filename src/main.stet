@@ -111,7 +111,7 @@ fn convert(formats: cli.File, archive: cli.FileOrDash, options: Convert) -> u8 {
 
 fn converter_for(formats: [Format], options: Convert) -> AnyConverter {
   file = options.record else return :readings(
-    Converter(choose(formats, options.format), options.encoding, options.skip)
+    Box.of(Converter(choose(formats, options.format), options.encoding, options.skip))
   )
 
   fields = read_fields(file, formats)

@@ -38,7 +38,7 @@ test "rounds and shares come out whole and in order" {
   format = samples.classic_format("vax-d")
   input = List.filled_by(size, at => if at % 8 == 1 { 0x41 } else { u8(at * at / 7 % 251) })
 
-  expect in_rounds(:readings(Converter(format, encoding, 5)), input)
+  expect in_rounds(:readings(Box.of(Converter(format, encoding, 5))), input)
     == plain.write(format, encoding, 5, 0, input)
 }
 
@@ -66,7 +66,8 @@ test "records come out whole and in order, however wide they are" {
 
 // Its last reading may be cut off, and any that followed would then be read from the wrong bytes.
 test "nothing is wanted after a round that was short" {
-  var rounds = Pipeline(:readings(Converter(samples.classic_format("vax-f"), :binary, 0)))
+  converter = Converter(samples.classic_format("vax-f"), :binary, 0)
+  var rounds = Pipeline(:readings(Box.of(converter)))
   rounds.run_round([1, 2, 3, 4, 5], _ => {})
   expect rounds.wanted() == 0
 }
