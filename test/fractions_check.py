@@ -321,3 +321,141 @@ for trial in range(40):
         except Exception:
             print(described.description())
             raise
+
+
+class Site:
+    """A random record, whose fields are each a name or None, and a meaning.
+
+    That is a marker's bytes, a count to skip, a whole number's order and sign, or a format's name.
+    """
+
+    def __init__(self, formats, most_readings):
+        self.formats, self.lines, self.fields = formats, [], []
+        kinds = ["reading"] + rng.choices(["marker", "skip", "whole", "reading", "readings"], k=rng.randrange(8))
+        for at, kind in enumerate(rng.sample(kinds, len(kinds))):
+            size, named = rng.randint(1, 6), rng.choice(["", *formats])
+            if kind == "marker":
+                marker = rng.randbytes(size)
+                self.add(f"marker {marker.hex(' ')}", [(None, marker)])
+            elif kind == "skip":
+                self.add(f"skip {size}", [(None, size)])
+            elif kind == "whole":
+                order, sign = rng.sample(range(size), size), rng.choice(["signed", "unsigned"])
+                self.add(f"c{at} = {sign} {size} {' '.join(str(k + 1) for k in order)}", [(f"c{at}", (order, sign))])
+            elif kind == "reading":
+                self.add(f"c{at} = reading {named}", [(f"c{at}", named)])
+            else:
+                count = rng.randint(1, most_readings)
+                self.add(f"c{at} = {count} readings {named}", [(f"c{at}.{k + 1}", named) for k in range(count)])
+
+    def add(self, line, fields):
+        self.lines.append(line)
+        self.fields += fields
+
+    def size_of(self, meaning, chosen):
+        if isinstance(meaning, str):
+            return self.formats[meaning or chosen].size
+        return meaning if isinstance(meaning, int) else len(meaning[0] if isinstance(meaning, tuple) else meaning)
+
+    def any_record(self, chosen):
+        stored = b""
+        for _, meaning in self.fields:
+            if isinstance(meaning, bytes) and rng.random() < 0.95:
+                stored += meaning
+            elif isinstance(meaning, str) and rng.random() < 0.1:
+                stored += self.formats[meaning or chosen].code
+            else:
+                stored += any_reading(self.size_of(meaning, chosen))
+        return stored
+
+    def records(self, archive, at, chosen):
+        """Yields each record's columns as (name, offset, bytes, flaw, meaning), and where it ends."""
+        while at < len(archive):
+            columns, is_damaged = [], False
+            for name, meaning in self.fields:
+                size = self.size_of(meaning, chosen)
+                stored = archive[at:at + size]
+                is_damaged |= isinstance(meaning, bytes) and not meaning.startswith(stored)
+                if name:
+                    columns.append((name, at, stored, "incomplete" if len(stored) < size else None, meaning))
+                at += size
+            yield [(*column[:3], "damaged" if is_damaged else column[3], column[4]) for column in columns], at
+
+    def run(self, archive, command, *arguments):
+        with open("formats", "w") as formats, open("archive", "wb") as file, open("record", "w") as record:
+            formats.write("\n".join(described.description(name) for name, described in self.formats.items()))
+            file.write(archive)
+            record.write("\n".join(self.lines))
+        words = [command, "formats", "archive", *arguments, "--record", "record", "--skip", "3"]
+        return subprocess.run([os.environ["PROGRAM"], *words], capture_output=True)
+
+
+def check_records(site, archive):
+    lines, doubles, rows, counts, damaged = [], b"", [], Counter(), []
+    end = 3
+    for number, (columns, end) in enumerate(site.records(archive, 3, "f0"), 1):
+        damaged += [number] * (columns[0][3] == "damaged")
+        values = []
+        for name, offset, stored, flaw, meaning in columns:
+            if flaw:
+                nearest, outcome, value = math.nan, flaw, None
+            elif isinstance(meaning, tuple):
+                ordered = bytes(stored[at] for at in meaning[0])
+                nearest, outcome = float(int.from_bytes(ordered, "big", signed=meaning[1] == "signed")), "exact"
+            else:
+                nearest, outcome, value = site.formats[meaning or "f0"].expected(stored)
+                counts[outcome] += 1
+            values.append(nearest)
+            if outcome != "exact":
+                error = Fraction(nearest) - value if math.isfinite(nearest) else None
+                rows.append([str(number), name, str(offset), stored.hex(), outcome, value, shortest(nearest), error])
+        lines.append(",".join([str(number), *map(shortest, values)]))
+        doubles += struct.pack(f"<{len(values)}d", *values)
+
+    header = ",".join(["record", *(name for name, _ in site.fields if name)])
+    messages = [f"{counts.total()} reading{'s' * (counts.total() != 1)}: "
+                + ", ".join(f"{counts[outcome]} {outcome}" for outcome in OUTCOMES)]
+    messages += [f"damaged records: {len(damaged)}, first at record {first}" for first in damaged[:1]]
+    messages += ["rescue: the archive ends partway through a record"] * (end > len(archive))
+    for encoding, printed in [("csv", "\n".join([header, *lines, ""]).encode()), ("binary", doubles)]:
+        run = site.run(archive, "convert", "-f", "f0", "-r", "losses", "--as", encoding)
+        assert (run.returncode, run.stderr.decode().splitlines()) == (len(messages) > 1, messages), run.stderr
+        assert run.stdout == printed
+        with open("losses") as report:
+            written = list(csv.reader(report))[1:]
+        assert [[*row[:5], parse_exact(row[5]), row[6], parse_exact(row[7])] for row in written] == rows
+    return Counter(row[4] for row in rows)
+
+
+# Records of every shape, of which some span rounds, and some are wider than a block or a round.
+seen = Counter()
+for trial in range(80):
+    site = Site({f"f{at}": Format(rng.choice([1, 2, 3, 4, 6, 8, 8])) for at in range(3)}, [3, 3, 40, 1500][trial % 4])
+    count = max(rng.randrange(8000 if trial < 12 else 500) // len(site.fields), 2)
+    archive = b"HDR" + b"".join(site.any_record("f0") for _ in range(count))
+    try:
+        seen += check_records(site, archive[:max(len(archive) - rng.choice([0, rng.randrange(30)]), 3)])
+    except Exception:
+        print(*site.lines, *(described.description(name) for name, described in site.formats.items()), sep="\n")
+        raise
+
+assert all(seen[loss] > 20 for loss in [*OUTCOMES[1:], "damaged", "incomplete"]), seen
+
+# The paper is taken from one format's records, and the others' records may have other lengths.
+for trial in range(12):
+    site = Site({f"f{at}": simple_format(rng.choice([2, 2, 3])) for at in range(3)}, 3)
+    archive = (b"HDR" + b"".join(site.any_record("f0") for _ in range(4)))[:-1]
+    places = {chosen: {(number, name): (site.formats[meaning or chosen], stored, flaw)
+                       for number, (columns, _) in enumerate(site.records(archive, 3, chosen), 1)
+                       for name, _, stored, flaw, meaning in columns if isinstance(meaning, str)}
+              for chosen in site.formats}
+    known = {}
+    for place, (described, stored, flaw) in rng.sample(list(places["f0"].items()), 4):
+        known[place] = "missing" if flaw or stored == described.code else any_figure(described.decode(stored)[1], 6)
+    with open("paper", "w") as paper:
+        paper.write("".join(f"{number} {name} {figure}\n" for (number, name), figure in known.items()))
+    fit = {chosen: sum(place in found and not found[place][2] and fits(*found[place][:2], figure)
+                       for place, figure in known.items())
+           for chosen, found in places.items()}
+    printed = site.run(archive, "rank", "paper").stdout.decode()
+    assert [line for line in printed.splitlines() if line[0].isdigit()] == list(headings(fit, 4)), printed
