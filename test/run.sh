@@ -11,6 +11,29 @@ printf 'reading,value\n1,3.25\n2,3.31\n3,\n4,4.5\n' | diff - values.csv
 "$PROGRAM" rank "$examples/gauge.formats" "$examples/weir.dat" "$examples/weir.paper" > ranks
 [ "$(head -n 1 ranks)" = '1. vax-d fits 3 of 3' ]
 
+# The third of the sluice's records is damaged.
+sluice() { "$PROGRAM" "$1" "$examples/gauge.formats" "$examples/sluice.dat" --record record "$2" "$3"; }
+cp "$examples/sluice.record" record
+code=0
+sluice convert --format=ibm-single --report=losses.csv > values.csv || code=$?
+[ "$code" -eq 1 ]
+printf 'record,date,level.1,level.2,flow\n1,19780301,3.25,3.5,100.25\n2,19780302,3.75,,112.5\n3,,,,\n' |
+  diff - values.csv
+[ "$(sluice rank --skip=0 "$examples/sluice.paper" | head -n 1)" = '1. ibm-single fits 3 of 3' ]
+
+# No output lands on the record's file, by a link or by redirection.
+ln -s record record.link
+refused() {
+  code=0
+  sluice "$@" 2> message || code=$?
+  [ "$code" -eq 2 ]
+  grep -q 'would be overwritten' message
+  cmp record "$examples/sluice.record"
+}
+refused convert --format=ibm-single --report=record.link
+refused convert --format=ibm-single --report=losses.csv >> record
+refused rank --skip=0 "$examples/sluice.paper" >> record
+
 # Ranking needs a file, however that's reached. Anything else is refused, and not taken as empty.
 rank() { "$PROGRAM" rank "$examples/gauge.formats" "$1" "$examples/weir.paper"; }
 ln -s "$examples/weir.dat" linked
