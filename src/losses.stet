@@ -282,6 +282,11 @@ pub inline fn add_loss(
   at: Place,
   edit rows: Buffer,
 ) {
+  proved require at < block.count and block.is_plain_at(at) and is_marked(block.losses(), at)
+  proved require is_ready(block, texts, roundings, at)
+  claim rows.contents()
+    == (old rows).contents() + loss_cells(block.original(at), block.bits[at], block.loss(at))
+
   rows.add(row_room, (edit row) => {
     if shortest.is_in_range(block.bits[at]) {
       put_rounded(block, texts, roundings, at, edit row, 0)

@@ -105,6 +105,8 @@ pub spec fn Column.part_of(self, stored: [u8]) -> [u8] {
 }
 
 pub inline fn Record.is_damaged(self, stored: [u8]) -> Bool {
+  claim result == @has_wrong_marker(stored)
+
   @marker_bytes.any(marker => marker.offset < stored.size and stored[marker.offset] != marker.value)
 }
 
@@ -114,6 +116,8 @@ pub inline fn Column.flaw(self, stored: [u8], is_damaged: Bool) -> Flaw? {
 
 // As many of the column's bytes as the record has.
 pub inline fn Column.bytes_in(self, stored: [u8]) -> [u8] {
+  claim result == @part_of(stored)
+
   stored[min(@offset, stored.size)..].first_items(@size)
 }
 

@@ -1,5 +1,5 @@
 // Turns a piece of an archive of records into its values and its part of the loss report.
-import ./archive { readings_in }
+import ./archive { Stored, readings_in }
 import ./channel { Channel }
 import ./converter { Output }
 import ./losses { Tally }
@@ -23,7 +23,7 @@ pub spec fn RecordJob.losses(self, input: [u8], index: Int) -> [u8] {
   opaque
 
   readings_in(input, @record.size, index)
-    .flat_map(stored => record_losses.rows_of(@record, @start, stored))
+    .flat_map(stored => record_losses.rows_of(@record, @start, @record.columns, stored))
 }
 
 pub type RecordConverter {
@@ -33,9 +33,13 @@ pub type RecordConverter {
   pub readonly rows: RowWriter,
   places: PlaceWriter = PlaceWriter(),
 }
+  claim @channels.size == @record.formats.size
+    and every at, channel in @channels { channel.is_for(@record.formats[at], @rows.encoding) }
 
 // `start` is the offset of the archive's first record.
 pub fn RecordConverter.new(record: Record, encoding: Encoding, start: Size) -> RecordConverter {
+  claim identical(result.job(), RecordJob { record, encoding, start })
+
   RecordConverter {
     record,
     channels: List.filled_by(record.formats.size, format => Channel(record, format, encoding)),
@@ -48,16 +52,34 @@ pub spec fn RecordConverter.job(self) -> RecordJob {
   RecordJob { record: @record, encoding: @rows.encoding, start: @start }
 }
 
+// No channel holds anything from another input.
+spec fn RecordConverter.is_on(self, input: [u8]) -> Bool {
+  every channel in @channels { channel.is_from(input) }
+}
+
 // Replaces `output` with what comes of `input`, which has `index` records before it in the archive.
 // Only the archive's last piece may end partway through a record.
 pub simd fn RecordConverter.convert(edit self, input: [u8], index: Size, edit output: Output) {
+  spec job = (old self).job()
+  claim identical(@job(), job)
+  claim output.values.contents() == job.values(input, index)
+  claim output.losses.contents() == job.losses(input, index)
+
   output.values.clear()
   output.losses.clear()
   output.tally = Tally()
-  output.tally.is_cut_short = input.size % @record.size != 0
+  size = @record.size
+  output.tally.is_cut_short = input.size % size != 0
   for edit channel in @channels { channel.clear() }
-  for at in 0..input.size.ceil_div(@record.size) {
-    @add_record(input, at * @record.size, index + at, edit output)
+  for at in 0..input.size.ceil_div(size) {
+    invariant identical(@job(), job) and @is_on(input)
+    invariant output.values.contents() == job.values(input[..min(at * size, input.size)], index)
+    invariant output.losses.contents() == job.losses(input[..min(at * size, input.size)], index)
+
+    @add_record(input, at * size, index + at, edit output)
+    spec stored = input[at * size..].first_items(size)
+    proof outputs_join(job, input[..at * size], stored, index, at)
+    prove input[..at * size] + stored == input[..min((at + 1) * size, input.size)]
   }
 }
 
@@ -69,37 +91,93 @@ inline fn RecordConverter.add_record(
   index: Size,
   edit output: Output,
 ) {
-  stored = input[start..].first_items(@record.size)
-  is_damaged = @record.is_damaged(stored)
-  if is_damaged { output.tally.count_damaged(index + 1) }
-  offset = @start + index * @record.size
-  @rows.begin_row(index + 1, edit output.values)
-  for column in @record.columns {
-    bytes = column.bytes_in(stored)
-    if column.flaw(stored, is_damaged) is some(flaw) {
-      @rows.add_blank(edit output.values)
-      @places.add(index + 1, column.name, offset + column.offset, bytes, edit output.losses)
-      record_losses.add_flaw(flaw, edit output.losses)
-      continue
-    }
+  proved require @is_on(input) and start < input.size
+  spec job = (old self).job()
+  spec bytes = input[start..].first_items(job.record.size)
+  claim identical(@job(), job) and @is_on(input)
+  claim output.values.contents() == (old output).values.contents() + job.values(bytes, index)
+  claim output.losses.contents() == (old output).losses.contents() + job.losses(bytes, index)
 
-    match column.content {
-      :whole(whole) => @rows.add_whole(whole.read(bytes), edit output.values)
-      :reading(format) => {
-        edit channel = @channels[format]
-        at = channel.find(input, start + column.offset)
-        @rows.add_double(channel.block.bits[at], channel.texts, at, edit output.values)
-        outcome = channel.block.outcome(at)
-        output.tally.count(outcome)
-        if outcome is not :exact {
-          @places.add(index + 1, column.name, offset + column.offset, bytes, edit output.losses)
-          losses.add_loss(channel.block, channel.texts, channel.roundings, at, edit output.losses)
-        }
-      }
-    }
+  is_damaged = @record.is_damaged(input[start..].first_items(@record.size))
+  if is_damaged { output.tally.count_damaged(index + 1) }
+  @rows.begin_row(index + 1, edit output.values)
+  spec begun = output.values.contents()
+  for at in 0..@record.columns.size {
+    invariant identical(@job(), job) and @is_on(input)
+    invariant output.values.contents()
+      == begun + record_values.cells_of(job.record, job.encoding, job.record.columns[..at], bytes)
+    invariant output.losses.contents()
+      == (old output).losses.contents()
+        + record_losses.rows_of(job.record, job.start, job.record.columns[..at], Stored {
+          index,
+          bytes,
+        })
+
+    @add_column(at, input, start, index, is_damaged, edit output)
   }
 
   @rows.end_row(edit output.values)
+  proof is_one_record(job, bytes, index)
+}
+
+inline fn RecordConverter.add_column(
+  edit self,
+  position: Size,
+  input: [u8],
+  start: Size,
+  index: Size,
+  is_damaged: Bool,
+  edit output: Output,
+) {
+  proved require @is_on(input) and start < input.size and position < @record.columns.size
+  spec job = (old self).job()
+  spec held = Stored { index, bytes: input[start..].first_items(job.record.size) }
+  spec described = job.record.columns[position]
+  proved require is_damaged == job.record.has_wrong_marker(held.bytes)
+  claim identical(@job(), job) and @is_on(input)
+  claim output.values.contents()
+    == (old output).values.contents()
+      + record_values.cell_of(job.record, job.encoding, described, held.bytes)
+  claim output.losses.contents()
+    == (old output).losses.contents() + record_losses.row_of(job.record, job.start, described, held)
+
+  column = @record.columns[position]
+  stored = input[start..].first_items(@record.size)
+  bytes = column.bytes_in(stored)
+  offset = @start + index * @record.size + column.offset
+  if column.flaw(stored, is_damaged) is some(flaw) {
+    @rows.add_blank(edit output.values)
+    @places.add(index + 1, column.name, offset, bytes, edit output.losses)
+    record_losses.add_flaw(flaw, edit output.losses)
+    return
+  }
+
+  match column.content {
+    :whole(whole) => @rows.add_whole(whole.read(bytes), edit output.values)
+    :reading(format) => {
+      edit channel = @channels[format]
+      at = channel.find(input, start + column.offset)
+      proof unfold channel.block.is_plain_at(at)
+      @rows.add_double(channel.block.bits[at], channel.texts, at, edit output.values)
+      outcome = channel.block.outcome(at)
+      output.tally.count(outcome)
+      if outcome is not :exact {
+        @places.add(index + 1, column.name, offset, bytes, edit output.losses)
+        losses.add_loss(channel.block, channel.texts, channel.roundings, at, edit output.losses)
+      }
+    }
+  }
+}
+
+proof fn is_one_record(job: RecordJob, bytes: [u8], index: Int) {
+  require 0 < bytes.size <= job.record.size
+
+  spec stored = Stored { index, bytes }
+  claim job.values(bytes, index) == record_values.row_of(job.record, job.encoding, stored)
+  claim job.losses(bytes, index)
+    == record_losses.rows_of(job.record, job.start, job.record.columns, stored)
+
+  prove readings_in(bytes, job.record.size, index) == [stored]
 }
 
 // Converting two pieces apart gives what converting them together would, if the first has `count`

@@ -7,11 +7,9 @@ import ./record { Column, Flaw, Record }
 
 pub const header = "record,column,offset,bytes,loss,exact,written,error\n"
 
-// What the report has to say of one record. `start` is the offset of the archive's first.
-pub spec fn rows_of(record: Record, start: Int, stored: Stored) -> [u8] {
-  opaque
-
-  record.columns.flat_map(column => row_of(record, start, column, stored))
+// What the report has to say of a record's columns. `start` is the offset of the first record.
+pub spec fn rows_of(record: Record, start: Int, columns: [Column], stored: Stored) -> [u8] {
+  columns.flat_map(column => row_of(record, start, column, stored))
 }
 
 pub spec fn row_of(record: Record, start: Int, column: Column, stored: Stored) -> [u8] {
@@ -20,8 +18,8 @@ pub spec fn row_of(record: Record, start: Int, column: Column, stored: Stored) -
   bytes = column.part_of(stored.bytes)
   offset = start + stored.index * record.size + column.offset
   place = place_cells(stored.index + 1, column.name, offset, bytes)
-  if record.has_wrong_marker(stored.bytes) { return place + ",damaged,,,\n".bytes }
-  if not record.has_value(column, stored.bytes) { return place + ",incomplete,,,\n".bytes }
+  if record.has_wrong_marker(stored.bytes) { return place + flaw_cells(:damaged) }
+  if not record.has_value(column, stored.bytes) { return place + flaw_cells(:incomplete) }
   :reading(at) = column.content else return []
   (format, reading) = (record.formats[at], Stored { index: 0, bytes })
   converted = reading.converted(format)
@@ -31,6 +29,10 @@ pub spec fn row_of(record: Record, start: Int, column: Column, stored: Stored) -
 
 pub spec fn place_cells(number: Int, name: [u8], offset: Int, bytes: [u8]) -> [u8] {
   signed_decimal(number) + [','] + name + [','] + signed_decimal(offset) + [','] + hex_text(bytes)
+}
+
+pub spec fn flaw_cells(flaw: Flaw) -> [u8] {
+  if flaw is :damaged { ",damaged,,,\n".bytes } else { ",incomplete,,,\n".bytes }
 }
 
 pub type PlaceWriter { numbers: Counter = Counter(), offsets: Counter = Counter() }
@@ -46,6 +48,8 @@ pub inline fn PlaceWriter.add(
   bytes: [u8],
   edit rows: Buffer,
 ) {
+  claim rows.contents() == (old rows).contents() + place_cells(number, name, offset, bytes)
+
   var padded = [u8(0); 8]
   padded[..bytes.size].copy_from(bytes)
   rows.add(2 * counter.room + name.size + 1 + 16, (edit row) => {
@@ -61,6 +65,8 @@ pub inline fn PlaceWriter.add(
 
 // Ends the row of a column that has no value.
 pub inline fn add_flaw(flaw: Flaw, edit rows: Buffer) {
+  claim rows.contents() == (old rows).contents() + flaw_cells(flaw)
+
   cells = match flaw {
     :damaged => ",damaged,,,\n"
     :incomplete => ",incomplete,,,\n"

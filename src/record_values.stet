@@ -18,13 +18,15 @@ pub fn header(record: Record, encoding: Encoding) -> Text {
 
 // What has to be written for one record, which may be cut short.
 pub spec fn row_of(record: Record, encoding: Encoding, stored: Stored) -> [u8] {
-  opaque
-
-  cells = record.columns.flat_map(column => cell_of(record, encoding, column, stored.bytes))
+  cells = cells_of(record, encoding, record.columns, stored.bytes)
   match encoding {
     :csv => signed_decimal(stored.index + 1) + cells + ['\n']
     :binary => cells
   }
+}
+
+pub spec fn cells_of(record: Record, encoding: Encoding, columns: [Column], stored: [u8]) -> [u8] {
+  columns.flat_map(column => cell_of(record, encoding, column, stored))
 }
 
 // In CSV, a cell includes the comma in front of it.
@@ -70,16 +72,24 @@ pub type RowWriter {
 pub fn RowWriter.new(encoding: Encoding) -> RowWriter { RowWriter { encoding } }
 
 pub inline fn RowWriter.begin_row(edit self, number: Size, edit out: Buffer) {
+  claim @encoding == old @encoding
+  claim out.contents()
+    == (old out).contents() + if @encoding is :csv { signed_decimal(number) } else { [] }
+
   if @encoding is :csv {
     out.add(counter.room, (edit bytes) => @numbers.put(number, edit bytes, 0) - 1)
   }
 }
 
 pub inline fn RowWriter.end_row(self, edit out: Buffer) {
+  claim out.contents() == (old out).contents() + if @encoding is :csv { ['\n'] } else { [] }
+
   if @encoding is :csv { add_byte('\n', edit out) }
 }
 
 pub inline fn RowWriter.add_blank(self, edit out: Buffer) {
+  claim out.contents() == (old out).contents() + blank_cell(@encoding)
+
   match @encoding {
     :csv => add_byte(',', edit out)
     :binary => add_bits(double.nan, edit out)
@@ -87,6 +97,9 @@ pub inline fn RowWriter.add_blank(self, edit out: Buffer) {
 }
 
 pub inline fn RowWriter.add_whole(edit self, number: Int, edit out: Buffer) {
+  claim @encoding == old @encoding
+  claim out.contents() == (old out).contents() + whole_cell(@encoding, number)
+
   match @encoding {
     :csv => out.add(2 + counter.room, (edit bytes) => put_whole(number, edit @wholes, edit bytes))
     :binary => add_bits(F64(number).bits(), edit out)
@@ -94,6 +107,9 @@ pub inline fn RowWriter.add_whole(edit self, number: Int, edit out: Buffer) {
 }
 
 pub inline fn RowWriter.add_double(self, bits: u64, texts: Texts, at: Place, edit out: Buffer) {
+  proved require @encoding is :binary or texts.has(at, bits)
+  claim out.contents() == (old out).contents() + double_cell(@encoding, bits)
+
   match @encoding {
     :csv => out.add(1 + shortest.room, (edit bytes) => put_double(bits, texts, at, edit bytes))
     :binary => add_bits(bits, edit out)
@@ -101,6 +117,8 @@ pub inline fn RowWriter.add_double(self, bits: u64, texts: Texts, at: Place, edi
 }
 
 inline fn put_whole(number: Int, edit wholes: Counter, edit out: [u8]) -> Size {
+  claim result <= out.size and out[..result] == whole_cell(:csv, number)
+
   out[0] = ','
   out[1] = '-'
   start = 1 + Int(number < 0)
@@ -108,11 +126,16 @@ inline fn put_whole(number: Int, edit wholes: Counter, edit out: [u8]) -> Size {
 }
 
 inline fn put_double(bits: u64, texts: Texts, at: Place, edit out: [u8]) -> Size {
+  proved require texts.has(at, bits)
+  claim result <= out.size and out[..result] == double_cell(:csv, bits)
+
   out[0] = ','
   1 + texts.put(at, bits, edit out, 1)
 }
 
 inline fn add_byte(byte: u8, edit out: Buffer) {
+  claim out.contents() == (old out).contents() + [byte]
+
   out.add(1, (edit bytes) => {
     bytes[0] = byte
     1
@@ -120,6 +143,8 @@ inline fn add_byte(byte: u8, edit out: Buffer) {
 }
 
 inline fn add_bits(bits: u64, edit out: Buffer) {
+  claim out.contents() == (old out).contents() + digits.eight_bytes(bits)
+
   out.add(8, (edit bytes) => {
     bytes.store_le64(0, bits)
     8

@@ -4,6 +4,7 @@ import ./buffer { Buffer }
 import ./counter { Counter }
 import ./digits
 import ./format { Format }
+import ./losses
 import ./marks { Place }
 import ./shortest { Texts }
 import ./vector { Block }
@@ -35,8 +36,15 @@ spec fn row_of(number: Int, bits: u64) -> [u8] {
   signed_decimal(number) + [','] + shortest.text_of(bits) + ['\n']
 }
 
-// Writes the texts that the block's values need in this encoding, and those that its losses do.
+// The texts that the block's values need in this encoding, and those that its losses do.
+pub spec fn has_texts(encoding: Encoding, block: Block, texts: Texts) -> Bool {
+  losses.has_texts(block, texts)
+    and (encoding is :binary or every at in 0..block.count { texts.has(at, block.bits[at]) })
+}
+
 pub inline fn write_texts(encoding: Encoding, block: Block, edit texts: Texts) {
+  claim has_texts(encoding, block, texts)
+
   match encoding {
     :csv => texts.write(block.bits, block.count)
     :binary => if block.has_inexact() { texts.write_covered(block.bits, block.count) }
