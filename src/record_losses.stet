@@ -2,7 +2,7 @@
 import ./archive { Stored }
 import ./buffer { Buffer }
 import ./counter { Counter }
-import ./losses { hex_text, loss_cells, put_hex, put_text }
+import ./losses { hex_text, loss_cells, losses_of, put_hex, put_text }
 import ./record { Column, Flaw, Record }
 
 pub const header = "record,column,offset,bytes,loss,exact,written,error\n"
@@ -33,6 +33,30 @@ pub spec fn place_cells(number: Int, name: [u8], offset: Int, bytes: [u8]) -> [u
 
 pub spec fn flaw_cells(flaw: Flaw) -> [u8] {
   if flaw is :damaged { ",damaged,,,\n".bytes } else { ",incomplete,,,\n".bytes }
+}
+
+// A whole reading in an undamaged record gets the row that it would get alone at that offset, or
+// none if it would get none. Its record and its column take the place of its number.
+pub proof fn losses_are_as_alone(
+  record: Record,
+  start: Int,
+  column: Column,
+  format: Size,
+  stored: Stored,
+) {
+  require record.columns.has(column), column.content == :reading(format)
+  require column.offset + column.size <= stored.bytes.size,
+    not record.has_wrong_marker(stored.bytes)
+
+  spec offset = start + stored.index * record.size + column.offset
+  spec bytes = stored.bytes[column.offset..column.offset + column.size]
+  spec alone = losses_of(record.formats[format], offset, [Stored { index: 0, bytes }])
+  claim row_of(record, start, column, stored)
+    == if alone.is_empty() {
+      []
+    } else {
+      signed_decimal(stored.index + 1) + [','] + column.name.bytes + alone[1..]
+    }
 }
 
 pub type PlaceWriter { numbers: Counter = Counter(), offsets: Counter = Counter() }

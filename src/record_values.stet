@@ -5,9 +5,9 @@ import ./counter { Counter }
 import ./digits
 import ./double
 import ./marks { Place }
-import ./record { Column, Record }
+import ./record { Column, MarkerByte, Record }
 import ./shortest { Texts }
-import ./values { Encoding }
+import ./values { Encoding, values_of }
 
 pub fn header(record: Record, encoding: Encoding) -> Text {
   match encoding {
@@ -61,6 +61,28 @@ pub spec fn double_cell(encoding: Encoding, bits: u64) -> [u8] {
     :csv => [','] + shortest.text_of(bits)
     :binary => digits.eight_bytes(bits)
   }
+}
+
+// A whole reading in an undamaged record gets the value that it would get alone.
+pub proof fn values_are_as_alone(record: Record, column: Column, format: Size, stored: [u8]) {
+  require record.columns.has(column), column.content == :reading(format)
+  require column.offset + column.size <= stored.size, not record.has_wrong_marker(stored)
+
+  spec alone = Stored { index: 0, bytes: stored[column.offset..column.offset + column.size] }
+  claim values_of(record.formats[format], :binary, [alone])
+    == cell_of(record, :binary, column, stored)
+  claim values_of(record.formats[format], :csv, [alone])
+    == ['1'] + cell_of(record, :csv, column, stored) + ['\n']
+}
+
+// If any marker byte is wrong, a record's row has its number and nothing else, or only NaNs.
+pub proof fn damage_gives_no_value(record: Record, stored: Stored, marker: MarkerByte) {
+  require record.marker_bytes.has(marker), marker.offset < stored.bytes.size
+  require stored.bytes[marker.offset] != marker.value
+  claim row_of(record, :csv, stored)
+    == signed_decimal(stored.index + 1) + record.columns.flat_map(_ => [',']) + ['\n']
+  claim row_of(record, :binary, stored)
+    == record.columns.flat_map(_ => digits.eight_bytes(double.nan))
 }
 
 pub type RowWriter {
