@@ -72,6 +72,7 @@ pub simd fn RecordConverter.convert(edit self, input: [u8], index: Size, edit ou
   output.tally.is_cut_short = input.size % size != 0
   for edit channel in @channels { channel.clear() }
   for at in 0..input.size.ceil_div(size) {
+    // The output is that of the records so far, of which only the input's last may be short.
     invariant identical(@job(), job) and @is_on(input)
     invariant output.values.contents() == job.values(input[..min(at * size, input.size)], index)
     invariant output.losses.contents() == job.losses(input[..min(at * size, input.size)], index)
@@ -79,7 +80,6 @@ pub simd fn RecordConverter.convert(edit self, input: [u8], index: Size, edit ou
     @add_record(input, at * size, index + at, edit output)
     spec stored = input[at * size..].first_items(size)
     proof outputs_join(job, input[..at * size], stored, index, at)
-    prove input[..at * size] + stored == input[..min((at + 1) * size, input.size)]
   }
 }
 
