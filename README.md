@@ -40,8 +40,8 @@ same number of readings share a rank, and are marked `tied with` each other.
 Each value is the shortest decimal that reads back as its double, and the summary goes to standard
 error. `--out FILE` saves the values, `--as binary` writes them as little-endian doubles, and `-`
 reads the archive from standard input. Both commands take `--skip BYTES` to pass over a header.
-After that, an archive has to be nothing but readings, each in whole bytes. Records, such as a time
-beside each reading, and words that are packed across bytes aren't supported.
+After that, an archive has to be nothing but readings, unless you describe its [records](#records).
+Words that are packed across bytes aren't supported.
 
 In the report, `error` is the written double less the exact value, and `loss` is one of these.
 
@@ -69,6 +69,63 @@ disk. bench/century.py measures them.
 
 Values below 2^-17 or from 2^52 up take several times as long to write as text. Set `STET_CORES` to
 use fewer cores.
+
+## Records
+
+If an archive has dates or several channels, list a record's fields in order in a file, and give
+either command `--record FILE`. Records follow one another, after any `--skip`.
+
+    $ cat examples/sluice.record
+    # One day at the sluice. The flow meter had its own computer.
+    marker 6e 00
+    date = signed 4 little
+    skip 2
+    level = 2 readings
+    flow = reading vax-d
+    $ tmp/rescue convert examples/gauge.formats examples/sluice.dat --format ibm-single \
+        --record examples/sluice.record --report tmp/losses.csv
+    record,date,level.1,level.2,flow
+    1,19780301,3.25,3.5,100.25
+    2,19780302,3.75,,112.5
+    3,,,,
+    6 readings: 5 exact, 0 rounded, 0 underflow, 0 overflow, 1 missing
+    damaged records: 1, first at record 3
+    $ head -n 3 tmp/losses.csv
+    record,column,offset,bytes,loss,exact,written,error
+    2,level.2,36,c33e7e66,missing,,,
+    3,date,50,cfd22d01,damaged,,,
+
+| Line | The field |
+|-|-|
+| `NAME = reading` | A reading in the chosen format. Add a format's name to use that one and its codes. If every reading names one, `--format` isn't needed |
+| `NAME = N readings` | The same, as the columns `NAME.1` to `NAME.N` |
+| `NAME = signed SIZE ORDER` | A whole number in two's complement, of 1 to 6 bytes, in an order as in a format. No code applies to it |
+| `NAME = unsigned SIZE ORDER` | The same, but never negative |
+| `skip N` | Bytes to pass over |
+| `marker 6e 00` | Bytes, in hex, that every record must have there |
+
+A name is made of ASCII letters, digits, `-` and `_`, is used once, and isn't `record`. Counts are at
+least 1. A record needs a reading, and can have up to 10,000 columns and 1,000,000 skipped bytes.
+
+Binary output has each record's columns as doubles, whole numbers too, without the record's number.
+The report's `offset` is where the column starts in the file. Either of these makes the exit code 1.
+- If any marker byte that a record has is wrong, all its columns are `damaged`. The next record is
+  read from its usual place.
+- If the last record is cut short, even in a skip or a marker, it still gets its row. Unless it's
+  damaged, its whole columns are converted, and the others are `incomplete`.
+
+A damaged or incomplete column is an empty cell, or in binary a NaN. Its row in the report has
+whatever bytes it has, and the summary doesn't count it.
+
+`rank` tries each format as the chosen one, so the record's length can differ between them. Each line
+of the paper has a record, a column that's a reading, and its value, as in `2 level.2 missing`
+(examples/sluice.paper). A reading fits in its own format. A damaged one fits nothing, and nor does an
+incomplete one, which is listed as past the end of the archive.
+
+On four cores and with no disk, a century of records, one a minute, with a time and two readings,
+takes about 1 second in ibm-single and 2 in vax-d. Memory doesn't grow with the archive. It's under
+15 MB for those, about 30 MB for the largest record, and 120 KB more for each format that a record
+uses.
 
 ## Describing a format
 
@@ -136,12 +193,18 @@ These hold for every layout and every input, in the functions that the command r
 - **The report** has a row, in order, for each reading that's missing, incomplete or not its double's
   exact value, and for no other. The row has the right number, offset, bytes, loss and double, and the
   exact value and the error in lowest terms (`losses_of`).
-- **Rounds and cores.** However an archive is cut into rounds and shares, their outputs add up to what
-  converting it in one piece gives (`Pipeline.run_round`).
-- **Ranks.** A format has one miss for each of the paper's readings that's past the archive's end or
-  doesn't agree, and a missing reading agrees only with `missing`. The printed list has each format
-  once. Two formats share a rank and name each other after `tied with` exactly when they miss as many,
-  and fewer misses rank ahead. The order of the formats makes no difference to it (`standings`).
+- **Records.** Given where each column and marker is, each record gets one row, in order, with its
+  number and its columns. A whole reading in an undamaged record gets the value and the report row
+  that it would get alone, under its own record and column. If any marker byte that a record has is
+  wrong, its row has only empty cells or NaNs. Each damaged or incomplete column has its row in the
+  report, and there are no other rows (`RecordConverter.convert`).
+- **Rounds and cores.** However an archive, with or without records, is cut into rounds and shares,
+  their outputs add up to what converting it in one piece gives (`Pipeline.run_round`).
+- **Ranks.** A format has one miss for each of the paper's readings that's past the archive's end, is
+  in a damaged record or doesn't agree. A missing reading agrees only with `missing`, and an overflow
+  with nothing. The printed list has each format once. Two formats share a rank and name each other
+  after `tied with` exactly when they miss as many, and fewer misses rank ahead. The order of the
+  formats makes no difference to it (`standings`).
 
 Apart from the plain version and the vector code above, these say what a call gives if it returns.
 Bounds and overflows that aren't proved, such as the room for a row, are checked as the program runs,
@@ -159,10 +222,13 @@ and would stop it.
 - Reading the paper, fetching a reading's bytes, whether it's near enough to the paper's figure, and
   what the line for a miss says. Nearness is compared with a search of one-byte formats, and the
   Python script works out whole rankings by itself.
+- Reading a record's file, where that puts each column and marker, which format a column gets, the
+  value of a whole number, and the count of damaged records. The Python script works out the values,
+  the report and the ranks for some 90 random kinds of record.
 - That a decimal is the *shortest* that reads back, and the counts in the summary. All the text is
   compared with a plain version's (src/plain.tests) and with Python's.
 - The way from the archive to the rounds, and from their outputs to the files, with the headers, the
   command line and the exit codes. That's tested on a simulated machine, with crashes and failing
   disks. A script checks that real threads give what one core does, in files and in pipes.
 - That no output lands on an input or on the other output. A script tries each pair of files by name,
-  by link and by redirection.
+  by link and by redirection, and the record's file in a few of those ways.
