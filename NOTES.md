@@ -1,8 +1,9 @@
 # Notes
 
 ## Open questions
-- Should `rank` have a line of its own for an incomplete column? The ticket gives three kinds of miss,
-  so it's "past the end of the archive", as a reading that's cut short is without records.
+- Should `--gap` take a number that could pass for a reading, such as `0`? The ticket allows any text,
+  but a missing reading would then become a water level (rule 4), and a damaged column a value
+  (rule 11). Those rules come first, so such a number is refused, as the last lines below say.
 
 ## Rules that must always hold
 1. A reading that a double can hold comes out exactly.
@@ -20,6 +21,8 @@
 10. A whole reading in an undamaged record gets the value and the loss that it would get alone, under
     its own record and column.
 11. Nothing in a damaged record becomes a value, or fits anything on paper.
+12. `--gap` changes only the cells of the values that would have been empty.
+13. The loss report is the same with `--gap` as without it.
 
 ## Other rules
 - A reading that would round to the same double as a `missing value` is missing too.
@@ -47,3 +50,11 @@
   `1 readings` makes the column `NAME.1`, and `1 reading` is refused.
 - The limit on skipped bytes is on all of a record's `skip`s together. Markers don't count toward it.
 - A column that's wholly past the archive's end is reported at the offset where it would have started.
+- The argument after `--gap` is its TEXT even if it begins with a dash, as `-NA` does.
+- A `--gap` that's a decimal number or an infinity is refused if it could pass for a value where rule
+  4 or 11 applies. That's in a reading whose format has a code, and in any column of a record that has
+  a marker. The descriptions decide this, so it doesn't matter whether the archive has any gaps.
+- A number could pass for a reading if it's between the format's lowest and highest values, and no
+  `missing value` covers it. A zero needs `missing value = 0`. The ticket gives -999.9 as a filler, so
+  that one could only if a reading can come out as exactly that, as in vax-d.
+- A number could pass for a whole number if that column can hold it.
