@@ -3,6 +3,7 @@ import ./archive { Stored, readings_in }
 import ./buffer { Buffer }
 import ./counter { Counter }
 import ./format { Format }
+import ./gap { Gap }
 import ./losses { Reporter, Tally, losses_of }
 import ./marks { block_size }
 import ./shortest { Texts }
@@ -13,14 +14,14 @@ pub data Output { values: Buffer = Buffer(), losses: Buffer = Buffer(), tally: T
 
 // What a converter was asked for, and so what it has to write for a piece of the archive that has
 // `index` readings before it.
-pub spec data Job { format: Format, encoding: Encoding, start: Int }
+pub spec data Job { format: Format, encoding: Encoding, gap: Gap, start: Int }
 
 pub spec fn Job.size(self) -> Int { @format.layout.size() }
 
 pub spec fn Job.values(self, input: [u8], index: Int) -> [u8] {
   opaque
 
-  values_of(@format, @encoding, readings_in(input, @size(), index))
+  values_of(@format, @encoding, @gap, readings_in(input, @size(), index))
 }
 
 pub spec fn Job.losses(self, input: [u8], index: Int) -> [u8] {
@@ -31,6 +32,7 @@ pub spec fn Job.losses(self, input: [u8], index: Int) -> [u8] {
 
 pub type Converter {
   pub readonly encoding: Encoding,
+  gap: Gap,
   block: Block,
   reporter: Reporter,
   texts: Texts = Texts(),
@@ -38,14 +40,19 @@ pub type Converter {
 }
 
 // `start` is the offset of the archive's first reading.
-pub fn Converter.new(format: Format, encoding: Encoding, start: Size) -> Converter {
-  claim identical(result.job(), Job { format, encoding, start })
+pub fn Converter.new(
+  format: Format,
+  encoding: Encoding,
+  start: Size,
+  gap: Gap = Gap(),
+) -> Converter {
+  claim identical(result.job(), Job { format, encoding, gap, start })
 
-  Converter { encoding, block: Block(format), reporter: Reporter(start) }
+  Converter { encoding, gap, block: Block(format), reporter: Reporter(start) }
 }
 
 pub spec fn Converter.job(self) -> Job {
-  Job { format: @block.format, encoding: @encoding, start: @reporter.start }
+  Job { format: @block.format, encoding: @encoding, gap: @gap, start: @reporter.start }
 }
 
 pub fn Converter.value_size(self) -> ValueSize {
@@ -98,14 +105,14 @@ fn Converter.add_block(edit self, index: Size, edit output: Output) {
   spec readings = (old @block).readings(index)
   claim identical(@job(), (old self).job())
   claim output.values.contents()
-    == (old output).values.contents() + values_of(@block.format, @encoding, readings)
+    == (old output).values.contents() + values_of(@block.format, @encoding, @gap, readings)
   claim output.losses.contents()
     == (old output).losses.contents() + losses_of(@block.format, @reporter.start, readings)
 
   values.write_texts(@encoding, @block, edit @texts)
   match @encoding {
-    :csv => values.add_rows(@block, @texts, index, edit @numbers, edit output.values)
-    :binary => values.add_doubles(@block, index, edit output.values)
+    :csv => values.add_rows(@block, @texts, @gap, index, edit @numbers, edit output.values)
+    :binary => values.add_doubles(@block, @gap, index, edit output.values)
   }
 
   @reporter.add(@block, @texts, index, edit output.losses, edit output.tally)

@@ -10,14 +10,16 @@ fn expect_plain_output(format: Format, pieces: [List<u8>]) {
   encoding = sim.one_of(Encoding.all)
   start = sim.one_of([0, 3, Sim.below(1 << 40)])
   var index: Size = sim.one_of([0, 990, 10.pow(Sim.below(16)), Sim.below(1 << 40)])
-  var converter = Converter(format, encoding, start), output = Output {}
+  filler = samples.any_gap()
+  var converter = Converter(format, encoding, start, gap.parse(filler) else Gap())
+  var output = Output {}
   for piece in pieces {
     converter.convert(piece, index, edit output)
     expect Written {
       values: output.values.contents(),
       losses: output.losses.contents().utf8_lossy(),
       summary: output.tally.summary(),
-    } == plain.write(format, encoding, start, index, piece)
+    } == plain.write(format, encoding, start, index, piece, filler)
 
     index += piece.size + Sim.below(2000)
   }
@@ -67,4 +69,15 @@ test "the longest rows fit" (_seed: u64) {
   }
 
   expect_plain_output(Format { name: "tiny", layout }, [List.filled(8 * block_size, u8(0xff))])
+}
+
+test "a block of nothing but the longest gap fits, and a reading that's cut off gets no row" {
+  format = Format { ..samples.classic_format("vax-f"), missing_words: [WordCode { bits: 0 }] }
+  (filler, index) = ("no-reading-available", 1 << 50)
+  input = List.filled(4 * block_size + 3, u8(0))
+  var converter = Converter(format, :csv, 0, gap.parse(filler) else panic("not a gap"))
+  var output = Output {}
+  converter.convert(input, index, edit output)
+  expect output.values.contents().utf8_lossy()
+    == List.filled_by(block_size, at => "{index + at + 1},{filler}\n").join("")
 }

@@ -10,7 +10,14 @@ import ./values { Encoding }
 pub data Written { values: List<u8>, losses: Text, summary: Text, damage: Text? = none }
 
 // `start` is the offset of the archive's first reading, and `index` readings come before `input`.
-pub fn write(format: Format, encoding: Encoding, start: Size, index: Size, input: [u8]) -> Written {
+pub fn write(
+  format: Format,
+  encoding: Encoding,
+  start: Size,
+  index: Size,
+  input: [u8],
+  gap: Str = "",
+) -> Written {
   size = format.layout.size()
   var values = List<u8>(), losses = "", outcomes = List<Outcome>()
   for bytes in input.chunks(size) {
@@ -24,7 +31,7 @@ pub fn write(format: Format, encoding: Encoding, start: Size, index: Size, input
     word = format.layout.word(bytes)
     converted = format.convert_word(word)
     outcomes.push(converted.outcome)
-    text = if converted.outcome is :missing { "" } else { double.text(converted.bits) }
+    text = if converted.outcome is :missing { gap } else { double.text(converted.bits) }
     match encoding {
       :csv => values.extend("{number},{text}\n")
       :binary => values.put_le64(converted.bits)

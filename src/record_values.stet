@@ -4,6 +4,7 @@ import ./buffer { Buffer }
 import ./counter { Counter }
 import ./digits
 import ./double
+import ./gap { Gap }
 import ./marks { Place }
 import ./record { Column, MarkerByte, Record }
 import ./shortest { Texts }
@@ -69,9 +70,9 @@ pub proof fn values_are_as_alone(record: Record, column: Column, format: Size, s
   require column.offset + column.size <= stored.size, not record.has_wrong_marker(stored)
 
   spec alone = Stored { index: 0, bytes: stored[column.offset..column.offset + column.size] }
-  claim values_of(record.formats[format], :binary, [alone])
+  claim values_of(record.formats[format], :binary, Gap(), [alone])
     == cell_of(record, :binary, column, stored)
-  claim values_of(record.formats[format], :csv, [alone])
+  claim values_of(record.formats[format], :csv, Gap(), [alone])
     == ['1'] + cell_of(record, :csv, column, stored) + ['\n']
 }
 

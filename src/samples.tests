@@ -100,6 +100,11 @@ pub fn any_records(record: Record, size: Size) -> List<u8> {
   input
 }
 
+// The text of a gap, of any size. It's often empty, as it is without `--gap`.
+pub fn any_gap() -> Text {
+  "no-reading-available".last_bytes(sim.one_of([0, 20, Sim.below(21)]))
+}
+
 // Runs of zeros and ones make ties, subnormals and unnormalized fractions likely.
 pub fn any_bytes(count: Size) -> List<u8> {
   List.filled_by(count, _ => u8(sim.one_of([0, 0, 0xff, 0x80, Sim.below(256), Sim.below(256)])))

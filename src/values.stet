@@ -4,6 +4,7 @@ import ./buffer { Buffer }
 import ./counter { Counter }
 import ./digits
 import ./format { Format }
+import ./gap { Gap }
 import ./losses
 import ./marks { Place }
 import ./shortest { Texts }
@@ -14,26 +15,28 @@ pub table Encoding | header: Str {
   binary           | ""
 }
 
-const row_room = counter.room + shortest.room + 1
+// The most bytes that `put_cell` touches.
+pub const cell_room = max(shortest.room, gap.room)
+const row_room = counter.room + cell_room + 1
 
 // What has to be written for these readings: the plain version's double for each whole one.
-pub spec fn values_of(format: Format, encoding: Encoding, readings: [Stored]) -> [u8] {
-  readings.flat_map(reading => value_of(format, encoding, reading))
+pub spec fn values_of(format: Format, encoding: Encoding, gap: Gap, readings: [Stored]) -> [u8] {
+  readings.flat_map(reading => value_of(format, encoding, gap, reading))
 }
 
-spec fn value_of(format: Format, encoding: Encoding, reading: Stored) -> [u8] {
+spec fn value_of(format: Format, encoding: Encoding, gap: Gap, reading: Stored) -> [u8] {
   opaque
 
   if not reading.is_whole(format) { return [] }
   bits = reading.converted(format).bits
   match encoding {
-    :csv => row_of(reading.index + 1, bits)
+    :csv => row_of(reading.index + 1, bits, gap)
     :binary => digits.eight_bytes(bits)
   }
 }
 
-spec fn row_of(number: Int, bits: u64) -> [u8] {
-  signed_decimal(number) + [','] + shortest.text_of(bits) + ['\n']
+spec fn row_of(number: Int, bits: u64, gap: Gap) -> [u8] {
+  signed_decimal(number) + [','] + gap.fill(shortest.text_of(bits)) + ['\n']
 }
 
 // The texts that the block's values need in this encoding, and those that its losses do.
@@ -51,20 +54,20 @@ pub inline fn write_texts(encoding: Encoding, block: Block, edit texts: Texts) {
   }
 }
 
-pub fn add_doubles(block: Block, _index: Size, edit out: Buffer) {
+pub fn add_doubles(block: Block, _gap: Gap, _index: Size, edit out: Buffer) {
   proved require block.is_plain()
   spec readings = block.readings(_index)
-  claim out.contents() == (old out).contents() + values_of(block.format, :binary, readings)
+  claim out.contents() == (old out).contents() + values_of(block.format, :binary, _gap, readings)
 
   prove every at in 0..block.count {
-    value_of(block.format, :binary, readings[at]) == digits.eight_bytes(block.bits[at])
+    value_of(block.format, :binary, _gap, readings[at]) == digits.eight_bytes(block.bits[at])
   } by {
     unfold block.is_plain_at(at)
   }
 
   proof flat_map_same(
     readings,
-    reading => value_of(block.format, :binary, reading),
+    reading => value_of(block.format, :binary, _gap, reading),
     block.bits[..block.count],
     bits => digits.eight_bytes(bits),
   )
@@ -85,38 +88,49 @@ simd fn put_doubles(doubles: [u64], edit out: [u8]) -> Size {
 }
 
 // Adds a CSV row for each reading. `index` is the number of readings before them in the archive.
-pub fn add_rows(block: Block, texts: Texts, index: Size, edit numbers: Counter, edit out: Buffer) {
+pub fn add_rows(
+  block: Block,
+  texts: Texts,
+  gap: Gap,
+  index: Size,
+  edit numbers: Counter,
+  edit out: Buffer,
+) {
   proved require block.is_plain() and every at in 0..block.count { texts.has(at, block.bits[at]) }
   claim out.contents()
-    == (old out).contents() + values_of(block.format, :csv, block.readings(index))
+    == (old out).contents() + values_of(block.format, :csv, gap, block.readings(index))
 
   out.add(
     block.count * row_room,
-    (edit bytes) => put_rows(block, texts, index, edit numbers, edit bytes),
+    (edit bytes) => put_rows(block, texts, gap, index, edit numbers, edit bytes),
   )
 }
 
 simd fn put_rows(
   block: Block,
   texts: Texts,
+  gap: Gap,
   index: Size,
   edit numbers: Counter,
   edit out: [u8],
 ) -> Size {
   proved require block.is_plain() and every at in 0..block.count { texts.has(at, block.bits[at]) }
-  claim result <= out.size and out[..result] == values_of(block.format, :csv, block.readings(index))
+  claim result <= out.size
+    and out[..result] == values_of(block.format, :csv, gap, block.readings(index))
 
   spec readings = block.readings(index)
   var end: Size = 0
   for at in 0..block.count {
-    invariant end <= out.size and out[..end] == values_of(block.format, :csv, readings[..at])
+    invariant end <= out.size and out[..end] == values_of(block.format, :csv, gap, readings[..at])
 
-    prove value_of(block.format, :csv, readings[at]) == row_of(index + at + 1, block.bits[at]) by {
+    prove value_of(block.format, :csv, gap, readings[at])
+        == row_of(index + at + 1, block.bits[at], gap) by {
       unfold block.is_plain_at(at)
     }
 
     end += put_row(
       texts,
+      gap,
       at,
       index + at + 1,
       block.bits[at],
@@ -130,6 +144,7 @@ simd fn put_rows(
 
 inline fn put_row(
   texts: Texts,
+  gap: Gap,
   at: Place,
   number: Int,
   bits: u64,
@@ -138,10 +153,28 @@ inline fn put_row(
 ) -> Size {
   require number >= 0, row.size == row_room
   proved require texts.has(at, bits)
-  claim result <= row_room and row[..result] == row_of(number, bits)
+  claim result <= row_room and row[..result] == row_of(number, bits, gap)
 
   value_start = numbers.put(number, edit row, 0)
-  value_end = value_start + texts.put(at, bits, edit row, value_start)
+  value_end = value_start + put_cell(texts, gap, at, bits, edit row, value_start)
   row[value_end] = '\n'
   value_end + 1
+}
+
+// Writes the double's text at `start`, or the gap if it has none, and returns the size.
+pub inline fn put_cell(
+  texts: Texts,
+  gap: Gap,
+  at: Place,
+  bits: u64,
+  edit out: [u8],
+  start: Int,
+) -> Size {
+  require 0 <= start, start + cell_room <= out.size
+  proved require texts.has(at, bits)
+  claim result <= cell_room
+    and out[..start + result] == (old out)[..start] + gap.fill(shortest.text_of(bits))
+
+  size = texts.put(at, bits, edit out, start)
+  if size == 0 { gap.put(edit out, start) } else { size }
 }
