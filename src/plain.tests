@@ -54,6 +54,7 @@ pub fn write_records(
   start: Size,
   index: Size,
   input: [u8],
+  gap: Str = "",
 ) -> Written {
   var values = List<u8>(), losses = "", outcomes = List<Outcome>(), damaged = List<Int>()
   var number = index
@@ -92,7 +93,7 @@ pub fn write_records(
     }
 
     match encoding {
-      :csv => values.extend("{number},{doubles.map(bits => cell(bits)).join(",")}\n")
+      :csv => values.extend("{number},{doubles.map(bits => cell(bits, gap)).join(",")}\n")
       :binary => for bits in doubles { values.put_le64(bits) }
     }
   }
@@ -107,8 +108,8 @@ fn summary(outcomes: [Outcome]) -> Text {
   "{outcomes.size} {noun}: {counts.join(", ")}"
 }
 
-fn cell(bits: u64) -> Text {
-  if bits == double.nan { "" } else { double.text(bits) }
+fn cell(bits: u64, gap: Str) -> Text {
+  if bits == double.nan { gap } else { double.text(bits) }
 }
 
 fn loss_cells(original: Exact, converted: Converted) -> Text {

@@ -2,6 +2,7 @@
 import ./archive { Stored, readings_in }
 import ./channel { Channel }
 import ./converter { Output }
+import ./gap { Gap }
 import ./losses { Tally }
 import ./record { Column, Record }
 import ./record_losses { PlaceWriter }
@@ -10,13 +11,13 @@ import ./values { Encoding }
 
 // What a converter was asked for, and so what it has to write for a piece of the archive that has
 // `index` records before it.
-pub spec data RecordJob { record: Record, encoding: Encoding, start: Int }
+pub spec data RecordJob { record: Record, encoding: Encoding, gap: Gap, start: Int }
 
 pub spec fn RecordJob.values(self, input: [u8], index: Int) -> [u8] {
   opaque
 
   readings_in(input, @record.size, index)
-    .flat_map(stored => record_values.row_of(@record, @encoding, stored))
+    .flat_map(stored => record_values.row_of(@record, @encoding, @gap, stored))
 }
 
 pub spec fn RecordJob.losses(self, input: [u8], index: Int) -> [u8] {
@@ -37,19 +38,24 @@ pub type RecordConverter {
     and every at, channel in @channels { channel.is_for(@record.formats[at], @rows.encoding) }
 
 // `start` is the offset of the archive's first record.
-pub fn RecordConverter.new(record: Record, encoding: Encoding, start: Size) -> RecordConverter {
-  claim identical(result.job(), RecordJob { record, encoding, start })
+pub fn RecordConverter.new(
+  record: Record,
+  encoding: Encoding,
+  start: Size,
+  gap: Gap = Gap(),
+) -> RecordConverter {
+  claim identical(result.job(), RecordJob { record, encoding, gap, start })
 
   RecordConverter {
     record,
     channels: List.filled_by(record.formats.size, format => Channel(record, format, encoding)),
     start,
-    rows: RowWriter(encoding),
+    rows: RowWriter(encoding, gap),
   }
 }
 
 pub spec fn RecordConverter.job(self) -> RecordJob {
-  RecordJob { record: @record, encoding: @rows.encoding, start: @start }
+  RecordJob { record: @record, encoding: @rows.encoding, gap: @rows.gap, start: @start }
 }
 
 // No channel holds anything from another input.
@@ -105,7 +111,8 @@ inline fn RecordConverter.add_record(
   for at in 0..@record.columns.size {
     invariant identical(@job(), job) and @is_on(input)
     invariant output.values.contents()
-      == begun + record_values.cells_of(job.record, job.encoding, job.record.columns[..at], bytes)
+      == begun
+        + record_values.cells_of(job.record, job.encoding, job.gap, job.record.columns[..at], bytes)
     invariant output.losses.contents()
       == (old output).losses.contents()
         + record_losses.rows_of(job.record, job.start, job.record.columns[..at], Stored {
@@ -137,7 +144,7 @@ inline fn RecordConverter.add_column(
   claim identical(@job(), job) and @is_on(input)
   claim output.values.contents()
     == (old output).values.contents()
-      + record_values.cell_of(job.record, job.encoding, described, held.bytes)
+      + record_values.cell_of(job.record, job.encoding, job.gap, described, held.bytes)
   claim output.losses.contents()
     == (old output).losses.contents() + record_losses.row_of(job.record, job.start, described, held)
 
@@ -173,7 +180,7 @@ proof fn is_one_record(job: RecordJob, bytes: [u8], index: Int) {
   require 0 < bytes.size <= job.record.size
 
   spec stored = Stored { index, bytes }
-  claim job.values(bytes, index) == record_values.row_of(job.record, job.encoding, stored)
+  claim job.values(bytes, index) == record_values.row_of(job.record, job.encoding, job.gap, stored)
   claim job.losses(bytes, index)
     == record_losses.rows_of(job.record, job.start, job.record.columns, stored)
 

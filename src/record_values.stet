@@ -18,34 +18,46 @@ pub fn header(record: Record, encoding: Encoding) -> Text {
 }
 
 // What has to be written for one record, which may be cut short.
-pub spec fn row_of(record: Record, encoding: Encoding, stored: Stored) -> [u8] {
-  cells = cells_of(record, encoding, record.columns, stored.bytes)
+pub spec fn row_of(record: Record, encoding: Encoding, gap: Gap, stored: Stored) -> [u8] {
+  cells = cells_of(record, encoding, gap, record.columns, stored.bytes)
   match encoding {
     :csv => signed_decimal(stored.index + 1) + cells + ['\n']
     :binary => cells
   }
 }
 
-pub spec fn cells_of(record: Record, encoding: Encoding, columns: [Column], stored: [u8]) -> [u8] {
-  columns.flat_map(column => cell_of(record, encoding, column, stored))
+pub spec fn cells_of(
+  record: Record,
+  encoding: Encoding,
+  gap: Gap,
+  columns: [Column],
+  stored: [u8],
+) -> [u8] {
+  columns.flat_map(column => cell_of(record, encoding, gap, column, stored))
 }
 
 // In CSV, a cell includes the comma in front of it.
-pub spec fn cell_of(record: Record, encoding: Encoding, column: Column, stored: [u8]) -> [u8] {
+pub spec fn cell_of(
+  record: Record,
+  encoding: Encoding,
+  gap: Gap,
+  column: Column,
+  stored: [u8],
+) -> [u8] {
   opaque
 
-  if not record.has_value(column, stored) { return blank_cell(encoding) }
+  if not record.has_value(column, stored) { return blank_cell(encoding, gap) }
   bytes = column.part_of(stored)
   match column.content {
     :whole(whole) => whole_cell(encoding, whole.read(bytes))
     :reading(format) =>
-      double_cell(encoding, Stored { index: 0, bytes }.converted(record.formats[format]).bits)
+      double_cell(encoding, gap, Stored { index: 0, bytes }.converted(record.formats[format]).bits)
   }
 }
 
-pub spec fn blank_cell(encoding: Encoding) -> [u8] {
+pub spec fn blank_cell(encoding: Encoding, gap: Gap) -> [u8] {
   match encoding {
-    :csv => [',']
+    :csv => [','] + gap.text()
     :binary => digits.eight_bytes(double.nan)
   }
 }
@@ -57,45 +69,52 @@ pub spec fn whole_cell(encoding: Encoding, number: Int) -> [u8] {
   }
 }
 
-pub spec fn double_cell(encoding: Encoding, bits: u64) -> [u8] {
+pub spec fn double_cell(encoding: Encoding, gap: Gap, bits: u64) -> [u8] {
   match encoding {
-    :csv => [','] + shortest.text_of(bits)
+    :csv => [','] + gap.fill(shortest.text_of(bits))
     :binary => digits.eight_bytes(bits)
   }
 }
 
 // A whole reading in an undamaged record gets the value that it would get alone.
-pub proof fn values_are_as_alone(record: Record, column: Column, format: Size, stored: [u8]) {
+pub proof fn values_are_as_alone(
+  record: Record,
+  gap: Gap,
+  column: Column,
+  format: Size,
+  stored: [u8],
+) {
   require record.columns.has(column), column.content == :reading(format)
   require column.offset + column.size <= stored.size, not record.has_wrong_marker(stored)
 
   spec alone = Stored { index: 0, bytes: stored[column.offset..column.offset + column.size] }
-  claim values_of(record.formats[format], :binary, Gap(), [alone])
-    == cell_of(record, :binary, column, stored)
-  claim values_of(record.formats[format], :csv, Gap(), [alone])
-    == ['1'] + cell_of(record, :csv, column, stored) + ['\n']
+  claim values_of(record.formats[format], :binary, gap, [alone])
+    == cell_of(record, :binary, gap, column, stored)
+  claim values_of(record.formats[format], :csv, gap, [alone])
+    == ['1'] + cell_of(record, :csv, gap, column, stored) + ['\n']
 }
 
-// If any marker byte is wrong, a record's row has its number and nothing else, or only NaNs.
-pub proof fn damage_gives_no_value(record: Record, stored: Stored, marker: MarkerByte) {
+// If any marker byte is wrong, a record's row has its number and only gaps, or only NaNs.
+pub proof fn damage_gives_no_value(record: Record, gap: Gap, stored: Stored, marker: MarkerByte) {
   require record.marker_bytes.has(marker), marker.offset < stored.bytes.size
   require stored.bytes[marker.offset] != marker.value
-  claim row_of(record, :csv, stored)
-    == signed_decimal(stored.index + 1) + record.columns.flat_map(_ => [',']) + ['\n']
-  claim row_of(record, :binary, stored)
+  claim row_of(record, :csv, gap, stored)
+    == signed_decimal(stored.index + 1) + record.columns.flat_map(_ => [','] + gap.text()) + ['\n']
+  claim row_of(record, :binary, gap, stored)
     == record.columns.flat_map(_ => digits.eight_bytes(double.nan))
 }
 
 pub type RowWriter {
   pub readonly encoding: Encoding,
+  pub readonly gap: Gap,
   numbers: Counter = Counter(),
   wholes: Counter = Counter(),
 }
 
-pub fn RowWriter.new(encoding: Encoding) -> RowWriter { RowWriter { encoding } }
+pub fn RowWriter.new(encoding: Encoding, gap: Gap) -> RowWriter { RowWriter { encoding, gap } }
 
 pub inline fn RowWriter.begin_row(edit self, number: Size, edit out: Buffer) {
-  claim @encoding == old @encoding
+  claim @encoding == old @encoding and @gap == old @gap
   claim out.contents()
     == (old out).contents() + if @encoding is :csv { signed_decimal(number) } else { [] }
 
@@ -111,16 +130,16 @@ pub inline fn RowWriter.end_row(self, edit out: Buffer) {
 }
 
 pub inline fn RowWriter.add_blank(self, edit out: Buffer) {
-  claim out.contents() == (old out).contents() + blank_cell(@encoding)
+  claim out.contents() == (old out).contents() + blank_cell(@encoding, @gap)
 
   match @encoding {
-    :csv => add_byte(',', edit out)
+    :csv => out.add(1 + gap.room, (edit bytes) => put_blank(@gap, edit bytes))
     :binary => add_bits(double.nan, edit out)
   }
 }
 
 pub inline fn RowWriter.add_whole(edit self, number: Int, edit out: Buffer) {
-  claim @encoding == old @encoding
+  claim @encoding == old @encoding and @gap == old @gap
   claim out.contents() == (old out).contents() + whole_cell(@encoding, number)
 
   match @encoding {
@@ -131,12 +150,20 @@ pub inline fn RowWriter.add_whole(edit self, number: Int, edit out: Buffer) {
 
 pub inline fn RowWriter.add_double(self, bits: u64, texts: Texts, at: Place, edit out: Buffer) {
   proved require @encoding is :binary or texts.has(at, bits)
-  claim out.contents() == (old out).contents() + double_cell(@encoding, bits)
+  claim out.contents() == (old out).contents() + double_cell(@encoding, @gap, bits)
 
   match @encoding {
-    :csv => out.add(1 + shortest.room, (edit bytes) => put_double(bits, texts, at, edit bytes))
+    :csv =>
+      out.add(1 + values.cell_room, (edit bytes) => put_double(bits, texts, @gap, at, edit bytes))
     :binary => add_bits(bits, edit out)
   }
+}
+
+inline fn put_blank(gap: Gap, edit out: [u8]) -> Size {
+  claim result <= out.size and out[..result] == blank_cell(:csv, gap)
+
+  out[0] = ','
+  1 + gap.put(edit out, 1)
 }
 
 inline fn put_whole(number: Int, edit wholes: Counter, edit out: [u8]) -> Size {
@@ -148,12 +175,12 @@ inline fn put_whole(number: Int, edit wholes: Counter, edit out: [u8]) -> Size {
   start + wholes.put(number.abs(), edit out, start) - 1
 }
 
-inline fn put_double(bits: u64, texts: Texts, at: Place, edit out: [u8]) -> Size {
+inline fn put_double(bits: u64, texts: Texts, gap: Gap, at: Place, edit out: [u8]) -> Size {
   proved require texts.has(at, bits)
-  claim result <= out.size and out[..result] == double_cell(:csv, bits)
+  claim result <= out.size and out[..result] == double_cell(:csv, gap, bits)
 
   out[0] = ','
-  1 + texts.put(at, bits, edit out, 1)
+  1 + values.put_cell(texts, gap, at, bits, edit out, 1)
 }
 
 inline fn add_byte(byte: u8, edit out: Buffer) {
