@@ -8,7 +8,9 @@ import ./any_converter { AnyConverter }
 import ./catalog
 import ./converter { Converter }
 import ./format { Format }
+import ./gap { Gap }
 import ./lines { Mistake }
+import ./lookalike
 import ./losses { Tally }
 import ./paper { Known }
 import ./pipeline { Pipeline }
@@ -30,6 +32,7 @@ data Convert {
   encoding: Encoding = :csv,  // text, or little-endian doubles
   skip: Size = 0,             // the size of the archive's header
   record: cli.File?,          // the fields of each record, if the archive has records
+  gap: cli.AnyText?,          // what to write in each cell of the values that would be empty
 }
 
 data Rank {
@@ -46,7 +49,8 @@ Convert is cli.Cli {
   out as "-o --out",
   encoding as "--as",
   skip as "--skip BYTES",
-  record as "--record FILE"
+  record as "--record FILE",
+  gap as "--gap TEXT"
 }
 
 // The ways that a run can fail. Each one holds the message for the user.
@@ -110,14 +114,39 @@ fn convert(formats: cli.File, archive: cli.FileOrDash, options: Convert) -> u8 {
 }
 
 fn converter_for(formats: [Format], options: Convert) -> AnyConverter {
-  file = options.record else return :readings(
-    Box.of(Converter(choose(formats, options.format), options.encoding, options.skip))
-  )
+  (filler, text) = (gap_for(options), options.gap?.text() else "")
+  file = options.record else {
+    chosen = choose(formats, options.format)
+    if lookalike.disguises_codes(text, chosen) { fail disguise(text, "a reading in {chosen.name}") }
+    return :readings(Box.of(Converter(chosen, options.encoding, options.skip, filler)))
+  }
 
   fields = read_fields(file, formats)
   has_choice = options.format is not none or record.needs_chosen_format(fields)
   chosen: Text? = if has_choice { choose(formats, options.format).name } else { none }
-  :records(RecordConverter(record.lay_out(fields, formats, chosen), options.encoding, options.skip))
+  described = record.lay_out(fields, formats, chosen)
+  if lookalike.disguised_column(text, described) is some(column) {
+    fail disguise(text, "a value of {column.name}")
+  }
+
+  :records(RecordConverter(described, options.encoding, options.skip, filler))
+}
+
+fn gap_for(options: Convert) -> Gap {
+  given = options.gap else return Gap()
+  if options.encoding is :binary {
+    fail Failure.bad_input("--gap can't be used with --as binary")
+  }
+
+  gap.parse(given.text()) else fail Failure.bad_input(
+    "--gap has to be 1 to 20 printable ASCII characters, with no space, comma or double quote"
+  )
+}
+
+fn disguise(gap_text: Str, value: Str) -> Failure {
+  :bad_input(
+    "--gap {gap_text} could be taken for {value}, so give a word, or a number that it can't be"
+  )
 }
 
 fn stream(

@@ -575,3 +575,117 @@ test "a paper that gives a whole number, or a reading twice, is refused" with sc
     expect run_command(rank_site) == refusal("site.paper:2: {message}")
   })
 }
+
+const convert_readings = "convert site.formats site.dat --report losses"
+
+// Returns the values that are printed with this gap. All else has to be as it is without one.
+fn values_with_gap(command: Str, text: Str, exit_code: Int, message: Str) -> Text {
+  without = run_command(command)
+  report = read_file("losses")
+  write_file("losses", "")
+  filled = run_command("{command} --gap '{text}'")
+  expect (filled.exit_code, filled.stderr) == (without.exit_code, without.stderr)
+  expect read_file("losses") == report
+  expect filled.exit_code == exit_code and filled.stderr.contains(message)
+  filled.stdout
+}
+
+test "a gap is written just as given for each missing reading, even if it has a dash"
+    with scenarios {
+  text = each("NA", "-", "--", "-NA", "--help", "9999", "-999.9")
+  summary = "4 readings: 2 exact, 0 rounded, 0 underflow, 0 overflow, 2 missing"
+  with_tool(() => {
+    write_site(ibm_single, "", "41340000 44270f00 00000000 44270f00")
+    expect values_with_gap(convert_readings, text, 0, summary)
+      == "reading,value\n1,3.25\n2,{text}\n3,0\n4,{text}\n"
+  })
+}
+
+test "a gap can be the number of another code" with scenarios {
+  summary = "3 readings: 2 exact, 0 rounded, 0 underflow, 0 overflow, 1 missing"
+  with_tool(() => {
+    write_site("{ibm_single}missing value = -999.9\n", "", "44270f00 41480000 41340000")
+    expect values_with_gap(convert_readings, "-999.9", 0, summary)
+      == "reading,value\n1,-999.9\n2,4.5\n3,3.25\n"
+  })
+}
+
+test "an overflow and an underflow are no gaps, and a cut-off reading has no row" with scenarios {
+  summary = "3 readings: 0 exact, 0 rounded, 1 underflow, 1 overflow, 1 missing"
+  with_tool(() => {
+    write_site(
+      "{cray}\nmissing bytes = 7f 7f 7f 7f 7f 7f 7f 7f\n",
+      "",
+      "5050505050505050 7f7f7f7f7f7f7f7f 0101505050505050 505050",
+    )
+    expect values_with_gap(convert_readings, `\N`, 1, summary)
+      == "reading,value\n1,Infinity\n2,\\N\n3,0\n"
+  })
+}
+
+test "each column of a damaged record gets the gap" with scenarios {
+  with_tool(() => {
+    write_site(
+      ibm_single,
+      "marker 05\nday = unsigned 1 big\nlevel = reading\nflow = reading\n",
+      "05 01 41340000 44270f00  06 02 41480000 41200000  05 03 00000000 41480000",
+    )
+    expect values_with_gap(convert_site, "NULL", 1, "damaged records: 1, first at record 2")
+      == "record,day,level,flow\n1,1,3.25,NULL\n2,NULL,NULL,NULL\n3,3,0,4.5\n"
+  })
+}
+
+test "incomplete columns get the longest gap, whole numbers too" with scenarios {
+  text = "no-reading-available"
+  summary = "3 readings: 1 exact, 0 rounded, 0 underflow, 0 overflow, 2 missing"
+  with_tool(() => {
+    fields = "level = 2 readings\nflag = unsigned 1 big\n"
+    write_site(ibm_single, fields, "44270f00 44270f00 07  41200000 4148")
+    expect values_with_gap(convert_site, text, 1, summary)
+      == "record,level.1,level.2,flag\n1,{text},{text},7\n2,2,{text},{text}\n"
+  })
+}
+
+fn expect_nothing_written(command: Str, message: Str) {
+  expect run_command("{command}{each("", " -o out")}") == refusal(message)
+  expect read_file("losses") is none and read_file("out") is none
+}
+
+test "a gap that isn't allowed is refused" with scenarios {
+  text = each("N,A", "no-readings-available", "", "N A", `"NA"`, "é")
+  with_tool(() => {
+    write_site(ibm_single, marked, "41340000 44270f00")
+    expect_nothing_written(
+      "{each(convert_readings, convert_site)} --gap '{text}'",
+      "--gap has to be 1 to 20 printable ASCII characters, with no space, comma or double quote",
+    )
+  })
+}
+
+test "binary values have no gap, and nor does ranking" with scenarios {
+  with_tool(() => {
+    write_site(ibm_single, marked, "41340000 44270f00")
+    command = "{each(convert_readings, convert_site)} --as binary --gap NA"
+    expect_nothing_written(command, "--gap can't be used with --as binary")
+
+    write_file("site.paper", "1 level 3.25\n")
+    ranked = run_command("{rank_site} --gap NA")
+    expect ranked.exit_code == 2 and ranked.stdout == "" and ranked.stderr.contains("--gap")
+  })
+}
+
+test "no gap turns a code into a water level, or damage into a value" with scenarios {
+  (command, text, value) = each(
+    (convert_readings, "0", "a reading in ibm-single"),
+    (convert_readings, "3.31", "a reading in ibm-single"),
+    (convert_site, "3.25", "a value of level"),
+    (convert_site, "9999", "a value of day"),
+  )
+  with_tool(() => {
+    write_site(ibm_single, "marker 05\nday = unsigned 2 big\nlevel = reading", "44270f00")
+    expect_nothing_written(
+      "{command} --gap {text}",
+      "--gap {text} could be taken for {value}, so give a word, or a number that it can't be",
+    )
+  })
+}
