@@ -23,7 +23,9 @@ const round_input = 1 << 20
 // An empty round would end the archive.
 type RoundSize = Size where it > 0
 
-type Worker { converter: AnyConverter, output: Output }
+// The padding keeps neighbors out of each other's cache lines. Without it, the speed on several
+// cores turns on the size of a converter, by as much as a quarter.
+type Worker { converter: AnyConverter, output: Output, _padding: [u64; 16] = [0; 16] }
 
 pub type Pipeline {
   workers: List<Worker>,

@@ -16,7 +16,7 @@ pub table Encoding | header: Str {
 }
 
 // The most bytes that `put_cell` touches.
-pub const cell_room = max(shortest.room, gap.room)
+pub const cell_room = shortest.room + gap.room
 const row_room = counter.room + cell_room + 1
 
 // What has to be written for these readings: the plain version's double for each whole one.
@@ -176,5 +176,9 @@ pub inline fn put_cell(
     and out[..start + result] == (old out)[..start] + gap.fill(shortest.text_of(bits))
 
   size = texts.put(at, bits, edit out, start)
-  if size == 0 { gap.put(edit out, start) } else { size }
+  if gap.text().is_empty() { return size }
+
+  // Missing readings can't be predicted, so it's faster to write the gap after every text, and to
+  // keep it only after an empty one.
+  size + Int(size == 0) * gap.put(edit out, start + size)
 }
