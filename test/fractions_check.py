@@ -18,6 +18,7 @@ from fractions import Fraction
 CODINGS = ["", "ones-complement", "twos-complement"]
 OUTCOMES = ["exact", "rounded", "underflow", "overflow", "missing"]
 ZERO_CODES = {"0": ["0", "-0"], "-0": ["-0"]}
+GAPS = ["NA", "\\N", "-", "NULL", "no-reading-available"]
 rng = random.Random(1)
 
 
@@ -160,9 +161,23 @@ def parse_exact(text):
     return int(significand) * Fraction(2) ** int(scale)
 
 
-def convert(encoding):
-    arguments = ["convert", "formats", "archive", "--report", "losses", "--as", encoding]
+def convert(encoding, *options):
+    arguments = ["convert", "formats", "archive", "--report", "losses", "--as", encoding, *options]
     return subprocess.run([os.environ["PROGRAM"], *arguments], capture_output=True, check=True)
+
+
+def check_gap(without, run_with):
+    """Takes the run that has just ended. A gap fills its empty cells, and changes nothing else."""
+    gap = GAPS[len(without.stdout) % len(GAPS)]
+    with open("losses", "rb") as report:
+        losses = report.read()
+    os.remove("losses")
+    run = run_with("--gap", gap)
+    rows = [[cell or gap for cell in line.split(",")] for line in without.stdout.decode().splitlines()]
+    assert run.stdout.decode() == "".join(",".join(row) + "\n" for row in rows), gap
+    assert (run.returncode, run.stderr) == (without.returncode, without.stderr)
+    with open("losses", "rb") as report:
+        assert report.read() == losses
 
 
 def check(described, readings):
@@ -193,6 +208,7 @@ def check(described, readings):
     counts = Counter(outcome for _, outcome, _ in expected)
     summary = ", ".join(f"{counts[outcome]} {outcome}" for outcome in OUTCOMES)
     assert run.stderr.decode() == f"{len(readings)} readings: {summary}\n"
+    check_gap(run, lambda *options: convert("csv", *options))
     return counts
 
 
@@ -424,6 +440,8 @@ def check_records(site, archive):
         with open("losses") as report:
             written = list(csv.reader(report))[1:]
         assert [[*row[:5], parse_exact(row[5]), row[6], parse_exact(row[7])] for row in written] == rows
+        if encoding == "csv":
+            check_gap(run, lambda *options: site.run(archive, "convert", "-f", "f0", "-r", "losses", *options))
     return Counter(row[4] for row in rows)
 
 

@@ -29,3 +29,15 @@ printf 'level = 10000 readings\nskip 1000000\n' > record
 last=$(tr '\0' A < /dev/zero | head -c $((1040000 * 200)) | convert | tail -n 1)
 [ "$(echo "$last" | cut -d, -f1,10001-)" = 200,4.078431129455566 ]
 all_exact 2000000
+
+# Then a century of missing readings, and the largest record when it's damaged, with the longest gap.
+gap=no-reading-available
+with_gap() { "$PROGRAM" convert formats - -f ibm-single -r /dev/null --gap $gap "$@" 2> summary; }
+awk '1; $1 == "[ibm-single]" { print "missing bytes = 41 41 41 41" }' "$formats" > formats
+[ "$(tr '\0' A < /dev/zero | head -c $((4 * count)) | with_gap | grep -c ",$gap\$")" -eq $count ]
+echo "$count readings: 0 exact, 0 rounded, 0 underflow, 0 overflow, $count missing" | diff - summary
+
+echo 'marker 00' >> record
+tr '\0' A < /dev/zero | head -c $((1040001 * 200)) | with_gap --record record > values.csv || [ $? -eq 1 ]
+[ "$(tr , '\n' < values.csv | grep -cx $gap)" -eq 2000000 ]
+grep -qx 'damaged records: 200, first at record 1' summary
