@@ -1,6 +1,7 @@
 // A converter for either kind of archive. An archive's *items* are its records, or its readings if
 // it has nothing else.
 import ./converter { Converter, Job, Output }
+import ./gap { Gap }
 import ./losses
 import ./record_converter { RecordConverter, RecordJob }
 import ./record_losses
@@ -80,6 +81,14 @@ pub fn AnyConverter.convert(edit self, input: [u8], index: Size, edit output: Ou
   match edit self {
     :readings(converter) => converter.convert(input, index, edit output)
     :records(converter) => converter.convert(input, index, edit output)
+  }
+}
+
+// The report is the same with any other gap.
+pub proof fn report_ignores_gap(job: AnyJob, gap: Gap, input: [u8], index: Int) {
+  claim job.losses(input, index) == match job {
+    :readings(inner) => Job { ..inner, gap }.losses(input, index)
+    :records(inner) => RecordJob { ..inner, gap }.losses(input, index)
   }
 }
 

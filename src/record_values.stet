@@ -104,6 +104,13 @@ pub proof fn damage_gives_no_value(record: Record, gap: Gap, stored: Stored, mar
     == record.columns.flat_map(_ => digits.eight_bytes(double.nan))
 }
 
+// A gap goes in each cell that would have been empty, and changes no other.
+pub proof fn gap_fills_only_empty_cells(record: Record, gap: Gap, column: Column, stored: [u8]) {
+  spec without = cell_of(record, :csv, Gap(), column, stored)
+  claim cell_of(record, :csv, gap, column, stored)
+    == if without == [','] { [','] + gap.text() } else { without }
+}
+
 pub type RowWriter {
   pub readonly encoding: Encoding,
   pub readonly gap: Gap,

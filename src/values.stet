@@ -39,6 +39,18 @@ spec fn row_of(number: Int, bits: u64, gap: Gap) -> [u8] {
   signed_decimal(number) + [','] + gap.fill(shortest.text_of(bits)) + ['\n']
 }
 
+// A gap goes in a row that would have had an empty cell, as a missing reading's has, and changes
+// nothing else.
+pub proof fn gap_fills_only_empty_cells(format: Format, gap: Gap, reading: Stored) {
+  spec number = signed_decimal(reading.index + 1)
+  spec without = values_of(format, :csv, Gap(), [reading])
+  claim values_of(format, :csv, gap, [reading])
+    == if without == number + [',', '\n'] { number + [','] + gap.text() + ['\n'] } else { without }
+  claim if reading.is_whole(format) and reading.converted(format).outcome is :missing {
+    without == number + [',', '\n']
+  }
+}
+
 // The texts that the block's values need in this encoding, and those that its losses do.
 pub spec fn has_texts(encoding: Encoding, block: Block, texts: Texts) -> Bool {
   losses.has_texts(block, texts)
