@@ -127,6 +127,33 @@ takes about 1 second in ibm-single and 2 in vax-d. Memory doesn't grow with the 
 15 MB for those, about 30 MB for the largest record, and 120 KB more for each format that a record
 uses.
 
+## Filling the gaps
+
+For a program that won't load an empty cell, give `convert` the option `--gap TEXT`. It writes TEXT in
+each cell of the values that would be empty: a missing reading, or a record's damaged or incomplete
+column. The report, the summary and the exit code stay the same, and it takes about as long.
+
+    $ tmp/rescue convert examples/gauge.formats examples/weir.dat --format vax-d \
+        --report tmp/losses.csv --gap NA
+    reading,value
+    1,3.25
+    2,3.31
+    3,NA
+    4,4.5
+    4 readings: 2 exact, 1 rounded, 0 underflow, 0 overflow, 1 missing
+
+TEXT is 1 to 20 printable ASCII characters, with no space, comma or double quote. Write `'\N'` in
+quotes, or the shell drops its backslash. `--gap` can't be used with `--as binary`.
+
+**A number that could be taken for a value is refused,** since `--gap 0` would make a missing reading
+look like a dry stream. That's checked for each format that has a code, and for every column of a
+record that has a marker.
+- A reading could be any number in its format's range that no `missing value` covers. So to use
+  `--gap -9999`, add `missing value = -9999` to the format.
+- The river model's `-999.9` needs that line only in a format whose readings can come out as exactly
+  -999.9, as vax-d's can and ibm-single's can't.
+- A whole number could be any that its column can hold.
+
 ## Describing a format
 
 examples/classic.formats has eleven to copy from. A description begins with `[name]`, each setting
@@ -179,7 +206,7 @@ These hold for every layout and every input, in the functions that the command r
 - **The vector code** gives the plain version's bits and outcome for each reading of a block,
   whichever lane it takes, and never panics (`Block.convert`).
 - **Missing codes.** A word that matches a code, or rounds to a double that a `missing value` covers,
-  becomes a NaN or an empty cell, and no other does. Once a `missing value` that isn't zero is
+  becomes a NaN or a gap, and no other does. Once a `missing value` that isn't zero is
   accepted, it covers the finite doubles of a range (`value_code`), which has that number however it's
   normalized. If the number falls between two normalized values above the lowest exponent, the range
   runs exactly from the one's double to the other's (`Figure.stored_span`).
@@ -196,8 +223,11 @@ These hold for every layout and every input, in the functions that the command r
 - **Records.** Given where each column and marker is, each record gets one row, in order, with its
   number and its columns. A whole reading in an undamaged record gets the value and the report row
   that it would get alone, under its own record and column. If any marker byte that a record has is
-  wrong, its row has only empty cells or NaNs. Each damaged or incomplete column has its row in the
+  wrong, its row has only gaps or NaNs. Each damaged or incomplete column has its row in the
   report, and there are no other rows (`RecordConverter.convert`).
+- **Gaps.** A gap is an empty cell, or else the text that was given, which is 1 to 20 of the allowed
+  characters (`gap.parse`). It goes in each cell that would have been empty, and no other cell changes
+  (`gap_fills_only_empty_cells`). The report is the same with any gap (`report_ignores_gap`).
 - **Rounds and cores.** However an archive, with or without records, is cut into rounds and shares,
   their outputs add up to what converting it in one piece gives (`Pipeline.run_round`).
 - **Ranks.** A format has one miss for each of the paper's readings that's past the archive's end, is
@@ -225,6 +255,9 @@ and would stop it.
 - Reading a record's file, where that puts each column and marker, which format a column gets, the
   value of a whole number, and the count of damaged records. The Python script works out the values,
   the report and the ranks for some 90 random kinds of record.
+- Which numbers are refused as gaps, and that a gap leaves the summary and the exit code alone. On
+  random formats, whatever a reading is written as has to count as a number that could be taken for
+  one. The Python script runs each of its CSV conversions again with a gap.
 - That a decimal is the *shortest* that reads back, and the counts in the summary. All the text is
   compared with a plain version's (src/plain.tests) and with Python's.
 - The way from the archive to the rounds, and from their outputs to the files, with the headers, the
