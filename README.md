@@ -196,8 +196,10 @@ A `missing value` is refused in these cases, and you have to give its word or it
 
 ## What's proved
 
-These hold for every layout and every input, in the functions that the command really calls. The
-*plain version* reads one word at a time (`Layout.decode` and `Format.convert_word`).
+These hold for every format and every archive, in the functions that the command really calls. They
+start from what the program made of your files, and from the number that the *plain version* takes
+from a word. That's the simple code that converts one word at a time (`Layout.decode` and
+`Format.convert_word`). Whether those match what you wrote is [only tested](#whats-only-tested).
 
 - **Rounding.** A number that a double can hold becomes that double. Any other becomes the nearest
   one, with its sign, and a tie goes to the even one. Overflow begins halfway from the largest double
@@ -206,10 +208,9 @@ These hold for every layout and every input, in the functions that the command r
 - **The vector code** gives the plain version's bits and outcome for each reading of a block,
   whichever lane it takes, and never panics (`Block.convert`).
 - **Missing codes.** A word that matches a code, or rounds to a double that a `missing value` covers,
-  becomes a NaN or a gap, and no other does. Once a `missing value` that isn't zero is
-  accepted, it covers the finite doubles of a range (`value_code`), which has that number however it's
-  normalized. If the number falls between two normalized values above the lowest exponent, the range
-  runs exactly from the one's double to the other's (`Figure.stored_span`).
+  becomes a gap or a NaN, and no other does. A `missing value` that's accepted and isn't zero covers
+  its own number, normalized or not. If that falls between two normalized values above the lowest
+  exponent, it covers both, and no double beyond theirs (`value_code` and `Figure.stored_span`).
 - **Zeros and overflows.** A `missing value` of -0 covers the double -0 alone, and one of 0 covers
   just the two zeros. No other `missing value` blanks a reading that would be written as a zero, and
   none blanks an overflow (`value_code` and `Format.convert_word`).
@@ -223,18 +224,20 @@ These hold for every layout and every input, in the functions that the command r
 - **Records.** Given where each column and marker is, each record gets one row, in order, with its
   number and its columns. A whole reading in an undamaged record gets the value and the report row
   that it would get alone, under its own record and column. If any marker byte that a record has is
-  wrong, its row has only gaps or NaNs. Each damaged or incomplete column has its row in the
-  report, and there are no other rows (`RecordConverter.convert`).
-- **Gaps.** A gap is an empty cell, or else the text that was given, which is 1 to 20 of the allowed
-  characters (`gap.parse`). It goes in each cell that would have been empty, and no other cell changes
-  (`gap_fills_only_empty_cells`). The report is the same with any gap (`report_ignores_gap`).
+  wrong, its row has only gaps or NaNs. The report has those readings' rows, one for each damaged or
+  incomplete column, and no others (`RecordConverter.convert`).
+- **Gaps.** The text of `--gap` is 1 to 20 of the allowed characters (`gap.parse`). It goes in each
+  cell of the values that would have been empty, and no other cell changes
+  (`gap_fills_only_empty_cells`). The report is the same with any gap (`report_ignores_gap`). Refusing
+  a gap that could be taken for a water level is only tested.
 - **Rounds and cores.** However an archive, with or without records, is cut into rounds and shares,
   their outputs add up to what converting it in one piece gives (`Pipeline.run_round`).
-- **Ranks.** A format has one miss for each of the paper's readings that's past the archive's end, is
-  in a damaged record or doesn't agree. A missing reading agrees only with `missing`, and an overflow
-  with nothing. The printed list has each format once. Two formats share a rank and name each other
-  after `tied with` exactly when they miss as many, and fewer misses rank ahead. The order of the
-  formats makes no difference to it (`standings`).
+- **Fits.** A missing reading fits `missing` on paper, and nothing else. An overflow fits nothing, and
+  nor does a reading that's damaged or past the archive's end (`Known.agrees_with` and
+  `ranking.miss`). Whether any other reading fits a figure is only tested.
+- **Ranks.** Given how many readings each format fits, the list has each format once, and a better fit
+  ranks ahead. Two formats share a rank and name each other after `tied with` exactly when they fit
+  as many. The order of the formats makes no difference (`standings`).
 
 Apart from the plain version and the vector code above, these say what a call gives if it returns.
 Bounds and overflows that aren't proved, such as the room for a row, are checked as the program runs,
@@ -244,14 +247,15 @@ and would stop it.
 
 - That a description means what this page says: reading its text, and the number that the plain
   version takes from a word. That's checked on known values from each classic format, and against
-  Python's exact fractions on some 280 random formats, through the built program.
-- Reading a decimal figure, which `missing value`s are accepted, and that a range is no wider than it
-  should be in the other cases. They're compared with a search of all the values of one-byte formats,
-  in the middle of a double's range and at both ends, and the Python script tries the readings around
-  a code in wider ones.
-- Reading the paper, fetching a reading's bytes, whether it's near enough to the paper's figure, and
-  what the line for a miss says. Nearness is compared with a search of one-byte formats, and the
-  Python script works out whole rankings by itself.
+  Python's exact fractions on some 280 random formats, by a script that runs the built program
+  (test/fractions_check.py).
+- Reading a decimal figure, which `missing value`s are accepted, and that one covers no more than it
+  should if the format holds it exactly, or at the ends of the format's range. They're compared with a
+  search of all the values of one-byte formats, in the middle of a double's range and at both ends,
+  and the Python script tries the readings around a code in wider ones.
+- Reading the paper, trying every format on each of its lines, fetching the right reading's bytes,
+  whether it's near enough to the paper's figure, and what the line for a miss says. Nearness is
+  compared with a search of one-byte formats, and the Python script works out whole rankings by itself.
 - Reading a record's file, where that puts each column and marker, which format a column gets, the
   value of a whole number, and the count of damaged records. The Python script works out the values,
   the report and the ranks for some 90 random kinds of record.
