@@ -689,3 +689,66 @@ test "no gap turns a code into a water level, or damage into a value" with scena
     )
   })
 }
+
+test "a single-precision code that was widened is missing" with scenarios {
+  with_tool(() => {
+    write_site(gauge_formats.utf8_lossy(), "", "5041000000000000 79c59af900000000")
+    expect run_command("{convert_readings} -f vax-d").stdout == "reading,value\n1,3.25\n2,\n"
+    expect read_file("losses") == "{losses.header}2,8,79c59af900000000,missing,,,\n"
+  })
+}
+
+test "widening adds a code's two 24-bit neighbors, and nothing between or beyond" with scenarios {
+  with_tool(() => {
+    write_site(
+      "{ibm_double}missing value = 999.9\n",
+      "",
+      """
+        433e7e6600000000 433e7e6700000000 433e7e6666666666 433e7e6640000000
+        433e7e6500000000 433e7e6800000000 4134000000000000
+        """,
+    )
+    expect run_command(convert_readings) == CommandResult {
+      stdout: """
+        reading,value
+        1,
+        2,
+        3,
+        4,999.8999633789062
+        5,999.899658203125
+        6,999.900390625
+        7,3.25
+
+        """,
+      stderr: "7 readings: 4 exact, 0 rounded, 0 underflow, 0 overflow, 3 missing\n",
+    }
+  })
+}
+
+test "a 24-bit neighbor that overflows is left out, and the code isn't refused" with scenarios {
+  archive = codec.from_hex("44024000000000004003340000000000") else panic("not hex")
+  with_tool(() => {
+    expect convert_with_code(cray, "1.7976931e308", archive) == CommandResult {
+      stdout: "reading,value\n1,Infinity\n2,1.625\n",
+      stderr: "2 readings: 1 exact, 0 rounded, 0 underflow, 1 overflow, 0 missing\n",
+    }
+  })
+}
+
+test "a widened code fits 'missing' on paper" with scenarios {
+  code = "missing value = 999.9\n"
+  with_tool(() => {
+    write_site(
+      ibm("ibm-single", 4) + code + ibm_double + code,
+      "",
+      "4134000000000000 433e7e6600000000",
+    )
+    write_file("site.paper", "1 3.25\n2 missing\n")
+    expect run_command("rank site.formats site.dat site.paper").stdout == """
+      1. ibm-double fits 2 of 2
+      2. ibm-single fits 1 of 2
+         reading 2 is 0, but the paper has missing
+
+      """
+  })
+}
