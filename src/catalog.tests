@@ -121,10 +121,15 @@ test "a code that could never match is refused" {
   expect refuses("left", "left\nmissing {code}", 12, message)
 }
 
+// The format that has this `missing value`, or none if it's refused.
+fn with_code(code: Str, layout: Layout) -> Format? {
+  accepted = parse_missing_value(Line { number: 1, text: code }, layout) catch _ { return none }
+  Format { name: "any", layout, missing_values: [accepted] }
+}
+
 // Every word of a one-byte layout that this `missing value` blanks, or none if it's refused.
 fn blanked_words(code: Str, layout: Layout) -> List<u64>? {
-  accepted = parse_missing_value(Line { number: 1, text: code }, layout) catch _ { return none }
-  format = Format { name: "any", layout, missing_values: [accepted] }
+  format = try with_code(code, layout)
   all_words().filter(word => format.convert_word(word).outcome is :missing)
 }
 
@@ -211,6 +216,73 @@ test "any other code blanks its neighbors, unless one is a zero or an infinity" 
     is_usable = is_in_reach and [low, high].all(end => end != 0.0 and end.is_finite())
     neighbors = all_words().filter(word => low <= values[Int(word)].ldexp(shift) <= high)
     expect blanked == if is_usable { neighbors } else { none }
+  }
+}
+
+fn blanks(format: Format, value: F64) -> Bool {
+  format.missing_values.any(code => code.covers(value.bits()))
+}
+
+// Orders magnitudes that aren't zero, exactly.
+fn magnitude(number: Exact) -> (Int, u64) {
+  width = number.significand.bit_width()
+  (number.scale + width, number.significand << (64 - width))
+}
+
+// The normalized number that's `steps` after this one, among those whose significands have 24 bits.
+// The exponent has no limits here.
+fn single_after(single: Exact, steps: Int, digit_width: Int) -> Exact {
+  least = 1 << (24 - digit_width)
+  (count, place) = ((1 << 24) - least, Int(single.significand) - least + steps)
+  Exact {
+    ..single,
+    significand: u64(least + place.floor_mod(count)),
+    scale: single.scale + place.floor_div(count) * digit_width,
+  }
+}
+
+// The code is some 256ths of a step past a 24-bit value. That's often at an end of the format's
+// range, and a bias moves it to near 2^power.
+test "eight bytes add a code's 24-bit neighbors that are in range, and no more" (_seed: u64) {
+  drawn = Layout { ..samples.any_layout(8), bias: 0 }
+  lowest = drawn.min_exponent() + Int(drawn.hidden_bit is some(:zero | :subnormal))
+  (highest, least) = (drawn.max_exponent(), 1 << (24 - drawn.digit_width))
+  for _ in 0..12 {
+    exponent = sim.one_of([lowest, highest, lowest + Sim.below(highest - lowest + 1)])
+    power = sim.one_of([-1075, -1074, -1060, 0, 0, 10, 1024, 1025])
+    excess = drawn.scale(exponent) + drawn.precision() - power
+    layout = Layout { ..drawn, bias: excess / drawn.digit_width }
+    below = Exact {
+      is_negative: Sim.below(2) == 0,
+      significand: u64(sim.one_of([least, (1 << 24) - 1, least + Sim.below((1 << 24) - least)])),
+      scale: layout.scale(exponent) + layout.precision() - 24,
+    }
+
+    past = sim.one_of([0, 1, 255, Sim.below(256)])
+    number = F64(256 * Int(below.significand) + past)
+    code = decimal(if below.is_negative { -number } else { number }, below.scale - 8)
+
+    // This has the same values, but doesn't count as eight bytes.
+    shorter = with_code(code, Layout { ..layout, order: List.filled_by(7, at => at) })
+    widened = with_code(code, layout)
+    expect (widened is none) == (shorter is none)
+    (some(before), some(after)) = (shorter, widened) else continue
+
+    singles = [-1, 0, 1, 2].map(steps => single_after(below, steps, layout.digit_width))
+    (smallest, largest) = (layout.smallest(), layout.largest(below.is_negative))
+    neighbors = singles[1..3]
+      .filter(single => past > 0 and magnitude(smallest) <= magnitude(single) <= magnitude(largest))
+      .map(single => F64.from_bits(single.to_double().bits))
+      .filter(value => value != 0.0 and value.is_finite())
+    stored = figure.parse(code)?.stored_span(layout) else panic("it was accepted")
+    for single in singles {
+      bits = single.to_double().bits
+      for near in [bits -% 1, bits, bits + 1, bits ^ double.sign_bit] {
+        value = F64.from_bits(near)
+        expect blanks(before, value) == (stored.has(value) and value.is_finite())
+        expect blanks(after, value) == (blanks(before, value) or neighbors.has(value))
+      }
+    }
   }
 }
 

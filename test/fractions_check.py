@@ -99,14 +99,17 @@ class Format:
         return (-1, -value) if sign == "1" else (1, value)
 
     def is_normalized(self, stored):
-        """Whether the fraction's first digit isn't zero."""
+        """Whether the significand's first digit isn't zero, for a format that has no complements."""
         word = int.from_bytes(bytes(stored[at] for at in self.order), "big")
+        if self.lowest:
+            is_lowest = (word >> self.fraction_width) % 2 ** self.exponent_width == 0
+            return not is_lowest or self.lowest == "zero-or-ordinary" and self.decode(stored)[1] != 0
         return word % 2 ** self.fraction_width * self.base >= 2 ** self.fraction_width
 
-    def around(self, number):
+    def around(self, number, step=1):
         """The readings near a number at each exponent, for a format that has no complements."""
         readings = []
-        fractions = range(2 ** self.fraction_width)
+        fractions = range(0, 2 ** self.fraction_width, step)
         for exponent in range(2 ** self.exponent_width):
             def stored(fraction):
                 word = ((number < 0) << self.exponent_width | exponent) << self.fraction_width | fraction
@@ -124,11 +127,17 @@ class Format:
         above = [value for value in values if 0 != value >= number]
         return (float(max(below)), float(min(above))) if below and above else None
 
+    def single_neighbors(self, figure):
+        """The nearest values on each side, of the normalized ones that use only 24 bits."""
+        number, step = Fraction(figure), 2 ** max(self.fraction_width + bool(self.lowest) - 24, 0)
+        values = sorted(self.decode(stored)[1] for stored in self.around(number, step) if self.is_normalized(stored))
+        return [value for value in values if value <= number][-1:] + [value for value in values if value >= number][:1]
+
     def covers(self, nearest):
         """Whether the missing value takes in a reading that would be written as this double."""
         if self.missing_value in ZERO_CODES:
             return shortest(nearest) in ZERO_CODES[self.missing_value]
-        return self.span[0] <= nearest <= self.span[1]
+        return self.span[0] <= nearest <= self.span[1] or nearest in self.widened
 
     def expected(self, stored):
         """Returns the double, the outcome and the exact value."""
@@ -260,7 +269,8 @@ def any_figure(value, most_digits):
     return Context(prec=rng.randint(1, most_digits)).divide(value.numerator, value.denominator)
 
 
-# A missing value covers its two neighbors, normalized or not, and nothing beyond them.
+# A missing value covers its two neighbors, normalized or not, and nothing beyond them. In eight bytes
+# it also covers its two 24-bit neighbors, but not the readings that are next to those.
 covered = 0
 for trial in range(40):
     described = simple_format(rng.choice([2, 4, 6, 8, 8]))
@@ -268,8 +278,11 @@ for trial in range(40):
     described.span = described.neighbors(figure)
     if described.span:
         described.missing_value = figure
+        singles = described.single_neighbors(figure)
+        described.widened = [float(single) for single in singles if described.size == 8]
+        readings = [stored for number in [Fraction(figure), *singles] for stored in described.around(number)]
         try:
-            assert check(described, described.around(Fraction(figure)))["missing"] > 0
+            assert check(described, readings)["missing"] > 0
         except Exception:
             print(described.description())
             raise
