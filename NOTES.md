@@ -4,12 +4,16 @@
 - Should `--gap` take a number that could pass for a reading, such as `0`? The ticket allows any text,
   but a missing reading would then become a water level (rule 4), and a damaged column a value
   (rule 11). Those rules come first, so such a number is refused, as the last lines below say.
+- Should a `missing value` that's below all of an eight-byte format's normalized values cover the least
+  of them? It's the code's nearest 24-bit neighbor above, so by the ticket's words it does, however far
+  away it is. In ibm-double, `1e-80` blanks `0010000000000000`, which is 5.4e-79.
 
 ## Rules that must always hold
 1. A reading that a double can hold comes out exactly.
 2. Any other reading comes out as the nearest double, and a tie goes to the even one.
 3. The vector code gives the same bits as the plain version.
-4. A missing-value code never becomes a water level.
+4. A missing-value code never becomes a water level, even if it was widened from 24 bits to eight
+   bytes. Widening blanks no reading but those that would be written as the code's 24-bit neighbors.
 5. Every reading that wasn't carried over exactly is in the loss report, and no other is. So is
    every incomplete or damaged column of a record.
 6. Formats that fit the paper readings equally well are reported as tied, in whatever order they
@@ -28,6 +32,8 @@
 - A reading that would round to the same double as a `missing value` is missing too.
 - A `missing value` that's less than one step past the format's last value is in range, and covers
   that value alone. One below the format's smallest value is out of range.
+- Whether 24 bits hold a code is judged with its first digit at the front of the significand, even if
+  the format has no exponent that low.
 - A zero keeps its sign bit.
 - Bits that belong to no field don't change a value, but a `missing word` or `missing bytes` does
   compare them.

@@ -188,11 +188,19 @@ Add any number of missing-value codes, in any of these ways.
   add `mask 0xff800000`.
 - `missing bytes = ff ff ff ff` gives the bytes as they are in the file.
 
+Old programs often stored a single-precision code in a double. So **in an eight-byte format,** a
+`missing value` also covers its neighbor on each side among the normalized values that use only the
+significand's first 24 bits, counting any hidden bit. In vax-d, -999.9 also covers -999.8999633789062
+and -999.9000244140625. That adds the readings that would be written as those two numbers, and none
+between them. Nothing is added if 24 bits hold the code exactly, as they do 9999. A neighbor is left
+out if it's outside the format's range, or would come out as a zero or an infinity, and no description
+is refused for it. **A code that was stored in any other way needs its own line.**
+
 A `missing value` is refused in these cases, and you have to give its word or its bytes instead.
 - It's outside the format's range. That includes -0 if the sign is `none`, or `twos-complement`
   without `word`.
-- It isn't zero, but it or a neighbor that it would cover comes out as a zero or an infinity. In
-  cray-1, `1.7976931348623157e308` is refused, and `1.79e308` isn't.
+- It isn't zero, but it or a neighbor in the format's full precision comes out as a zero or an
+  infinity. In cray-1, `1.7976931348623157e308` is refused, and `1.79e308` isn't.
 
 ## What's proved
 
@@ -210,10 +218,10 @@ from a word. That's the simple code that converts one word at a time (`Layout.de
 - **Missing codes.** A word that matches a code, or rounds to a double that a `missing value` covers,
   becomes a gap or a NaN, and no other does. A `missing value` that's accepted and isn't zero covers
   its own number, normalized or not. If that falls between two normalized values above the lowest
-  exponent, it covers both, and no double beyond theirs (`value_code` and `Figure.stored_span`).
+  exponent, it covers both, and no double beyond theirs (`stored_code` and `Figure.stored_span`).
 - **Zeros and overflows.** A `missing value` of -0 covers the double -0 alone, and one of 0 covers
   just the two zeros. No other `missing value` blanks a reading that would be written as a zero, and
-  none blanks an overflow (`value_code` and `Format.convert_word`).
+  none blanks an overflow (`stored_code` and `Format.convert_word`).
 - **The values.** Each whole reading gets one CSV row with its number, or eight bytes, in order
   (`Converter.convert`). A zero is `0` or `-0`. A magnitude from 2^-17 up to 2^52 is a decimal that's
   nearer to its double than to any other, so it reads back (`text_reads_back`). The rest are as the

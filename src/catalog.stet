@@ -4,7 +4,7 @@
 // meaning has a default, and a setting that isn't understood is refused.
 import codec
 import ./figure
-import ./format { Format, ValueCode, WordCode, value_code }
+import ./format { Format, ValueCode, WordCode, value_codes }
 import ./layout {
   Bias, Bit, ByteOrder, Coding, DigitWidth, Field, Layout, LowestExponent, Point, Sign,
   max_exponent_width, max_size, sign_mask,
@@ -92,7 +92,7 @@ fn Section.format(self) -> Format {
     name: @name.text,
     missing_words: @all(:missing_word).map(line => parse_missing_word(line, layout))
       + @all(:missing_bytes).map(line => parse_missing_bytes(line, layout)),
-    missing_values: @all(:missing_value).map(line => parse_missing_value(line, layout)),
+    missing_values: @all(:missing_value).flat_map(line => parse_missing_value(line, layout)),
     layout,
   }
 }
@@ -263,11 +263,11 @@ fn parse_missing_bytes(line: Line, layout: Layout) -> WordCode {
   fail line.mistake("expected {layout.size().with_noun("byte", "bytes")} in hex")
 }
 
-fn parse_missing_value(line: Line, layout: Layout) -> ValueCode {
+fn parse_missing_value(line: Line, layout: Layout) -> List<ValueCode> {
   advice = "give its word or its bytes"
   code = figure.parse(line.text)
     else fail line.mistake("expected a number in a double's range, or else {advice}")
-  value_code(code, layout) catch refusal {
+  value_codes(code, layout) catch refusal {
     fail line.mistake(match refusal {
       :out_of_reach => "the format can't reach this number, so {advice}"
       :near_zero_or_infinity => "this number is too near zero or infinity, so {advice}"

@@ -124,7 +124,7 @@ test "a code that could never match is refused" {
 // The format that has this `missing value`, or none if it's refused.
 fn with_code(code: Str, layout: Layout) -> Format? {
   accepted = parse_missing_value(Line { number: 1, text: code }, layout) catch _ { return none }
-  Format { name: "any", layout, missing_values: [accepted] }
+  Format { name: "any", layout, missing_values: accepted }
 }
 
 // Every word of a one-byte layout that this `missing value` blanks, or none if it's refused.

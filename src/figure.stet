@@ -88,7 +88,7 @@ pub fn Figure.stored_span(self, layout: Layout) -> Span? {
 
   // A fraction in two's complement reaches -1, so a negative power of two needs one bit less.
   is_power_of_two = is_whole and fixed.low_bits(fixed.bit_length() - 1).is_zero()
-  saves_a_bit = @is_negative and is_power_of_two and layout.fraction_coding() is :twos_complement
+  saves_a_bit = is_power_of_two and layout.reaches_one(@is_negative)
   width = fixed.bit_length() - fixed_places - Int(saves_a_bit)
   scale = try finest_scale(layout, width)
   cut = fixed.shr(fixed_places + scale).to_u64() else panic("it fits the significand")
@@ -123,6 +123,41 @@ pub fn Figure.stored_span(self, layout: Layout) -> Span? {
   }
 
   @span_between(low, high)
+}
+
+// The bits in a single-precision significand, counting any hidden bit.
+const single_precision = 24
+
+// What this figure became if it was stored in single precision, and then widened to the layout.
+// Those are its neighbors among the layout's normalized values that use only the significand's
+// first 24 bits. It has none if 24 bits hold it, and only one if it's beyond all of those values.
+pub fn Figure.single_neighbors(self, layout: Layout) -> List<Exact> {
+  (fixed, is_whole) = @in_fixed_places()
+  if fixed.is_zero() { return [] }
+  exponent = normal_exponent(layout, fixed.bit_length() - fixed_places)
+  scale = single_scale(layout, exponent)
+  is_held = is_whole and fixed.low_bits(fixed_places + scale).is_zero()
+  if is_held or exponent > layout.max_exponent() { return [] }
+
+  lowest = layout.min_exponent() + Int(layout.hidden_bit is some(:zero | :subnormal))
+  least = Exact {
+    is_negative: @is_negative,
+    significand: (u64(1) << (single_precision - layout.digit_width))
+      + u64(layout.hidden_bit == :zero_or_ordinary),
+    scale: single_scale(layout, lowest),
+  }
+
+  cut = fixed.shr(fixed_places + scale).to_u64() else panic("it fits in 24 bits")
+  if exponent < lowest or (exponent == lowest and cut < least.significand) { return [least] }
+
+  low = Exact { is_negative: @is_negative, significand: cut, scale }
+  is_last = exponent == layout.max_exponent() and cut + 1 == 1 << single_precision
+  if is_last and not layout.reaches_one(@is_negative) { [low] } else { [low, next_up(low)] }
+}
+
+// At this exponent, the significand's 24th bit is worth 2^scale.
+fn single_scale(layout: Layout, exponent: Int) -> double.Scale {
+  layout.scale(exponent) + layout.precision() - single_precision
 }
 
 // The figure's magnitude times 2^fixed_places, cut off, and whether that's all of it.
@@ -177,10 +212,14 @@ spec fn Figure.falls_after(self, below: u64, layout: Layout, exponent: Int) -> B
     and @excess(below, layout.scale(exponent)) < 0 < @excess(below + 1, layout.scale(exponent))
 }
 
-// The scale at which the layout normalizes a number from 2^(width - 1) up to 2^width, if it can.
+// The exponent that normalizes a number from 2^(width - 1) up to 2^width. It may be out of range.
+fn normal_exponent(layout: Layout, width: Int) -> Int {
+  (width - layout.precision() - layout.scale(0)).ceil_div(layout.digit_width)
+}
+
+// The scale at which the layout normalizes such a number, if it can.
 fn finest_scale(layout: Layout, width: Int) -> double.Scale? {
-  needed = width - layout.precision()
-  exponent = (needed - layout.scale(0)).ceil_div(layout.digit_width)
+  exponent = normal_exponent(layout, width)
   if exponent > layout.max_exponent() { return none }
 
   lowest = layout.min_exponent()

@@ -6,7 +6,7 @@ import ./layout { Layout }
 // The words that have these bits under this mask.
 pub data WordCode { bits: u64, mask: u64 = u64.max_value() }
 
-// The doubles that a `missing value` stands for.
+// Some doubles that a `missing value` stands for.
 pub type ValueCode = either_zero | negative_zero | nonzero(NonzeroSpan)
 
 // Every underflow becomes a zero and every overflow an infinity, so a code that had either would
@@ -38,7 +38,23 @@ pub fn ValueCode.covers(self, bits: u64) -> Bool {
   }
 }
 
-pub fn value_code(written: Figure, layout: Layout) -> ValueCode {
+// Old programs often widened a single-precision code to a format of this many bytes.
+const widened_size = 8
+
+// All that a `missing value` stands for.
+pub fn value_codes(written: Figure, layout: Layout) -> List<ValueCode> {
+  var codes: List<ValueCode> = [stored_code(written, layout)]
+  if layout.size() != widened_size { return codes }
+  for neighbor in written.single_neighbors(layout) {
+    value = F64.from_bits(neighbor.to_double().bits)
+    if NonzeroSpan.of(Span { low: value, high: value }) is some(span) { codes.push(:nonzero(span)) }
+  }
+
+  codes
+}
+
+// The code as it's stored with all of the layout's precision.
+fn stored_code(written: Figure, layout: Layout) -> ValueCode {
   // A code of 0 covers both zeros, a code of -0 covers that one, and neither covers anything else.
   claim every bits: u64 {
     if succeeds and written.is_zero() {

@@ -99,8 +99,12 @@ pub fn Layout.smallest(self) -> Exact {
 
 // The greatest magnitude that has this sign.
 pub fn Layout.largest(self, is_negative: Bool) -> Exact {
-  reaches_one = is_negative and @fraction_coding() is :twos_complement
-  @value(@exponent.mask(), @fraction.max_value() + u64(reaches_one))
+  @value(@exponent.mask(), @fraction.max_value() + u64(@reaches_one(is_negative)))
+}
+
+// Whether a fraction that has this sign can be a whole 1, which is one step past all of its bits.
+pub fn Layout.reaches_one(self, is_negative: Bool) -> Bool {
+  is_negative and @fraction_coding() is :twos_complement
 }
 
 // The bits that are negated if the layout negates its word. Unused bits take no part.

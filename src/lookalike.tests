@@ -8,8 +8,8 @@ import ./vector
 // A classic format whose only codes are these `missing value`s.
 fn with_codes(name: Str, codes: [Str]) -> Format {
   layout = samples.classic_format(name).layout
-  missing_values = codes.map(code => {
-    format.value_code(figure.parse(code) else panic("not a figure"), layout) catch _ {
+  missing_values = codes.flat_map(code => {
+    format.value_codes(figure.parse(code) else panic("not a figure"), layout) catch _ {
       panic("not a code")
     }
   })
@@ -55,7 +55,7 @@ test "the river model's gap is a disguise only where a reading can come out as i
 test "whatever a reading is written as passes for one" (size: vector.ValueSize, _seed: u64) {
   layout = samples.any_layout(size)
   written = figure.parse(sim.one_of(["0", "-0", "1", "-999.9"])) else panic("not a figure")
-  codes: List<format.ValueCode> = [format.value_code(written, layout)] catch _ { [] }
+  codes: List<format.ValueCode> = format.value_codes(written, layout) catch _ { [] }
   described = Format { name: "any", layout, missing_values: codes }
   for n in 0..256 {
     converted =
