@@ -218,10 +218,16 @@ from a word. That's the simple code that converts one word at a time (`Layout.de
 - **Missing codes.** A word that matches a code, or rounds to a double that a `missing value` covers,
   becomes a gap or a NaN, and no other does. A `missing value` that's accepted and isn't zero covers
   its own number, normalized or not. If that falls between two normalized values above the lowest
-  exponent, it covers both, and no double beyond theirs (`stored_code` and `Figure.stored_span`).
+  exponent, it covers both, and no double beyond theirs unless it's widened (`stored_code` and
+  `Figure.stored_span`).
+- **Widened codes.** Widening refuses no `missing value`, adds nothing in a shorter format, and in
+  eight bytes adds at most two doubles (`value_codes`). For a code that's between two of the format's
+  normalized 24-bit values above the lowest exponent, it adds just their doubles, apart from a zero or
+  an infinity. For a code that is such a value, it adds nothing (`Figure.single_neighbors`). Which
+  neighbors are found at the ends of the format's range is only tested.
 - **Zeros and overflows.** A `missing value` of -0 covers the double -0 alone, and one of 0 covers
   just the two zeros. No other `missing value` blanks a reading that would be written as a zero, and
-  none blanks an overflow (`stored_code` and `Format.convert_word`).
+  none blanks an overflow (`value_codes` and `Format.convert_word`).
 - **The values.** Each whole reading gets one CSV row with its number, or eight bytes, in order
   (`Converter.convert`). A zero is `0` or `-0`. A magnitude from 2^-17 up to 2^52 is a decimal that's
   nearer to its double than to any other, so it reads back (`text_reads_back`). The rest are as the
@@ -260,7 +266,8 @@ and would stop it.
 - Reading a decimal figure, which `missing value`s are accepted, and that one covers no more than it
   should if the format holds it exactly, or at the ends of the format's range. They're compared with a
   search of all the values of one-byte formats, in the middle of a double's range and at both ends,
-  and the Python script tries the readings around a code in wider ones.
+  and the Python script tries the readings around a code in wider ones. The 24-bit neighbors are tried
+  on random eight-byte formats, at both ends of their range and of a double's.
 - Reading the paper, trying every format on each of its lines, fetching the right reading's bytes,
   whether it's near enough to the paper's figure, and what the line for a miss says. Nearness is
   compared with a search of one-byte formats, and the Python script works out whole rankings by itself.

@@ -132,10 +132,46 @@ const single_precision = 24
 // Those are its neighbors among the layout's normalized values that use only the significand's
 // first 24 bits. It has none if 24 bits hold it, and only one if it's beyond all of those values.
 pub fn Figure.single_neighbors(self, layout: Layout) -> List<Exact> {
+  claim result.size <= 2
+  claim if @is_zero() { result.is_empty() }
+
+  // If the figure is one of those values it has no neighbors, and if it's between two it has both.
+  claim every exponent in layout.min_exponent()..=layout.max_exponent() {
+    every below: u64 {
+      if @cuts_to_single(below, layout, exponent) {
+        scale = layout.scale(exponent) + layout.precision() - 24
+        low = Exact { is_negative: @is_negative, significand: below, scale }
+        if @excess(below, scale) == 0 {
+          result.is_empty()
+        } else if exponent < layout.max_exponent() or below + 1 < 1 << 24 {
+          result == [low, Exact { ..low, significand: below + 1 }]
+        }
+      }
+    }
+  }
+
   (fixed, is_whole) = @in_fixed_places()
+  length = fixed.bit_length()
+  prove every exponent in layout.min_exponent()..=layout.max_exponent() {
+    every below: u64 {
+      if @cuts_to_single(below, layout, exponent) {
+        normal_exponent(layout, length - fixed_places) == exponent
+          and @cuts_at(
+            fixed.value(),
+            is_whole,
+            below,
+            layout.scale(exponent) + layout.precision() - 24,
+          )
+      }
+    }
+  } by {
+    finds_its_single(self, layout, fixed.value(), is_whole, length, exponent, below)
+  }
+
   if fixed.is_zero() { return [] }
-  exponent = normal_exponent(layout, fixed.bit_length() - fixed_places)
+  exponent = normal_exponent(layout, length - fixed_places)
   scale = single_scale(layout, exponent)
+  proof powers_are_shifts(max(fixed_places + scale, 0))
   is_held = is_whole and fixed.low_bits(fixed_places + scale).is_zero()
   if is_held or exponent > layout.max_exponent() { return [] }
 
@@ -210,6 +246,16 @@ spec fn Figure.falls_after(self, below: u64, layout: Layout, exponent: Int) -> B
     and 1 << (layout.precision() - layout.digit_width) <= below < 1 << layout.precision()
     and layout.scale(exponent) >= -fixed_places
     and @excess(below, layout.scale(exponent)) < 0 < @excess(below + 1, layout.scale(exponent))
+}
+
+// At this exponent, `below` is a normalized 24-bit significand, and the figure is from it up to the
+// next.
+spec fn Figure.cuts_to_single(self, below: u64, layout: Layout, exponent: Int) -> Bool {
+  scale = layout.scale(exponent) + layout.precision() - 24
+  layout.min_exponent() < exponent <= layout.max_exponent()
+    and 1 << (24 - layout.digit_width) <= below < 1 << 24
+    and scale >= -fixed_places
+    and @excess(below, scale) <= 0 < @excess(below + 1, scale)
 }
 
 // The exponent that normalizes a number from 2^(width - 1) up to 2^width. It may be out of range.

@@ -43,6 +43,21 @@ const widened_size = 8
 
 // All that a `missing value` stands for.
 pub fn value_codes(written: Figure, layout: Layout) -> List<ValueCode> {
+  // Widening refuses no code.
+  claim fails == (stored_code(written, layout) fails _)
+
+  // It adds only in eight bytes, and only the 24-bit neighbors' doubles that aren't zero or
+  // infinite.
+  claim every bits: u64 {
+    if succeeds {
+      is_widened = layout.size() == 8
+        and 0 < bits % double.sign_bit < double.infinity
+        and written.single_neighbors(layout).any(neighbor => neighbor.to_double().bits == bits)
+      result.any(code => code.covers(bits))
+        == (stored_code(written, layout).covers(bits) or is_widened)
+    }
+  }
+
   var codes: List<ValueCode> = [stored_code(written, layout)]
   if layout.size() != widened_size { return codes }
   for neighbor in written.single_neighbors(layout) {

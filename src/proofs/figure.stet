@@ -1,4 +1,4 @@
-// Why a stored span has the figure and its neighbors.
+// Why a stored span has the figure and its neighbors, and why its 24-bit neighbors are found.
 part of figure
 
 import ../double { in_units }
@@ -97,6 +97,44 @@ proof fn finds_its_exponent(
   normalizes_at(layout, exponent, length - fixed_places)
 }
 
+// Cutting off the figure's fixed places at this scale gives `cut`, and shows whether that's exact.
+spec fn Figure.cuts_at(self, fixed: Int, is_whole: Bool, cut: Int, scale: Int) -> Bool {
+  scale >= -fixed_places
+    and fixed / (1 << (fixed_places + scale)) == cut
+    and (is_whole and fixed % (1 << (fixed_places + scale)) == 0) == (@excess(cut, scale) == 0)
+}
+
+proof fn finds_its_single(
+  figure: Figure,
+  layout: Layout,
+  fixed: Int,
+  is_whole: Bool,
+  length: Int,
+  exponent: Int,
+  below: u64,
+) {
+  require figure.cuts_to_single(below, layout, exponent)
+  require 0 <= length <= 1 << 54, fixed < big.power(2, length)
+  require length == 0 or big.power(2, length - 1) <= fixed
+  require fixed == figure.numerator() / figure.denominator(),
+    is_whole == (figure.numerator() % figure.denominator() == 0)
+
+  spec scale = layout.scale(exponent) + layout.precision() - 24
+  claim normal_exponent(layout, length - fixed_places) == exponent
+  claim figure.cuts_at(fixed, is_whole, below, scale)
+
+  step = 1 << (fixed_places + scale)
+  cut = fixed / step
+  divides_twice(figure.numerator(), figure.denominator(), step)
+  prove cut * (step * figure.denominator()) < (below + 1) * (step * figure.denominator())
+  prove below * (step * figure.denominator()) < (cut + 1) * (step * figure.denominator())
+  prove cut == below and length >= 1
+  powers_are_shifts(length)
+  powers_are_shifts(length - 1)
+  has_length(fixed, length, fixed_places + scale, 24 - layout.digit_width, 24)
+  normalizes_at(layout, exponent, length - fixed_places)
+}
+
 proof fn has_length(n: Int, length: Int, count: Int, least: Int, most: Int) {
   require length >= 1, count >= 0, 0 <= least <= most, 1 << (length - 1) <= n < 1 << length
   require 1 << least <= n / (1 << count) < 1 << most
@@ -109,6 +147,7 @@ proof fn has_length(n: Int, length: Int, count: Int, least: Int, most: Int) {
 proof fn normalizes_at(layout: Layout, exponent: Int, width: Int) {
   require layout.min_exponent() < exponent <= layout.max_exponent()
   require -layout.digit_width < width - layout.precision() - layout.scale(exponent) <= 0
+  claim normal_exponent(layout, width) == exponent
   claim finest_scale(layout, width) == layout.scale(exponent)
 
   prove layout.scale(exponent) == layout.scale(0) + exponent * layout.digit_width
