@@ -752,3 +752,12 @@ test "a widened code fits 'missing' on paper" with scenarios {
       """
   })
 }
+
+test "an empty archive doesn't replace yesterday's values and report" with scenarios {
+  with_tool(() => {
+    expect run_command("{convert_weir} -o out").exit_code == 0
+    expect run_command("convert formats - -f vax-d -r losses -o out", input: "")
+      == refusal("the archive is empty")
+    expect (read_file("out"), read_file("losses")) == (weir_values, weir_losses)
+  })
+}
