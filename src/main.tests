@@ -761,3 +761,51 @@ test "an empty archive doesn't replace yesterday's values and report" with scena
     expect (read_file("out"), read_file("losses")) == (weir_values, weir_losses)
   })
 }
+
+// Runs a conversion where there are values and a report already. Either it's refused, and writes
+// nothing, or it replaces both.
+fn convert_over_old_results(command: Str, input: Str = "") -> CommandResult {
+  for name in ["out", "losses"] { write_file(name, "yesterday") }
+  is_printed = each(false, true)
+  ran = run_command("{command} -r losses{if is_printed { "" } else { " -o out" }}", input: input)
+  is_refused = ran.exit_code == 2
+  expect ran.stdout.is_empty() == (is_refused or not is_printed)
+  expect (read_file("out") == "yesterday") == (is_refused or is_printed)
+  expect (read_file("losses") == "yesterday") == is_refused
+  ran
+}
+
+test "old results are replaced only by an archive that has bytes, and all its header"
+    with scenarios {
+  (size, skip) = (each(0, 1, 4), each(0, 1, 4))
+  options = "{each("site.dat", "-")}{each("", " --record site.record")} --skip {skip}"
+  with_tool(() => {
+    write_site(ibm_single, "level = reading", "41".repeat(size))
+    ran = convert_over_old_results("convert site.formats {options}", "A".repeat(size))
+    if size < skip {
+      expect ran == refusal("the archive is shorter than --skip")
+    } else if size == 0 {
+      expect ran == refusal("the archive is empty")
+    } else {
+      expect ran.exit_code == Int((size - skip) % 4 != 0)
+    }
+  })
+}
+
+test "no other refusal touches old results" with scenarios {
+  arguments = each(
+    "nothing site.dat",
+    "site.record site.dat",
+    "site.formats nothing",
+    "site.formats .",
+    "site.formats losses",
+    "site.formats site.dat -f vax",
+    "site.formats site.dat --record site.formats",
+    "site.formats site.dat --gap 0",
+    "site.formats site.dat --skip x",
+  )
+  with_tool(() => {
+    write_site(ibm_single, "level = reading", "41340000")
+    expect convert_over_old_results("convert {arguments}").exit_code == 2
+  })
+}
