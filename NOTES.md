@@ -27,6 +27,7 @@
 11. Nothing in a damaged record becomes a value, or fits anything on paper.
 12. `--gap` changes only the cells of the values that would have been empty.
 13. The loss report is the same with `--gap` as without it.
+14. A refused run leaves existing values and reports as they were.
 
 ## Other rules
 - A reading that would round to the same double as a `missing value` is missing too.
@@ -44,6 +45,7 @@
 - An output may not be an input or the other output, by any name or link. That goes for standard
   output too, in both commands, unless it's a terminal or another character device, such as
   /dev/null. One socket may be both standard input and standard output.
+- With a `--skip` above 0, an empty archive is refused as shorter than that.
 - The report is saved before the values. A hidden partial file is removed when its name is next
   saved.
 - `rank` needs its archive to be a file, not a pipe or a device. Any other input or output may be a

@@ -58,6 +58,9 @@ output couldn't be written. Each output file is saved whole or not at all, but a
 values and the report may be from different runs, so make both again. A run that's killed, or whose
 reader goes away, may leave a hidden `.NAME.*.saving~` file, which is safe to delete.
 
+After exit 2, existing values and reports are as they were. An archive that has no bytes at all, as
+when unpacking fails, is refused in that way. One that's just its skipped header is converted.
+
 A century of readings, one a minute, needs about 5 MB of memory, and its time is mostly the disk's.
 These are seconds on four Xeon cores, with a disk that takes 1.6 GB a second, and in brackets with no
 disk. bench/century.py measures them.

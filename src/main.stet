@@ -90,6 +90,7 @@ fn convert(formats: cli.File, archive: cli.FileOrDash, options: Convert) -> u8 {
   refuse_overwrites(inputs, options.report, options.out)
   var reader = io.reader_or_stdin(archive.path())
   if not reader.seek(options.skip) { fail Failure.bad_input("the archive is shorter than --skip") }
+  if options.skip == 0 and reader.fill(1) == 0 { fail Failure.bad_input("the archive is empty") }
 
   // The report is saved first, so that new values are never left without theirs.
   var tally = Tally()

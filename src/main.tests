@@ -48,7 +48,11 @@ test "skips a header on standard input" with scenarios {
     command = "convert formats - -f vax-d -r losses --skip 3"
     expect run_command(command, input: concat(["HDR", weir])).stdout == weir_values
     expect read_file("losses") == weir_losses.replace(",8,", ",11,").replace(",16,", ",19,")
-    expect run_command(command, input: "HDR").stdout == "reading,value\n"
+    expect run_command(command, input: "HDR") == CommandResult {
+      stdout: "reading,value\n",
+      stderr: "0 readings: 0 exact, 0 rounded, 0 underflow, 0 overflow, 0 missing\n",
+    }
+
     expect run_command(command, input: "HD") == refusal("the archive is shorter than --skip")
   })
 }
@@ -173,6 +177,15 @@ test "a reading past the archive's end is a miss" with scenarios {
     write_file("weir", concat([weir, "AB"]))
     write_file("paper", "{number} 3.31\n")
     expect run_command("rank formats weir paper").stdout.contains("{number} is past the end")
+  })
+}
+
+test "an empty archive can still be ranked" with scenarios {
+  with_tool(() => {
+    write_file("weir", "")
+    write_file("paper", "1 3.31\n")
+    ranked = run_command("rank formats weir paper")
+    expect ranked.exit_code == 0 and ranked.stdout.contains("1 is past the end")
   })
 }
 
@@ -474,10 +487,10 @@ test "nothing in a damaged record becomes a value, and the next is in its place"
   })
 }
 
-test "an archive with no records gives just the headers" with scenarios {
+test "an archive that's just its header gives just the headers" with scenarios {
   with_tool(() => {
-    write_site(ibm_single, marked, "")
-    printed = run_command(convert_site)
+    write_site(ibm_single, marked, "48454144")
+    printed = run_command("{convert_site} --skip 4")
     expect (printed.exit_code, printed.stdout) == (0, "record,day,level\n")
     expect read_file("losses") == record_header
   })

@@ -8,6 +8,13 @@ cat "$examples/weir.dat" |
 printf 'reading,value\n1,3.25\n2,3.31\n3,\n4,4.5\n' | diff - values.csv
 [ "$(cut -d, -f1,4 losses.csv | tr '\n' ' ')" = 'reading,loss 2,rounded 3,missing ' ]
 
+# A pipe that brings nothing, as when unpacking fails, leaves those results as they are.
+cat values.csv losses.csv > results
+code=0
+: | "$PROGRAM" convert "$examples/gauge.formats" - -f vax-d -r losses.csv -o values.csv || code=$?
+[ "$code" -eq 2 ]
+cat values.csv losses.csv | cmp - results
+
 "$PROGRAM" rank "$examples/gauge.formats" "$examples/weir.dat" "$examples/weir.paper" > ranks
 [ "$(head -n 1 ranks)" = '1. vax-d fits 3 of 3' ]
 
