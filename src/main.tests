@@ -822,3 +822,25 @@ test "no other refusal touches old results" with scenarios {
     expect convert_over_old_results("convert {arguments}").exit_code == 2
   })
 }
+
+const microsoft_single = """
+  [microsoft-single]
+  bytes = 4
+  order = little
+  sign = 23
+  exponent = 31-24
+  bias = 128
+  base = 2
+  fraction = 22-0
+  hidden bit = yes
+  lowest exponent = zero
+  point = left
+
+  """
+
+test "a code's bytes in decimal are refused" with scenarios {
+  with_tool(() => {
+    write_site("{microsoft_single}missing bytes = 0 60 28 142\n", "", "003c1c8e 06028142")
+    expect run_command(convert_readings) == refusal("site.formats:12: expected 4 bytes in hex")
+  })
+}
