@@ -2,6 +2,7 @@ import big { Nat }
 import sim
 import ./double { Exact }
 import ./lines { Mistake }
+import ./record_file
 import ./samples
 
 fn read_as(text: Str, name: Str, hex: Str) -> F64 {
@@ -53,6 +54,29 @@ test "a code can be given as a value, a word or the file's bytes" {
   text = "{vax}\nmissing value = -9999\nmissing {code}"
   expect read_as(text, "vax", "20c10000").is_nan()
   expect read_as(text, "vax", "20410000") == 2.5
+}
+
+test "bytes are read just if spaces come only between them, in a code or a marker" (_seed: u64) {
+  bytes = samples.any_bytes(4)
+  var text = "", splits_a_byte = false
+  for at, digit in codec.hex(bytes).bytes {
+    if Sim.below(if at % 2 == 0 { 2 } else { 6 }) == 0 {
+      text.add(sim.one_of([" ", "  ", "\t"]))
+      splits_a_byte = splits_a_byte or at % 2 == 1
+    }
+
+    text.push_char(Char(sim.one_of([digit, digit.upper_ascii()])))
+  }
+
+  (description, fields) = ("{vax}\nmissing bytes = {text}", "level = reading\nmarker {text}")
+  if splits_a_byte {
+    expect parse(description) fails Mistake { line_number: 12, .. }
+    expect record_file.parse(fields, []) fails Mistake { line_number: 2, .. }
+  } else {
+    format = parse(description)[0]
+    expect format.missing_words == [WordCode { bits: format.layout.word(bytes) }]
+    expect record_file.parse(fields, [])[1] == :marker(bytes)
+  }
 }
 
 test "a file from Windows is read the same" {
