@@ -53,7 +53,7 @@
 - A paper that has no readings, or gives one twice, is refused. Tied formats are listed by name.
 - A record's file is an input like any other, so no output may be it.
 - `--format` has to name one of FORMATS even if the record has no use for it.
-- A marker's bytes have two hex digits each, in either case, and the spaces between bytes are optional.
+- In a marker or `missing bytes`, the spaces between bytes are optional.
 - In a record, names are case-sensitive, and `skip` and `marker` are names like any other before `=`.
   `1 readings` makes the column `NAME.1`, and `1 reading` is refused.
 - The limit on skipped bytes is on all of a record's `skip`s together. Markers don't count toward it.

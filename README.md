@@ -189,7 +189,8 @@ Add any number of missing-value codes, in any of these ways.
   ones that would be written as 0.
 - `missing word = 0x80000000` gives a word in hex, or in octal after `0o`. To compare only some bits,
   add `mask 0xff800000`.
-- `missing bytes = ff ff ff ff` gives the bytes as they are in the file.
+- `missing bytes = ff ff ff ff` gives the bytes as they are in the file, **in hex.** As in a marker,
+  each byte is two hex digits in either case, and spaces may come only between bytes.
 
 Old programs often stored a single-precision code in a double. So **in an eight-byte format,** a
 `missing value` also covers its neighbor on each side among the normalized values that use only the

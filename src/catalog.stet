@@ -255,12 +255,18 @@ fn parse_word(line: Line, text: Str, layout: Layout) -> u64 {
 }
 
 fn parse_missing_bytes(line: Line, layout: Layout) -> WordCode {
-  digits = line.text.words().list().join("")
-  if codec.from_hex(digits) is some(bytes) and bytes.size == layout.size() {
+  if parse_bytes(line.text.words().list()) is some(bytes) and bytes.size == layout.size() {
     return WordCode { bits: layout.word(bytes) }
   }
 
   fail line.mistake("expected {layout.size().with_noun("byte", "bytes")} in hex")
+}
+
+// Each byte is two hex digits. It can't span two words, or `0 0` would be taken for one byte.
+pub fn parse_bytes(words: [Str]) -> List<u8>? {
+  var bytes = List<u8>()
+  for word in words { bytes.append(try codec.from_hex(word)) }
+  bytes
 }
 
 fn parse_missing_value(line: Line, layout: Layout) -> List<ValueCode> {

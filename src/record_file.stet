@@ -1,5 +1,4 @@
 // Reads an archivist's list of a record's fields. README.md gives the syntax.
-import codec
 import ./catalog
 import ./format { Format }
 import ./lines { Line }
@@ -99,11 +98,8 @@ fn parse_count(line: Line, digits: Str, most: Size) -> Size {
   fail line.mistake("expected a count from 1 to {most.with_commas()}")
 }
 
-// A byte can't span two words, or `marker 0 0` would be taken for one byte.
 fn parse_marker(line: Line, words: [Str]) -> List<u8> {
-  words.flat_map(word => {
-    codec.from_hex(word) else fail line.mistake("expected bytes of two hex digits each")
-  })
+  catalog.parse_bytes(words) else fail line.mistake("expected bytes of two hex digits each")
 }
 
 fn parse_format(line: Line, words: [Str], formats: [Format]) -> Text? {
