@@ -844,3 +844,32 @@ test "a code's bytes in decimal are refused" with scenarios {
     expect run_command(convert_readings) == refusal("site.formats:12: expected 4 bytes in hex")
   })
 }
+
+test "a lone carriage return ends a comment in a description and a record" with scenarios {
+  with_tool(() => {
+    write_site(
+      "{ibm("ibm-single", 4)}# stuck float\rmissing bytes = 4427 0F00\r",
+      "level = reading # m\rflow = reading\r",
+      "41340000 41480000  44270f00 41200000",
+    )
+    expect run_command("{convert_site} --gap -NA") == CommandResult {
+      stdout: "record,level,flow\n1,3.25,4.5\n2,-NA,2\n",
+      stderr: "4 readings: 3 exact, 0 rounded, 0 underflow, 0 overflow, 1 missing\n",
+    }
+  })
+}
+
+test "a lone carriage return ends a comment on paper" with scenarios {
+  with_tool(() => {
+    write_file("paper", "1 3.25 # May\r3 missing\r")
+    expect run_command("rank formats weir paper").stdout.starts_with("1. vax-d fits 2 of 2\n")
+  })
+}
+
+test "a mistake's line is counted by any mixture of line endings" with scenarios {
+  description = microsoft_single.replace("4\n", "4\r\n").replace("8\n", "8\r")
+  with_tool(() => {
+    write_site("{description}missing bytes = 0 60 28 142\r", "", "00005000")
+    expect run_command(convert_readings) == refusal("site.formats:12: expected 4 bytes in hex")
+  })
+}
