@@ -28,6 +28,7 @@
 12. `--gap` changes only the cells of the values that would have been empty.
 13. The loss report is the same with `--gap` as without it.
 14. A refused run leaves existing values and reports as they were.
+15. A description, record or paper means the same with any of the three line endings.
 
 ## Other rules
 - A reading that would round to the same double as a `missing value` is missing too.

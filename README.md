@@ -164,6 +164,8 @@ is a line such as `bias = 64`, and `#` begins a comment. A value is ±significan
 bias). Its *word* is its bytes, most significant first, and **bit 0 is the least significant**,
 though many old manuals count from the other end.
 
+In a description, a record or a paper, a line can end with LF, CR LF or a lone CR, in any mixture.
+
 | Setting | Value |
 |-|-|
 | bytes | 1 to 8. Longer values aren't supported |
@@ -278,6 +280,9 @@ and would stop it.
 - Reading a record's file, where that puts each column and marker, which format a column gets, the
   value of a whole number, and the count of damaged records. The Python script works out the values,
   the report and the ranks for some 90 random kinds of record.
+- That the three line endings mean the same, and how the bytes of a code or a marker may be spaced.
+  Both are tried in random mixtures.
+- That an empty archive is refused, and that a refused run leaves old values and reports alone.
 - Which numbers are refused as gaps, and that a gap leaves the summary and the exit code alone. On
   random formats, whatever a reading is written as has to count as a number that could be taken for
   one. The Python script runs each of its CSV conversions again with a gap.
