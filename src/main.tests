@@ -873,3 +873,11 @@ test "a mistake's line is counted by any mixture of line endings" with scenarios
     expect run_command(convert_readings) == refusal("site.formats:12: expected 4 bytes in hex")
   })
 }
+
+test "--gap doesn't swallow the option after an empty variable" with scenarios {
+  with_tool(() => {
+    write_site(ibm_single, "", "48454144 41340000 44270f00")
+    ran = convert_over_old_results("convert site.formats site.dat --gap --skip=4")
+    expect ran.exit_code == 2 and ran.stderr.contains("--gap")
+  })
+}
