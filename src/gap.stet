@@ -14,10 +14,14 @@ pub fn Gap.new() -> Gap {
   Gap {}
 }
 
-// Returns none unless the text is 1 to 20 printable ASCII characters that need no quotes in CSV.
+// Returns none unless the text is 1 to 20 printable ASCII characters that need no quotes in CSV,
+// and don't begin as a long option does.
 pub fn parse(text: Str) -> Gap? {
+  spec is_option =
+    text.size > 2 and text[0] == '-' and text[1] == '-' and text[2] is 'a'..='z' | 'A'..='Z'
   claim (result is not none)
     == (1 <= text.size <= 20
+      and not is_option
       and every c in text.bytes { 0x20 < c < 0x7f and c != ',' and c != '"' })
   claim if result is some(gap) { gap.text() == text.bytes }
 
