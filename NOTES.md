@@ -59,7 +59,8 @@
   `1 readings` makes the column `NAME.1`, and `1 reading` is refused.
 - The limit on skipped bytes is on all of a record's `skip`s together. Markers don't count toward it.
 - A column that's wholly past the archive's end is reported at the offset where it would have started.
-- The argument after `--gap` is its TEXT even if it begins with a dash, as `-NA` does.
+- The argument after `--gap` is its TEXT even if it begins with a dash, as `-NA` does. So a short
+  option there, such as `-fvax-d`, is taken for the gap.
 - A `--gap` that's a decimal number or an infinity is refused if it could pass for a value where rule
   4 or 11 applies. That's in a reading whose format has a code, and in any column of a record that has
   a marker. The descriptions decide this, so it doesn't matter whether the archive has any gaps.

@@ -145,8 +145,9 @@ column. The report, the summary and the exit code stay the same, and it takes ab
     4,4.5
     4 readings: 2 exact, 1 rounded, 0 underflow, 0 overflow, 1 missing
 
-TEXT is 1 to 20 printable ASCII characters, with no space, comma or double quote. Write `'\N'` in
-quotes, or the shell drops its backslash. `--gap` can't be used with `--as binary`.
+TEXT is 1 to 20 printable ASCII characters, with no space, comma or double quote. It can't begin with
+two dashes and a letter, so `--gap $EMPTY --skip=4` is refused. Write `'\N'` in quotes, or the shell
+drops its backslash. `--gap` can't be used with `--as binary`.
 
 **A number that could be taken for a value is refused,** since `--gap 0` would make a missing reading
 look like a dry stream. That's checked for each format that has a code, and for every column of a
@@ -246,10 +247,10 @@ from a word. That's the simple code that converts one word at a time (`Layout.de
   that it would get alone, under its own record and column. If any marker byte that a record has is
   wrong, its row has only gaps or NaNs. The report has those readings' rows, one for each damaged or
   incomplete column, and no others (`RecordConverter.convert`).
-- **Gaps.** The text of `--gap` is 1 to 20 of the allowed characters (`gap.parse`). It goes in each
-  cell of the values that would have been empty, and no other cell changes
-  (`gap_fills_only_empty_cells`). The report is the same with any gap (`report_ignores_gap`). Refusing
-  a gap that could be taken for a water level is only tested.
+- **Gaps.** The text of `--gap` is 1 to 20 of the allowed characters, and doesn't begin with two
+  dashes and a letter (`gap.parse`). It goes in each cell of the values that would have been empty,
+  and no other cell changes (`gap_fills_only_empty_cells`). The report is the same with any gap
+  (`report_ignores_gap`). Refusing a gap that could be taken for a water level is only tested.
 - **Rounds and cores.** However an archive, with or without records, is cut into rounds and shares,
   their outputs add up to what converting it in one piece gives (`Pipeline.run_round`).
 - **Fits.** A missing reading fits `missing` on paper, and nothing else. An overflow fits nothing, and

@@ -27,6 +27,7 @@ pub fn parse(text: Str) -> Gap? {
 
   if text.is_empty() or text.size > room { return none }
   if text.bytes.any(c => c is not '!'..='~' or c is ',' | '"') { return none }
+  if text.starts_with("--") and text.size > 2 and text[2].is_letter() { return none }
   var gap = Gap { size: text.size }
   gap.bytes[..text.size].copy_from(text)
   gap

@@ -140,7 +140,8 @@ fn gap_for(options: Convert) -> Gap {
   }
 
   gap.parse(given.text()) else fail Failure.bad_input(
-    "--gap has to be 1 to 20 printable ASCII characters, with no space, comma or double quote"
+    "--gap has to be 1 to 20 printable ASCII characters, with no space, comma or double quote, "
+      + "and can't begin with two dashes and a letter, as an option does"
   )
 }
 

@@ -605,7 +605,7 @@ fn values_with_gap(command: Str, text: Str, exit_code: Int, message: Str) -> Tex
 
 test "a gap is written just as given for each missing reading, even if it has a dash"
     with scenarios {
-  text = each("NA", "-", "--", "-NA", "--help", "9999", "-999.9")
+  text = each("NA", "-", "--", "-NA", "--1", "---a", "9999", "-999.9")
   summary = "4 readings: 2 exact, 0 rounded, 0 underflow, 0 overflow, 2 missing"
   with_tool(() => {
     write_site(ibm_single, "", "41340000 44270f00 00000000 44270f00")
@@ -665,12 +665,13 @@ fn expect_nothing_written(command: Str, message: Str) {
 }
 
 test "a gap that isn't allowed is refused" with scenarios {
-  text = each("N,A", "no-readings-available", "", "N A", `"NA"`, "é")
+  text = each("N,A", "no-readings-available", "", "N A", `"NA"`, "é", "--help", "--NA")
   with_tool(() => {
     write_site(ibm_single, marked, "41340000 44270f00")
     expect_nothing_written(
       "{each(convert_readings, convert_site)} --gap '{text}'",
-      "--gap has to be 1 to 20 printable ASCII characters, with no space, comma or double quote",
+      "--gap has to be 1 to 20 printable ASCII characters, with no space, comma or double quote, "
+        + "and can't begin with two dashes and a letter, as an option does",
     )
   })
 }
