@@ -1,9 +1,6 @@
 # Notes
 
 ## Open questions
-- Should `--gap` take a number that could pass for a reading, such as `0`? The ticket allows any text,
-  but a missing reading would then become a water level (rule 4), and a damaged column a value
-  (rule 11). Those rules come first, so such a number is refused, as the last lines below say.
 - Should a `missing value` that's below all of an eight-byte format's normalized values cover the least
   of them? It's the code's nearest 24-bit neighbor above, so by the ticket's words it does, however far
   away it is. In ibm-double, `1e-80` blanks `0010000000000000`, which is 5.4e-79.

@@ -1,5 +1,8 @@
 # Reviews
 
+The owner has decided all 13 points below. The widened code in 3, points 6, 7 and 8, and the bug in
+`missing bytes` are fixed. Everything else stands as it is.
+
 ## 2027-01-09, at 67241f2
 
 **No bug found.** All of this was tried on the built program.
