@@ -130,7 +130,6 @@ proof fn finds_its_single(
   prove below * (step * figure.denominator()) < (cut + 1) * (step * figure.denominator())
   prove cut == below and length >= 1
   powers_are_shifts(length)
-  powers_are_shifts(length - 1)
   has_length(fixed, length, fixed_places + scale, 24 - layout.digit_width, 24)
   normalizes_at(layout, exponent, length - fixed_places)
 }
