@@ -30,7 +30,8 @@
 ## Other rules
 - A reading that would round to the same double as a `missing value` is missing too.
 - A `missing value` that's less than one step past the format's last value is in range, and covers
-  that value alone. One below the format's smallest value is out of range.
+  that value alone, apart from a 24-bit neighbor below. One below the format's smallest value is out
+  of range.
 - Whether 24 bits hold a code is judged with its first digit at the front of the significand, even if
   the format has no exponent that low.
 - A zero keeps its sign bit.
