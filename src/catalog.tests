@@ -266,7 +266,7 @@ fn single_after(single: Exact, steps: Int, digit_width: Int) -> Exact {
 }
 
 // The code is some 256ths of a step past a 24-bit value. That's often at an end of the format's
-// range, and a bias moves it to near 2^power.
+// range, and a bias moves it as near to 2^power as one can.
 test "eight bytes add a code's 24-bit neighbors that are in range, and no more" (_seed: u64) {
   drawn = Layout { ..samples.any_layout(8), bias: 0 }
   lowest = drawn.min_exponent() + Int(drawn.hidden_bit is some(:zero | :subnormal))
@@ -275,7 +275,7 @@ test "eight bytes add a code's 24-bit neighbors that are in range, and no more" 
     exponent = sim.one_of([lowest, highest, lowest + Sim.below(highest - lowest + 1)])
     power = sim.one_of([-1075, -1074, -1060, 0, 0, 10, 1024, 1025])
     excess = drawn.scale(exponent) + drawn.precision() - power
-    layout = Layout { ..drawn, bias: excess / drawn.digit_width }
+    layout = Layout { ..drawn, bias: (excess / drawn.digit_width).clamp(-(1 << 32), 1 << 32) }
     below = Exact {
       is_negative: Sim.below(2) == 0,
       significand: u64(sim.one_of([least, (1 << 24) - 1, least + Sim.below((1 << 24) - least)])),
