@@ -269,7 +269,7 @@ pub fn parse_bytes(words: [Str]) -> List<u8>? {
   bytes
 }
 
-fn parse_missing_value(line: Line, layout: Layout) -> List<ValueCode> {
+pub fn parse_missing_value(line: Line, layout: Layout) -> List<ValueCode> {
   advice = "give its word or its bytes"
   code = figure.parse(line.text)
     else fail line.mistake("expected a number in a double's range, or else {advice}")

@@ -29,19 +29,7 @@ test "each classic format reads -2.5" {
   expect read_as(samples.classic.utf8_lossy(), name, hex) == -2.5
 }
 
-const vax = """
-  [vax]
-  bytes = 4
-  order = 2 1 4 3
-  sign = 31
-  exponent = 30-23
-  bias = 128
-  base = 2
-  fraction = 22-0
-  hidden bit = yes
-  lowest exponent = zero
-  point = left
-  """
+const vax = samples.description("vax-f")
 
 test "a code can be given as a value, a word or the file's bytes" {
   code = each(
@@ -51,9 +39,9 @@ test "a code can be given as a value, a word or the file's bytes" {
     "word = 0xc0000000 mask 0xc0000000",
     "bytes = 20 C1 00 00",
   )
-  text = "{vax}\nmissing value = -9999\nmissing {code}"
-  expect read_as(text, "vax", "20c10000").is_nan()
-  expect read_as(text, "vax", "20410000") == 2.5
+  text = "{vax}missing value = -9999\nmissing {code}"
+  expect read_as(text, "vax-f", "20c10000").is_nan()
+  expect read_as(text, "vax-f", "20410000") == 2.5
 }
 
 test "bytes are read just if spaces come only between them, in a code or a marker" (_seed: u64) {
@@ -68,7 +56,7 @@ test "bytes are read just if spaces come only between them, in a code or a marke
     text.push_char(Char(sim.one_of([digit, digit.upper_ascii()])))
   }
 
-  (description, fields) = ("{vax}\nmissing bytes = {text}", "level = reading\nmarker {text}")
+  (description, fields) = ("{vax}missing bytes = {text}", "level = reading\nmarker {text}")
   if splits_a_byte {
     expect parse(description) fails Mistake { line_number: 12, .. }
     expect record_file.parse(fields, []) fails Mistake { line_number: 2, .. }
@@ -92,10 +80,10 @@ fn refuses(original: Str, replacement: Str, line_number: Int, message: Str) -> B
 }
 
 test "a mistake in a setting is refused at its line" {
-  expect refuses("[vax]", "vax", 1, "expected a format's name, such as [vax-f]")
-  expect refuses("[vax]", each("[]", "[a b]"), 1, "a format's name has to be one word")
-  expect refuses("point = left", "[vax]", 11, "vax is described twice")
-  expect refuses("point = left", "", 1, "vax has to set 'point'")
+  expect refuses("[vax-f]", "vax-f", 1, "expected a format's name, such as [vax-f]")
+  expect refuses("[vax-f]", each("[]", "[a b]"), 1, "a format's name has to be one word")
+  expect refuses("point = left", "[vax-f]", 11, "vax-f is described twice")
+  expect refuses("point = left", "", 1, "vax-f has to set 'point'")
   expect refuses("point = left", "base = 2", 11, "'base' is set twice")
   expect refuses("point", "mising value", 11, "there's no setting called 'mising value'")
   expect refuses("= 4", each("= 0", "= 9"), 2, "expected a number of bytes from 1 to 8")
@@ -112,19 +100,19 @@ test "an order has to name each byte once" {
 }
 
 test "settings that contradict each other are refused" {
-  expect refuses("22-0", "23-0", 1, "in vax, two fields share a bit")
-  expect refuses("base = 2", "base = 16", 1, "in vax, a hidden bit needs base 2")
+  expect refuses("22-0", "23-0", 1, "in vax-f, two fields share a bit")
+  expect refuses("base = 2", "base = 16", 1, "in vax-f, a hidden bit needs base 2")
   expect refuses(
     "2\nfraction = 22",
     "16\nfraction = 2",
     1,
-    "in vax, the fraction is shorter than a digit",
+    "in vax-f, the fraction is shorter than a digit",
   )
   expect refuses(
     "= 31",
     "= 31 twos-complement",
     1,
-    "in vax, a complemented fraction can't hide a bit",
+    "in vax-f, a complemented fraction can't hide a bit",
   )
 }
 
@@ -145,15 +133,9 @@ test "a code that could never match is refused" {
   expect refuses("left", "left\nmissing {code}", 12, message)
 }
 
-// The format that has this `missing value`, or none if it's refused.
-fn with_code(code: Str, layout: Layout) -> Format? {
-  accepted = parse_missing_value(Line { number: 1, text: code }, layout) catch _ { return none }
-  Format { name: "any", layout, missing_values: accepted }
-}
-
 // Every word of a one-byte layout that this `missing value` blanks, or none if it's refused.
 fn blanked_words(code: Str, layout: Layout) -> List<u64>? {
-  format = try with_code(code, layout)
+  format = try samples.with_codes(layout, [code])
   all_words().filter(word => format.convert_word(word).outcome is :missing)
 }
 
@@ -287,8 +269,8 @@ test "eight bytes add a code's 24-bit neighbors that are in range, and no more" 
     code = decimal(if below.is_negative { -number } else { number }, below.scale - 8)
 
     // This has the same values, but doesn't count as eight bytes.
-    shorter = with_code(code, Layout { ..layout, order: List.filled_by(7, at => at) })
-    widened = with_code(code, layout)
+    shorter = samples.with_codes(Layout { ..layout, order: List.filled_by(7, at => at) }, [code])
+    widened = samples.with_codes(layout, [code])
     expect (widened is none) == (shorter is none)
     (some(before), some(after)) = (shorter, widened) else continue
 

@@ -1,26 +1,18 @@
-fn ieee_single() -> Layout {
-  Layout {
-    order: [0, 1, 2, 3],
-    sign: Sign { bit: 31, coding: :magnitude },
-    exponent: Field { high: 30, low: 23 },
-    bias: 127,
-    fraction: Field { high: 22, low: 0 },
-    hidden_bit: :subnormal,
-    point: :after_first_bit,
-  }
-}
+import ./samples
+
+fn classic(name: Str) -> Layout { samples.classic_format(name).layout }
 
 fn Layout.number(self, word: u64) -> F64 { F64.from_bits(@decode(word).to_double().bits) }
 
 test "IEEE singles agree with the processor's" (word: u32) {
   single = F32.from_bits(word)
   if single.is_finite() {
-    expect ieee_single().number(word).bits() == F64(single).bits()
+    expect classic("ieee-single").number(word).bits() == F64(single).bits()
   }
 }
 
 test "a VAX swaps its bytes, and its lowest exponent is zero" {
-  vax = Layout { ..ieee_single(), order: [1, 0, 3, 2], bias: 128, hidden_bit: :zero, point: :left }
+  vax = classic("vax-f")
   expect vax.word([0x49, 0x41, 0xdb, 0x0f]) == 0x4149_0fdb
   expect vax.number(0x4080_0000) == 1.0
   expect vax.number(0xc120_0000) == -2.5
@@ -29,7 +21,7 @@ test "a VAX swaps its bytes, and its lowest exponent is zero" {
 
 test "an HP 3000 has only one fraction that means zero" {
   hp = Layout {
-    ..ieee_single(),
+    ..classic("ieee-single"),
     exponent: Field { high: 30, low: 22 },
     bias: 256,
     fraction: Field { high: 21, low: 0 },
@@ -42,15 +34,7 @@ test "an HP 3000 has only one fraction that means zero" {
 }
 
 test "IBM's base is 16, and its fractions needn't be normalized" {
-  ibm = Layout {
-    order: [0, 1, 2, 3],
-    sign: Sign { bit: 31, coding: :magnitude },
-    exponent: Field { high: 30, low: 24 },
-    bias: 64,
-    digit_width: 4,
-    fraction: Field { high: 23, low: 0 },
-  }
-
+  ibm = classic("ibm-single")
   expect ibm.number(0xc276_a000) == -118.625
   expect ibm.number(0x4110_0000) == 1.0
   expect ibm.number(0x4600_0001) == 1.0

@@ -2,61 +2,48 @@ import sim
 import ./double
 import ./format { WordCode }
 import ./record_file
-import ./samples
+import ./samples { classic_with_codes }
 import ./vector
-
-// A classic format whose only codes are these `missing value`s.
-fn with_codes(name: Str, codes: [Str]) -> Format {
-  layout = samples.classic_format(name).layout
-  missing_values = codes.flat_map(code => {
-    format.value_codes(figure.parse(code) else panic("not a figure"), layout) catch _ {
-      panic("not a code")
-    }
-  })
-
-  Format { name, layout, missing_values }
-}
 
 test "a number in the format's range is a disguise, however it's spelled" {
   gap = each("0", "-0", "0.0", "3.25", "3.31", "+1", ".5", "1E3", "-9999", "9998", "1e-400", "7e75")
-  expect disguises_codes(gap, with_codes("ibm-single", ["9999"]))
+  expect disguises_codes(gap, classic_with_codes("ibm-single", ["9999"]))
 }
 
 test "a word, a code's own number and a number out of range are no disguise" {
   gap = each("NA", "-", ".", "NaN", "1e", "9999", "9999.0", "9.999e3", "8e75", "-8e75", "-inf")
-  expect not disguises_codes(gap, with_codes("ibm-single", ["9999"]))
+  expect not disguises_codes(gap, classic_with_codes("ibm-single", ["9999"]))
 }
 
 test "a format that has no codes has nothing to disguise" {
-  plain = with_codes("ibm-single", [])
+  plain = classic_with_codes("ibm-single", [])
   expect not disguises_codes("0", plain)
   expect disguises_codes("0", Format { ..plain, missing_words: [WordCode { bits: 0 }] })
 }
 
 test "either zero is a disguise unless both are missing" {
   gap = each("0", "-0")
-  expect disguises_codes(gap, with_codes("ibm-single", ["-0"]))
-  expect not disguises_codes(gap, with_codes("ibm-single", ["0"]))
+  expect disguises_codes(gap, classic_with_codes("ibm-single", ["-0"]))
+  expect not disguises_codes(gap, classic_with_codes("ibm-single", ["0"]))
 }
 
 test "an infinity is a disguise in a format that can overflow" {
   gap = each("Infinity", "-Infinity", "inf", "1e999", "-1e999")
-  expect disguises_codes(gap, with_codes("cray-1", ["9999"]))
-  expect not disguises_codes(gap, with_codes("vax-d", ["9999"]))
+  expect disguises_codes(gap, classic_with_codes("cray-1", ["9999"]))
+  expect not disguises_codes(gap, classic_with_codes("vax-d", ["9999"]))
 }
 
 test "the river model's gap is a disguise only where a reading can come out as it" {
   gap = each("-999.9", "-999.90")
-  expect not disguises_codes(gap, with_codes("ibm-single", ["9999"]))
-  expect not disguises_codes(gap, with_codes("vax-d", ["-999.9"]))
-  expect disguises_codes(gap, with_codes("vax-d", ["9999"]))
+  expect not disguises_codes(gap, classic_with_codes("ibm-single", ["9999"]))
+  expect not disguises_codes(gap, classic_with_codes("vax-d", ["-999.9"]))
+  expect disguises_codes(gap, classic_with_codes("vax-d", ["9999"]))
 }
 
 test "whatever a reading is written as passes for one" (size: vector.ValueSize, _seed: u64) {
   layout = samples.any_layout(size)
-  written = figure.parse(sim.one_of(["0", "-0", "1", "-999.9"])) else panic("not a figure")
-  codes: List<format.ValueCode> = format.value_codes(written, layout) catch _ { [] }
-  described = Format { name: "any", layout, missing_values: codes }
+  code = sim.one_of(["0", "-0", "1", "-999.9"])
+  described = samples.with_codes(layout, [code]) else Format { name: "any", layout }
   for n in 0..256 {
     converted =
       described.convert_word(if size == 1 { u64(n) } else { layout.word(samples.any_bytes(size)) })
@@ -66,7 +53,7 @@ test "whatever a reading is written as passes for one" (size: vector.ValueSize, 
 }
 
 fn column_for(gap: Str, fields: Str) -> Text? {
-  formats = [with_codes("ibm-single", ["9999"]), with_codes("vax-f", [])]
+  formats = [classic_with_codes("ibm-single", ["9999"]), classic_with_codes("vax-f", [])]
   described = record.lay_out(record_file.parse(fields, formats), formats, "ibm-single")
   disguised_column(gap, described)?.name
 }

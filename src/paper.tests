@@ -20,8 +20,8 @@ test "a format isn't blamed for digits that it couldn't store" {
 }
 
 // Its values are 0, 1, 2 and so on.
-const logger = """
-  [logger]
+const whole_numbers = """
+  [whole-numbers]
   bytes = 2
   order = big
   sign = 15
@@ -34,7 +34,7 @@ const logger = """
   """
 
 test "a figure below the smallest value has that and zero as its neighbors" {
-  format = catalog.parse(logger)[0]
+  format = catalog.parse(whole_numbers)[0]
   (value, fitting) = each(("1.3", [1, 2]), ("0.3", [0, 1]), ("-0.3", [0, 0x8001]))
   word = each(0, 1, 2, 0x8001)
   expect parse("1 {value}")[0].agrees_with(format.convert_word(u64(word)), format.layout)

@@ -1,8 +1,9 @@
-// Formats for the other tests.
+// Formats, records and archives for the other tests.
 import sim
 import ./catalog
 import ./format { Format, WordCode }
 import ./layout { Coding, Field, Layout, LowestExponent, Point, Sign }
+import ./lines { Line }
 import ./record { Record, Whole }
 
 pub const classic: [u8] = embed "../examples/classic.formats"
@@ -10,6 +11,33 @@ pub const classic: [u8] = embed "../examples/classic.formats"
 pub fn classic_format(name: Str) -> Format {
   formats = catalog.parse(classic.utf8_lossy())
   formats.first_where(format => format.name == name) else panic("no such format")
+}
+
+// The lines that name a classic format and give its layout, without its comments or its codes.
+pub fn description(name: Str) -> Text {
+  sections = classic.utf8_lossy().split_text("\n\n")
+  section = sections.first_where(text => text.starts_with("[{name}]")) else panic("no such format")
+  kept = section.lines().filter(line => not line.starts_with("missing"))
+  kept.map(line => "{line.cut('#').0.trim()}\n").join("")
+}
+
+// The format whose only codes are these `missing value`s, or none if one of them is refused.
+pub fn with_codes(layout: Layout, codes: [Str]) -> Format? {
+  var format = Format { name: "any", layout }
+  for code in codes {
+    covered = catalog.parse_missing_value(Line { number: 1, text: code }, layout) catch _ {
+      return none
+    }
+
+    format.missing_values.append(covered)
+  }
+
+  format
+}
+
+pub fn classic_with_codes(name: Str, codes: [Str]) -> Format {
+  format = with_codes(classic_format(name).layout, codes) else panic("a code is refused")
+  Format { ..format, name }
 }
 
 // Any layout of this many bytes, with its bytes and its fields in any order. Call it from a test
