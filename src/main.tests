@@ -5,6 +5,7 @@ import server/scenarios {
   write_file,
 }
 import ./plain
+import ./samples
 
 const gauge_formats: [u8] = embed "../examples/gauge.formats"
 const weir: [u8] = embed "../examples/weir.dat"
@@ -196,9 +197,9 @@ test "an empty paper is refused" with scenarios {
   })
 }
 
-// One byte, whose sign is bit 6. So "30@ PA" is 3, 0, -0, 0, -0 and -0.125.
-const logger = """
-  [logger]
+// One byte, whose sign is bit 6. So the bytes 33 30 40 20 50 41 are 3, 0, -0, 0, -0 and -0.125.
+const one_byte = """
+  [one-byte]
   bytes = 1
   order = big
   sign = 6
@@ -210,18 +211,10 @@ const logger = """
   point = right
   """
 
-// The code goes on the line after the description, which is line 11 in these tests.
-fn convert_with_code(description: Str, code: Str, archive: [u8]) -> CommandResult {
-  write_file("site.formats", "{description}\nmissing value = {code}\n")
-  write_file("site.dat", archive)
-  run_command("convert site.formats site.dat --report losses")
-}
-
 test "a code of -0 leaves a dry stream's zero alone" with scenarios {
   with_tool(() => {
-    write_file("formats", concat([gauge_formats, "missing value = -0\n"]))
-    write_file("dry", [0x41, 0x34, 0, 0, 0, 0, 0, 0, 0x80, 0, 0, 0])
-    expect run_command("convert formats dry -f ibm-single -r losses").stdout
+    write_site("{gauge_formats.utf8_lossy()}missing value = -0\n", "41340000 00000000 80000000")
+    expect run_command("{convert_readings} -f ibm-single").stdout
       == "reading,value\n1,3.25\n2,0\n3,\n"
     expect read_file("losses") == "{losses.header}3,8,80000000,missing,,,\n"
   })
@@ -229,7 +222,8 @@ test "a code of -0 leaves a dry stream's zero alone" with scenarios {
 
 test "a code of -0 covers a negative zero with any exponent" with scenarios {
   with_tool(() => {
-    expect convert_with_code(logger, "-0", "30@ PA") == CommandResult {
+    write_site("{one_byte}\nmissing value = -0\n", "33 30 40 20 50 41")
+    expect run_command(convert_readings) == CommandResult {
       stdout: "reading,value\n1,3\n2,0\n3,\n4,0\n5,\n6,-0.125\n",
       stderr: "6 readings: 4 exact, 0 rounded, 0 underflow, 0 overflow, 2 missing\n",
     }
@@ -251,7 +245,8 @@ test "a code of -0 covers an underflow only if it's negative" with scenarios {
     """
 
   with_tool(() => {
-    expect convert_with_code(wide, "-0.00", "0AApAA") == CommandResult {
+    write_site("{wide}\nmissing value = -0.00\n", "304141 704141")
+    expect run_command(convert_readings) == CommandResult {
       stdout: "reading,value\n1,0\n2,\n",
       stderr: "2 readings: 0 exact, 0 rounded, 1 underflow, 0 overflow, 1 missing\n",
     }
@@ -259,22 +254,22 @@ test "a code of -0 covers an underflow only if it's negative" with scenarios {
 }
 
 test "a code of -0 is refused if the format has no negative zero" with scenarios {
-  description = logger.replace("sign = 6", each("sign = none", "sign = 6 twos-complement"))
+  description = one_byte.replace("sign = 6", each("sign = none", "sign = 6 twos-complement"))
   with_tool(() => {
-    expect convert_with_code(description, "-0", "30") == refusal(
+    write_site("{description}\nmissing value = -0\n", "33 30")
+    expect run_command(convert_readings) == refusal(
       "site.formats:11: the format can't reach this number, so give its word or its bytes"
     )
   })
 }
 
 test "ranking tells a code of -0 from a code of 0" with scenarios {
-  both_zeros = "{logger.replace("logger", "both-zeros")}\nmissing value = 0"
-  minus_zero = "{logger.replace("logger", "minus-zero")}\nmissing value = -0"
+  both_zeros = "{one_byte.replace("one-byte", "both-zeros")}\nmissing value = 0"
+  minus_zero = "{one_byte.replace("one-byte", "minus-zero")}\nmissing value = -0"
   with_tool(() => {
-    write_file("formats", "{both_zeros}\n{minus_zero}")
-    write_file("site.dat", "30@ ")
-    write_file("paper", "1 3\n2 0.00\n3 missing\n4 -0.00\n")
-    expect run_command("rank formats site.dat paper") == CommandResult {
+    write_site("{both_zeros}\n{minus_zero}", "33 30 40 20")
+    write_file("site.paper", "1 3\n2 0.00\n3 missing\n4 -0.00\n")
+    expect run_command(rank_readings) == CommandResult {
       stdout: """
         1. minus-zero fits 4 of 4
         2. both-zeros fits 2 of 4
@@ -286,25 +281,15 @@ test "ranking tells a code of -0 from a code of 0" with scenarios {
   })
 }
 
-const cray = """
-  [cray-1]
-  bytes = 8
-  order = big
-  sign = 63
-  exponent = 62-48
-  bias = 16384
-  base = 2
-  fraction = 47-0
-  hidden bit = no
-  point = left
-  """
+const cray = samples.description("cray-1")
 
-const overflow_and_underflow = "PPPPPPPP00000000"
+const overflow_and_underflow = "5050505050505050 3030303030303030"
 
 test "a code that would take overflows or zeros with it is refused" with scenarios {
   code = "{each("", "-")}{each("1.7976931348623157e308", "2.4703282292062328e-324")}"
   with_tool(() => {
-    expect convert_with_code(cray, code, overflow_and_underflow) == refusal(
+    write_site("{cray}missing value = {code}\n", overflow_and_underflow)
+    expect run_command(convert_readings) == refusal(
       "site.formats:11: this number is too near zero or infinity, so give its word or its bytes"
     )
     expect read_file("losses") is none
@@ -314,7 +299,8 @@ test "a code that would take overflows or zeros with it is refused" with scenari
 test "a code that's itself a zero or an infinity has to be given as a word" with scenarios {
   code = each("1.8e308", "-1e400", "2.4703282292062327e-324", "-1e-400")
   with_tool(() => {
-    expect convert_with_code(cray, code, overflow_and_underflow) == refusal(
+    write_site("{cray}missing value = {code}\n", overflow_and_underflow)
+    expect run_command(convert_readings) == refusal(
       "site.formats:11: expected a number in a double's range, or else give its word or its bytes"
     )
   })
@@ -323,7 +309,8 @@ test "a code that's itself a zero or an infinity has to be given as a word" with
 test "a code near the end of a double's range hides no overflow or underflow" with scenarios {
   code = each("1.79e308", "5e-324")
   with_tool(() => {
-    expect convert_with_code(cray, code, overflow_and_underflow) == CommandResult {
+    write_site("{cray}missing value = {code}\n", overflow_and_underflow)
+    expect run_command(convert_readings) == CommandResult {
       stdout: "reading,value\n1,Infinity\n2,0\n",
       stderr: "2 readings: 0 exact, 0 rounded, 1 underflow, 1 overflow, 0 missing\n",
     }
@@ -332,10 +319,9 @@ test "a code near the end of a double's range hides no overflow or underflow" wi
 
 test "an overflow is a miss, even at the end of a double's range" with scenarios {
   with_tool(() => {
-    write_file("site.formats", cray)
-    write_file("site.dat", "PPPPPPPP")
+    write_site(cray, "5050505050505050")
     write_file("site.paper", "1 1.7976931348623157e308\n")
-    expect run_command("rank site.formats site.dat site.paper") == CommandResult {
+    expect run_command(rank_readings) == CommandResult {
       stdout: """
         1. cray-1 fits 0 of 1
            reading 1 is Infinity, but the paper has 1.7976931348623157e308
@@ -346,34 +332,22 @@ test "an overflow is a miss, even at the end of a double's range" with scenarios
   })
 }
 
-// Puts IBM's layout of this many bytes under a name.
-fn ibm(name: Str, size: Int) -> Text {
-  """
-    [{name}]
-    bytes = {size}
-    order = big
-    sign = {8 * size - 1}
-    exponent = {8 * size - 2}-{8 * size - 8}
-    bias = 64
-    base = 16
-    fraction = {8 * size - 9}-0
-    hidden bit = no
-    point = left
+const ibm_single = "{samples.description("ibm-single")}missing value = 9999\n"
+const ibm_double = samples.description("ibm-double")
+const no_codes = samples.description("ibm-single").replace("ibm-single", "no-codes")
 
-    """
-}
-
-const ibm_single = "{ibm("ibm-single", 4)}missing value = 9999\n"
-const ibm_double = ibm("ibm-double", 8)
-
-// The archive is in hex, with any spaces.
-fn write_site(formats: Str, fields: Str, archive: Str) {
+// Writes the files that the four commands below read. The archive is in hex, with any spaces.
+fn write_site(formats: Str, archive: Str, record: Str = "") {
   write_file("site.formats", formats)
-  write_file("site.record", fields)
   write_file("site.dat", codec.from_hex(archive.words().list().join("")) else panic("not hex"))
+  write_file("site.record", record)
 }
 
-const convert_site = "convert site.formats site.dat --report losses --record site.record"
+const convert_readings = "convert site.formats site.dat --report losses"
+const convert_records = "{convert_readings} --record site.record"
+const rank_readings = "rank site.formats site.dat site.paper"
+const rank_records = "{rank_readings} --record site.record"
+
 const record_header = "record,column,offset,bytes,loss,exact,written,error\n"
 const cut_record = "rescue: the archive ends partway through a record\n"
 
@@ -382,6 +356,11 @@ test "each record becomes a row, and each reading has its own format's codes" wi
     write_site(
       ibm_single + ibm_double,
       """
+        484452
+        1200 0101 7f 41340000 44270f00 4264400000000000
+        1200 0201 00 00000000 41480000 44270f0000000000
+        """,
+      record: """
         # One day
         marker 12 00
         day = unsigned 2 little
@@ -390,40 +369,32 @@ test "each record becomes a row, and each reading has its own format's codes" wi
         level = 2 readings
         flow = reading ibm-double
         """,
-      """
-        484452
-        1200 0101 7f 41340000 44270f00 4264400000000000
-        1200 0201 00 00000000 41480000 44270f0000000000
-        """,
     )
-    expect run_command("{convert_site} --format ibm-single --skip 3") == CommandResult {
+    expect run_command("{convert_records} --format ibm-single --skip 3") == CommandResult {
       stdout: "record,day,level.1,level.2,flow\n1,257,3.25,,100.25\n2,258,0,4.5,9999\n",
       stderr: "6 readings: 5 exact, 0 rounded, 0 underflow, 0 overflow, 1 missing\n",
     }
 
     expect read_file("losses") == "{record_header}1,level.2,12,44270f00,missing,,,\n"
-    expect run_command(convert_site) == refusal("--format has to be one of ibm-single, ibm-double")
+    expect run_command(convert_records)
+      == refusal("--format has to be one of ibm-single, ibm-double")
   })
 }
 
 test "no code applies to a whole number, and named formats need no --format" with scenarios {
   with_tool(() => {
-    write_site(
-      ibm_single + cray,
-      """
-        station = unsigned 2 big
-        time = signed 4 2 1 4 3
-        level = reading ibm-single
-        flow = reading cray-1
-        """,
-      "270f 01000200 44270f00 5050505050505050",
-    )
-    expect run_command("{convert_site}{each("", " -f cray-1")}") == CommandResult {
+    write_site(ibm_single + cray, "270f 01000200 44270f00 5050505050505050", record: """
+      station = unsigned 2 big
+      time = signed 4 2 1 4 3
+      level = reading ibm-single
+      flow = reading cray-1
+      """)
+    expect run_command("{convert_records}{each("", " -f cray-1")}") == CommandResult {
       stdout: "record,station,time,level,flow\n1,9999,65538,,Infinity\n",
       stderr: "2 readings: 0 exact, 0 rounded, 0 underflow, 1 overflow, 1 missing\n",
     }
 
-    expect run_command("{convert_site} -f vax")
+    expect run_command("{convert_records} -f vax")
       == refusal("--format has to be one of ibm-single, cray-1")
   })
 }
@@ -431,8 +402,8 @@ test "no code applies to a whole number, and named formats need no --format" wit
 test "a record that's cut short keeps its whole columns" with scenarios {
   with_tool(() => {
     fields = "day = unsigned 1 big\nlevel = reading\nflow = reading\nflag = unsigned 1 big\n"
-    write_site(ibm_single, fields, "01 41340000 41480000 07  02 41200000 4148")
-    expect run_command(convert_site) == CommandResult {
+    write_site(ibm_single, "01 41340000 41480000 07  02 41200000 4148", record: fields)
+    expect run_command(convert_records) == CommandResult {
       exit_code: 1,
       stdout: "record,day,level,flow,flag\n1,1,3.25,4.5,7\n2,2,2,,\n",
       stderr: "3 readings: 3 exact, 0 rounded, 0 underflow, 0 overflow, 0 missing\n{cut_record}",
@@ -440,7 +411,7 @@ test "a record that's cut short keeps its whole columns" with scenarios {
 
     expect read_file("losses")
       == "{record_header}2,flow,15,4148,incomplete,,,\n2,flag,19,,incomplete,,,\n"
-    expect run_command("{convert_site} --as binary -o out").exit_code == 1
+    expect run_command("{convert_records} --as binary -o out").exit_code == 1
     expect read_file_bytes("out")?.load_le64s(bits => bits)
       == [1.0, 3.25, 4.5, 7.0, 2.0, 2.0, F64.nan(), F64.nan()].map(value => value.bits())
   })
@@ -448,8 +419,12 @@ test "a record that's cut short keeps its whole columns" with scenarios {
 
 test "a record is cut short even if it only lacks a skip or a marker" with scenarios {
   with_tool(() => {
-    write_site(ibm_single, "level = reading\n{each("skip 2", "marker 05 06")}", "41340000 05")
-    expect run_command(convert_site) == CommandResult {
+    write_site(
+      ibm_single,
+      "41340000 05",
+      record: "level = reading\n{each("skip 2", "marker 05 06")}",
+    )
+    expect run_command(convert_records) == CommandResult {
       exit_code: 1,
       stdout: "record,level\n1,3.25\n",
       stderr: "1 reading: 1 exact, 0 rounded, 0 underflow, 0 overflow, 0 missing\n{cut_record}",
@@ -467,8 +442,8 @@ test "nothing in a damaged record becomes a value, and the next is in its place"
   summary = "2 readings: 2 exact, 0 rounded, 0 underflow, 0 overflow, 0 missing\n"
   rows = "{record_header}2,day,8,02,damaged,,,\n2,level,9,41480000,damaged,,,\n"
   with_tool(() => {
-    write_site(ibm_single, marked, records)
-    expect run_command(convert_site) == CommandResult {
+    write_site(ibm_single, records, record: marked)
+    expect run_command(convert_records) == CommandResult {
       exit_code: 1,
       stdout: values,
       stderr: "{summary}damaged records: 1, first at record 2\n",
@@ -476,8 +451,8 @@ test "nothing in a damaged record becomes a value, and the next is in its place"
 
     expect read_file("losses") == rows
 
-    write_site(ibm_single, marked, "{records}  04 04 41")
-    expect run_command(convert_site) == CommandResult {
+    write_site(ibm_single, "{records}  04 04 41", record: marked)
+    expect run_command(convert_records) == CommandResult {
       exit_code: 1,
       stdout: "{values}4,,\n",
       stderr: "{summary}damaged records: 2, first at record 2\n{cut_record}",
@@ -489,8 +464,8 @@ test "nothing in a damaged record becomes a value, and the next is in its place"
 
 test "an archive that's just its header gives just the headers" with scenarios {
   with_tool(() => {
-    write_site(ibm_single, marked, "48454144")
-    printed = run_command("{convert_site} --skip 4")
+    write_site(ibm_single, "48454144", record: marked)
+    printed = run_command("{convert_records} --skip 4")
     expect (printed.exit_code, printed.stdout) == (0, "record,day,level\n")
     expect read_file("losses") == record_header
   })
@@ -504,8 +479,8 @@ test "a mistake in the record's file is refused with its place" with scenarios {
     ("", "site.record has no readings"),
   )
   with_tool(() => {
-    write_site(ibm_single, fields, "41340000 0000 0001")
-    expect run_command(convert_site) == refusal(message)
+    write_site(ibm_single, "41340000 0000 0001", record: fields)
+    expect run_command(convert_records) == refusal(message)
     expect read_file("losses") is none
   })
 }
@@ -513,21 +488,19 @@ test "a mistake in the record's file is refused with its place" with scenarios {
 test "an output never replaces the record's file" with scenarios {
   outputs = each("-r ./site.record", "-r x -o ./site.record")
   with_tool(() => {
-    write_site(ibm_single, marked, "")
+    write_site(ibm_single, "", record: marked)
     expect run_command("convert site.formats site.dat --record site.record {outputs}")
       == refusal("./site.record is named twice, and would be overwritten")
     expect read_file("site.record") == marked
   })
 }
 
-const rank_site = "rank site.formats site.dat site.paper --record site.record"
-
 test "each format is tried with its own length of record" with scenarios {
   with_tool(() => {
-    formats = ibm("no-codes", 4) + ibm_double + ibm_single
-    write_site(formats, marked, "05 01 41340000 05  05 02 44270f00 06  05 03 41200000 05")
+    formats = no_codes + ibm_double + ibm_single
+    write_site(formats, "05 01 41340000 05  05 02 44270f00 06  05 03 41200000 05", record: marked)
     write_file("site.paper", "1 level 3.25\n2 level missing\n3 level 2.00\n")
-    expect run_command(rank_site) == CommandResult {
+    expect run_command(rank_records) == CommandResult {
       stdout: """
         1. ibm-single fits 2 of 3, tied with no-codes
            record 2 level is damaged
@@ -547,12 +520,12 @@ test "each format is tried with its own length of record" with scenarios {
 test "a reading fits in its own format, even in a record that's cut short" with scenarios {
   with_tool(() => {
     write_site(
-      ibm("no-codes", 4) + ibm_single,
-      "level = 2 readings\nflow = reading no-codes\n",
+      no_codes + ibm_single,
       "41340000 44270f00 44270f00  41480000 41",
+      record: "level = 2 readings\nflow = reading no-codes\n",
     )
     write_file("site.paper", "1 level.1 3.25\n1 level.2 missing\n1 flow 9999\n2 level.1 4.50\n")
-    expect run_command(rank_site) == CommandResult {
+    expect run_command(rank_records) == CommandResult {
       stdout: """
         1. ibm-single fits 4 of 4
         2. no-codes fits 3 of 4
@@ -570,9 +543,9 @@ test "an incomplete reading fits nothing, and is damaged if its record is" with 
     ("04", 1, "is damaged"),
   )
   with_tool(() => {
-    write_site(ibm_single, marked, "ff {archive}")
+    write_site(ibm_single, "ff {archive}", record: marked)
     write_file("site.paper", "{number} level missing\n")
-    expect run_command("{rank_site} --skip 1").stdout
+    expect run_command("{rank_records} --skip 1").stdout
       == "1. ibm-single fits 0 of 1\n   record {number} level {miss}\nNo format fits every reading.\n"
   })
 }
@@ -583,13 +556,11 @@ test "a paper that gives a whole number, or a reading twice, is refused" with sc
     ("1 level 3", "record 1 level is given twice"),
   )
   with_tool(() => {
-    write_site(ibm_single, marked, "05 01 41340000 05")
+    write_site(ibm_single, "05 01 41340000 05", record: marked)
     write_file("site.paper", "1 level 3.25\n{line}\n")
-    expect run_command(rank_site) == refusal("site.paper:2: {message}")
+    expect run_command(rank_records) == refusal("site.paper:2: {message}")
   })
 }
-
-const convert_readings = "convert site.formats site.dat --report losses"
 
 // Returns the values that are printed with this gap. All else has to be as it is without one.
 fn values_with_gap(command: Str, text: Str, exit_code: Int, message: Str) -> Text {
@@ -608,7 +579,7 @@ test "a gap is written just as given for each missing reading, even if it has a 
   text = each("NA", "-", "--", "-NA", "--1", "---a", "9999", "-999.9")
   summary = "4 readings: 2 exact, 0 rounded, 0 underflow, 0 overflow, 2 missing"
   with_tool(() => {
-    write_site(ibm_single, "", "41340000 44270f00 00000000 44270f00")
+    write_site(ibm_single, "41340000 44270f00 00000000 44270f00")
     expect values_with_gap(convert_readings, text, 0, summary)
       == "reading,value\n1,3.25\n2,{text}\n3,0\n4,{text}\n"
   })
@@ -617,7 +588,7 @@ test "a gap is written just as given for each missing reading, even if it has a 
 test "a gap can be the number of another code" with scenarios {
   summary = "3 readings: 2 exact, 0 rounded, 0 underflow, 0 overflow, 1 missing"
   with_tool(() => {
-    write_site("{ibm_single}missing value = -999.9\n", "", "44270f00 41480000 41340000")
+    write_site("{ibm_single}missing value = -999.9\n", "44270f00 41480000 41340000")
     expect values_with_gap(convert_readings, "-999.9", 0, summary)
       == "reading,value\n1,-999.9\n2,4.5\n3,3.25\n"
   })
@@ -627,8 +598,7 @@ test "an overflow and an underflow are no gaps, and a cut-off reading has no row
   summary = "3 readings: 0 exact, 0 rounded, 1 underflow, 1 overflow, 1 missing"
   with_tool(() => {
     write_site(
-      "{cray}\nmissing bytes = 7f 7f 7f 7f 7f 7f 7f 7f\n",
-      "",
+      "{cray}missing bytes = 7f 7f 7f 7f 7f 7f 7f 7f\n",
       "5050505050505050 7f7f7f7f7f7f7f7f 0101505050505050 505050",
     )
     expect values_with_gap(convert_readings, `\N`, 1, summary)
@@ -640,10 +610,10 @@ test "each column of a damaged record gets the gap" with scenarios {
   with_tool(() => {
     write_site(
       ibm_single,
-      "marker 05\nday = unsigned 1 big\nlevel = reading\nflow = reading\n",
       "05 01 41340000 44270f00  06 02 41480000 41200000  05 03 00000000 41480000",
+      record: "marker 05\nday = unsigned 1 big\nlevel = reading\nflow = reading\n",
     )
-    expect values_with_gap(convert_site, "NULL", 1, "damaged records: 1, first at record 2")
+    expect values_with_gap(convert_records, "NULL", 1, "damaged records: 1, first at record 2")
       == "record,day,level,flow\n1,1,3.25,NULL\n2,NULL,NULL,NULL\n3,3,0,4.5\n"
   })
 }
@@ -653,8 +623,8 @@ test "incomplete columns get the longest gap, whole numbers too" with scenarios 
   summary = "3 readings: 1 exact, 0 rounded, 0 underflow, 0 overflow, 2 missing"
   with_tool(() => {
     fields = "level = 2 readings\nflag = unsigned 1 big\n"
-    write_site(ibm_single, fields, "44270f00 44270f00 07  41200000 4148")
-    expect values_with_gap(convert_site, text, 1, summary)
+    write_site(ibm_single, "44270f00 44270f00 07  41200000 4148", record: fields)
+    expect values_with_gap(convert_records, text, 1, summary)
       == "record,level.1,level.2,flag\n1,{text},{text},7\n2,2,{text},{text}\n"
   })
 }
@@ -667,9 +637,9 @@ fn expect_nothing_written(command: Str, message: Str) {
 test "a gap that isn't allowed is refused" with scenarios {
   text = each("N,A", "no-readings-available", "", "N A", `"NA"`, "é", "--help", "--NA")
   with_tool(() => {
-    write_site(ibm_single, marked, "41340000 44270f00")
+    write_site(ibm_single, "41340000 44270f00", record: marked)
     expect_nothing_written(
-      "{each(convert_readings, convert_site)} --gap '{text}'",
+      "{each(convert_readings, convert_records)} --gap '{text}'",
       "--gap has to be 1 to 20 printable ASCII characters, with no space, comma or double quote, "
         + "and can't begin with two dashes and a letter, as an option does",
     )
@@ -678,12 +648,12 @@ test "a gap that isn't allowed is refused" with scenarios {
 
 test "binary values have no gap, and nor does ranking" with scenarios {
   with_tool(() => {
-    write_site(ibm_single, marked, "41340000 44270f00")
-    command = "{each(convert_readings, convert_site)} --as binary --gap NA"
+    write_site(ibm_single, "41340000 44270f00", record: marked)
+    command = "{each(convert_readings, convert_records)} --as binary --gap NA"
     expect_nothing_written(command, "--gap can't be used with --as binary")
 
     write_file("site.paper", "1 level 3.25\n")
-    ranked = run_command("{rank_site} --gap NA")
+    ranked = run_command("{rank_records} --gap NA")
     expect ranked.exit_code == 2 and ranked.stdout == "" and ranked.stderr.contains("--gap")
   })
 }
@@ -692,11 +662,11 @@ test "no gap turns a code into a water level, or damage into a value" with scena
   (command, text, value) = each(
     (convert_readings, "0", "a reading in ibm-single"),
     (convert_readings, "3.31", "a reading in ibm-single"),
-    (convert_site, "3.25", "a value of level"),
-    (convert_site, "9999", "a value of day"),
+    (convert_records, "3.25", "a value of level"),
+    (convert_records, "9999", "a value of day"),
   )
   with_tool(() => {
-    write_site(ibm_single, "marker 05\nday = unsigned 2 big\nlevel = reading", "44270f00")
+    write_site(ibm_single, "44270f00", record: "marker 05\nday = unsigned 2 big\nlevel = reading")
     expect_nothing_written(
       "{command} --gap {text}",
       "--gap {text} could be taken for {value}, so give a word, or a number that it can't be",
@@ -706,7 +676,7 @@ test "no gap turns a code into a water level, or damage into a value" with scena
 
 test "a single-precision code that was widened is missing" with scenarios {
   with_tool(() => {
-    write_site(gauge_formats.utf8_lossy(), "", "5041000000000000 79c59af900000000")
+    write_site(gauge_formats.utf8_lossy(), "5041000000000000 79c59af900000000")
     expect run_command("{convert_readings} -f vax-d").stdout == "reading,value\n1,3.25\n2,\n"
     expect read_file("losses") == "{losses.header}2,8,79c59af900000000,missing,,,\n"
   })
@@ -716,7 +686,6 @@ test "widening adds a code's two 24-bit neighbors, and nothing between or beyond
   with_tool(() => {
     write_site(
       "{ibm_double}missing value = 999.9\n",
-      "",
       """
         433e7e6600000000 433e7e6700000000 433e7e6666666666 433e7e6640000000
         433e7e6500000000 433e7e6800000000 4134000000000000
@@ -740,9 +709,9 @@ test "widening adds a code's two 24-bit neighbors, and nothing between or beyond
 }
 
 test "a 24-bit neighbor that overflows is left out, and the code isn't refused" with scenarios {
-  archive = codec.from_hex("44024000000000004003340000000000") else panic("not hex")
   with_tool(() => {
-    expect convert_with_code(cray, "1.7976931e308", archive) == CommandResult {
+    write_site("{cray}missing value = 1.7976931e308\n", "4402400000000000 4003340000000000")
+    expect run_command(convert_readings) == CommandResult {
       stdout: "reading,value\n1,Infinity\n2,1.625\n",
       stderr: "2 readings: 1 exact, 0 rounded, 0 underflow, 1 overflow, 0 missing\n",
     }
@@ -753,12 +722,11 @@ test "a widened code fits 'missing' on paper" with scenarios {
   code = "missing value = 999.9\n"
   with_tool(() => {
     write_site(
-      ibm("ibm-single", 4) + code + ibm_double + code,
-      "",
+      samples.description("ibm-single") + code + ibm_double + code,
       "4134000000000000 433e7e6600000000",
     )
     write_file("site.paper", "1 3.25\n2 missing\n")
-    expect run_command("rank site.formats site.dat site.paper").stdout == """
+    expect run_command(rank_readings).stdout == """
       1. ibm-double fits 2 of 2
       2. ibm-single fits 1 of 2
          reading 2 is 0, but the paper has missing
@@ -794,7 +762,7 @@ test "old results are replaced only by an archive that has bytes, and all its he
   (size, skip) = (each(0, 1, 4), each(0, 1, 4))
   options = "{each("site.dat", "-")}{each("", " --record site.record")} --skip {skip}"
   with_tool(() => {
-    write_site(ibm_single, "level = reading", "41".repeat(size))
+    write_site(ibm_single, "41".repeat(size), record: "level = reading")
     ran = convert_over_old_results("convert site.formats {options}", "A".repeat(size))
     if size < skip {
       expect ran == refusal("the archive is shorter than --skip")
@@ -819,29 +787,16 @@ test "no other refusal touches old results" with scenarios {
     "site.formats site.dat --skip x",
   )
   with_tool(() => {
-    write_site(ibm_single, "level = reading", "41340000")
+    write_site(ibm_single, "41340000", record: "level = reading")
     expect convert_over_old_results("convert {arguments}").exit_code == 2
   })
 }
 
-const microsoft_single = """
-  [microsoft-single]
-  bytes = 4
-  order = little
-  sign = 23
-  exponent = 31-24
-  bias = 128
-  base = 2
-  fraction = 22-0
-  hidden bit = yes
-  lowest exponent = zero
-  point = left
-
-  """
+const microsoft_single = samples.description("microsoft-single")
 
 test "a code's bytes in decimal are refused" with scenarios {
   with_tool(() => {
-    write_site("{microsoft_single}missing bytes = 0 60 28 142\n", "", "003c1c8e 06028142")
+    write_site("{microsoft_single}missing bytes = 0 60 28 142\n", "003c1c8e 06028142")
     expect run_command(convert_readings) == refusal("site.formats:12: expected 4 bytes in hex")
   })
 }
@@ -849,11 +804,11 @@ test "a code's bytes in decimal are refused" with scenarios {
 test "a lone carriage return ends a comment in a description and a record" with scenarios {
   with_tool(() => {
     write_site(
-      "{ibm("ibm-single", 4)}# stuck float\rmissing bytes = 4427 0F00\r",
-      "level = reading # m\rflow = reading\r",
+      "{samples.description("ibm-single")}# stuck float\rmissing bytes = 4427 0F00\r",
       "41340000 41480000  44270f00 41200000",
+      record: "level = reading # m\rflow = reading\r",
     )
-    expect run_command("{convert_site} --gap -NA") == CommandResult {
+    expect run_command("{convert_records} --gap -NA") == CommandResult {
       stdout: "record,level,flow\n1,3.25,4.5\n2,-NA,2\n",
       stderr: "4 readings: 3 exact, 0 rounded, 0 underflow, 0 overflow, 1 missing\n",
     }
@@ -870,14 +825,14 @@ test "a lone carriage return ends a comment on paper" with scenarios {
 test "a mistake's line is counted by any mixture of line endings" with scenarios {
   description = microsoft_single.replace("4\n", "4\r\n").replace("8\n", "8\r")
   with_tool(() => {
-    write_site("{description}missing bytes = 0 60 28 142\r", "", "00005000")
+    write_site("{description}missing bytes = 0 60 28 142\r", "00005000")
     expect run_command(convert_readings) == refusal("site.formats:12: expected 4 bytes in hex")
   })
 }
 
 test "--gap doesn't swallow the option after an empty variable" with scenarios {
   with_tool(() => {
-    write_site(ibm_single, "", "48454144 41340000 44270f00")
+    write_site(ibm_single, "48454144 41340000 44270f00")
     ran = convert_over_old_results("convert site.formats site.dat --gap --skip=4")
     expect ran.exit_code == 2 and ran.stderr.contains("--gap")
   })
