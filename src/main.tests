@@ -289,10 +289,9 @@ test "a code that would take overflows or zeros with it is refused" with scenari
   code = "{each("", "-")}{each("1.7976931348623157e308", "2.4703282292062328e-324")}"
   with_tool(() => {
     write_site("{cray}missing value = {code}\n", overflow_and_underflow)
-    expect run_command(convert_readings) == refusal(
+    expect convert_all_or_none(convert_readings) == refusal(
       "site.formats:11: this number is too near zero or infinity, so give its word or its bytes"
     )
-    expect read_file("losses") is none
   })
 }
 
@@ -480,8 +479,7 @@ test "a mistake in the record's file is refused with its place" with scenarios {
   )
   with_tool(() => {
     write_site(ibm_single, "41340000 0000 0001", record: fields)
-    expect run_command(convert_records) == refusal(message)
-    expect read_file("losses") is none
+    expect convert_all_or_none(convert_records) == refusal(message)
   })
 }
 
@@ -629,20 +627,15 @@ test "incomplete columns get the longest gap, whole numbers too" with scenarios 
   })
 }
 
-fn expect_nothing_written(command: Str, message: Str) {
-  expect run_command("{command}{each("", " -o out")}") == refusal(message)
-  expect read_file("losses") is none and read_file("out") is none
-}
-
 test "a gap that isn't allowed is refused" with scenarios {
   text = each("N,A", "no-readings-available", "", "N A", `"NA"`, "é", "--help", "--NA")
   with_tool(() => {
     write_site(ibm_single, "41340000 44270f00", record: marked)
-    expect_nothing_written(
-      "{each(convert_readings, convert_records)} --gap '{text}'",
-      "--gap has to be 1 to 20 printable ASCII characters, with no space, comma or double quote, "
-        + "and can't begin with two dashes and a letter, as an option does",
-    )
+    expect convert_all_or_none("{each(convert_readings, convert_records)} --gap '{text}'")
+      == refusal(
+        "--gap has to be 1 to 20 printable ASCII characters, with no space, comma or double quote, "
+          + "and can't begin with two dashes and a letter, as an option does"
+      )
   })
 }
 
@@ -650,7 +643,7 @@ test "binary values have no gap, and nor does ranking" with scenarios {
   with_tool(() => {
     write_site(ibm_single, "41340000 44270f00", record: marked)
     command = "{each(convert_readings, convert_records)} --as binary --gap NA"
-    expect_nothing_written(command, "--gap can't be used with --as binary")
+    expect convert_all_or_none(command) == refusal("--gap can't be used with --as binary")
 
     write_file("site.paper", "1 level 3.25\n")
     ranked = run_command("{rank_records} --gap NA")
@@ -667,9 +660,8 @@ test "no gap turns a code into a water level, or damage into a value" with scena
   )
   with_tool(() => {
     write_site(ibm_single, "44270f00", record: "marker 05\nday = unsigned 2 big\nlevel = reading")
-    expect_nothing_written(
-      "{command} --gap {text}",
-      "--gap {text} could be taken for {value}, so give a word, or a number that it can't be",
+    expect convert_all_or_none("{command} --gap {text}") == refusal(
+      "--gap {text} could be taken for {value}, so give a word, or a number that it can't be"
     )
   })
 }
@@ -744,16 +736,20 @@ test "an empty archive doesn't replace yesterday's values and report" with scena
   })
 }
 
-// Runs a conversion where there are values and a report already. Either it's refused, and writes
-// nothing, or it replaces both.
-fn convert_over_old_results(command: Str, input: Str = "") -> CommandResult {
-  for name in ["out", "losses"] { write_file(name, "yesterday") }
-  is_printed = each(false, true)
-  ran = run_command("{command} -r losses{if is_printed { "" } else { " -o out" }}", input: input)
+// Runs a conversion whose report is `losses`, with and without `-o out`, and with and without old
+// results in those files. Either it's refused, and writes nothing, or it writes both outputs.
+fn convert_all_or_none(command: Str, input: Str = "") -> CommandResult {
+  (has_old_results, is_printed) = (each(false, true), each(false, true))
+  if has_old_results {
+    for name in ["out", "losses"] { write_file(name, "yesterday") }
+  }
+
+  (old_values, old_report) = (read_file("out"), read_file("losses"))
+  ran = run_command("{command}{if is_printed { "" } else { " -o out" }}", input: input)
   is_refused = ran.exit_code == 2
   expect ran.stdout.is_empty() == (is_refused or not is_printed)
-  expect (read_file("out") == "yesterday") == (is_refused or is_printed)
-  expect (read_file("losses") == "yesterday") == is_refused
+  expect (read_file("out") == old_values) == (is_refused or is_printed)
+  expect (read_file("losses") == old_report) == is_refused
   ran
 }
 
@@ -763,7 +759,7 @@ test "old results are replaced only by an archive that has bytes, and all its he
   options = "{each("site.dat", "-")}{each("", " --record site.record")} --skip {skip}"
   with_tool(() => {
     write_site(ibm_single, "41".repeat(size), record: "level = reading")
-    ran = convert_over_old_results("convert site.formats {options}", "A".repeat(size))
+    ran = convert_all_or_none("convert site.formats {options} -r losses", "A".repeat(size))
     if size < skip {
       expect ran == refusal("the archive is shorter than --skip")
     } else if size == 0 {
@@ -788,7 +784,7 @@ test "no other refusal touches old results" with scenarios {
   )
   with_tool(() => {
     write_site(ibm_single, "41340000", record: "level = reading")
-    expect convert_over_old_results("convert {arguments}").exit_code == 2
+    expect convert_all_or_none("convert {arguments} -r losses").exit_code == 2
   })
 }
 
@@ -833,7 +829,7 @@ test "a mistake's line is counted by any mixture of line endings" with scenarios
 test "--gap doesn't swallow the option after an empty variable" with scenarios {
   with_tool(() => {
     write_site(ibm_single, "48454144 41340000 44270f00")
-    ran = convert_over_old_results("convert site.formats site.dat --gap --skip=4")
+    ran = convert_all_or_none("{convert_readings} --gap --skip=4")
     expect ran.exit_code == 2 and ran.stderr.contains("--gap")
   })
 }
