@@ -23,6 +23,19 @@ const one_byte = """
 
 const overflow_and_underflow = "5050505050505050 3030303030303030"
 
+test "a word under a mask is missing, and any other with the lowest exponent is 0" with scenarios {
+  with_tool(() => {
+    write_site(
+      "{samples.description("vax-f")}missing word = 0x7f7f0000 mask 0xffff0000\n",
+      "50410000 12003456 7f7f0102 00410000",
+    )
+    expect run_command(convert_readings) == CommandResult {
+      stdout: "reading,value\n1,3.25\n2,0\n3,\n4,2\n",
+      stderr: "4 readings: 3 exact, 0 rounded, 0 underflow, 0 overflow, 1 missing\n",
+    }
+  })
+}
+
 test "a code of -0 leaves a dry stream's zero alone" with scenarios {
   with_tool(() => {
     write_site("{gauge_formats.utf8_lossy()}missing value = -0\n", "41340000 00000000 80000000")
@@ -164,6 +177,19 @@ test "a 24-bit neighbor that overflows is left out, and the code isn't refused" 
     expect run_command(convert_readings) == CommandResult {
       stdout: "reading,value\n1,Infinity\n2,1.625\n",
       stderr: "2 readings: 1 exact, 0 rounded, 0 underflow, 1 overflow, 0 missing\n",
+    }
+  })
+}
+
+test "a code below every normalized value covers the least of them, but not zero" with scenarios {
+  with_tool(() => {
+    write_site(
+      "{ibm_double}missing value = 1e-80\n",
+      "0010000000000000 0000000000000000 4134000000000000",
+    )
+    expect run_command(convert_readings) == CommandResult {
+      stdout: "reading,value\n1,\n2,0\n3,3.25\n",
+      stderr: "3 readings: 2 exact, 0 rounded, 0 underflow, 0 overflow, 1 missing\n",
     }
   })
 }

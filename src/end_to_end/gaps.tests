@@ -112,7 +112,8 @@ test "no gap turns a code into a water level, or damage into a value" with scena
     (convert_records, "9999", "a value of day"),
   )
   with_tool(() => {
-    write_site(ibm_single, "44270f00", record: "marker 05\nday = unsigned 2 big\nlevel = reading")
+    fields = "marker 05\nday = unsigned 2 big\nlevel = reading"
+    write_site(ibm_single, each("44270f00", "41340000 44270f00"), record: fields)
     expect convert_all_or_none("{command} --gap {text}") == refusal(
       "--gap {text} could be taken for {value}, so give a word, or a number that it can't be"
     )

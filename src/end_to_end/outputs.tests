@@ -10,6 +10,7 @@ import ../main {
 test "an output never replaces an input or the other output" with scenarios {
   (outputs, name) = each(
     ("-r weir", "weir"),
+    ("-r ./weir", "./weir"),
     ("-r x -o ./weir", "./weir"),
     ("-r formats", "formats"),
     ("-r x -o ./x", "./x"),

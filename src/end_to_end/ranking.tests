@@ -30,6 +30,27 @@ test "formats that the paper can't tell apart are tied, though one is nearer" wi
   })
 }
 
+test "a trailing zero on paper counts, and so does a code that a format lacks" with scenarios {
+  formats = no_codes.replace("no-codes", "weir") + ibm_single.replace("ibm-single", "sluice")
+  with_tool(() => {
+    write_site(formats, "41340000 41340000 44270f00")
+    write_file("site.paper", "1 3.3\n2 3.30\n3 missing\n4 1.0\n")
+    expect run_command(rank_readings) == CommandResult {
+      stdout: """
+        1. sluice fits 2 of 4
+           reading 2 is 3.25, but the paper has 3.30
+           reading 4 is past the end of the archive
+        2. weir fits 1 of 4
+           reading 2 is 3.25, but the paper has 3.30
+           reading 3 is 9999, but the paper has missing
+           reading 4 is past the end of the archive
+        No format fits every reading.
+
+        """,
+    }
+  })
+}
+
 test "an overflow is a miss, even at the end of a double's range" with scenarios {
   with_tool(() => {
     write_site(cray, "5050505050505050")
