@@ -6,37 +6,15 @@ import ../converter { Converter }
 import ../gap { Gap }
 import ../lookalike
 import ../losses { Tally }
-import ../pipeline { Pipeline }
 import ../record_converter { RecordConverter }
 
 fn convert(formats: cli.File, archive: cli.FileOrDash, options: Convert) -> u8 {
   converter = converter_for(read_formats(formats), options)
   inputs = input_paths([formats.path(), archive.path() else "/dev/stdin"], options.record)
   refuse_overwrites(inputs, options.report, options.out)
-  var reader = io.reader_or_stdin(archive.path())
-  if not reader.seek(options.skip) { fail Failure.bad_input("the archive is shorter than --skip") }
-  if options.skip == 0 and reader.fill(1) == 0 { fail Failure.bad_input("the archive is empty") }
-
-  // The report is saved first, so that new values are never left without theirs.
-  var tally = Tally()
-  save(options.out, (edit values_sink, add_values) => {
-    save(options.report, (edit losses_sink, add_losses) => {
-      tally =
-        stream(converter, edit reader, edit values_sink, edit losses_sink, add_values, add_losses)
-    })
-  }) catch io.Error(e) {
-    fail Failure.write_failed("{e}")
-  }
-
-  io.print_error(tally.summary())
-  damage = tally.damage()
-  if damage is some(line) { io.print_error(line) }
-  item = if options.record is none { "reading" } else { "record" }
-  if tally.is_cut_short {
-    return complain(1, "the archive ends partway through a {item}")
-  }
-
-  if damage is none { 0 } else { 1 }
+  var reader = open_archive(archive, options.skip)
+  tally = write_outputs(converter, edit reader, options.out, options.report)
+  summarize(tally, if options.record is none { "reading" } else { "record" })
 }
 
 fn converter_for(formats: [Format], options: Convert) -> AnyConverter {
@@ -83,39 +61,22 @@ fn disguise(gap_text: Str, value: Str) -> Failure {
   )
 }
 
-fn stream(
-  converter: AnyConverter,
-  edit reader: io.Reader,
-  edit values_sink: Sink,
-  edit losses_sink: Sink,
-  add_values: fn([u8]) fails io.Error,
-  add_losses: fn([u8]) fails io.Error,
-) -> Tally {
-  (values_header, losses_header) = converter.headers()
-  values_sink.write(values_header)
-  add_values(values_sink.unwritten(values_header))
-  losses_sink.write(losses_header)
-  add_losses(losses_sink.unwritten(losses_header))
+// The reader starts after the archive's header.
+fn open_archive(archive: cli.FileOrDash, skip: Size) -> io.Reader {
+  var reader = io.reader_or_stdin(archive.path())
+  if not reader.seek(skip) { fail Failure.bad_input("the archive is shorter than --skip") }
+  if skip == 0 and reader.fill(1) == 0 { fail Failure.bad_input("the archive is empty") }
+  reader
+}
 
-  var rounds = Pipeline(converter), tally = Tally()
-  loop {
-    // The pipeline still holds all that has been read and not yet written.
-    invariant rounds.is_sound()
-
-    available = reader.fill(rounds.wanted()) catch e { fail Failure.bad_input("{e}") }
-    used = min(available, rounds.wanted())
-    rounds.run_round(reader.buffered()[..used], output => {
-      values_sink.write(output.values.contents())
-      losses_sink.write(output.losses.contents())
-    })
-
-    for output in rounds.previous {
-      add_values(values_sink.unwritten(output.values.contents()))
-      add_losses(losses_sink.unwritten(output.losses.contents()))
-      tally.add(output.tally)
-    }
-
-    if used == 0 { return tally }
-    reader.skip(used)
+// Prints the summary, and returns the exit code. `item` is what the archive is made of.
+fn summarize(tally: Tally, item: Str) -> u8 {
+  io.print_error(tally.summary())
+  damage = tally.damage()
+  if damage is some(line) { io.print_error(line) }
+  if tally.is_cut_short {
+    return complain(1, "the archive ends partway through a {item}")
   }
+
+  if damage is none { 0 } else { 1 }
 }
