@@ -8,13 +8,13 @@ import ./record { Column, Record, Whole }
 const river_model_gap = "-999.9"
 
 // Whether this gap would turn one of the format's codes into a water level.
-pub fn disguises_codes(gap: Str, format: Format) -> Bool {
+pub fn disguises_codes(gap: [u8], format: Format) -> Bool {
   has_codes = not format.missing_words.is_empty() or not format.missing_values.is_empty()
   has_codes and passes_for_reading(gap, format)
 }
 
 // The first column in which this gap would turn a code, or damage, into a value.
-pub fn disguised_column(gap: Str, record: Record) -> Column? {
+pub fn disguised_column(gap: [u8], record: Record) -> Column? {
   can_be_damaged = not record.marker_bytes.is_empty()
   is_disguised = record.formats.map(format => {
     if can_be_damaged { passes_for_reading(gap, format) } else { disguises_codes(gap, format) }
@@ -27,7 +27,7 @@ pub fn disguised_column(gap: Str, record: Record) -> Column? {
 }
 
 // A format needn't hold the number exactly: 3.31 is a water level in any that reaches it.
-fn passes_for_reading(gap: Str, format: Format) -> Bool {
+fn passes_for_reading(gap: [u8], format: Format) -> Bool {
   number = number_in(gap) else return false
   layout = format.layout
   highest = F64.from_bits(layout.largest(false).to_double().bits)
@@ -47,7 +47,7 @@ fn passes_for_reading(gap: Str, format: Format) -> Bool {
     and (neighbors.low == number or neighbors.high == number)
 }
 
-fn passes_for_whole(gap: Str, whole: Whole) -> Bool {
+fn passes_for_whole(gap: [u8], whole: Whole) -> Bool {
   number = number_in(gap) else return false
   count = 1 << (8 * whole.order.size)
   lowest = if whole.is_signed { -count / 2 } else { 0 }
@@ -55,9 +55,9 @@ fn passes_for_whole(gap: Str, whole: Whole) -> Bool {
 }
 
 // The double that a program would read from the gap.
-fn number_in(gap: Str) -> F64? {
-  gap.parse_float() catch reason {
-    if reason is not :too_large { return gap.bytes.to_inf_or_nan() }
+fn number_in(gap: [u8]) -> F64? {
+  gap.utf8_lossy().parse_float() catch reason {
+    if reason is not :too_large { return gap.to_inf_or_nan() }
     if gap.starts_with("-") { -F64.infinity() } else { F64.infinity() }
   }
 }

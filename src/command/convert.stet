@@ -18,22 +18,31 @@ fn convert(formats: cli.File, archive: cli.FileOrDash, options: Convert) -> u8 {
 }
 
 fn converter_for(formats: [Format], options: Convert) -> AnyConverter {
-  (filler, text) = (gap_for(options), options.gap?.text() else "")
-  file = options.record else {
-    chosen = choose(formats, options.format)
-    if lookalike.disguises_codes(text, chosen) { fail disguise(text, "a reading in {chosen.name}") }
-    return :readings(Box.of(Converter(chosen, options.encoding, options.skip, filler)))
+  gap = gap_for(options)
+  match options.record {
+    none => :readings(Box.of(for_readings(formats, gap, options)))
+    some(file) => :records(for_records(read_fields(file, formats), formats, gap, options))
+  }
+}
+
+fn for_readings(formats: [Format], gap: Gap, options: Convert) -> Converter {
+  chosen = choose(formats, options.format)
+  if lookalike.disguises_codes(gap.text(), chosen) {
+    fail disguise(gap, "a reading in {chosen.name}")
   }
 
-  fields = read_fields(file, formats)
+  Converter(chosen, options.encoding, options.skip, gap)
+}
+
+fn for_records(fields: [Field], formats: [Format], gap: Gap, options: Convert) -> RecordConverter {
   has_choice = options.format is not none or record.needs_chosen_format(fields)
   chosen: Text? = if has_choice { choose(formats, options.format).name } else { none }
   described = record.lay_out(fields, formats, chosen)
-  if lookalike.disguised_column(text, described) is some(column) {
-    fail disguise(text, "a value of {column.name}")
+  if lookalike.disguised_column(gap.text(), described) is some(column) {
+    fail disguise(gap, "a value of {column.name}")
   }
 
-  :records(RecordConverter(described, options.encoding, options.skip, filler))
+  RecordConverter(described, options.encoding, options.skip, gap)
 }
 
 fn choose(formats: [Format], wanted: Text?) -> Format {
@@ -55,9 +64,10 @@ fn gap_for(options: Convert) -> Gap {
   )
 }
 
-fn disguise(gap_text: Str, value: Str) -> Failure {
+fn disguise(gap: Gap, value: Str) -> Failure {
+  text = gap.text().utf8_lossy()
   :bad_input(
-    "--gap {gap_text} could be taken for {value}, so give a word, or a number that it can't be"
+    "--gap {text} could be taken for {value}, so give a word, or a number that it can't be"
   )
 }
 
