@@ -86,15 +86,23 @@ pub fn Layout.scale(self, exponent: Int) -> Scale {
   (exponent - @bias) * @digit_width - bits_after_point
 }
 
+// The least normalized magnitude whose significand uses only its first `width` bits.
+pub fn Layout.least_normal(self, width: Int) -> Exact {
+  (first, lowest) = (u64(1) << (width - @digit_width), @min_exponent())
+  (significand, exponent) = match @hidden_bit {
+    none => (first, lowest)
+    some(:zero | :subnormal) => (first, lowest + 1)
+    some(:zero_or_ordinary) => (first + 1, lowest)
+  }
+
+  Exact { significand, scale: @scale(exponent) + @precision() - width }
+}
+
 // The least magnitude that isn't zero.
 pub fn Layout.smallest(self) -> Exact {
-  (lowest, hidden) = (@min_exponent(), u64(1) << @fraction.width())
-  match @hidden_bit {
-    none => Exact { significand: 1, scale: @scale(lowest) }
-    some(:subnormal) => Exact { significand: 1, scale: @scale(lowest + 1) }
-    some(:zero) => Exact { significand: hidden, scale: @scale(lowest + 1) }
-    some(:zero_or_ordinary) => Exact { significand: hidden + 1, scale: @scale(lowest) }
-  }
+  normal = @least_normal(@precision())
+  has_unnormalized = @hidden_bit is none | some(:subnormal)
+  if has_unnormalized { Exact { ..normal, significand: 1 } } else { normal }
 }
 
 // The greatest magnitude that has this sign.

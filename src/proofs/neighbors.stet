@@ -3,6 +3,66 @@ part of figure
 
 import ../double { in_units }
 
+spec fn Binary.is_of(self, figure: Figure) -> Bool {
+  @fixed.value() == figure.numerator() / figure.denominator()
+    and @is_whole == (figure.numerator() % figure.denominator() == 0)
+}
+
+spec fn Cut.is_of(self, binary: Binary) -> Bool {
+  if @low.is_negative or @low.scale < -fixed_places { return false }
+  step = 1 << (fixed_places + @low.scale)
+  @low.significand == binary.fixed.value() / step
+    and @is_held == (binary.is_whole and binary.fixed.value() % step == 0)
+}
+
+// What `stored_span` claims follows from how it made its cut.
+proof fn cut_gives_the_span(figure: Figure, layout: Layout, binary: Binary, cut: Cut) {
+  require figure.digits.value() != 0, binary.is_of(figure), cut.is_of(binary)
+  require cut.low.scale <= 1 << 39
+
+  claim every number: Exact {
+    if figure.is_value_of(number) {
+      figure.span_between(cut.low, cut.high()).has(F64.from_bits(number.to_double().bits))
+    }
+  } by {
+    brackets_the_figure(figure, binary, cut)
+    span_has_the_figure(figure, cut.low, cut.high(), number)
+  }
+
+  claim every exponent in layout.min_exponent()..=layout.max_exponent() {
+    every below: u64 {
+      if figure.falls_after(below, layout, exponent) {
+        exponent > layout.min_exponent()
+          and not binary.is_power_of_two()
+          and normal_exponent(layout, binary.width()) == exponent
+          and (cut.low.scale != layout.scale(exponent)
+            or (cut.low.significand == below and not cut.is_held))
+      }
+    }
+  } by {
+    unfold figure.falls_after(below, layout, exponent)
+    finds_its_exponent(figure, layout, binary, exponent, below)
+  }
+}
+
+// The same for `single_neighbors`.
+proof fn cut_gives_the_single(figure: Figure, layout: Layout, binary: Binary, cut: Cut) {
+  require binary.is_of(figure), cut.is_of(binary)
+
+  claim every exponent in layout.min_exponent()..=layout.max_exponent() {
+    every below: u64 {
+      if figure.cuts_to_single(below, layout, exponent) {
+        scale = layout.scale(exponent) + layout.precision() - 24
+        normal_exponent(layout, binary.width()) == exponent
+          and (cut.low.scale != scale
+            or (cut.low.significand == below and cut.is_held == (figure.excess(below, scale) == 0)))
+      }
+    }
+  } by {
+    finds_its_single(figure, layout, binary, exponent, below)
+  }
+}
+
 proof fn powers_are_shifts(n: Int) {
   require n >= 0
   decreases n
@@ -11,21 +71,17 @@ proof fn powers_are_shifts(n: Int) {
   if n > 0 { powers_are_shifts(n - 1) }
 }
 
-proof fn brackets_the_figure(figure: Figure, fixed: Int, is_whole: Bool, low: Exact, high: Exact) {
-  require low.scale >= -fixed_places, low.scale <= 1 << 39
+proof fn brackets_the_figure(figure: Figure, binary: Binary, cut: Cut) {
+  require binary.is_of(figure), cut.is_of(binary), cut.low.scale <= 1 << 39
 
-  spec step = 1 << (fixed_places + low.scale)
-
-  require fixed == figure.numerator() / figure.denominator(),
-    is_whole == (figure.numerator() % figure.denominator() == 0)
-  require low.significand == fixed / step
-  require high == if is_whole and fixed % step == 0 { low } else { next_up(low) }
-
+  spec low = cut.low
+  spec high = cut.high()
   claim figure.excess(low.significand, low.scale)
     <= 0
     <= figure.excess(high.significand, high.scale)
   claim high.scale >= low.scale
 
+  step = 1 << (fixed_places + low.scale)
   divides_twice(figure.numerator(), figure.denominator(), step)
   shift_of_sum(64, fixed_places + low.scale)
   prove next_up(low).significand * (1 << (fixed_places + next_up(low).scale))
@@ -69,22 +125,18 @@ proof fn floats_keep_order(a: u64, b: u64) {
 proof fn finds_its_exponent(
   figure: Figure,
   layout: Layout,
-  fixed: Int,
-  is_whole: Bool,
-  length: Int,
+  binary: Binary,
   exponent: Int,
   below: u64,
 ) {
-  require figure.falls_after(below, layout, exponent),
-    1 <= length <= 1 << 54,
-    1 << (length - 1) <= fixed < 1 << length
-  require fixed == figure.numerator() / figure.denominator(),
-    is_whole == (figure.numerator() % figure.denominator() == 0)
+  require figure.falls_after(below, layout, exponent), binary.is_of(figure)
 
+  spec fixed = binary.fixed.value()
+  spec length = binary.fixed.bit_length()
   spec scale = layout.scale(exponent)
-  claim scale >= -fixed_places and finest_scale(layout, length - fixed_places) == scale
+  claim scale >= -fixed_places and normal_exponent(layout, length - fixed_places) == exponent
   claim fixed / (1 << (fixed_places + scale)) == below
-  claim not is_whole
+  claim not binary.is_whole
     or (fixed % (1 << (fixed_places + scale)) != 0 and fixed % (1 << (length - 1)) != 0)
 
   unfold figure.falls_after(below, layout, exponent)
@@ -93,37 +145,28 @@ proof fn finds_its_exponent(
   cut = fixed / step
   prove cut * (step * figure.denominator()) < (below + 1) * (step * figure.denominator())
   prove below * (step * figure.denominator()) < (cut + 1) * (step * figure.denominator())
+  prove cut == below and length >= 1
+  powers_are_shifts(length)
   has_length(fixed, length, count, layout.precision() - layout.digit_width, layout.precision())
   normalizes_at(layout, exponent, length - fixed_places)
-}
-
-// Cutting off the figure's fixed places at this scale gives `cut`, and shows whether that's exact.
-spec fn Figure.cuts_at(self, fixed: Int, is_whole: Bool, cut: Int, scale: Int) -> Bool {
-  scale >= -fixed_places
-    and fixed / (1 << (fixed_places + scale)) == cut
-    and (is_whole and fixed % (1 << (fixed_places + scale)) == 0) == (@excess(cut, scale) == 0)
 }
 
 proof fn finds_its_single(
   figure: Figure,
   layout: Layout,
-  fixed: Int,
-  is_whole: Bool,
-  length: Int,
+  binary: Binary,
   exponent: Int,
   below: u64,
 ) {
-  require figure.cuts_to_single(below, layout, exponent)
-  require 0 <= length <= 1 << 54, fixed < big.power(2, length)
-  require length == 0 or big.power(2, length - 1) <= fixed
-  require fixed == figure.numerator() / figure.denominator(),
-    is_whole == (figure.numerator() % figure.denominator() == 0)
+  require figure.cuts_to_single(below, layout, exponent), binary.is_of(figure)
 
+  spec fixed = binary.fixed.value()
+  spec length = binary.fixed.bit_length()
   spec scale = layout.scale(exponent) + layout.precision() - 24
-  claim normal_exponent(layout, length - fixed_places) == exponent
-  claim figure.cuts_at(fixed, is_whole, below, scale)
+  spec step = 1 << (fixed_places + scale)
+  claim normal_exponent(layout, length - fixed_places) == exponent and fixed / step == below
+  claim (binary.is_whole and fixed % step == 0) == (figure.excess(below, scale) == 0)
 
-  step = 1 << (fixed_places + scale)
   cut = fixed / step
   divides_twice(figure.numerator(), figure.denominator(), step)
   prove cut * (step * figure.denominator()) < (below + 1) * (step * figure.denominator())
@@ -147,7 +190,6 @@ proof fn normalizes_at(layout: Layout, exponent: Int, width: Int) {
   require layout.min_exponent() < exponent <= layout.max_exponent()
   require -layout.digit_width < width - layout.precision() - layout.scale(exponent) <= 0
   claim normal_exponent(layout, width) == exponent
-  claim finest_scale(layout, width) == layout.scale(exponent)
 
   prove layout.scale(exponent) == layout.scale(0) + exponent * layout.digit_width
   prove (width - layout.precision() - layout.scale(0)).ceil_div(layout.digit_width) == exponent
