@@ -4,9 +4,10 @@ import ./buffer { Buffer }
 import ./counter { Counter }
 import ./format { Format }
 import ./gap { Gap }
-import ./losses { Reporter, Tally, losses_of }
+import ./losses { Reporter, losses_of }
 import ./marks { block_size }
 import ./shortest { Texts }
+import ./tally { Tally }
 import ./values { Encoding, values_of }
 import ./vector { Block, ValueSize }
 

@@ -9,6 +9,7 @@ import ./format { Format }
 import ./marks { Place, is_marked }
 import ./rounding { Roundings }
 import ./shortest { Texts }
+import ./tally { Tally }
 import ./vector { Block, ValueSize }
 
 pub const header = "reading,offset,bytes,loss,exact,written,error\n"
@@ -69,50 +70,6 @@ pub proof fn only_exact_readings_have_no_row(format: Format, start: Int, reading
   unfold row_of(format, start, reading)
 }
 
-pub type Tally {
-  pub readonly readings: Size = 0,
-  losses: [Size; 5] = [0; 5],  // By Outcome.
-  pub is_cut_short: Bool = false,
-  damaged_records: Size = 0,
-  first_damaged: Size? = none,
-}
-
-pub fn Tally.new() -> Tally { Tally {} }
-
-pub fn Tally.add(edit self, later: Tally) {
-  @readings += later.readings
-  for kind, count in later.losses { @losses[kind] += count }
-  @is_cut_short = @is_cut_short or later.is_cut_short
-  @damaged_records += later.damaged_records
-  @first_damaged = @first_damaged else later.first_damaged
-}
-
-pub inline fn Tally.count(edit self, outcome: Outcome) {
-  @readings += 1
-  if outcome is not :exact { @losses[Int(outcome)] += 1 }
-}
-
-pub fn Tally.count_damaged(edit self, number: Size) {
-  @damaged_records += 1
-  @first_damaged = @first_damaged else number
-}
-
-// Returns none if no record is damaged.
-pub fn Tally.damage(self) -> Text? {
-  "damaged records: {@damaged_records}, first at record {try @first_damaged}"
-}
-
-pub fn Tally.summary(self) -> Text {
-  exact = @readings - @losses.sum()
-  counts = Outcome.all.map(outcome => {
-    count = if outcome is :exact { exact } else { @losses[Int(outcome)] }
-    "{count} {outcome.name}"
-  })
-
-  noun = if @readings == 1 { "reading" } else { "readings" }
-  "{@readings} {noun}: {counts.join(", ")}"
-}
-
 pub type Reporter {
   pub readonly start: Size,  // The offset of the first reading in the archive.
   numbers: Counter = Counter(),
@@ -137,11 +94,9 @@ pub fn Reporter.add(
   claim @start == old @start
 
   write_roundings(block, texts, edit @roundings)
-  rows.add(
-    block.losses().sum(group => group.count_ones()) * row_room,
-    (edit out) => @put_rows(block, texts, index, edit out, edit tally),
-  )
-  tally.readings += block.count
+  lost = block.losses().sum(group => group.count_ones())
+  tally.count(:exact, block.count - lost)
+  rows.add(lost * row_room, (edit out) => @put_rows(block, texts, index, edit out, edit tally))
 }
 
 // Works out the exact values and the errors of the block's rounded readings.
@@ -204,7 +159,7 @@ simd fn Reporter.put_rows(
 
   size = block.value_size
   first_offset = @start + index * size
-  var end: Size = 0, rounded = 0
+  var end: Size = 0
   spec var done = 0
   for group, lost in block.losses() {
     invariant 0 <= done <= min(64 * group, block.count)
@@ -235,10 +190,10 @@ simd fn Reporter.put_rows(
         edit row,
       )
       row_size = if shortest.is_in_range(block.bits[at]) {
-        rounded += 1
+        tally.count(:rounded)
         put_rounded(block, texts, @roundings, at, edit row, place_end)
       } else {
-        tally.losses[Int(block.loss(at))] += 1
+        tally.count(block.loss(at))
         place_end + put_other_loss(block, at, edit row[place_end..])
       }
 
@@ -249,7 +204,6 @@ simd fn Reporter.put_rows(
   }
 
   proof skips_exact_readings(block, @start, index, done, block.count)
-  tally.losses[Int(Outcome.rounded)] += rounded
   end
 }
 

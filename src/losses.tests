@@ -37,7 +37,7 @@ test "readings are numbered and counted across pieces" {
     (input[..], "4,112,00800000,missing,,,\n"),
     (input[..1], "5,116,80,incomplete,,,\n"),
   ] {
-    converter.convert(piece, tally.readings, edit output)
+    converter.convert(piece, tally.readings(), edit output)
     expect output.losses.contents().utf8() == row
     tally.add(output.tally)
   }

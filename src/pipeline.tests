@@ -1,10 +1,10 @@
 import ./converter { Converter }
-import ./losses { Tally }
 import ./plain { Written }
 import ./record
 import ./record_converter { RecordConverter }
 import ./record_file
 import ./samples
+import ./tally { Tally }
 import ./values { Encoding }
 
 fn in_rounds(converter: AnyConverter, input: [u8]) -> Written {

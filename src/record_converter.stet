@@ -3,10 +3,11 @@ import ./archive { Stored, readings_in }
 import ./channel { Channel }
 import ./converter { Output }
 import ./gap { Gap }
-import ./losses { Tally }
+import ./losses
 import ./record { Column, Record }
 import ./record_losses { PlaceWriter }
 import ./record_values { RowWriter }
+import ./tally { Tally }
 import ./values { Encoding }
 
 // What a converter was asked for, and so what it has to write for a piece of the archive that has

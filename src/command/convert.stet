@@ -5,8 +5,8 @@ import ../any_converter { AnyConverter }
 import ../converter { Converter }
 import ../gap { Gap }
 import ../lookalike
-import ../losses { Tally }
 import ../record_converter { RecordConverter }
+import ../tally { Tally }
 
 fn convert(formats: cli.File, archive: cli.FileOrDash, options: Convert) -> u8 {
   converter = converter_for(read_formats(formats), options)
