@@ -3,10 +3,11 @@ part proofs/losses
 
 import ./archive { Stored }
 import ./buffer { Buffer }
-import ./counter { Counter }
 import ./double { Exact, Outcome, error_text, exact_text, standard_text }
 import ./format { Format }
 import ./marks { Place, is_marked }
+import ./origin { OriginWriter, origin_cells }
+import ./record { Flaw }
 import ./rounding { Roundings }
 import ./shortest { Texts }
 import ./tally { Tally }
@@ -17,9 +18,9 @@ pub const header = "reading,offset,bytes,loss,exact,written,error\n"
 // A code's value is left out here too, so that nobody takes it for a level.
 const missing_cells = ",missing,,,\n"
 
-// Besides its place, the longest row has "underflow", a double, and two exact numbers that each
+// Besides its origin, the longest row has "underflow", a double, and two exact numbers that each
 // have a sign, 20 digits, "*2^" and a scale of 14 characters.
-const row_room = 2 * counter.room + 16 + 9 + shortest.room + 2 * 38 + 5
+const row_room = origin.room + 9 + shortest.room + 2 * 38 + 5
 
 // What the report has to say of these readings. `start` is the offset of the archive's first.
 pub spec fn losses_of(format: Format, start: Int, readings: [Stored]) -> [u8] {
@@ -29,24 +30,16 @@ pub spec fn losses_of(format: Format, start: Int, readings: [Stored]) -> [u8] {
 spec fn row_of(format: Format, start: Int, reading: Stored) -> [u8] {
   opaque
 
-  place =
-    place_cells(reading.index + 1, start + reading.index * format.layout.size(), reading.bytes)
-  if not reading.is_whole(format) { return place + ",incomplete,,,\n".bytes }
+  offset = start + reading.index * format.layout.size()
+  cells = origin_cells(reading.index + 1, none, offset, reading.bytes)
+  if not reading.is_whole(format) { return cells + ",incomplete,,,\n".bytes }
   converted = reading.converted(format)
   if converted.outcome is :exact { return [] }
-  place + loss_cells(reading.number(format), converted.bits, converted.outcome)
+  cells + loss_cells(reading.number(format), converted.bits, converted.outcome)
 }
 
-spec fn place_cells(number: Int, offset: Int, bytes: [u8]) -> [u8] {
-  signed_decimal(number) + [','] + signed_decimal(offset) + [','] + hex_text(bytes)
-}
-
-pub spec fn hex_text(bytes: [u8]) -> [u8] {
-  claim result.size == 2 * bytes.size
-
-  range_list(0, 2 * bytes.size).map(
-    k => "0123456789abcdef".bytes[if k % 2 == 0 { bytes[k / 2] / 16 } else { bytes[k / 2] % 16 }]
-  )
+pub spec fn flaw_cells(flaw: Flaw) -> [u8] {
+  if flaw is :damaged { ",damaged,,,\n".bytes } else { ",incomplete,,,\n".bytes }
 }
 
 pub spec fn loss_cells(number: Exact, bits: u64, outcome: Outcome) -> [u8] {
@@ -72,8 +65,7 @@ pub proof fn only_exact_readings_have_no_row(format: Format, start: Int, reading
 
 pub type Reporter {
   pub readonly start: Size,  // The offset of the first reading in the archive.
-  numbers: Counter = Counter(),
-  offsets: Counter = Counter(),
+  origins: OriginWriter = OriginWriter(),
   roundings: Roundings = Roundings(),
 }
 
@@ -118,7 +110,7 @@ pub spec fn has_texts(block: Block, texts: Texts) -> Bool {
 
 // Adds the row for the bytes at the archive's end, which are too few for a reading of this size.
 pub fn Reporter.add_leftover(
-  self,
+  edit self,
   bytes: [u8],
   index: Size,
   size: ValueSize,
@@ -133,13 +125,10 @@ pub fn Reporter.add_leftover(
     }
   }
 
-  var padded = [u8(0); 8], hex = [u8(0); 16]
-  padded[..bytes.size].copy_from(bytes)
-  put_hex(padded, edit hex)
-  proof hex_of_a_prefix(padded, bytes.size)
-  offset = @start + index * size
-  row = concat(["{index + 1},{offset},", hex[..2 * bytes.size], ",incomplete,,,\n"])
-  rows.add(row.size, (edit out) => put_text(row, edit out))
+  claim @start == old @start
+
+  @origins.add(index + 1, none, @start + index * size, bytes, edit rows)
+  add_flaw(:incomplete, edit rows)
   tally.is_cut_short = true
 }
 
@@ -180,21 +169,15 @@ simd fn Reporter.put_rows(
       proof has_next_row(block, @start, index, done, at)
       spec before = out[..end]
       edit row = out[end..][..row_room]
-      place_end = put_place(
-        edit @numbers,
-        edit @offsets,
-        block,
-        at,
-        index + at + 1,
-        first_offset + at * size,
-        edit row,
-      )
+      padded = block.stored[at * size..][..8]
+      origin_end =
+        @origins.put(index + at + 1, none, first_offset + at * size, padded, size, edit row)
       row_size = if shortest.is_in_range(block.bits[at]) {
         tally.count(:rounded)
-        put_rounded(block, texts, @roundings, at, edit row, place_end)
+        put_rounded(block, texts, @roundings, at, edit row, origin_end)
       } else {
         tally.count(block.loss(at))
-        place_end + put_other_loss(block, at, edit row[place_end..])
+        origin_end + put_other_loss(block, at, edit row[origin_end..])
       }
 
       end += row_size
@@ -205,27 +188,6 @@ simd fn Reporter.put_rows(
 
   proof skips_exact_readings(block, @start, index, done, block.count)
   end
-}
-
-// Writes a row's first three cells, and returns their size.
-inline fn put_place(
-  edit numbers: Counter,
-  edit offsets: Counter,
-  block: Block,
-  at: Place,
-  number: Int,
-  offset: Int,
-  edit row: [u8],
-) -> Size {
-  require number >= 0, offset >= 0, row.size == row_room
-  claim result <= 2 * counter.room + 16
-    and row[..result] == place_cells(number, offset, block.bytes_of(at))
-
-  size = block.value_size
-  offset_start = numbers.put(number, edit row, 0)
-  bytes_start = offset_start + offsets.put(offset, edit row, offset_start)
-  put_hex(block.stored[at * size..][..8], edit row[bytes_start..][..16])
-  bytes_start + 2 * size
 }
 
 // Ends the row of a reading that's among the block's losses.
@@ -250,6 +212,18 @@ pub inline fn add_loss(
   })
 }
 
+// Ends the row of a reading or a column that has no value.
+pub inline fn add_flaw(flaw: Flaw, edit rows: Buffer) {
+  claim rows.contents() == (old rows).contents() + flaw_cells(flaw)
+
+  cells = match flaw {
+    :damaged => ",damaged,,,\n"
+    :incomplete => ",incomplete,,,\n"
+  }
+
+  rows.add(cells.size, (edit row) => put_text(cells, edit row))
+}
+
 // Writes the rest of a row from `start`, and returns where it ends.
 inline fn put_rounded(
   block: Block,
@@ -272,25 +246,6 @@ inline fn put_rounded(
   start + 8 + roundings.put(texts, at, block.bits[at], edit row, start + 8)
 }
 
-pub inline fn put_hex(bytes: [u8], edit out: [u8]) {
-  require bytes.size == 8, out.size == 16
-  claim out == hex_text(bytes)
-
-  hex_digits: [u8; 16] = [
-    '0', '1', '2', '3', '4', '5', '6', '7', '8', '9', 'a', 'b', 'c', 'd', 'e', 'f',
-  ]
-  var halves = [u8(0); 16]
-  for k in 0..8 {
-    halves.store_le16(2 * k, (u16(bytes[k]) >> 4) | (u16(bytes[k]) << 8))
-  }
-
-  prove every k in 0..16 {
-    halves[k] & 15 == if k % 2 == 0 { bytes[k / 2] / 16 } else { bytes[k / 2] % 16 }
-  }
-
-  for k in 0..16 { out[k] = hex_digits[Int(halves[k] & 15)] }
-}
-
 fn put_other_loss(block: Block, at: Place, edit out: [u8]) -> Size {
   proved require at < block.count and block.is_plain_at(at) and is_marked(block.losses(), at)
   proved require not shortest.is_in_range(block.bits[at])
@@ -305,7 +260,7 @@ fn put_other_loss(block: Block, at: Place, edit out: [u8]) -> Size {
   put_text(",{outcome.name},{original},{double.text(bits)},{error}\n", edit out)
 }
 
-pub inline fn put_text(text: [u8], edit out: [u8]) -> Size {
+inline fn put_text(text: [u8], edit out: [u8]) -> Size {
   claim result <= out.size and out[..result] == text
 
   out[..text.size].copy_from(text)

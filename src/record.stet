@@ -28,7 +28,7 @@ pub data Record {
   formats: List<Format>,  // Each one that a column is in.
 } where size > 0, not columns.is_empty(), every column in columns { column.fits(formats) }
 
-// Why a column of some record has no value.
+// Why a column of some record has no value. Without records, a last reading can be incomplete too.
 pub type Flaw = damaged | incomplete
 
 pub fn Column.fits(self, formats: [Format]) -> Bool {

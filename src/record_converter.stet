@@ -4,8 +4,9 @@ import ./channel { Channel }
 import ./converter { Output }
 import ./gap { Gap }
 import ./losses
+import ./origin { OriginWriter }
 import ./record { Column, Record }
-import ./record_losses { PlaceWriter }
+import ./record_losses
 import ./record_values { RowWriter }
 import ./tally { Tally }
 import ./values { Encoding }
@@ -33,7 +34,7 @@ pub type RecordConverter {
   channels: List<Channel>,  // One for each of the record's formats.
   start: Size,
   pub readonly rows: RowWriter,
-  places: PlaceWriter = PlaceWriter(),
+  origins: OriginWriter = OriginWriter(),
 }
   claim @channels.size == @record.formats.size
     and every at, channel in @channels { channel.is_for(@record.formats[at], @rows.encoding) }
@@ -155,8 +156,8 @@ inline fn RecordConverter.add_column(
   offset = @start + index * @record.size + column.offset
   if column.flaw(stored, is_damaged) is some(flaw) {
     @rows.add_blank(edit output.values)
-    @places.add(index + 1, column.name, offset, bytes, edit output.losses)
-    record_losses.add_flaw(flaw, edit output.losses)
+    @origins.add(index + 1, column.name.bytes, offset, bytes, edit output.losses)
+    losses.add_flaw(flaw, edit output.losses)
     return
   }
 
@@ -170,7 +171,7 @@ inline fn RecordConverter.add_column(
       outcome = channel.block.outcome(at)
       output.tally.count(outcome)
       if outcome is not :exact {
-        @places.add(index + 1, column.name, offset, bytes, edit output.losses)
+        @origins.add(index + 1, column.name.bytes, offset, bytes, edit output.losses)
         losses.add_loss(channel.block, channel.texts, channel.roundings, at, edit output.losses)
       }
     }

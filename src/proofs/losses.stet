@@ -58,8 +58,9 @@ proof fn has_next_row(block: Block, start: Int, index: Int, done: Int, at: Place
   claim losses_of(block.format, start, readings[..at + 1])
     == losses_of(block.format, start, readings[..done]) + row
   claim row
-    == place_cells(
+    == origin_cells(
       index + at + 1,
+      none,
       start + index * block.value_size + at * block.value_size,
       block.bytes_of(at),
     ) + loss_cells(block.original(at), block.bits[at], block.loss(at))
@@ -67,9 +68,4 @@ proof fn has_next_row(block: Block, start: Int, index: Int, done: Int, at: Place
   skips_exact_readings(block, start, index, done, at)
   unfold block.is_plain_at(at)
   unfold row_of(block.format, start, readings[at])
-}
-
-proof fn hex_of_a_prefix(bytes: [u8], size: Int) {
-  require 0 <= size <= bytes.size
-  claim hex_text(bytes)[..2 * size] == hex_text(bytes[..size])
 }
