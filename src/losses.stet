@@ -132,6 +132,8 @@ pub fn Reporter.add_leftover(
   tally.is_cut_short = true
 }
 
+// This is the hot loop for a format that rounds. So it has room for all of a block's rows at once,
+// and calls `put` and `put_loss` where a record's rows call `add` and `add_loss`.
 simd fn Reporter.put_rows(
   edit self,
   block: Block,
@@ -172,15 +174,7 @@ simd fn Reporter.put_rows(
       padded = block.stored[at * size..][..8]
       origin_end =
         @origins.put(index + at + 1, none, first_offset + at * size, padded, size, edit row)
-      row_size = if shortest.is_in_range(block.bits[at]) {
-        tally.count(:rounded)
-        put_rounded(block, texts, @roundings, at, edit row, origin_end)
-      } else {
-        tally.count(block.loss(at))
-        origin_end + put_other_loss(block, at, edit row[origin_end..])
-      }
-
-      end += row_size
+      end += put_loss(block, texts, @roundings, at, edit row, origin_end, edit tally)
       prove out[..end] == before + row_of(block.format, @start, readings[at])
       spec done = at + 1
     }
@@ -188,28 +182,6 @@ simd fn Reporter.put_rows(
 
   proof skips_exact_readings(block, @start, index, done, block.count)
   end
-}
-
-// Ends the row of a reading that's among the block's losses.
-pub inline fn add_loss(
-  block: Block,
-  texts: Texts,
-  roundings: Roundings,
-  at: Place,
-  edit rows: Buffer,
-) {
-  proved require at < block.count and block.is_plain_at(at) and is_marked(block.losses(), at)
-  proved require is_ready(block, texts, roundings, at)
-  claim rows.contents()
-    == (old rows).contents() + loss_cells(block.original(at), block.bits[at], block.loss(at))
-
-  rows.add(row_room, (edit row) => {
-    if shortest.is_in_range(block.bits[at]) {
-      put_rounded(block, texts, roundings, at, edit row, 0)
-    } else {
-      put_other_loss(block, at, edit row)
-    }
-  })
 }
 
 // Ends the row of a reading or a column that has no value.
@@ -224,7 +196,50 @@ pub inline fn add_flaw(flaw: Flaw, edit rows: Buffer) {
   rows.add(cells.size, (edit row) => put_text(cells, edit row))
 }
 
-// Writes the rest of a row from `start`, and returns where it ends.
+// Counts a reading that's among the block's losses, and ends its row.
+pub inline fn add_loss(
+  block: Block,
+  texts: Texts,
+  roundings: Roundings,
+  at: Place,
+  edit rows: Buffer,
+  edit tally: Tally,
+) {
+  proved require at < block.count and block.is_plain_at(at) and is_marked(block.losses(), at)
+  proved require is_ready(block, texts, roundings, at)
+  claim rows.contents()
+    == (old rows).contents() + loss_cells(block.original(at), block.bits[at], block.loss(at))
+
+  rows.add(row_room, (edit row) => put_loss(block, texts, roundings, at, edit row, 0, edit tally))
+}
+
+// The same, for a caller that has made room. It writes from `start`, and returns where the row
+// ends.
+inline fn put_loss(
+  block: Block,
+  texts: Texts,
+  roundings: Roundings,
+  at: Place,
+  edit row: [u8],
+  start: Size,
+  edit tally: Tally,
+) -> Size {
+  proved require at < block.count and block.is_plain_at(at) and is_marked(block.losses(), at)
+  proved require is_ready(block, texts, roundings, at)
+  claim result <= row.size
+    and row[..result]
+      == (old row)[..start] + loss_cells(block.original(at), block.bits[at], block.loss(at))
+
+  // Most losses are rounded, and in the range whose texts the vector code has worked out.
+  if shortest.is_in_range(block.bits[at]) {
+    tally.count(:rounded)
+    put_rounded(block, texts, roundings, at, edit row, start)
+  } else {
+    tally.count(block.loss(at))
+    start + put_other_loss(block, at, edit row[start..])
+  }
+}
+
 inline fn put_rounded(
   block: Block,
   texts: Texts,
