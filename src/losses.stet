@@ -150,7 +150,7 @@ simd fn Reporter.put_rows(
 
   size = block.value_size
   first_offset = @start + index * size
-  var end: Size = 0
+  var end: Size = 0, rounded = 0
   spec var done = 0
   for group, lost in block.losses() {
     invariant 0 <= done <= min(64 * group, block.count)
@@ -174,13 +174,17 @@ simd fn Reporter.put_rows(
       padded = block.stored[at * size..][..8]
       origin_end =
         @origins.put(index + at + 1, none, first_offset + at * size, padded, size, edit row)
-      end += put_loss(block, texts, @roundings, at, edit row, origin_end, edit tally)
+
+      // Any loss in this range is a rounding. It's faster to add those to the tally all at once.
+      if shortest.is_in_range(block.bits[at]) { rounded += 1 } else { tally.count(block.loss(at)) }
+      end += put_loss(block, texts, @roundings, at, edit row, origin_end)
       prove out[..end] == before + row_of(block.format, @start, readings[at])
       spec done = at + 1
     }
   }
 
   proof skips_exact_readings(block, @start, index, done, block.count)
+  tally.count(:rounded, rounded)
   end
 }
 
@@ -196,25 +200,23 @@ pub inline fn add_flaw(flaw: Flaw, edit rows: Buffer) {
   rows.add(cells.size, (edit row) => put_text(cells, edit row))
 }
 
-// Counts a reading that's among the block's losses, and ends its row.
+// Ends the row of a reading that's among the block's losses.
 pub inline fn add_loss(
   block: Block,
   texts: Texts,
   roundings: Roundings,
   at: Place,
   edit rows: Buffer,
-  edit tally: Tally,
 ) {
   proved require at < block.count and block.is_plain_at(at) and is_marked(block.losses(), at)
   proved require is_ready(block, texts, roundings, at)
   claim rows.contents()
     == (old rows).contents() + loss_cells(block.original(at), block.bits[at], block.loss(at))
 
-  rows.add(row_room, (edit row) => put_loss(block, texts, roundings, at, edit row, 0, edit tally))
+  rows.add(row_room, (edit row) => put_loss(block, texts, roundings, at, edit row, 0))
 }
 
-// The same, for a caller that has made room. It writes from `start`, and returns where the row
-// ends.
+// The same, for a caller that has made room. It writes from `start`, and returns the row's end.
 inline fn put_loss(
   block: Block,
   texts: Texts,
@@ -222,7 +224,6 @@ inline fn put_loss(
   at: Place,
   edit row: [u8],
   start: Size,
-  edit tally: Tally,
 ) -> Size {
   proved require at < block.count and block.is_plain_at(at) and is_marked(block.losses(), at)
   proved require is_ready(block, texts, roundings, at)
@@ -232,10 +233,8 @@ inline fn put_loss(
 
   // Most losses are rounded, and in the range whose texts the vector code has worked out.
   if shortest.is_in_range(block.bits[at]) {
-    tally.count(:rounded)
     put_rounded(block, texts, roundings, at, edit row, start)
   } else {
-    tally.count(block.loss(at))
     start + put_other_loss(block, at, edit row[start..])
   }
 }

@@ -168,18 +168,11 @@ inline fn RecordConverter.add_column(
       at = channel.find(input, start + column.offset)
       proof unfold channel.block.is_plain_at(at)
       @rows.add_double(channel.block.bits[at], channel.texts, at, edit output.values)
-      if channel.block.outcome(at) is :exact {
-        output.tally.count(:exact)
-      } else {
+      outcome = channel.block.outcome(at)
+      output.tally.count(outcome)
+      if outcome is not :exact {
         @origins.add(index + 1, column.name.bytes, offset, bytes, edit output.losses)
-        losses.add_loss(
-          channel.block,
-          channel.texts,
-          channel.roundings,
-          at,
-          edit output.losses,
-          edit output.tally,
-        )
+        losses.add_loss(channel.block, channel.texts, channel.roundings, at, edit output.losses)
       }
     }
   }
