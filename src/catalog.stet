@@ -6,7 +6,7 @@ import codec
 import ./figure
 import ./format { Format, ValueCode, WordCode, value_codes }
 import ./layout {
-  Bias, Bit, ByteOrder, Coding, DigitWidth, Field, Layout, LowestExponent, Point, Sign,
+  Bias, Bit, ByteOrder, Coding, DigitWidth, BitRange, Layout, LowestExponent, Point, Sign,
   max_exponent_width, max_size, sign_mask,
 }
 import ./lines { Line }
@@ -104,11 +104,11 @@ fn Section.layout(self) -> Layout {
     order: parse_order(@required(:order), size),
     sign,
     negates_word,
-    exponent: parse_field(@required(:exponent), size, max_exponent_width),
+    exponent: parse_bit_range(@required(:exponent), size, max_exponent_width),
     exponent_sign: @optional(:exponent_sign).map(line => parse_sign(line, size)),
     bias: parse_bias(@required(:bias)),
     digit_width: parse_base(@required(:base)),
-    fraction: parse_field(@required(:fraction), size, 8 * size - 1),
+    fraction: parse_bit_range(@required(:fraction), size, 8 * size - 1),
     hidden_bit: @hidden_bit(),
     point: parse_point(@required(:point)),
   }
@@ -187,15 +187,15 @@ fn parse_sign(line: Line, size: Int) -> Sign {
   Sign { bit: parse_bit(line, bit, size), coding }
 }
 
-fn parse_field(line: Line, size: Int, max_width: Int) -> Field {
+fn parse_bit_range(line: Line, size: Int, max_width: Int) -> BitRange {
   mistake = line.mistake("expected the highest and then the lowest bit, such as 30-23")
   (first, some(last)) = line.text.cut('-') else fail mistake
   high = parse_bit(line, first.trim(), size)
   low = parse_bit(line, last.trim(), size)
   if high < low { fail mistake }
-  field = Field { high, low }
-  if field.width() > max_width { fail line.mistake("expected at most {max_width} bits") }
-  field
+  range = BitRange { high, low }
+  if range.width() > max_width { fail line.mistake("expected at most {max_width} bits") }
+  range
 }
 
 fn parse_bit(line: Line, text: Str, size: Int) -> Bit {

@@ -1,5 +1,5 @@
 // Turns a piece of an archive into its values and its part of the loss report, a block at a time.
-import ./archive { Stored, readings_in }
+import ./archive { Stored, items_in }
 import ./buffer { Buffer }
 import ./counter { Counter }
 import ./format { Format }
@@ -22,13 +22,13 @@ pub spec fn Job.size(self) -> Int { @format.layout.size() }
 pub spec fn Job.values(self, input: [u8], index: Int) -> [u8] {
   opaque
 
-  values_of(@format, @encoding, @gap, readings_in(input, @size(), index))
+  values_of(@format, @encoding, @gap, items_in(input, @size(), index))
 }
 
 pub spec fn Job.losses(self, input: [u8], index: Int) -> [u8] {
   opaque
 
-  losses_of(@format, @start, readings_in(input, @size(), index))
+  losses_of(@format, @start, items_in(input, @size(), index))
 }
 
 pub type Converter {
@@ -83,8 +83,8 @@ pub fn Converter.convert(edit self, input: [u8], index: Size, edit output: Outpu
     count = min(block_size, total - done)
     part = input[done * size..][..count * size]
     @block.convert(part)
-    prove @block.readings(index + done) == readings_in(part, size, index + done) by {
-      archive.whole_readings(part, size, index + done, count)
+    prove @block.readings(index + done) == items_in(part, size, index + done) by {
+      archive.whole_items(part, size, index + done, count)
     }
 
     @add_block(index + done, edit output)
@@ -128,7 +128,7 @@ pub proof fn outputs_join(job: Job, front: [u8], back: [u8], index: Int, count: 
   claim job.losses(front + back, index)
     == job.losses(front, index) + job.losses(back, index + count)
 
-  archive.readings_join(front, back, job.size(), index, count)
+  archive.items_join(front, back, job.size(), index, count)
 }
 
 proof fn has_no_whole_reading(job: Job, input: [u8], index: Int) {

@@ -1,7 +1,7 @@
 import sim
 import ./catalog
 import ./format { WordCode }
-import ./layout { Field, Layout, Sign }
+import ./layout { BitRange, Layout, Sign }
 import ./plain { Written }
 import ./samples
 
@@ -42,9 +42,9 @@ test "significands of up to 64 bits are rounded and reported" (_seed: u64) {
   layout = Layout {
     order: List.filled_by(8, at => Size(at)),
     sign: if width < 63 { Sign { bit: 63, coding: :magnitude } } else { none },
-    exponent: Field { high: max(width, 62), low: width },
+    exponent: BitRange { high: max(width, 62), low: width },
     bias: sim.one_of([17, 18, -51, -52, Sim.below(70) - 52]),
-    fraction: Field { high: width - 1, low: 0 },
+    fraction: BitRange { high: width - 1, low: 0 },
     hidden_bit: :zero_or_ordinary,
   }
 
@@ -62,10 +62,10 @@ test "the longest rows fit" (_seed: u64) {
   layout = Layout {
     order: List.filled_by(8, at => Size(at)),
     sign: Sign { bit: 63, coding: :magnitude },
-    exponent: Field { high: 62, low: 62 },
+    exponent: BitRange { high: 62, low: 62 },
     bias: 1 << 32,
     digit_width: 16,
-    fraction: Field { high: 61, low: 0 },
+    fraction: BitRange { high: 61, low: 0 },
   }
 
   expect_plain_output(Format { name: "tiny", layout }, [List.filled(8 * block_size, u8(0xff))])

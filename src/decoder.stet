@@ -2,7 +2,7 @@
 // instructions, and no branches. The ranges here keep guards out of the vector loops.
 import ./double { Exact, Scale }
 import ./layout {
-  Bit, Coding, DigitWidth, Field, Layout, max_exponent_width, negate_word, sign_mask,
+  Bit, Coding, DigitWidth, BitRange, Layout, max_exponent_width, negate_word, sign_mask,
 }
 
 type ExponentBits = u64 where it < 1 << max_exponent_width
@@ -134,14 +134,14 @@ proof fn negations_agree(word: u64, coding: Coding) {
   claim Negation(coding, u64.max_value()).apply(word, true) == negate_word(word, coding)
 }
 
-pub proof fn masking_keeps_field(field: Field, word: u64, others: u64) {
-  claim ((word & (others | field.mask())) >> field.low) & field.max_value()
-    == (word >> field.low) & field.max_value()
+pub proof fn masking_keeps_field(range: BitRange, word: u64, others: u64) {
+  claim ((word & (others | range.mask())) >> range.low) & range.max_value()
+    == (word >> range.low) & range.max_value()
 }
 
-proof fn flipping_counts_down(field: Field, bits: u64) {
-  claim (bits & field.max_value()) ^ field.max_value()
-    == field.max_value() - (bits & field.max_value())
-  claim (bits ^ field.max_value()) & field.max_value()
-    == field.max_value() - (bits & field.max_value())
+proof fn flipping_counts_down(range: BitRange, bits: u64) {
+  claim (bits & range.max_value()) ^ range.max_value()
+    == range.max_value() - (bits & range.max_value())
+  claim (bits ^ range.max_value()) & range.max_value()
+    == range.max_value() - (bits & range.max_value())
 }

@@ -3,17 +3,17 @@ part proofs/digits
 
 import cpu/simd512
 import ./marks { Count, Place, block_size }
-import ./vector { Column, each_lane }
+import ./vector { BlockArray, each_lane }
 
 pub const width = 24
 
 // A word of eight ASCII zeros.
 pub const zeros: u64 = 0x3030_3030_3030_3030
 
-type Columns = [u8; width * block_size]
+type WordArrays = [u8; width * block_size]
 
-// Each reading has up to 24 bytes here, in three little-endian words that are a column apart.
-pub type Words { bytes: Columns = [0; width * block_size] }
+// Each reading has up to 24 bytes here, in three little-endian words, each in its own array.
+pub type Words { bytes: WordArrays = [0; width * block_size] }
 
 pub type Triple = (u64, u64, u64)
 
@@ -99,7 +99,7 @@ pub inline fn Words.copy_to(self, at: Place, edit out: [u8], start: Int) {
 
 // Makes each byte a digit from 0 to 9, with the most significant first. Each pass splits its
 // numbers in two, so that the next one can use lanes that are half as wide.
-pub simd fn Words.spell(edit self, numbers: Column, count: Count) {
+pub simd fn Words.spell(edit self, numbers: BlockArray, count: Count) {
   claim every at in 0..count { bytes_in(@get(at)) == digits_of(numbers[at], width) }
 
   simd512.enable()
@@ -132,7 +132,7 @@ inline fn in_eights(number: u64) -> Triple {
   (first, second, third)
 }
 
-inline fn split_eights(edit bytes: Columns) {
+inline fn split_eights(edit bytes: WordArrays) {
   claim every at in 0..bytes.size / 8 { has_split_eight(old bytes, bytes, at) }
 
   for at in 0..bytes.size / 8 {
@@ -150,7 +150,7 @@ inline fn split_eight(eight: u64) -> u64 {
   (eight <<% 32) -% myriads *% ((10_000 << 32) - 1)
 }
 
-inline fn split_fours(edit bytes: Columns) {
+inline fn split_fours(edit bytes: WordArrays) {
   claim every at in 0..bytes.size / 4 { has_split_four(old bytes, bytes, at) }
 
   for at in 0..bytes.size / 4 {
@@ -167,7 +167,7 @@ inline fn split_four(four: u32) -> u32 {
   hundreds | ((four -% hundreds *% 100) <<% 16)
 }
 
-inline fn split_twos(edit bytes: Columns) {
+inline fn split_twos(edit bytes: WordArrays) {
   claim every at in 0..bytes.size / 2 { has_split_two(old bytes, bytes, at) }
 
   for at in 0..bytes.size / 2 { bytes.store_le16(2 * at, split_two(bytes.load_le16(2 * at))) }

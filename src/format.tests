@@ -2,7 +2,7 @@
 import big { Nat }
 import sim
 import ./double { Exact }
-import ./layout { Field, Sign }
+import ./layout { BitRange, Sign }
 import ./samples { classic_with_codes }
 
 const missing = Converted { bits: F64.nan().bits(), outcome: :missing }
@@ -124,9 +124,9 @@ test "a code past the format's last value is accepted if that value is finite" {
   layout = Layout {
     order: [0],
     sign: Sign { bit: 7, coding: :magnitude },
-    exponent: Field { high: 6, low: 4 },
+    exponent: BitRange { high: 6, low: 4 },
     bias: -1017,
-    fraction: Field { high: 3, low: 0 },
+    fraction: BitRange { high: 3, low: 0 },
   }
 
   expect blanked_words("1.79e308", layout) == [0x7f]
@@ -143,9 +143,9 @@ test "a code is refused if the format would store it as a zero" {
   layout = Layout {
     order: [0],
     sign: Sign { bit: 7, coding: :magnitude },
-    exponent: Field { high: 6, low: 3 },
+    exponent: BitRange { high: 6, low: 3 },
     bias: 0,
-    fraction: Field { high: 2, low: 0 },
+    fraction: BitRange { high: 2, low: 0 },
     hidden_bit: :zero_or_ordinary,
     point: :right,
   }

@@ -14,7 +14,8 @@ pub type DigitWidth = Int where 1 <= it <= 16
 // The position in the file of each of a value's bytes, from 0, most significant first.
 pub type ByteOrder = List<Size> where 1 <= it.size <= max_size, every at in it { at < it.size }
 
-pub data Field { high: Bit, low: Bit } where low <= high
+// Where a word has its exponent or its fraction.
+pub data BitRange { high: Bit, low: Bit } where low <= high
 
 // How the digits of a negative number are stored.
 pub type Coding = magnitude | ones_complement | twos_complement
@@ -35,19 +36,19 @@ pub data Layout {
   order: ByteOrder,
   sign: Sign?,
   negates_word: Bool = false,  // The sign's coding covers the exponent as well as the fraction.
-  exponent: Field,
+  exponent: BitRange,
   exponent_sign: Sign? = none,
   bias: Bias,
   digit_width: DigitWidth = 1,  // The base is 2^digit_width.
-  fraction: Field,
+  fraction: BitRange,
   hidden_bit: LowestExponent? = none,
   point: Point = :left,
 } where exponent.width() <= max_exponent_width, fraction.width() < 64
 
-pub fn Field.width(self) -> Int { @high - @low + 1 }
-pub fn Field.max_value(self) -> u64 { u64.max_value() >> (64 - @width()) }
-pub fn Field.mask(self) -> u64 { @max_value() << @low }
-pub fn Field.read(self, word: u64) -> u64 { (word >> @low) & @max_value() }
+pub fn BitRange.width(self) -> Int { @high - @low + 1 }
+pub fn BitRange.max_value(self) -> u64 { u64.max_value() >> (64 - @width()) }
+pub fn BitRange.mask(self) -> u64 { @max_value() << @low }
+pub fn BitRange.read(self, word: u64) -> u64 { (word >> @low) & @max_value() }
 
 pub fn Layout.size(self) -> Int { @order.size }
 
@@ -174,8 +175,8 @@ pub fn Layout.read_exponent(self, word: u64) -> Int {
   Int(@exponent.read(word))
 }
 
-// The magnitude of a field whose sign bit is set.
-pub fn Field.read_negative(self, word: u64, coding: Coding) -> u64 {
+// The magnitude that these bits stand for if their sign bit is set.
+pub fn BitRange.read_negative(self, word: u64, coding: Coding) -> u64 {
   match coding {
     :magnitude => @read(word)
     :ones_complement => @max_value() - @read(word)

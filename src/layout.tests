@@ -22,9 +22,9 @@ test "a VAX swaps its bytes, and its lowest exponent is zero" {
 test "an HP 3000 has only one fraction that means zero" {
   hp = Layout {
     ..classic("ieee-single"),
-    exponent: Field { high: 30, low: 22 },
+    exponent: BitRange { high: 30, low: 22 },
     bias: 256,
-    fraction: Field { high: 21, low: 0 },
+    fraction: BitRange { high: 21, low: 0 },
     hidden_bit: :zero_or_ordinary,
   }
 
@@ -44,10 +44,10 @@ test "MIL-STD-1750A has two's complement in both fields" {
   mil = Layout {
     order: [0, 1, 2, 3],
     sign: Sign { bit: 31, coding: :twos_complement },
-    exponent: Field { high: 6, low: 0 },
+    exponent: BitRange { high: 6, low: 0 },
     exponent_sign: Sign { bit: 7, coding: :twos_complement },
     bias: 0,
-    fraction: Field { high: 30, low: 8 },
+    fraction: BitRange { high: 30, low: 8 },
   }
 
   expect mil.number(0x5000_0004) == 10.0
@@ -62,9 +62,9 @@ test "a PDP-10 and a UNIVAC negate the whole word, whatever is in the unused bit
     order: [0, 1, 2, 3, 4],
     sign: Sign { bit: 39, coding: :twos_complement },
     negates_word: true,
-    exponent: Field { high: 38, low: 31 },
+    exponent: BitRange { high: 38, low: 31 },
     bias: 128,
-    fraction: Field { high: 30, low: 4 },
+    fraction: BitRange { high: 30, low: 4 },
   }
 
   univac = Layout { ..pdp, sign: Sign { bit: 39, coding: :ones_complement } }

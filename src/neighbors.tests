@@ -1,4 +1,4 @@
-import ./layout { Field, Sign }
+import ./layout { BitRange, Sign }
 import ./samples
 
 type Power = Int where -6 <= it <= 3
@@ -21,9 +21,9 @@ test "a fraction in two's complement reaches further below zero than above it" {
   layout = Layout {
     order: [0],
     sign: Sign { bit: 7, coding: :twos_complement },
-    exponent: Field { high: 6, low: 3 },
+    exponent: BitRange { high: 6, low: 3 },
     bias: 0,
-    fraction: Field { high: 2, low: 0 },
+    fraction: BitRange { high: 2, low: 0 },
   }
 
   expect figure("-32768").stored_span(layout) == Span { low: -32768.0, high: -32768.0 }

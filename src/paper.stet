@@ -65,5 +65,5 @@ pub fn Known.agrees_with(self, reading: Converted, layout: Layout) -> Bool {
   value = F64.from_bits(reading.bits)
   written.rounding_span().has(value)
     or (written.stored_span(layout) is some(span) and span.has(value))
-    or (written.span_from_zero(layout) is some(gap) and gap.has(value))
+    or (written.span_from_zero(layout) is some(near_zero) and near_zero.has(value))
 }

@@ -1,5 +1,5 @@
 // Turns a piece of an archive of records into its values and its part of the loss report.
-import ./archive { Stored, readings_in }
+import ./archive { Stored, items_in }
 import ./channel { Channel }
 import ./converter { Output }
 import ./gap { Gap }
@@ -18,14 +18,14 @@ pub spec data RecordJob { record: Record, encoding: Encoding, gap: Gap, start: I
 pub spec fn RecordJob.values(self, input: [u8], index: Int) -> [u8] {
   opaque
 
-  readings_in(input, @record.size, index)
+  items_in(input, @record.size, index)
     .flat_map(stored => record_values.row_of(@record, @encoding, @gap, stored))
 }
 
 pub spec fn RecordJob.losses(self, input: [u8], index: Int) -> [u8] {
   opaque
 
-  readings_in(input, @record.size, index)
+  items_in(input, @record.size, index)
     .flat_map(stored => record_losses.rows_of(@record, @start, @record.columns, stored))
 }
 
@@ -186,7 +186,7 @@ proof fn is_one_record(job: RecordJob, bytes: [u8], index: Int) {
   claim job.losses(bytes, index)
     == record_losses.rows_of(job.record, job.start, job.record.columns, stored)
 
-  prove readings_in(bytes, job.record.size, index) == [stored]
+  prove items_in(bytes, job.record.size, index) == [stored]
 }
 
 // Converting two pieces apart gives what converting them together would, if the first has `count`
@@ -198,5 +198,5 @@ pub proof fn outputs_join(job: RecordJob, front: [u8], back: [u8], index: Int, c
   claim job.losses(front + back, index)
     == job.losses(front, index) + job.losses(back, index + count)
 
-  archive.readings_join(front, back, job.record.size, index, count)
+  archive.items_join(front, back, job.record.size, index, count)
 }

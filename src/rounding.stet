@@ -8,7 +8,7 @@ import ./double { Exact, error_text, exact_text }
 import ./lane
 import ./marks { Count, Place, block_size }
 import ./shortest { Texts }
-import ./vector { Block, Column, each_lane }
+import ./vector { Block, BlockArray, each_lane }
 
 // The most bytes that `put` touches.
 pub const room = digits.width + shortest.room + 3 * 8
@@ -54,11 +54,11 @@ fn Tables.new() -> Tables {
 
 pub type Roundings {
   // Each exact significand in lowest terms, and then as text that has a comma in front.
-  significands: Column = [0; block_size],
+  significands: BlockArray = [0; block_size],
   words: Words = Words(),
 
   // The size of that text, with an index into `scales` from bit 8 and into `errors` from bit 16.
-  details: Column = [0; block_size],
+  details: BlockArray = [0; block_size],
 }
 
 pub fn Roundings.new() -> Roundings { Roundings {} }
@@ -156,11 +156,11 @@ inline fn put_snippet(text: Snippet, edit out: [u8], start: Int) -> Int {
 // Rounding dropped the last 11 bits of each top. The exact value and the error both end with the
 // lowest of those that's set, so they have the same scale.
 simd fn reduce(
-  tops: Column,
-  doubles: Column,
+  tops: BlockArray,
+  doubles: BlockArray,
   count: Count,
-  edit significands: Column,
-  edit details: Column,
+  edit significands: BlockArray,
+  edit details: BlockArray,
 ) {
   claim every at in 0..count {
     (significands[at], details[at]) == reduced(tops[at], doubles[at])
@@ -188,11 +188,11 @@ inline fn spare_bits(top: u64) -> Int { ((top -% 1) & ~top & 0x3ff).count_ones()
 
 // No double holds these significands, so each has 16 to 20 digits.
 simd fn punctuate(
-  doubles: Column,
-  significands: Column,
+  doubles: BlockArray,
+  significands: BlockArray,
   count: Count,
   edit words: Words,
-  edit details: Column,
+  edit details: BlockArray,
 ) {
   claim every at in 0..count {
     (text, size) = punctuated(doubles[at], significands[at], (old words).get(at))

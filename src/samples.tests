@@ -2,7 +2,7 @@
 import sim
 import ./catalog
 import ./format { Format, WordCode }
-import ./layout { Coding, Field, Layout, LowestExponent, Point, Sign }
+import ./layout { Coding, BitRange, Layout, LowestExponent, Point, Sign }
 import ./lines { Line }
 import ./record { Record, Whole }
 
@@ -62,7 +62,7 @@ pub fn any_layout(size: Int) -> Layout {
     order: shuffled(size),
     sign: if has_sign { Sign { bit: sign_at, coding } } else { none },
     negates_word,
-    exponent: Field { high: exponent_at + exponent_width - 1, low: exponent_at },
+    exponent: BitRange { high: exponent_at + exponent_width - 1, low: exponent_at },
     exponent_sign: if has_exponent_sign {
       Sign { bit: exponent_sign_at, coding: exponent_coding }
     } else {
@@ -70,7 +70,7 @@ pub fn any_layout(size: Int) -> Layout {
     },
     bias: sim.one_of([0, 1 << (exponent_width - 1), Sim.below(2400) - 1200]),
     digit_width: if hides_bit { 1 } else { min(sim.one_of([1, 1, 2, 3, 4, 16]), fraction_width) },
-    fraction: Field { high: fraction_at + fraction_width - 1, low: fraction_at },
+    fraction: BitRange { high: fraction_at + fraction_width - 1, low: fraction_at },
     hidden_bit: if hides_bit { sim.one_of(LowestExponent.all) } else { none },
     point: sim.one_of(Point.all),
   }

@@ -9,7 +9,7 @@ import cpu/simd512
 import ./digits { Triple, Words, bytes_in, digits_of, product, zeros }
 import ./double { Exact, sign_bit }
 import ./marks { Count, Place, block_size }
-import ./vector { Column, each_lane }
+import ./vector { BlockArray, each_lane }
 
 // A double that's covered is a 53-bit significand, with 1 to this many binary places.
 pub const max_binary_places = 69
@@ -26,11 +26,11 @@ pub type TextSize = Int where 0 <= it <= room
 pub type Texts {
   // The text of each magnitude. A NaN's is empty.
   words: Words = Words(),
-  sizes: Column = [0; block_size],
+  sizes: BlockArray = [0; block_size],
 
   // Each text is spelled from a whole number, which has a spare zero where the point will go.
-  numbers: Column = [0; block_size],
-  places: Column = [0; block_size],
+  numbers: BlockArray = [0; block_size],
+  places: BlockArray = [0; block_size],
 }
 
 pub fn Texts.new() -> Texts { Texts {} }
@@ -89,7 +89,7 @@ pub spec fn Texts.has(self, at: Place, bits: u64) -> Bool {
   @sizes[at] <= digits.width and bytes_in(@words.get(at))[..@sizes[at]] == magnitude_text(bits)
 }
 
-pub fn Texts.write(edit self, doubles: Column, count: Count) {
+pub fn Texts.write(edit self, doubles: BlockArray, count: Count) {
   claim every at in 0..count { @has(at, doubles[at]) }
 
   @write_covered(doubles, count)
@@ -126,7 +126,7 @@ inline fn Texts.write_other(edit self, at: Place, bits: u64) {
 }
 
 // Writes just the texts that vectors can.
-pub fn Texts.write_covered(edit self, doubles: Column, count: Count) {
+pub fn Texts.write_covered(edit self, doubles: BlockArray, count: Count) {
   claim every at in 0..count {
     if is_covered(doubles[at]) { @has(at, doubles[at]) }
   }
@@ -183,11 +183,11 @@ inline fn binary_places(bits: u64) -> u64 { min(1075 -% ((bits >> 52) & 0x7ff), 
 // a unit apart. So at most one decimal with that many reads back as the double, and one more place
 // is always enough. Each of `powers` becomes five to that count.
 simd fn choose_places(
-  doubles: Column,
+  doubles: BlockArray,
   count: Count,
   fives: [u64],
-  edit places: Column,
-  edit powers: Column,
+  edit places: BlockArray,
+  edit powers: BlockArray,
 ) {
   require fives.size == 32
   claim every at in 0..count {
@@ -207,7 +207,12 @@ simd fn choose_places(
 inline fn decimal_places(bits: u64) -> u64 { (binary_places(bits) * 1233) >> 12 }
 
 // Replaces each power of five with the double's digits, which include the extra place.
-simd fn choose_digits(doubles: Column, count: Count, places: Column, edit numbers: Column) {
+simd fn choose_digits(
+  doubles: BlockArray,
+  count: Count,
+  places: BlockArray,
+  edit numbers: BlockArray,
+) {
   claim every at in 0..count {
     numbers[at] == spaced_digits(doubles[at], places[at], (old numbers)[at])
   }
@@ -227,22 +232,22 @@ simd fn choose_digits(doubles: Column, count: Count, places: Column, edit number
 inline fn spaced_digits(bits: u64, places: u64, power: u64) -> u64 {
   significand = if bits & ~sign_bit == 0 { 0 } else { (bits & low_52) | (1 << 52) }
 
-  // `gap` is the distance between doubles. It and `rest` count 2^-52ths of a unit.
-  gap = gap_of(binary_places(bits), places, power)
-  (units, rest) = wide_product(significand, gap)
+  // `spacing` is the distance between doubles. It and `rest` count 2^-52ths of a unit.
+  spacing = spacing_of(binary_places(bits), places, power)
+  (units, rest) = wide_product(significand, spacing)
   whole = significand >> Int(min(binary_places(bits), 63))
-  with_spare_zero(whole, units, last_digit(rest, gap), places, power)
+  with_spare_zero(whole, units, last_digit(rest, spacing), places, power)
 }
 
-inline fn gap_of(binary: u64, places: u64, power: u64) -> u64 {
+inline fn spacing_of(binary: u64, places: u64, power: u64) -> u64 {
   (power <<% Int((64 +% places -% binary) & 63)) >> 12
 }
 
 // This is 0 or 10 if the units are near enough without it.
-inline fn last_digit(rest: u64, gap: u64) -> u64 {
+inline fn last_digit(rest: u64, spacing: u64) -> u64 {
   tenths = times_ten(rest)
   nearest = (tenths +% ((1 << 51) - 1) +% ((tenths >> 52) & 1)) >> 52
-  if rest < gap >> 1 { 0 } else if rest +% (gap >> 1) > low_52 { 10 } else { nearest }
+  if rest < spacing >> 1 { 0 } else if rest +% (spacing >> 1) > low_52 { 10 } else { nearest }
 }
 
 // Adding the whole part nine more times moves it up a digit, which leaves the spare zero.
@@ -269,11 +274,11 @@ inline fn wide_product(a: u64, b: u64) -> (u64, u64) {
 
 // Turns the digits into text, by adding the point and trimming the zeros at both ends.
 simd fn punctuate(
-  doubles: Column,
+  doubles: BlockArray,
   count: Count,
-  places: Column,
+  places: BlockArray,
   edit words: Words,
-  edit sizes: Column,
+  edit sizes: BlockArray,
 ) {
   claim every at in 0..count {
     (words.get(at), sizes[at]) == punctuated(doubles[at], places[at], (old words).get(at))

@@ -17,7 +17,7 @@ import ./ordinary { Shortcut }
 pub type ValueSize = Int where 1 <= it <= max_size
 
 // One number for each reading of a block.
-pub type Column = [u64; block_size]
+pub type BlockArray = [u64; block_size]
 
 // Every pass covers whole vectors, so that none needs a scalar loop at its end. Whatever is past
 // `count` is left over from earlier readings, and means nothing. Those lanes, and any whose reading
@@ -32,10 +32,10 @@ pub type Block {
 
   pub readonly count: Count = 0,
   pub readonly stored: [u8; max_size * block_size] = [0; max_size * block_size],
-  words: Column = [0; block_size],
+  words: BlockArray = [0; block_size],
   // Each significand with its leading bit at bit 63. It's only set for a reading that's rounded.
-  pub readonly tops: Column = [0; block_size],
-  pub readonly bits: Column = [0; block_size],
+  pub readonly tops: BlockArray = [0; block_size],
+  pub readonly bits: BlockArray = [0; block_size],
   inexact: Marks = no_marks,
   missing: Marks = no_marks,
 }
@@ -248,7 +248,7 @@ simd fn gather(
   shuffle: Shuffle,
   stored: [u8; max_size * block_size],
   size: ValueSize,
-  edit words: Column,
+  edit words: BlockArray,
 ) {
   claim every at in 0..block_size { shuffle.makes(words[at], stored, size, at) }
 
@@ -279,7 +279,7 @@ fn is_lossless(layout: Layout) -> Bool {
     and layout.scale(layout.max_exponent()) <= 970
 }
 
-simd fn pack_all(decoder: Decoder, words: Column, edit bits: Column) {
+simd fn pack_all(decoder: Decoder, words: BlockArray, edit bits: BlockArray) {
   claim every at in 0..block_size { bits[at] == pack_word(decoder, words[at]) }
 
   simd512.enable()
@@ -332,10 +332,10 @@ simd fn find_inexact(outcomes: [Outcome; block_size]) -> Marks {
 
 simd fn read_ordinary(
   shortcut: Shortcut,
-  words: Column,
+  words: BlockArray,
   count: Count,
-  edit tops: Column,
-  edit bits: Column,
+  edit tops: BlockArray,
+  edit bits: BlockArray,
   edit rounded: Marks,
   edit unusual: Marks,
 ) {
@@ -397,10 +397,10 @@ inline fn read_with(
   shortcut: Shortcut,
   shifts: Bool,
   rounds: Bool,
-  words: Column,
+  words: BlockArray,
   count: Count,
-  edit tops: Column,
-  edit bits: Column,
+  edit tops: BlockArray,
+  edit bits: BlockArray,
   edit rounded: Marks,
   edit unusual: Marks,
 ) {
@@ -457,7 +457,7 @@ inline fn read_with(
   }
 }
 
-inline fn find_codes(codes: [WordCode], words: Column, count: Count) -> Marks {
+inline fn find_codes(codes: [WordCode], words: BlockArray, count: Count) -> Marks {
   claim every at in 0..count {
     is_marked(result, at) == codes.any(code => code.matches(words[at]))
   }
@@ -468,7 +468,12 @@ inline fn find_codes(codes: [WordCode], words: Column, count: Count) -> Marks {
   missing
 }
 
-inline fn mark_value_codes(codes: [ValueCode], bits: Column, count: Count, edit missing: Marks) {
+inline fn mark_value_codes(
+  codes: [ValueCode],
+  bits: BlockArray,
+  count: Count,
+  edit missing: Marks,
+) {
   claim every at in 0..count {
     is_marked(missing, at)
       == (is_marked(old missing, at) or codes.any(code => code.covers(bits[at])))
@@ -483,7 +488,7 @@ inline fn mark_value_codes(codes: [ValueCode], bits: Column, count: Count, edit 
   }
 }
 
-simd fn mark_words(code: WordCode, words: Column, count: Count, edit missing: Marks) {
+simd fn mark_words(code: WordCode, words: BlockArray, count: Count, edit missing: Marks) {
   claim every at in 0..count {
     is_marked(missing, at) == (is_marked(old missing, at) or code.matches(words[at]))
   }
@@ -492,7 +497,7 @@ simd fn mark_words(code: WordCode, words: Column, count: Count, edit missing: Ma
   marks.mark_where(count, edit missing, at => code.matches(words[at]))
 }
 
-simd fn mark_values(span: Span, bits: Column, count: Count, edit missing: Marks) {
+simd fn mark_values(span: Span, bits: BlockArray, count: Count, edit missing: Marks) {
   claim every at in 0..count {
     is_marked(missing, at) == (is_marked(old missing, at) or span.has(F64.from_bits(bits[at])))
   }
@@ -501,7 +506,7 @@ simd fn mark_values(span: Span, bits: Column, count: Count, edit missing: Marks)
   marks.mark_where(count, edit missing, at => span.has(F64.from_bits(bits[at])))
 }
 
-inline fn blank_out(missing: Marks, edit bits: Column) {
+inline fn blank_out(missing: Marks, edit bits: BlockArray) {
   claim every at in 0..block_size {
     bits[at] == if is_marked(missing, at) { double.nan } else { (old bits)[at] }
   }

@@ -15,25 +15,31 @@ proof fn joining_moves_bytes(low: u64, high: u64, skipped: Int) {
   }
 }
 
-spec fn has_split_eight(before: Columns, after: Columns, at: Int) -> Bool {
+spec fn has_split_eight(before: WordArrays, after: WordArrays, at: Int) -> Bool {
   require 0 <= at < before.size / 8
 
   after.load_le64(8 * at) == split_eight(before.load_le64(8 * at))
 }
 
-spec fn has_split_four(before: Columns, after: Columns, at: Int) -> Bool {
+spec fn has_split_four(before: WordArrays, after: WordArrays, at: Int) -> Bool {
   require 0 <= at < before.size / 4
 
   after.load_le32(4 * at) == split_four(before.load_le32(4 * at))
 }
 
-spec fn has_split_two(before: Columns, after: Columns, at: Int) -> Bool {
+spec fn has_split_two(before: WordArrays, after: WordArrays, at: Int) -> Bool {
   require 0 <= at < before.size / 2
 
   after.load_le16(2 * at) == split_two(before.load_le16(2 * at))
 }
 
-proof fn spells_a_word(eights: Columns, fours: Columns, twos: Columns, ones: Columns, at: Int) {
+proof fn spells_a_word(
+  eights: WordArrays,
+  fours: WordArrays,
+  twos: WordArrays,
+  ones: WordArrays,
+  at: Int,
+) {
   require 0 <= at < eights.size / 8, eights.load_le64(8 * at) < 100_000_000
   require has_split_eight(eights, fours, at)
   require every i in 0..fours.size / 4 { has_split_four(fours, twos, i) }
@@ -48,7 +54,7 @@ proof fn spells_a_word(eights: Columns, fours: Columns, twos: Columns, ones: Col
   loaded_word_has_bytes(ones, 8 * at)
 }
 
-proof fn spells_four(fours: Columns, twos: Columns, ones: Columns, at: Int) {
+proof fn spells_four(fours: WordArrays, twos: WordArrays, ones: WordArrays, at: Int) {
   require 0 <= at < fours.size / 4, fours.load_le32(4 * at) < 10_000
   require has_split_four(fours, twos, at)
   require has_split_two(twos, ones, 2 * at), has_split_two(twos, ones, 2 * at + 1)

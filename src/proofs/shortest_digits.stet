@@ -33,33 +33,33 @@ proof fn digits_are_near(bits: u64) {
     and bits & ~sign_bit != 0
   power = powers_of_five[places]
   tens = ten_to(places)
-  gap = gap_of(binary, u64(places), power)
-  gap_is_in_range(binary, u64(places))
-  (units, rest) = wide_product(significand, gap)
-  last = last_digit(rest, gap)
+  spacing = spacing_of(binary, u64(places), power)
+  spacing_is_in_range(binary, u64(places))
+  (units, rest) = wide_product(significand, spacing)
+  last = last_digit(rest, spacing)
   midpoint_is_not_whole(binary, u64(places), significand, units, rest)
 
-  // With its last digit, the decimal is less than half a gap from the double.
-  prove -5 * gap < last * (1 << 52) - 10 * rest < 5 * gap
+  // With its last digit, the decimal is less than half the spacing from the double.
+  prove -5 * spacing < last * (1 << 52) - 10 * rest < 5 * spacing
   integer = significand >> Int(min(binary, 63))
   step = 1 << Int(binary)
   decimal = 10 * units + last
   prove significand > 1 << 52 or rest == 0
-  in_other_units(significand, gap, step, tens, decimal)
-  keeps_whole_part(significand, gap, step, tens, units, rest, decimal, integer)
+  in_other_units(significand, spacing, step, tens, decimal)
+  keeps_whole_part(significand, spacing, step, tens, units, rest, decimal, integer)
   spare_zero_is_added(integer, units, last, u64(places), power, tens)
   splits_at(number_of(bits), 100 * tens, integer, decimal - integer * (10 * tens))
 }
 
-proof fn gap_is_in_range(binary: u64, places: u64) {
+proof fn spacing_is_in_range(binary: u64, places: u64) {
   require 1 <= binary <= max_binary_places, places == (binary * 1233) >> 12
 
   spec power = powers_of_five[Int(places)]
-  spec gap = gap_of(binary, places, power)
+  spec spacing = spacing_of(binary, places, power)
   claim places <= 20 and power * (1 << Int(places)) == ten_to(Int(places))
-  claim gap * (1 << Int(binary)) == ten_to(Int(places)) * (1 << 52)
-  claim gap < 1 << 52 < 10 * gap and gap % 2 == 0
-  claim gap == power * (1 << (52 + places - binary)) and power % 2 == 1 and places < binary
+  claim spacing * (1 << Int(binary)) == ten_to(Int(places)) * (1 << 52)
+  claim spacing < 1 << 52 < 10 * spacing and spacing % 2 == 0
+  claim spacing == power * (1 << (52 + places - binary)) and power % 2 == 1 and places < binary
 
   cases binary
 }
@@ -67,19 +67,19 @@ proof fn gap_is_in_range(binary: u64, places: u64) {
 proof fn midpoint_is_not_whole(binary: u64, places: u64, significand: u64, units: u64, rest: u64) {
   require 1 <= binary <= max_binary_places, places == (binary * 1233) >> 12
 
-  spec gap = gap_of(binary, places, powers_of_five[Int(places)])
+  spec spacing = spacing_of(binary, places, powers_of_five[Int(places)])
 
-  require units * (1 << 52) + rest == significand * gap
+  require units * (1 << 52) + rest == significand * spacing
 
-  claim 2 * rest + gap != 1 << 53
+  claim 2 * rest + spacing != 1 << 53
 
-  gap_is_in_range(binary, places)
+  spacing_is_in_range(binary, places)
   odd = (2 * significand + 1) * powers_of_five[Int(places)]
   odd_times_odd(significand, powers_of_five[Int(places)] / 2)
   count = 52 + places - binary
   prove 0 <= count < 52 and odd % 2 == 1
   shift_of_sum(count, 52 - count)
-  if 2 * rest + gap == 1 << 53 {
+  if 2 * rest + spacing == 1 << 53 {
     prove odd * (1 << count) == (2 * ((units + 1) * (1 << (52 - count)))) * (1 << count)
   }
 }
@@ -89,18 +89,18 @@ proof fn odd_times_odd(a: Int, b: Int) {
   claim ((2 * a + 1) * (2 * b + 1)) % 2 == 1
 }
 
-proof fn in_other_units(significand: Int, gap: Int, step: Int, tens: Int, decimal: Int) {
-  spec error = decimal * (1 << 52) - 10 * (significand * gap)
+proof fn in_other_units(significand: Int, spacing: Int, step: Int, tens: Int, decimal: Int) {
+  spec error = decimal * (1 << 52) - 10 * (significand * spacing)
   spec scaled = decimal * step - significand * (10 * tens)
 
-  require step > 0, gap * step == tens * (1 << 52), -5 * gap < error < 5 * gap
+  require step > 0, spacing * step == tens * (1 << 52), -5 * spacing < error < 5 * spacing
 
   claim -5 * tens < scaled < 5 * tens and (error != 0 or scaled == 0)
 }
 
 proof fn keeps_whole_part(
   significand: Int,
-  gap: Int,
+  spacing: Int,
   step: Int,
   tens: Int,
   units: Int,
@@ -108,13 +108,13 @@ proof fn keeps_whole_part(
   decimal: Int,
   whole: Int,
 ) {
-  require step > 0, gap > 0, tens > 0, gap * step == tens * (1 << 52), 0 <= rest < 1 << 52
-  require units * (1 << 52) + rest == significand * gap,
+  require step > 0, spacing > 0, tens > 0, spacing * step == tens * (1 << 52), 0 <= rest < 1 << 52
+  require units * (1 << 52) + rest == significand * spacing,
     whole * step <= significand < (whole + 1) * step
   require decimal * step - significand * (10 * tens) < 5 * tens
   claim whole * tens <= units and decimal < (whole + 1) * (10 * tens)
 
-  prove (whole * step) * gap <= significand * gap
+  prove (whole * step) * spacing <= significand * spacing
 }
 
 proof fn spare_zero_is_added(

@@ -94,8 +94,13 @@ spec fn keeps(
     and (not is_rounded or top == reading.top)
 }
 
-// The columns have the first `done` readings.
-spec fn stores(readings: [ordinary.Reading], done: Int, tops: Column, bits: Column) -> Bool {
+// The arrays have the first `done` readings.
+spec fn stores(
+  readings: [ordinary.Reading],
+  done: Int,
+  tops: BlockArray,
+  bits: BlockArray,
+) -> Bool {
   require readings.size == block_size, done <= block_size
 
   every at in 0..done {
