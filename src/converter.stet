@@ -113,7 +113,7 @@ fn Converter.add_block(edit self, index: Size, edit output: Output) {
   values.write_texts(@encoding, @block, edit @texts)
   match @encoding {
     :csv => values.add_rows(@block, @texts, @gap, index, edit @numbers, edit output.values)
-    :binary => values.add_doubles(@block, @gap, index, edit output.values)
+    :binary => values.add_doubles(@block, edit output.values)
   }
 
   @reporter.add(@block, @texts, index, edit output.losses, edit output.tally)

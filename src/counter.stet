@@ -45,6 +45,19 @@ pub inline fn Counter.put(edit self, number: Int, edit out: [u8], start: Int) ->
   @prefix_size + 4
 }
 
+// The same, but the size leaves out the comma, so that whatever comes next is written over it.
+pub inline fn Counter.put_without_comma(
+  edit self,
+  number: Int,
+  edit out: [u8],
+  start: Int,
+) -> CellSize {
+  require number >= 0, 0 <= start, start + room <= out.size
+  claim out[..start + result] == (old out)[..start] + decimal(number)
+
+  @put(number, edit out, start) - 1
+}
+
 fn Counter.move_to(edit self, number: Int) {
   require number >= 1000
   claim @base == number - number % 1000
@@ -58,7 +71,7 @@ fn Counter.move_to(edit self, number: Int) {
 fn put_digits(number: Size, edit out: [u8]) -> Int {
   claim 0 <= result <= out.size and out[..result] == decimal(number)
 
-  if number < 1000 { return put_short(number, edit out) - 1 }
+  if number < 1000 { return put_short(number, edit out) - 1 }  // Without its comma.
   size = put_digits(number / 1000, edit out)
   put_ending(number % 1000, edit out, size)
   size + 3

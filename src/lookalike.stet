@@ -4,7 +4,9 @@ import ./figure
 import ./format { Format }
 import ./record { Column, Record, Whole }
 
-// The owner gave this as a filler, so it's no water level, even in a format that has no such code.
+// The river model, which is one of the programs that load the values, takes this number to mean
+// "no reading". So it doesn't look like a water level just for being in a format's range, as other
+// numbers do. It's only a disguise if a real reading could be written as exactly this.
 const river_model_gap = "-999.9"
 
 // Whether this gap would turn one of the format's codes into a water level.

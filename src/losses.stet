@@ -91,7 +91,8 @@ pub fn Reporter.add(
   rows.add(lost * row_room, (edit out) => @put_rows(block, texts, index, edit out, edit tally))
 }
 
-// Works out the exact values and the errors of the block's rounded readings.
+// Works out the exact values and the errors of the block's rounded readings. Only the claim needs
+// `_texts`, to say that those and the roundings are all that a row is written from.
 pub inline fn write_roundings(block: Block, _texts: Texts, edit roundings: Roundings) {
   proved require block.is_plain() and has_texts(block, _texts)
   claim every at in 0..block.count { is_ready(block, _texts, roundings, at) } by {

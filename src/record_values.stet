@@ -111,6 +111,7 @@ pub proof fn gap_fills_only_empty_cells(record: Record, gap: Gap, column: Column
     == if without == [','] { [','] + gap.text() } else { without }
 }
 
+// In CSV, it puts a comma in front of each cell, so the record's number has none after it.
 pub type RowWriter {
   pub readonly encoding: Encoding,
   pub readonly gap: Gap,
@@ -126,7 +127,7 @@ pub inline fn RowWriter.begin_row(edit self, number: Size, edit out: Buffer) {
     == (old out).contents() + if @encoding is :csv { signed_decimal(number) } else { [] }
 
   if @encoding is :csv {
-    out.add(counter.room, (edit bytes) => @numbers.put(number, edit bytes, 0) - 1)
+    out.add(counter.room, (edit bytes) => @numbers.put_without_comma(number, edit bytes, 0))
   }
 }
 
@@ -177,9 +178,9 @@ inline fn put_whole(number: Int, edit wholes: Counter, edit out: [u8]) -> Size {
   claim result <= out.size and out[..result] == whole_cell(:csv, number)
 
   out[0] = ','
-  out[1] = '-'
+  out[1] = '-'  // The digits go over this unless the number is negative, which saves a branch.
   start = 1 + Int(number < 0)
-  start + wholes.put(number.abs(), edit out, start) - 1
+  start + wholes.put_without_comma(number.abs(), edit out, start)
 }
 
 inline fn put_double(bits: u64, texts: Texts, gap: Gap, at: Place, edit out: [u8]) -> Size {

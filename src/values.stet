@@ -66,24 +66,40 @@ pub inline fn write_texts(encoding: Encoding, block: Block, edit texts: Texts) {
   }
 }
 
-pub fn add_doubles(block: Block, _gap: Gap, _index: Size, edit out: Buffer) {
+// Adds eight bytes for each reading. Those are the same with any gap, and anywhere in the archive.
+pub fn add_doubles(block: Block, edit out: Buffer) {
   proved require block.is_plain()
-  spec readings = block.readings(_index)
-  claim out.contents() == (old out).contents() + values_of(block.format, :binary, _gap, readings)
+  claim every gap: Gap {
+    every index: Int {
+      out.contents()
+        == (old out).contents() + values_of(block.format, :binary, gap, block.readings(index))
+    }
+  } by {
+    binary_values_are_its_bits(block, gap, index)
+  }
+
+  out.add(8 * block.count, (edit bytes) => put_doubles(block.bits[..block.count], edit bytes))
+}
+
+proof fn binary_values_are_its_bits(block: Block, gap: Gap, index: Int) {
+  require block.is_plain()
+
+  spec readings = block.readings(index)
+  claim values_of(block.format, :binary, gap, readings)
+    == block.bits[..block.count].flat_map(bits => digits.eight_bytes(bits))
 
   prove every at in 0..block.count {
-    value_of(block.format, :binary, _gap, readings[at]) == digits.eight_bytes(block.bits[at])
+    value_of(block.format, :binary, gap, readings[at]) == digits.eight_bytes(block.bits[at])
   } by {
     unfold block.is_plain_at(at)
   }
 
-  proof flat_map_same(
+  flat_map_same(
     readings,
-    reading => value_of(block.format, :binary, _gap, reading),
+    reading => value_of(block.format, :binary, gap, reading),
     block.bits[..block.count],
     bits => digits.eight_bytes(bits),
   )
-  out.add(8 * block.count, (edit bytes) => put_doubles(block.bits[..block.count], edit bytes))
 }
 
 simd fn put_doubles(doubles: [u64], edit out: [u8]) -> Size {
