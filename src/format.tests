@@ -101,8 +101,8 @@ test "a word code looks only at the bits under its mask" {
     missing_words: [WordCode { bits: 0x2e00_0000, mask: 0xff00_0000 }],
   }
 
-  expect plain_convert(format, [0x2e, 1, 2, 3, 0x41, 0x10, 0, 0])
-    == Batch { bits: [missing.bits, F64(1.0).bits()], outcomes: [:missing, :exact] }
+  expect format.convert_word(0x2e01_0203) == missing
+  expect format.convert_word(0x4110_0000) == Converted { bits: F64(1.0).bits(), outcome: :exact }
 }
 
 test "a code of zero blanks just the zeros that it names" (_seed: u64) {

@@ -29,17 +29,6 @@ pub type Shortcut {
 // `is_ordinary`.
 pub data Reading { is_ordinary: Bool, top: u64, bits: u64, is_rounded: Bool }
 
-// What the shortcut makes of a word, if the layout has one and the word is ordinary.
-pub fn convert(layout: Layout, word: u64) -> Converted? {
-  claim result is none or result == layout.decode(word).to_double()
-
-  short = try shortcut(layout)
-  proof reads_as_the_plain_version(layout, word, short.needs_shifts(), short.needs_rounding())
-  reading = short.read(word, short.needs_shifts(), short.needs_rounding())
-  if not reading.is_ordinary { return none }
-  Converted { bits: reading.bits, outcome: if reading.is_rounded { :rounded } else { :exact } }
-}
-
 // Returns none for a layout that complements, has a signed exponent, or has a base above 16.
 pub fn shortcut(layout: Layout) -> Shortcut? {
   is_complemented = layout.sign is some(sign) and sign.coding is not :magnitude

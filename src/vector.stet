@@ -8,7 +8,7 @@ import ./archive { Stored }
 import ./decoder { Decoder }
 import ./double { Exact, Outcome }
 import ./figure { Span }
-import ./format { Batch, Format, ValueCode, WordCode, plain_convert }
+import ./format { Format, ValueCode, WordCode }
 import ./lane
 import ./layout { Layout, max_size }
 import ./marks { Count, Marks, Place, block_size, is_marked, no_lanes, no_marks }
@@ -48,6 +48,8 @@ type Shuffle { picks: [u8; 64] = [0; 64], keeps: [u8; 64] = [0; 64] }
 
 pub fn Block.new(format: Format) -> Block {
   claim identical(result.format, format)
+  claim never panics
+  claim terminates
 
   Block {
     format,
@@ -189,6 +191,11 @@ pub fn Block.loss(self, at: Place) -> Outcome {
 }
 
 pub inline fn Block.outcome(self, at: Place) -> Outcome {
+  claim never panics
+  claim if @is_plain_at(at) {
+    result == @format.convert_word(@format.layout.word(@bytes_of(at))).outcome
+  }
+
   is_lost = (@losses()[at / 64] >> (at % 64)) & 1 == 1
   if is_lost { @loss(at) } else { :exact }
 }
@@ -200,32 +207,6 @@ pub inline fn each_lane(count: Count, visit: fn(Int)) {
   for group in 0..(count + 7) >> 3 {
     for k in 0..8 { visit(8 * group + k) }
   }
-}
-
-// Converts a run of any length in one block, as the program does.
-pub fn convert(format: Format, input: [u8]) -> Batch {
-  require input.size % format.layout.size() == 0
-  claim format.gives(input, input.size / format.layout.size(), result.bits, result.outcomes)
-  claim same as plain_convert
-
-  size = format.layout.size()
-  total = input.size / size
-  var block = Block(format), bits = List<u64>(), outcomes = List<Outcome>()
-  while bits.size < total {
-    invariant identical(block.format, format) and format.gives(input, bits.size, bits, outcomes)
-    decreases total - bits.size
-
-    first = bits.size
-    count = min(block_size, total - first)
-    block.convert(input[first * size..][..count * size])
-    for at in 0..count {
-      proof holds_part_of(block, input, first, at)
-      bits.push(block.bits[at])
-      outcomes.push(block.outcome(at))
-    }
-  }
-
-  Batch { bits, outcomes }
 }
 
 fn Shuffle.new(layout: Layout) -> Shuffle {

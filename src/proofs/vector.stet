@@ -150,18 +150,3 @@ proof fn passes_add_up(block: Block, at: Place, bits: u64) {
     prove if is_marked(block.inexact, at) { block.has_inexact() }
   }
 }
-
-// The block has the part of the input that begins with the reading at `first`.
-proof fn holds_part_of(block: Block, input: [u8], first: Int, at: Place) {
-  spec size = block.value_size
-
-  require first >= 0, at < block.count, first + block.count <= input.size / size, block.is_plain()
-  require block.stored[..block.count * size] == input[first * size..(first + block.count) * size]
-
-  spec plain = block.format.converted_at(input, first + at)
-  claim block.bits[at] == plain.bits
-  claim plain.outcome == if is_marked(block.losses(), at) { block.loss(at) } else { :exact }
-
-  prove block.bytes_of(at) == block.format.bytes_at(input, first + at)
-  unfold block.is_plain_at(at)
-}
