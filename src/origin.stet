@@ -67,7 +67,6 @@ pub inline fn OriginWriter.put(
 
   end += @offsets.put(offset, edit row, end)
   put_hex(padded, edit row[end..][..16])
-  proof hex_of_a_prefix(padded, size)
   end + 2 * size
 }
 
@@ -88,9 +87,4 @@ inline fn put_hex(bytes: [u8], edit out: [u8]) {
   }
 
   for k in 0..16 { out[k] = hex_digits[Int(halves[k] & 15)] }
-}
-
-proof fn hex_of_a_prefix(bytes: [u8], size: Int) {
-  require 0 <= size <= bytes.size
-  claim hex_text(bytes)[..2 * size] == hex_text(bytes[..size])
 }

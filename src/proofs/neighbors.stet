@@ -40,7 +40,6 @@ proof fn cut_gives_the_span(figure: Figure, layout: Layout, binary: Binary, cut:
       }
     }
   } by {
-    unfold figure.falls_after(below, layout, exponent)
     finds_its_exponent(figure, layout, binary, exponent, below)
   }
 }
@@ -145,7 +144,6 @@ proof fn finds_its_exponent(
   cut = fixed / step
   prove cut * (step * figure.denominator()) < (below + 1) * (step * figure.denominator())
   prove below * (step * figure.denominator()) < (cut + 1) * (step * figure.denominator())
-  prove cut == below and length >= 1
   powers_are_shifts(length)
   has_length(fixed, length, count, layout.precision() - layout.digit_width, layout.precision())
   normalizes_at(layout, exponent, length - fixed_places)
@@ -183,14 +181,10 @@ proof fn has_length(n: Int, length: Int, count: Int, least: Int, most: Int) {
   claim count + least < length <= count + most
 
   shift_of_sum(least, count)
-  shift_of_sum(most, count)
 }
 
 proof fn normalizes_at(layout: Layout, exponent: Int, width: Int) {
   require layout.min_exponent() < exponent <= layout.max_exponent()
   require -layout.digit_width < width - layout.precision() - layout.scale(exponent) <= 0
   claim normal_exponent(layout, width) == exponent
-
-  prove layout.scale(exponent) == layout.scale(0) + exponent * layout.digit_width
-  prove (width - layout.precision() - layout.scale(0)).ceil_div(layout.digit_width) == exponent
 }
