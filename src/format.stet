@@ -57,7 +57,16 @@ pub fn value_codes(written: Figure, layout: Layout) -> List<ValueCode> {
 
   var codes: List<ValueCode> = [stored_code(written, layout)]
   if layout.size() != widened_size { return codes }
-  for neighbor in written.single_neighbors(layout) {
+  neighbors = written.single_neighbors(layout)
+  for done, neighbor in neighbors {
+    // The prover can do without this, but only by a long search.
+    invariant every bits: u64 {
+      is_added = 0 < bits % double.sign_bit < double.infinity
+        and neighbors[..done].any(earlier => earlier.to_double().bits == bits)
+      codes.any(code => code.covers(bits))
+        == (stored_code(written, layout).covers(bits) or is_added)
+    }
+
     value = F64.from_bits(neighbor.to_double().bits)
     if NonzeroSpan.of(Span { low: value, high: value }) is some(span) { codes.push(:nonzero(span)) }
   }
